@@ -1,0 +1,28 @@
+fn fault(text: Str) -> Text {
+  _ = parse(text) catch e {
+    return "{e.place.row}:{e.place.column}: {e.reason.message()}"
+  }
+
+  "accepted"
+}
+
+test "brackets have to pair up" {
+  expect fault("a [b\nc\nd] e(f\ng)") == "accepted"
+  expect fault("a\n\nτό[πος\nb") == "3:3: this '[' is never closed"
+  expect fault("Aug(usti") == "1:4: this '(' is never closed"
+  expect fault("Aug]usti") == "1:4: this ']' closes nothing"
+  expect fault("Aug)") == "1:4: this ')' closes nothing"
+  expect fault("[[Geta]]") == "1:2: this '[' is inside another '['"
+  expect fault("a((b))") == "1:3: this '(' is inside another '('"
+  expect fault("[Aug(us]ti)") == "1:8: a square bracket can't be inside parentheses"
+  expect fault("Aug(u[s]ti)") == "1:6: a square bracket can't be inside parentheses"
+}
+
+test "marks outside the core set are refused" {
+  expect fault("a<b>") == "1:2: '<' (U+003C) isn't one of the marks that this program reads"
+  expect fault("⟦Geta⟧") == "1:1: '⟦' (U+27E6) isn't one of the marks that this program reads"
+  expect fault("a\rb") == "1:2: U+000D isn't one of the marks that this program reads"
+  expect fault("[a]\u{323}") == "1:4: this accent or dot isn't attached to a letter"
+  expect fault(each("ab\u{332}", "a\u{1e07}"))
+    == "1:2: underlined letters aren't read; put lost letters in square brackets"
+}

@@ -1,0 +1,40 @@
+// One letter of an edition, with its accents and its dot.
+import unicode
+
+const dot_below: Char = '\u{323}'
+
+pub data Letter {
+  spelling: Text,  // as the editor accents it, but with no dot
+  base: Char,      // with no accents either
+  is_dotted: Bool,
+}
+
+// Modifier letters are left out, since they're signs such as the apostrophe. Numerals such as ↀ are
+// cut like any letter.
+pub fn is_letter(c: Char) -> Bool {
+  unicode.category(c) is :uppercase_letter | :lowercase_letter | :titlecase_letter | :other_letter
+    | :letter_number
+}
+
+pub fn is_accent(c: Char) -> Bool { unicode.category(c) is :nonspacing_mark | :spacing_mark }
+
+// Takes a letter and the combining marks after it. They're decomposed first, because a dot may be
+// part of a single character such as ạ. Returns none for an underlined letter, which an earlier
+// editor saw and which has since been lost.
+pub fn Letter.read(written: [Char]) -> Letter? {
+  require written.size > 0
+
+  parts = unicode.nfd(text_of(written)).char_list()
+  if parts.any(part => part is '\u{331}' | '\u{332}') { return none }
+  Letter {
+    spelling: unicode.nfc(text_of(parts.filter(part => part != dot_below))),
+    base: parts[0],
+    is_dotted: parts.has(dot_below),
+  }
+}
+
+fn text_of(chars: [Char]) -> Text {
+  var text = ""
+  for c in chars { text.push_char(c) }
+  text
+}

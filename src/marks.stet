@@ -1,0 +1,69 @@
+// Splits an edition's text into marks. What the brackets do to them is decided in brackets.stet.
+import unicode
+import ./letters { Letter }
+import ./problem { Place, Problem, Reason }
+
+pub type Mark =
+  | letter(Letter)
+  | open_square
+  | close_square
+  | open_round
+  | close_round
+  | space
+  | punctuation(Char)
+  | line_end
+
+pub data Token { mark: Mark, place: Place }
+
+// A line of the input file.
+pub data Row { number: Int, text: Str }
+
+// Each row that isn't blank is a line of the stone, and ends with `line_end`.
+pub fn scan(rows: [Row]) -> List<Token> {
+  var tokens = List<Token>()
+  for row in rows { scan_row(edit tokens, row) }
+  tokens
+}
+
+fn scan_row(edit tokens: List<Token>, row: Row) {
+  chars = row.text.char_list()
+  var at = chars.find_where(c => not is_space(c)) else return
+  while at < chars.size {
+    place = Place { row: row.number, column: at + 1 }
+    (mark, end) = next_mark(chars, at) catch reason { fail Problem { place, reason } }
+    tokens.push(Token { mark, place })
+    at = end
+  }
+
+  place = Place { row: row.number, column: chars.size + 1 }
+  tokens.push(Token { mark: :space, place })
+  tokens.push(Token { mark: :line_end, place })
+}
+
+// Returns the mark that starts at `at`, and where it ends.
+fn next_mark(chars: [Char], at: Size) -> (Mark, Int) {
+  c = chars[at]
+  if letters.is_letter(c) {
+    var end = at + 1
+    while end < chars.size and letters.is_accent(chars[end]) { end += 1 }
+    letter = Letter.read(chars[at..end]) else fail Reason.underlined_letter
+    return (:letter(letter), end)
+  }
+
+  mark: Mark = match c {
+    '[' => :open_square
+    ']' => :close_square
+    '(' => :open_round
+    ')' => :close_round
+    '.' | ',' | ';' | ':' => :punctuation(c)
+    _ if is_space(c) => :space
+    _ if letters.is_accent(c) => fail Reason.stray_accent
+    else => fail Reason.unknown_mark(c)
+  }
+
+  (mark, at + 1)
+}
+
+// Other white space, such as a lone CR, may be a line end. Reading it as a space would run two
+// lines of the stone together.
+fn is_space(c: Char) -> Bool { c == '\t' or unicode.category(c) is :space_separator }

@@ -1,0 +1,32 @@
+// The faults for which an edition is refused.
+
+// A position in the input file. Both numbers start at 1, and a column counts characters.
+pub data Place { row: Int, column: Int }
+
+pub data Problem { place: Place, reason: Reason }
+
+pub type Reason =
+  | unknown_mark(Char)
+  | stray_accent
+  | underlined_letter
+  | never_closed(Char)
+  | never_opened(Char)
+  | already_open(Char)
+  | square_inside_round
+
+pub fn Reason.message(self) -> Text {
+  match self {
+    :unknown_mark(mark) => "{describe(mark)} isn't one of the marks that this program reads"
+    :stray_accent => "this accent or dot isn't attached to a letter"
+    :underlined_letter => "underlined letters aren't read; put lost letters in square brackets"
+    :never_closed(bracket) => "this '{bracket}' is never closed"
+    :never_opened(bracket) => "this '{bracket}' closes nothing"
+    :already_open(bracket) => "this '{bracket}' is inside another '{bracket}'"
+    :square_inside_round => "a square bracket can't be inside parentheses"
+  }
+}
+
+fn describe(mark: Char) -> Text {
+  code = "U+{Int(mark).hex(4).upper_ascii()}"
+  if mark.is_unsafe_to_print() { code } else { "'{mark}' ({code})" }
+}
