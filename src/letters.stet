@@ -1,4 +1,4 @@
-// One letter of an edition, with its accents and its dot.
+// Tells letters from other characters, and reads a letter with its accents and its dot.
 import unicode
 
 const dot_below: Char = '\u{323}'
@@ -18,6 +18,16 @@ pub fn is_letter(c: Char) -> Bool {
 
 pub fn is_accent(c: Char) -> Bool { unicode.category(c) is :nonspacing_mark | :spacing_mark }
 
+// Other white space, such as a lone CR, may be a line end. Reading it as a space would run two
+// lines of the stone together.
+pub fn is_space(c: Char) -> Bool { c == '\t' or unicode.category(c) is :space_separator }
+
+pub fn skip_spaces(chars: [Char], start: Size) -> Size {
+  var at = start
+  while at < chars.size and is_space(chars[at]) { at += 1 }
+  at
+}
+
 // Takes a letter and the combining marks after it. They're decomposed first, because a dot may be
 // part of a single character such as ạ. Returns none for an underlined letter, which an earlier
 // editor saw and which has since been lost.
@@ -33,7 +43,7 @@ pub fn Letter.read(written: [Char]) -> Letter? {
   }
 }
 
-fn text_of(chars: [Char]) -> Text {
+pub fn text_of(chars: [Char]) -> Text {
   var text = ""
   for c in chars { text.push_char(c) }
   text

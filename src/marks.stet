@@ -1,10 +1,12 @@
 // Splits an edition's text into marks. What the brackets do to them is decided in brackets.stet.
-import unicode
-import ./letters { Letter }
+import ./extent { Extent }
+import ./gaps
+import ./letters { Letter, is_space, skip_spaces }
 import ./problem { Place, Problem, Reason }
 
 pub type Mark =
   | letter(Letter)
+  | gap(Extent)
   | open_square
   | close_square
   | open_round
@@ -42,6 +44,9 @@ fn scan_row(edit tokens: List<Token>, row: Row) {
 
 // Returns the mark that starts at `at`, and where it ends.
 fn next_mark(chars: [Char], at: Size) -> (Mark, Int) {
+  if is_full_stop(chars, at) { return (:punctuation('.'), at + 1) }
+  if gaps.scan(chars, at) is some((extent, end)) { return (:gap(extent), end) }
+
   c = chars[at]
   if letters.is_letter(c) {
     var end = at + 1
@@ -55,7 +60,7 @@ fn next_mark(chars: [Char], at: Size) -> (Mark, Int) {
     ']' => :close_square
     '(' => :open_round
     ')' => :close_round
-    '.' | ',' | ';' | ':' => :punctuation(c)
+    ',' | ';' | ':' => :punctuation(c)
     _ if is_space(c) => :space
     _ if letters.is_accent(c) => fail Reason.stray_accent
     else => fail Reason.unknown_mark(c)
@@ -64,6 +69,18 @@ fn next_mark(chars: [Char], at: Size) -> (Mark, Int) {
   (mark, at + 1)
 }
 
-// Other white space, such as a lone CR, may be a line end. Reading it as a space would run two
-// lines of the stone together.
-fn is_space(c: Char) -> Bool { c == '\t' or unicode.category(c) is :space_separator }
+// A dot ends a sentence if it comes straight after a word and before a space, as in "fecit. " or
+// "[fecit.] ". Any other dot stands for a letter.
+fn is_full_stop(chars: [Char], at: Size) -> Bool {
+  if chars[at] != '.' { return false }
+  previous = chars.get(at - 1) else return false
+  if not (letters.is_letter(previous)
+      or letters.is_accent(previous)
+      or previous is ']' | ')' | '+') {
+    return false
+  }
+
+  after = if chars.get(at + 1) == ']' { at + 2 } else { at + 1 }
+  next = skip_spaces(chars, after)
+  next == chars.size or (next > after and chars[next] != '.')
+}

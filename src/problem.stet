@@ -9,6 +9,9 @@ pub type Reason =
   | unknown_mark(Char)
   | stray_accent
   | underlined_letter
+  | stray_dash
+  | unclear_number
+  | gap_out_of_range
   | never_closed(Char)
   | never_opened(Char)
   | already_open(Char)
@@ -19,6 +22,9 @@ pub fn Reason.message(self) -> Text {
     :unknown_mark(mark) => "{describe(mark)} isn't one of the marks that this program reads"
     :stray_accent => "this accent or dot isn't attached to a letter"
     :underlined_letter => "underlined letters aren't read; put lost letters in square brackets"
+    :stray_dash => "a single dash is only read next to a bracket, as in [-]"
+    :unclear_number => "a number is only read as the length of a gap, as in [c.5] or [..5..]"
+    :gap_out_of_range => "a gap's length has to be from 1 to {u32.max_value()}"
     :never_closed(bracket) => "this '{bracket}' is never closed"
     :never_opened(bracket) => "this '{bracket}' closes nothing"
     :already_open(bracket) => "this '{bracket}' is inside another '{bracket}'"

@@ -1,0 +1,26 @@
+// How many letters a gap, a word or a line has room for.
+
+pub type Extent = exactly(Size) | about(Size) | unknown
+
+// A longer gap is written as a number between dots, so that [..4000000000..] stays short.
+const max_drawn_letters = 80
+
+pub fn Extent.as_lost(self) -> Text { "[{@notation()}]" }
+
+// Letters that left traces which nobody can read. If they can't even be counted, it's a plain gap.
+pub fn Extent.as_illegible(self) -> Text {
+  if self is :exactly(_) { @notation("+") } else { @as_lost() }
+}
+
+// How the Leiden conventions write a gap of this extent, without its brackets. Each `filler` stands
+// for one letter.
+pub fn Extent.notation(self, filler: Str = ".") -> Text {
+  claim if self is :unknown { result == "---" }
+
+  match self {
+    :exactly(count) if count <= max_drawn_letters => filler.repeat(count)
+    :exactly(count) => "..{count}.."
+    :about(count) => "c.{count}"
+    :unknown => "---"
+  }
+}

@@ -1,0 +1,113 @@
+// Reads the ways to write a gap: ... for three letters, c.5 for about five, and --- for any number.
+import ./extent { Extent }
+import ./letters { is_space, skip_spaces }
+import ./problem { Reason }
+
+pub fn is_dash(c: Char) -> Bool { c is '-' | '\u{2010}'..='\u{2015}' | '\u{2212}' }
+
+// Returns the gap that starts at `at` and where it ends, or none if no gap starts there.
+pub fn scan(chars: [Char], at: Size) -> (Extent, Int)? {
+  if chars[at] == '+' {
+    count = chars[at..].find_where(c => c != '+') else chars.size - at
+    return (:exactly(count), at + count)
+  }
+
+  // The spaces in [ --- ] are padding. One by itself, as in [--- ]locus, divides words.
+  if at > 0 and chars[at - 1] == '[' and is_space(chars[at]) {
+    start = skip_spaces(chars, at)
+    end = notation_end(chars, start)
+    bracket = skip_spaces(chars, end)
+    if end == start or bracket == end or chars.get(bracket) != ']' { return none }
+    return (measure(chars[start..end]), bracket)
+  }
+
+  end = notation_end(chars, at)
+  if end == at { return none }
+  if end == at + 1 and is_dash(chars[at]) and not touches_bracket(chars, at) {
+    fail Reason.stray_dash
+  }
+
+  (measure(chars[at..end]), end)
+}
+
+// A single dash is a gap in [-] or [- locus], but anywhere else it may be a hyphen.
+fn touches_bracket(chars: [Char], at: Size) -> Bool {
+  chars.get(at - 1) is some('[' | '(') or chars.get(at + 1) is some(']' | ')')
+}
+
+// Finds the end of a run of dots, dashes and numbers, which may have spaces between them.
+fn notation_end(chars: [Char], start: Size) -> Size {
+  var end = start, next = start
+  while next < chars.size {
+    c = chars[next]
+    if c is '.' | '…' or is_dash(c) or c.is_digit() or (c == '?' and next > start) {
+      end = next + 1
+    } else {
+      end = circa_end(chars, next) else break
+    }
+
+    next = skip_spaces(chars, end)
+    if next > end and divides_dots(chars, end, next) { break }
+  }
+
+  end
+}
+
+// [. . .] is one gap, but in [... ...] the editor knows where one lost word ends.
+fn divides_dots(chars: [Char], space_start: Size, space_end: Size) -> Bool {
+  chars.get(space_start - 1) == '.'
+    and chars.get(space_end) == '.'
+    and (chars.get(space_start - 2) == '.' or chars.get(space_end + 1) == '.')
+}
+
+// Finds the end of the "c." or "ca." that comes before an estimate.
+fn circa_end(chars: [Char], at: Size) -> Size? {
+  if chars[at] != 'c' or (at > 0 and letters.is_letter(chars[at - 1])) { return none }
+  dot = if chars.get(at + 1) == 'a' { at + 2 } else { at + 1 }
+  if chars.get(dot) != '.' { return none }
+  next = try chars.get(skip_spaces(chars, dot + 1))
+  if next.is_digit() or next == '?' { dot + 1 } else { none }
+}
+
+fn measure(written: [Char]) -> Extent {
+  // With no number from the editor, only a row of dots has a length, and that's one for each dot.
+  claim if not written.any(c => c.is_digit()) {
+    succeeds
+      and if written.all(c => c == '.' or is_space(c)) {
+        result is :exactly(count) and count == written.count(c => c == '.')
+      } else {
+        result is :unknown
+      }
+  }
+
+  first = written.find_where(c => c.is_digit()) else {
+    return if is_dots(written) { :exactly(written.count(c => c == '.')) } else { :unknown }
+  }
+
+  end = first + (written[first..].find_where(c => not c.is_digit()) else written.size - first)
+  before = written[..first]
+  after = written[end..]
+  if after.any(c => c.is_digit()) { fail Reason.unclear_number }
+  count = parse_count(written[first..end])
+
+  // Dashes around an estimate only decorate it. On one side, they're a further gap.
+  if before.has('c') {
+    return if is_open_ended(before) == is_open_ended(after) { :about(count) } else { :unknown }
+  }
+
+  // A bare number is refused, since some databases write [3] for a gap of unknown length.
+  if before.has('.') and after.has('.') and is_dots(before) and is_dots(after) {
+    return :exactly(count)
+  }
+
+  fail Reason.unclear_number
+}
+
+fn is_dots(written: [Char]) -> Bool { written.all(c => c == '.' or is_space(c)) }
+fn is_open_ended(written: [Char]) -> Bool { written.any(c => is_dash(c) or c == '…') }
+
+fn parse_count(digits: [Char]) -> u32 {
+  number = letters.text_of(digits).to_int() else fail Reason.gap_out_of_range
+  if not (1 <= number <= u32.max_value()) { fail Reason.gap_out_of_range }
+  u32(number)
+}

@@ -1,0 +1,65 @@
+import ./edition
+import ./reading
+
+fn read(edited: Str) -> Text { reading.text(edition.parse(edited)) }
+
+test "dots count lost letters" {
+  expect read(each("a[...]b", "a[. . .]b", "a[ . . . ]b", "a[..3..]b", "a[+++]b")) == "a[...]b"
+  expect read("a[.] b[.]") == "a[.] b[.]"
+  expect read("[lo..s]") == "lo[..]s"
+  expect read("a[... ..]b") == "a[...] [..]b"
+  expect read("[..4294967295..]") == "[..4294967295..]"
+}
+
+test "an estimate stays an estimate" {
+  written = each("c.5", "c. 5", "ca.5", "- ca. 5 -", "..c.5..", "— — c.5 — —", "c.5?")
+  expect read("a[{written}]b") == "a[c.5]b"
+  expect read("[hic c.5 haec.] loc.") == "hic [c.5] haec. loc."
+}
+
+test "a gap of unknown length has no number, however it's written" {
+  written = each(
+    "-",
+    "---",
+    "- - -",
+    " - - - ",
+    "— — —",
+    "–",
+    "…",
+    "..--..",
+    ".?",
+    "-?-",
+    "ca.?",
+    "c.5 ---",
+  )
+  expect read("a[{written}]b") == "a[---]b"
+}
+
+test "a gap may share its brackets with letters" {
+  expect read("[--- Aug]usti f[ilius ---]") == "[---] Augusti filius [---]"
+  expect read("[--- ]locus[ ---]") == "[---] locus [---]"
+}
+
+test "a gap outside square brackets" {
+  expect read(each("lo++s", "lo..s", "lo. .s")) == "lo++s"
+  expect read("lo.us") == "lo+us"
+  expect read("- - - - - -\nlocus") == "[---] locus"
+  expect read("M(---)") == "M(---)"
+}
+
+test "a full stop isn't a lost letter" {
+  expect read("fecit. [fecit.] f(ecit). [fecit. Et] [---].")
+    == "fecit. fecit. fecit. fecit. Et [---]."
+}
+
+test "a number that isn't clearly a length is refused" {
+  expect read(
+    each("[3]", "5 locus", "[--5--]", "[..5]", "[c.5-7]", "[abc.5]")
+  ) fails problem.Problem { reason: :unclear_number, .. }
+  expect read(each("[c.0]", "[c.4294967296]", "[..99999999999999999999..]")) fails problem.Problem {
+    reason: :gap_out_of_range,
+    ..,
+  }
+
+  expect read(each("a-b", "a - b")) fails problem.Problem { reason: :stray_dash, .. }
+}
