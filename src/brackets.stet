@@ -2,8 +2,8 @@
 import ./marks { Mark, Token }
 import ./problem { Place, Problem, Reason }
 
-// A mark, and the brackets that it stands in.
-pub data Sign { mark: Mark, in_square: Bool, in_round: Bool }
+// A mark, the brackets that it stands in, and the number of its line.
+pub data Sign { mark: Mark, in_square: Bool, in_round: Bool, line: Int? }
 
 spec fn open_squares(tokens: [Token]) -> Int {
   tokens.count(token => token.mark is :open_square)
@@ -32,6 +32,7 @@ spec fn is_well_bracketed(tokens: [Token]) -> Bool {
 spec fn is_sign_for(sign: Sign, tokens: [Token], at: Int) -> Bool {
   0 <= at < tokens.size
     and sign.mark == tokens[at].mark
+    and sign.line == tokens[at].line
     and sign.in_square == (open_squares(tokens[..at + 1]) > 0)
     and sign.in_round == (open_rounds(tokens[..at + 1]) > 0)
 }
@@ -67,6 +68,7 @@ pub fn enclose(tokens: [Token]) -> List<Sign> {
       mark: token.mark,
       in_square: square is not none,
       in_round: round is not none,
+      line: token.line,
     })
   }
 

@@ -1,9 +1,29 @@
 // How many letters a gap, a word or a line has room for.
 
-pub type Extent = exactly(Size) | about(Size) | unknown
+pub type Count = Int where it >= 0
+pub type Extent = exactly(Count) | about(Count) | unknown
 
 // A longer gap is written as a number between dots, so that [..4000000000..] stays short.
 const max_drawn_letters = 80
+
+pub fn Extent.plus(self, other: Extent) -> Extent {
+  match (self, other) {
+    (:unknown, _) | (_, :unknown) => :unknown
+    (:exactly(a), :exactly(b)) => :exactly(a + b)
+    (:exactly(a) | :about(a), :exactly(b) | :about(b)) => :about(a + b)
+  }
+}
+
+// The extent as it's printed in a column of numbers.
+pub fn Extent.figure(self) -> Text {
+  claim if self is :unknown { result == "?" }
+
+  match self {
+    :exactly(count) => "{count}"
+    :about(count) => "c.{count}"
+    :unknown => "?"
+  }
+}
 
 pub fn Extent.as_lost(self) -> Text { "[{@notation()}]" }
 

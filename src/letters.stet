@@ -43,6 +43,17 @@ pub fn Letter.read(written: [Char]) -> Letter? {
   }
 }
 
+// The capital that the mason cut. Latin had no U or J, and an iota subscript is the editor's.
+pub fn Letter.as_carved(self) -> Text {
+  capital = match unicode.upper_char(@base) {
+    'U' => 'V'
+    'J' => 'I'
+    other => other
+  }
+
+  if @is_dotted { "{capital}{dot_below}" } else { "{capital}" }
+}
+
 pub fn text_of(chars: [Char]) -> Text {
   var text = ""
   for c in chars { text.push_char(c) }

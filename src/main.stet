@@ -3,7 +3,7 @@ import cli
 import io
 import system
 import ./edition
-import ./reading
+import ./report
 
 // Reads inscriptions that are edited by the Leiden conventions, and separates the letters that
 // survive from those that the editor supplied.
@@ -27,7 +27,7 @@ fn main() -> u8 {
     return report_error(1, "{name}:{e.place.row}:{e.place.column}: {e.reason.message()}")
   }
 
-  io.write_stdout("{reading.text(signs)}\n") catch e {
+  io.write_stdout(report.of(signs)) catch e {
     return report_error(3, "the output is incomplete: {e}")
   }
 

@@ -1,14 +1,24 @@
 // These tests run the real main on a simulated machine.
 import server/scenarios { CommandResult, run_command, write_file }
 
+const seat_report = """
+  Stone
+  line  survive  width  letters
+     1        5      7  LOC[..]MI
+
+  Reading
+  locus mimi
+
+  """
+
 fn with_tool(scene: fn()) {
   scenarios.run(main, autostart: false, files: [("seat", "loc(us) [mi]mi\n")], scene)
 }
 
 test "reads a file or standard input" with scenarios {
   with_tool(() => {
-    expect run_command("seat") == CommandResult { stdout: "locus mimi\n" }
-    expect run_command("", input: "\u{feff}[lo]cus") == CommandResult { stdout: "locus\n" }
+    expect run_command("seat") == CommandResult { stdout: seat_report }
+    expect run_command("", input: "\u{feff}loc(us) [mi]mi") == CommandResult { stdout: seat_report }
     expect run_command("--help").stdout.contains("usage")
   })
 }

@@ -15,31 +15,40 @@ pub type Mark =
   | punctuation(Char)
   | line_end
 
-pub data Token { mark: Mark, place: Place }
+// `line` is the number of the line on the stone, if it has one.
+pub data Token { mark: Mark, place: Place, line: Int? }
 
 // A line of the input file.
 pub data Row { number: Int, text: Str }
 
 // Each row that isn't blank is a line of the stone, and ends with `line_end`.
 pub fn scan(rows: [Row]) -> List<Token> {
-  var tokens = List<Token>()
-  for row in rows { scan_row(edit tokens, row) }
+  var tokens = List<Token>(), line_count = 0
+  for row in rows {
+    chars = row.text.char_list()
+    if chars.all(c => is_space(c)) { continue }
+
+    // A row of bare dashes stands for an unknown number of lost lines, so editors don't number it.
+    is_numbered = not chars.all(c => is_space(c) or gaps.is_dash(c))
+    if is_numbered { line_count += 1 }
+    scan_row(edit tokens, chars, row.number, if is_numbered { line_count } else { none })
+  }
+
   tokens
 }
 
-fn scan_row(edit tokens: List<Token>, row: Row) {
-  chars = row.text.char_list()
-  var at = chars.find_where(c => not is_space(c)) else return
+fn scan_row(edit tokens: List<Token>, chars: [Char], row: Int, line: Int?) {
+  var at = skip_spaces(chars, 0)
   while at < chars.size {
-    place = Place { row: row.number, column: at + 1 }
+    place = Place { row, column: at + 1 }
     (mark, end) = next_mark(chars, at) catch reason { fail Problem { place, reason } }
-    tokens.push(Token { mark, place })
+    tokens.push(Token { mark, place, line })
     at = end
   }
 
-  place = Place { row: row.number, column: chars.size + 1 }
-  tokens.push(Token { mark: :space, place })
-  tokens.push(Token { mark: :line_end, place })
+  place = Place { row, column: chars.size + 1 }
+  tokens.push(Token { mark: :space, place, line })
+  tokens.push(Token { mark: :line_end, place, line })
 }
 
 // Returns the mark that starts at `at`, and where it ends.

@@ -19,9 +19,9 @@ expect_text() {
 }
 
 printf 'loc(us) [mi]mi\n' > in
-printf 'locus mimi\n' > expected
 expect_exit 0 "$PROGRAM" in
-diff expected out
+expect_text out 'LOC[..]MI'
+expect_text out 'locus mimi'
 
 expect_exit 2 "$PROGRAM" missing
 expect_text err 'no such file or folder'

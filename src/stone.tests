@@ -1,0 +1,39 @@
+import ./edition
+
+// Each line as its number, its picture, and its surviving letters out of its width.
+fn shown(edited: Str) -> List<Text> {
+  lines(edition.parse(edited)).map(line => {
+    number: Text = line.number.map(known => "{known}") else "-"
+    "{number} {line.picture} {line.tally.surviving}/{line.tally.width.figure()}"
+  })
+}
+
+test "the stone has capitals, with no accents, spaces or punctuation" {
+  expect shown("τόπος Ἰουδαίων, ἐν θεάτρῳ.") == ["1 ΤΟΠΟΣΙΟΥΔΑΙΩΝΕΝΘΕΑΤΡΩ 21/21"]
+  expect shown("Julius ↀ") == ["1 IVLIVSↀ 7/7"]
+}
+
+test "restored letters take room, but don't survive, even across lines" {
+  expect shown("lo[cus\nmimi\net] sca[e]n[a] [e]")
+    == ["1 LO[...] 2/5", "2 [....] 0/4", "3 [..]SCA[.]N[..] 4/9"]
+}
+
+test "an expansion takes no room, in or out of a restoration" {
+  expect shown("co(n)s(ul) [Aug(usti)] (centurio) M(---) p(e\ndes) V")
+    == ["1 COS[...]MP 5/8", "2 V 1/1"]
+}
+
+test "a dotted letter survives, unless it's restored" {
+  expect shown("a\u{323}b[c\u{323}]") == ["1 A\u{323}B[.] 2/3"]
+}
+
+test "a gap gives its line an exact, an estimated or no width" {
+  expect shown("a[..b]++c\na[c.5]b[c.2]\na[c.5][--- b]")
+    == ["1 A[...]++C 2/7", "2 A[c.5]B[c.2] 2/c.9", "3 A[c.5][---][.] 1/?"]
+  expect shown("[..4294967295..][..4294967295..]") == ["1 [..8589934590..] 0/8589934590"]
+}
+
+test "a row of bare dashes is an unknown number of lines, so it isn't numbered" {
+  expect shown("- - - -\na\n\n[---]\nb\n------")
+    == ["- [---] 0/?", "1 A 1/1", "2 [---] 0/?", "3 B 1/1", "- [---] 0/?"]
+}

@@ -1,0 +1,83 @@
+// Counts what survives of a line or a word, and how many letters were cut for it.
+import ./brackets { Sign }
+import ./extent { Extent }
+
+pub data Tally {
+  surviving: Size,
+  dotted: Size,  // of the surviving letters
+  width: Extent,
+}
+
+spec fn survives(sign: Sign) -> Bool {
+  sign.mark is :letter(_) and not sign.in_square and not sign.in_round
+}
+
+spec fn survives_dotted(sign: Sign) -> Bool {
+  survives(sign) and sign.mark is :letter(letter) and letter.is_dotted
+}
+
+spec fn is_unknown_gap(sign: Sign) -> Bool { sign.mark is :gap(:unknown) and not sign.in_round }
+spec fn is_estimated_gap(sign: Sign) -> Bool { sign.mark is :gap(:about(_)) and not sign.in_round }
+
+spec fn letters_cut(sign: Sign) -> Int {
+  match sign.mark {
+    _ if sign.in_round => 0
+    :letter(_) => 1
+    :gap(:exactly(count)) | :gap(:about(count)) => count
+    else => 0
+  }
+}
+
+// The width is unknown just when there's a gap of unknown length, and otherwise it's an estimate
+// just when there's an estimated gap.
+spec fn is_width_of(width: Extent, signs: [Sign]) -> Bool {
+  has_unknown = signs.any(sign => is_unknown_gap(sign))
+  has_estimate = signs.any(sign => is_estimated_gap(sign))
+  total = signs.sum(sign => letters_cut(sign))
+  match width {
+    :unknown => has_unknown
+    :about(count) => not has_unknown and has_estimate and count == total
+    :exactly(count) => not has_unknown and not has_estimate and count == total
+  }
+}
+
+pub fn Tally.of(signs: [Sign]) -> Tally {
+  claim result.surviving == signs.count(sign => survives(sign))
+  claim result.dotted == signs.count(sign => survives_dotted(sign))
+  claim is_width_of(result.width, signs)
+
+  // No more letters survive than there was room for.
+  claim if result.width is :exactly(count) | :about(count) { result.surviving <= count }
+
+  var surviving = 0, dotted = 0, width = Extent.exactly(0)
+  for at, sign in signs {
+    invariant surviving == signs[..at].count(done => survives(done))
+    invariant dotted == signs[..at].count(done => survives_dotted(done))
+    invariant is_width_of(width, signs[..at])
+    invariant if width is :exactly(count) | :about(count) { surviving <= count }
+
+    if sign.in_round { continue }
+    if sign.mark is :gap(extent) { width = width.plus(extent) }
+    if sign.mark is :letter(letter) {
+      width = width.plus(:exactly(1))
+      if not sign.in_square {
+        surviving += 1
+        if letter.is_dotted { dotted += 1 }
+      }
+    }
+  }
+
+  Tally { surviving, dotted, width }
+}
+
+// Writing out an abbreviation anywhere in a line leaves the line as wide as it was.
+pub proof fn expansions_add_no_width(
+  before: [Sign],
+  expansion: [Sign],
+  after: [Sign],
+  width: Extent,
+) {
+  require every sign in expansion { sign.in_round }
+
+  claim is_width_of(width, before + expansion + after) == is_width_of(width, before + after)
+}
