@@ -26,3 +26,8 @@ test "marks outside the core set are refused" {
   expect fault(each("ab\u{332}", "a\u{1e07}"))
     == "1:2: underlined letters aren't read; put lost letters in square brackets"
 }
+
+test "the last line can't end with a hyphen" {
+  expect fault("in\n[the-]\n\n")
+    == "2:5: no line follows this hyphen; if the rest is lost, add a line of [---]"
+}

@@ -5,6 +5,16 @@ import ./problem { Reason }
 
 pub fn is_dash(c: Char) -> Bool { c is '-' | '\u{2010}'..='\u{2015}' | '\u{2212}' }
 
+// A hyphen carries a word on to the next line. It follows the word directly, and only closing
+// brackets come after it, as in "the-", "[the]-" or "[the-]". It's never part of a gap.
+pub fn is_hyphen(chars: [Char], at: Size) -> Bool {
+  if chars[at] is not '-' | '\u{2010}' | '\u{2011}' { return false }
+  previous = chars.get(at - 1) else return false
+  rest = chars[at + 1..]
+  if previous == '.' { return rest.is_empty() }
+  letters.can_end_word(previous) and rest.all(c => c is ']' | ')')
+}
+
 // Returns the gap that starts at `at` and where it ends, or none if no gap starts there.
 pub fn scan(chars: [Char], at: Size) -> (Extent, Int)? {
   if chars[at] == '+' {
@@ -38,7 +48,7 @@ fn touches_bracket(chars: [Char], at: Size) -> Bool {
 // Finds the end of a run of dots, dashes and numbers, which may have spaces between them.
 fn notation_end(chars: [Char], start: Size) -> Size {
   var end = start, next = start
-  while next < chars.size {
+  while next < chars.size and not is_hyphen(chars, next) {
     c = chars[next]
     if c is '.' | '…' or is_dash(c) or c.is_digit() or (c == '?' and next > start) {
       end = next + 1

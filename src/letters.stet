@@ -18,6 +18,8 @@ pub fn is_letter(c: Char) -> Bool {
 
 pub fn is_accent(c: Char) -> Bool { unicode.category(c) is :nonspacing_mark | :spacing_mark }
 
+pub fn can_end_word(c: Char) -> Bool { is_letter(c) or is_accent(c) or c is ']' | ')' | '+' }
+
 // Other white space, such as a lone CR, may be a line end. Reading it as a space would run two
 // lines of the stone together.
 pub fn is_space(c: Char) -> Bool { c == '\t' or unicode.category(c) is :space_separator }

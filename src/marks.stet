@@ -1,4 +1,5 @@
 // Splits an edition's text into marks. What the brackets do to them is decided in brackets.stet.
+import unicode
 import ./extent { Extent }
 import ./gaps
 import ./letters { Letter, is_space, skip_spaces }
@@ -13,6 +14,7 @@ pub type Mark =
   | close_round
   | space
   | punctuation(Char)
+  | hyphen
   | line_end
 
 // `line` is the number of the line on the stone, if it has one.
@@ -21,39 +23,48 @@ pub data Token { mark: Mark, place: Place, line: Int? }
 // A line of the input file.
 pub data Row { number: Int, text: Str }
 
-// Each row that isn't blank is a line of the stone, and ends with `line_end`.
+// Each row that isn't blank is a line of the stone, and ends with `line_end`. That doesn't end a
+// word, so a `space` is put before it unless the row has a hyphen.
 pub fn scan(rows: [Row]) -> List<Token> {
   var tokens = List<Token>(), line_count = 0
+  var last_hyphen: Place? = none
   for row in rows {
-    chars = row.text.char_list()
-    if chars.all(c => is_space(c)) { continue }
+    chars = unicode.split_suffix_where(row.text, c => is_space(c)).0.char_list()
+    if chars.is_empty() { continue }
 
     // A row of bare dashes stands for an unknown number of lost lines, so editors don't number it.
     is_numbered = not chars.all(c => is_space(c) or gaps.is_dash(c))
     if is_numbered { line_count += 1 }
-    scan_row(edit tokens, chars, row.number, if is_numbered { line_count } else { none })
+    line: Int? = if is_numbered { line_count } else { none }
+    last_hyphen = scan_row(edit tokens, chars, row.number, line)
   }
 
+  if last_hyphen is some(place) { fail Problem { place, reason: :dangling_hyphen } }
   tokens
 }
 
-fn scan_row(edit tokens: List<Token>, chars: [Char], row: Int, line: Int?) {
+// Returns the place of the row's hyphen, if it has one.
+fn scan_row(edit tokens: List<Token>, chars: [Char], row: Int, line: Int?) -> Place? {
+  var hyphen: Place? = none
   var at = skip_spaces(chars, 0)
   while at < chars.size {
     place = Place { row, column: at + 1 }
     (mark, end) = next_mark(chars, at) catch reason { fail Problem { place, reason } }
+    if mark is :hyphen { hyphen = place }
     tokens.push(Token { mark, place, line })
     at = end
   }
 
   place = Place { row, column: chars.size + 1 }
-  tokens.push(Token { mark: :space, place, line })
+  if hyphen is none { tokens.push(Token { mark: :space, place, line }) }
   tokens.push(Token { mark: :line_end, place, line })
+  hyphen
 }
 
 // Returns the mark that starts at `at`, and where it ends.
 fn next_mark(chars: [Char], at: Size) -> (Mark, Int) {
   if is_full_stop(chars, at) { return (:punctuation('.'), at + 1) }
+  if gaps.is_hyphen(chars, at) { return (:hyphen, at + 1) }
   if gaps.scan(chars, at) is some((extent, end)) { return (:gap(extent), end) }
 
   c = chars[at]
@@ -83,12 +94,7 @@ fn next_mark(chars: [Char], at: Size) -> (Mark, Int) {
 fn is_full_stop(chars: [Char], at: Size) -> Bool {
   if chars[at] != '.' { return false }
   previous = chars.get(at - 1) else return false
-  if not (letters.is_letter(previous)
-      or letters.is_accent(previous)
-      or previous is ']' | ')' | '+') {
-    return false
-  }
-
+  if not letters.can_end_word(previous) { return false }
   after = if chars.get(at + 1) == ']' { at + 2 } else { at + 1 }
   next = skip_spaces(chars, after)
   next == chars.size or (next > after and chars[next] != '.')

@@ -10,6 +10,7 @@ pub type Reason =
   | stray_accent
   | underlined_letter
   | stray_dash
+  | dangling_hyphen
   | unclear_number
   | gap_out_of_range
   | never_closed(Char)
@@ -22,7 +23,8 @@ pub fn Reason.message(self) -> Text {
     :unknown_mark(mark) => "{describe(mark)} isn't one of the marks that this program reads"
     :stray_accent => "this accent or dot isn't attached to a letter"
     :underlined_letter => "underlined letters aren't read; put lost letters in square brackets"
-    :stray_dash => "a single dash is only read next to a bracket, as in [-]"
+    :stray_dash => "a single dash has to end a line, as in the-, or be a gap, as in [-]"
+    :dangling_hyphen => "no line follows this hyphen; if the rest is lost, add a line of [---]"
     :unclear_number => "a number is only read as the length of a gap, as in [c.5] or [..5..]"
     :gap_out_of_range => "a gap's length has to be from 1 to {u32.max_value()}"
     :never_closed(bracket) => "this '{bracket}' is never closed"

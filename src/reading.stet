@@ -14,7 +14,7 @@ pub fn text(signs: [Sign]) -> Text {
         needs_space = true
       }
       :space => needs_space = not reading.is_empty()
-      :open_square | :close_square | :open_round | :close_round | :line_end => {}
+      :open_square | :close_square | :open_round | :close_round | :hyphen | :line_end => {}
     }
   }
 

@@ -17,3 +17,26 @@ test "lines run on, with single spaces" {
   expect read("  locus \t [mimi\r\n\n et] scaenici ,fecit.\n") == "locus mimi et scaenici, fecit."
   expect read("") == ""
 }
+
+test "a hyphen joins a word across a line end, wherever the brackets close" {
+  expect read(
+    each(
+      "the-\natro",
+      "the- \r\n\n  atro",
+      "[the-\natro]",
+      "[the]-\n[atro]",
+      "[the-]\n[atro]",
+      "th(e-)\n(at)ro",
+      "t-\nhe\u{2010}\na\u{323}-\ntro",
+    )
+  ) == "theatro"
+}
+
+test "a hyphen may carry on a gap, but a gap's last dash isn't a hyphen" {
+  expect read("[---]-\natro") == "[---]atro"
+  expect read("the-\n[---]") == "the[---]"
+  expect read("t..-\natro") == "t++atro"
+  expect read(each("the[-]\natro", "the[--]\natro", "[the--]\natro", "the[..-]\natro"))
+    == "the[---] atro"
+  expect read("the[-c.5-]\natro") == "the[c.5] atro"
+}

@@ -32,7 +32,7 @@ fn cell(sign: Sign) -> Cell? {
     :letter(letter) => if sign.in_square { :lost(:exactly(1)) } else { :carved(letter) }
     :gap(extent) => if sign.in_square { :lost(extent) } else { :illegible(extent) }
     :open_square | :close_square | :open_round | :close_round => none
-    :space | :punctuation(_) | :line_end => none
+    :space | :punctuation(_) | :hyphen | :line_end => none
   }
 }
 

@@ -37,3 +37,7 @@ test "a row of bare dashes is an unknown number of lines, so it isn't numbered" 
   expect shown("- - - -\na\n\n[---]\nb\n------")
     == ["- [---] 0/?", "1 A 1/1", "2 [---] 0/?", "3 B 1/1", "- [---] 0/?"]
 }
+
+test "a hyphen isn't on the stone" {
+  expect shown("the-\n[at-]\nro") == ["1 THE 3/3", "2 [..] 0/2", "3 RO 2/2"]
+}
