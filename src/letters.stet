@@ -18,7 +18,15 @@ pub fn is_letter(c: Char) -> Bool {
 
 pub fn is_accent(c: Char) -> Bool { unicode.category(c) is :nonspacing_mark | :spacing_mark }
 
-pub fn can_end_word(c: Char) -> Bool { is_letter(c) or is_accent(c) or c is ']' | ')' | '+' }
+// The ways to type an apostrophe, and the marks that make a Greek letter a numeral.
+pub fn is_apostrophe(c: Char) -> Bool {
+  c is '\'' | '\u{b4}' | '\u{2bc}' | '\u{1fbd}' | '\u{1fbf}' | '\u{2019}'
+    or c is '\u{2b9}' | '\u{374}' | '\u{375}' | '\u{384}' | '\u{2032}'
+}
+
+pub fn can_end_word(c: Char) -> Bool {
+  is_letter(c) or is_accent(c) or is_apostrophe(c) or c is ']' | ')' | '+'
+}
 
 // Other white space, such as a lone CR, may be a line end. Reading it as a space would run two
 // lines of the stone together.

@@ -12,10 +12,16 @@ pub type Mark =
   | close_square
   | open_round
   | close_round
+  | apostrophe(Char)  // for an elision or a numeral, as in ἐπ’ or ιβʹ
+  | remark(Text)      // the editor's ?, ! or (sic)
+  | blank             // a space that the mason left uncut
   | space
-  | punctuation(Char)
+  | interpunct         // a point that the mason cut between words
+  | punctuation(Char)  // the editor's
   | hyphen
   | line_end
+
+pub fn Mark.divides_words(self) -> Bool { self is :space | :interpunct | :punctuation(_) }
 
 // `line` is the number of the line on the stone, if it has one.
 pub data Token { mark: Mark, place: Place, line: Int? }
@@ -49,7 +55,8 @@ fn scan_row(edit tokens: List<Token>, chars: [Char], row: Int, line: Int?) -> Pl
   var at = skip_spaces(chars, 0)
   while at < chars.size {
     place = Place { row, column: at + 1 }
-    (mark, end) = next_mark(chars, at) catch reason { fail Problem { place, reason } }
+    (mark, end) = editor_word(tokens, chars[at..]).map(((word, size)) => (word, at + size))
+      else (next_mark(chars, at) catch reason { fail Problem { place, reason } })
     if mark is :hyphen { hyphen = place }
     tokens.push(Token { mark, place, line })
     at = end
@@ -61,9 +68,43 @@ fn scan_row(edit tokens: List<Token>, chars: [Char], row: Int, line: Int?) -> Pl
   hyphen
 }
 
+// Recognizes the words that are the editor's own, whose letters mustn't be counted. Returns the
+// mark, and how many characters it takes.
+fn editor_word(before: [Token], rest: [Char]) -> (Mark, Int)? {
+  // In the middle of a word, as in mu(sic)us, it's an expansion.
+  sic = "(sic)"
+  if starts_with(rest, sic) and not (rest.get(sic.size) is some(next) and letters.is_letter(next)) {
+    return (:remark(sic), sic.size)
+  }
+
+  for word in ["(vacat)", "(vac.)", "(vac)"] {
+    if starts_with(rest, word) { return (:blank, word.size) }
+  }
+
+  for word in ["vacat", "vac.", "vac"] {
+    if starts_with(rest, word) and is_between_words(before, rest[word.size..]) {
+      return (:blank, word.size)
+    }
+  }
+
+  none
+}
+
+fn starts_with(chars: [Char], ascii: Str) -> Bool {
+  chars.size >= ascii.size and every at in 0..ascii.size { chars[at] == Char(ascii[at]) }
+}
+
+// Brackets and line ends don't divide words, so "[re]vacat" and "vacat(io)" are ordinary ones.
+fn is_between_words(before: [Token], after: [Char]) -> Bool {
+  previous = before.last_where(token => token.mark is not :open_square | :open_round | :line_end)
+  next = after.first_where(c => c is not ']' | ')')
+  (previous?.mark.divides_words() else true)
+    and (next.map(c => is_space(c) or c is ',' | '.' | ';' | ':' | '?') else true)
+}
+
 // Returns the mark that starts at `at`, and where it ends.
 fn next_mark(chars: [Char], at: Size) -> (Mark, Int) {
-  if is_full_stop(chars, at) { return (:punctuation('.'), at + 1) }
+  if chars[at] == '.' and ends_clause(chars, at) { return (:punctuation('.'), at + 1) }
   if gaps.is_hyphen(chars, at) { return (:hyphen, at + 1) }
   if gaps.scan(chars, at) is some((extent, end)) { return (:gap(extent), end) }
 
@@ -80,7 +121,12 @@ fn next_mark(chars: [Char], at: Size) -> (Mark, Int) {
     ']' => :close_square
     '(' => :open_round
     ')' => :close_round
+    _ if letters.is_apostrophe(c) => :apostrophe(c)
+    '?' | '!' => :remark("{c}")
     ',' | ';' | ':' => :punctuation(c)
+    '\u{37e}' => :punctuation(';')  // the Greek question mark
+    '\u{b7}' | '\u{387}' if ends_clause(chars, at) => :punctuation('\u{b7}')  // the Greek colon
+    '\u{b7}' | '\u{387}' | '∙' | '•' => :interpunct
     _ if is_space(c) => :space
     _ if letters.is_accent(c) => fail Reason.stray_accent
     else => fail Reason.unknown_mark(c)
@@ -89,13 +135,12 @@ fn next_mark(chars: [Char], at: Size) -> (Mark, Int) {
   (mark, at + 1)
 }
 
-// A dot ends a sentence if it comes straight after a word and before a space, as in "fecit. " or
-// "[fecit.] ". Any other dot stands for a letter.
-fn is_full_stop(chars: [Char], at: Size) -> Bool {
-  if chars[at] != '.' { return false }
+// A dot is punctuation if it comes straight after a word and before a space, as in "fecit. " or
+// "[fecit.] ". Anywhere else, it stands for a letter, or for an interpunct if it's raised.
+fn ends_clause(chars: [Char], at: Size) -> Bool {
   previous = chars.get(at - 1) else return false
   if not letters.can_end_word(previous) { return false }
-  after = if chars.get(at + 1) == ']' { at + 2 } else { at + 1 }
+  after = if chars.get(at + 1) is some(']' | ')' | ',') { at + 2 } else { at + 1 }
   next = skip_spaces(chars, after)
   next == chars.size or (next > after and chars[next] != '.')
 }

@@ -9,12 +9,14 @@ pub fn text(signs: [Sign]) -> Text {
     match sign.mark {
       :letter(letter) => add(edit reading, edit needs_space, letter.spelling)
       :gap(extent) => add(edit reading, edit needs_space, gap_text(sign, extent))
+      :apostrophe(mark) => add(edit reading, edit needs_space, "{mark}")
       :punctuation(mark) => {
         reading.push_char(mark)
         needs_space = true
       }
-      :space => needs_space = not reading.is_empty()
-      :open_square | :close_square | :open_round | :close_round | :hyphen | :line_end => {}
+      :space | :interpunct => needs_space = not reading.is_empty()
+      :open_square | :close_square | :open_round | :close_round => {}
+      :remark(_) | :blank | :hyphen | :line_end => {}
     }
   }
 

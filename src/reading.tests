@@ -40,3 +40,19 @@ test "a hyphen may carry on a gap, but a gap's last dash isn't a hyphen" {
     == "the[---] atro"
   expect read("the[-c.5-]\natro") == "the[c.5] atro"
 }
+
+test "Greek keeps its elisions, numerals and punctuation" {
+  expect read("ἐπ’ ἀγαθῷ\u{387} ἔτους [ι]β\u{2b9}. τίς\u{37e}")
+    == "ἐπ’ ἀγαθῷ\u{b7} ἔτους ιβ\u{2b9}. τίς;"
+}
+
+test "interpuncts divide words, and the editor's remarks are left out" {
+  expect read("D(is)·M(anibus) · locu(sic) [mimi?] (?) vacat the(vac.)atro (!)")
+    == "Dis Manibus locu mimi theatro"
+  expect read("mu(sic)us") == "musicus"
+}
+
+test "vacat is only the editor's when it's a whole word in small letters" {
+  expect read("[re]vacat vacat(io) vacca pri-\nvacat vacat-\nio VACAT")
+    == "revacat vacatio vacca privacat vacatio VACAT"
+}

@@ -6,7 +6,7 @@ import ./tally { Tally }
 
 pub data Line { number: Int?, picture: Text, tally: Tally }
 
-type Cell = carved(Letter) | illegible(Extent) | lost(Extent)
+type Cell = carved(Letter) | illegible(Extent) | lost(Extent) | interpunct | blank
 
 pub fn lines(signs: [Sign]) -> List<Line> {
   var found = List<Line>(), start = 0
@@ -21,7 +21,7 @@ pub fn lines(signs: [Sign]) -> List<Line> {
   found
 }
 
-// Returns none for a sign that takes no room on the stone.
+// Returns none for a sign that the stone doesn't show.
 fn cell(sign: Sign) -> Cell? {
   claim (result is some(:carved(_)))
     == (sign.mark is :letter(_) and not sign.in_square and not sign.in_round)
@@ -31,8 +31,10 @@ fn cell(sign: Sign) -> Cell? {
     _ if sign.in_round => none
     :letter(letter) => if sign.in_square { :lost(:exactly(1)) } else { :carved(letter) }
     :gap(extent) => if sign.in_square { :lost(extent) } else { :illegible(extent) }
+    :interpunct => if sign.in_square { none } else { :interpunct }
+    :blank => if sign.in_square { none } else { :blank }
     :open_square | :close_square | :open_round | :close_round => none
-    :space | :punctuation(_) | :hyphen | :line_end => none
+    :apostrophe(_) | :remark(_) | :space | :punctuation(_) | :hyphen | :line_end => none
   }
 }
 
@@ -43,6 +45,8 @@ fn picture(line: [Sign]) -> Text {
       :carved(letter) => letter.as_carved()
       :illegible(extent) => extent.as_illegible()
       :lost(extent) => extent.as_lost()
+      :interpunct => "·"
+      :blank => "(vac.)"
     })
   }
 

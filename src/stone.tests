@@ -41,3 +41,9 @@ test "a row of bare dashes is an unknown number of lines, so it isn't numbered" 
 test "a hyphen isn't on the stone" {
   expect shown("the-\n[at-]\nro") == ["1 THE 3/3", "2 [..] 0/2", "3 RO 2/2"]
 }
+
+test "interpuncts and blanks are shown, but only letters are counted" {
+  expect shown("D·M [· S]") == ["1 D·M[.] 2/3"]
+  expect shown("a {each("vacat", "vac.", "(vac.)", "(vacat)")} b’ (sic)?") == ["1 A(vac.)B 2/2"]
+  expect shown("a vacat, [vacat] b vacat.") == ["1 A(vac.)B(vac.) 2/2"]
+}
