@@ -53,6 +53,10 @@ pub fn Letter.read(written: [Char]) -> Letter? {
   }
 }
 
+pub fn Letter.as_edited(self) -> Text {
+  if @is_dotted { "{@spelling}{dot_below}" } else { @spelling }
+}
+
 // The capital that the mason cut. Latin had no U or J, and an iota subscript is the editor's.
 pub fn Letter.as_carved(self) -> Text {
   capital = match unicode.upper_char(@base) {

@@ -9,6 +9,11 @@ const seat_report = """
   Reading
   locus mimi
 
+  Words
+  word   edited   survive  grade   line
+  locus  loc(us)      3/3  intact  1
+  mimi   [mi]mi       2/4  partly  1
+
   """
 
 fn with_tool(scene: fn()) {

@@ -3,9 +3,10 @@ import unicode
 import ./brackets { Sign }
 import ./reading
 import ./stone
+import ./words { Word }
 
 pub fn of(signs: [Sign]) -> Text {
-  "Stone\n{stone_table(signs)}\nReading\n{reading.text(signs)}\n"
+  "Stone\n{stone_table(signs)}\nReading\n{reading.text(signs)}\n\nWords\n{word_table(words.find(signs))}"
 }
 
 fn stone_table(signs: [Sign]) -> Text {
@@ -16,4 +17,20 @@ fn stone_table(signs: [Sign]) -> Text {
   }
 
   unicode.format_table(rows, [:right, :right, :right])
+}
+
+// The sort is stable, so the occurrences of a word stay in the order of the text.
+fn word_table(take found: List<Word>) -> Text {
+  found.sort_by(word => word.sort_key[..])
+  var rows: List<List<Text>> = [["word", "edited", "survive", "grade", "line"]]
+  for word in found {
+    survive = "{word.tally.surviving}/{word.tally.width.figure()}"
+    rows.push([word.form, word.edited, survive, word.grade.name, line_range(word.lines)])
+  }
+
+  unicode.format_table(rows, [:left, :left, :right])
+}
+
+fn line_range(lines: [Int]) -> Text {
+  if lines.size == 1 { "{lines[0]}" } else { "{lines[0]}-{lines[lines.size - 1]}" }
 }

@@ -1,0 +1,150 @@
+// Finds each occurrence of a word, whatever brackets or line ends run through it.
+import unicode
+import ./brackets { Sign }
+import ./grade { Grade }
+import ./reading
+import ./tally { Tally }
+
+pub data Word {
+  form: Text,    // as in the reading text
+  edited: Text,  // with its brackets and dots, and | for a line end
+  sort_key: Text,
+  lines: List<Int>,
+  tally: Tally,
+  grade: Grade,
+}
+
+data Span { start: Size, end: Size }
+
+pub fn find(signs: [Sign]) -> List<Word> {
+  spans(signs).map(span => describe(signs[span.start..span.end]))
+}
+
+spec fn divides(sign: Sign) -> Bool { sign.mark is :space | :interpunct | :punctuation(_) }
+
+// It has a letter, runs from one word divider to the next, and has no divider inside it.
+spec fn is_whole_word(span: Span, signs: [Sign]) -> Bool {
+  span.start < span.end <= signs.size
+    and (span.start == 0 or divides(signs[span.start - 1]))
+    and (span.end == signs.size or divides(signs[span.end]))
+    and (every at in span.start..span.end { not divides(signs[at]) })
+    and (any at in span.start..span.end { signs[at].mark is :letter(_) })
+}
+
+spec fn is_listed(at: Int, found: [Span]) -> Bool {
+  any span in found { span.start <= at < span.end }
+}
+
+fn spans(signs: [Sign]) -> List<Span> {
+  claim every span in result { is_whole_word(span, signs) }
+
+  // No letter is left out, and none is listed twice.
+  claim every at, sign in signs {
+    if sign.mark is :letter(_) { is_listed(at, result) }
+  }
+
+  claim every index in 1..result.size { result[index - 1].end < result[index].start }
+
+  var found = List<Span>(), start = 0
+  while start < signs.size {
+    invariant 0 <= start <= signs.size + 1
+    invariant start == 0 or start > signs.size or divides(signs[start - 1])
+    invariant every span in found { is_whole_word(span, signs) and span.end < start }
+    invariant every at, sign in signs {
+      if at < start and sign.mark is :letter(_) { is_listed(at, found) }
+    }
+
+    invariant every index in 1..found.size { found[index - 1].end < found[index].start }
+
+    var end = start, has_letter = false
+    while end < signs.size and not signs[end].mark.divides_words() {
+      invariant start <= end <= signs.size
+      invariant every at in start..end { not divides(signs[at]) }
+      invariant has_letter == any at in start..end { signs[at].mark is :letter(_) }
+
+      if signs[end].mark is :letter(_) { has_letter = true }
+      end += 1
+    }
+
+    if has_letter { found.push(Span { start, end }) }
+    start = end + 1
+  }
+
+  found
+}
+
+fn describe(signs: [Sign]) -> Word {
+  // A word that has a restored or dotted letter, or a gap, is never called intact.
+  claim if result.grade is :intact {
+    every sign in signs {
+      sign.in_round or match sign.mark {
+        :letter(letter) => not sign.in_square and not letter.is_dotted
+        :gap(extent) => extent is :exactly(0)
+        else => true
+      }
+    }
+  }
+
+  tally = Tally.of(signs)
+  core = without_outer_layout(signs)
+  var lines = core.filter_map(sign => sign.line)
+  lines.dedup()
+  Word {
+    form: reading.text(core),
+    edited: as_edited(core),
+    sort_key: sort_key(core),
+    lines,
+    tally,
+    grade: Grade.of(tally),
+  }
+}
+
+// The brackets and line ends at a word's edges may belong to its neighbors, as in "[et ]locus".
+fn without_outer_layout(word: [Sign]) -> [Sign] {
+  first = word.find_where(sign => not is_layout(sign)) else panic("a word has a letter")
+  last = word.find_last_where(sign => not is_layout(sign)) else panic("a word has a letter")
+  word[first..last + 1]
+}
+
+fn is_layout(sign: Sign) -> Bool {
+  sign.mark is :open_square | :close_square | :open_round | :close_round | :hyphen | :line_end
+}
+
+// Brackets that open before the word or close after it are repeated at its edges.
+fn as_edited(core: [Sign]) -> Text {
+  var edited = ""
+  if core[0].in_square { edited.push('[') }
+  if core[0].in_round { edited.push('(') }
+  for sign in core { edited.add(spelling(sign)) }
+  if core[core.size - 1].in_round { edited.push(')') }
+  if core[core.size - 1].in_square { edited.push(']') }
+  edited
+}
+
+fn spelling(sign: Sign) -> Text {
+  match sign.mark {
+    :letter(letter) => letter.as_edited()
+    :gap(extent) if sign.in_square or sign.in_round => extent.notation()
+    :gap(extent) => extent.as_illegible()
+    :open_square => "["
+    :close_square => "]"
+    :open_round => "("
+    :close_round => ")"
+    :apostrophe(mark) => "{mark}"
+    :remark(remark) => remark
+    :blank => "(vac.)"
+    :hyphen => ""
+    :line_end => "|"
+    :space | :interpunct | :punctuation(_) => panic("a word has no divider in it")
+  }
+}
+
+// Ignores case, accents and gaps, so that all the occurrences of a word sort together.
+fn sort_key(word: [Sign]) -> Text {
+  var key = ""
+  for sign in word {
+    if sign.mark is :letter(letter) { key.push_char(unicode.fold_char(letter.base)) }
+  }
+
+  key
+}

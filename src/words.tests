@@ -1,0 +1,50 @@
+import ./edition
+
+fn listed(edited: Str) -> List<Text> {
+  find(edition.parse(edited)).map(word => "{word.form} {word.edited} {word.lines}")
+}
+
+fn graded(edited: Str) -> Text {
+  [word] = find(edition.parse(edited)) else panic("expected one word")
+  "{word.tally.surviving}/{word.tally.width.figure()} {word.grade.name}"
+}
+
+test "a word that brackets divide is listed whole" {
+  expect listed("[Imp(erator) Caes]ar [et ]l[o]cus[ mimi]") == [
+    "Imperator [Imp(erator)] [1]",
+    "Caesar [Caes]ar [1]",
+    "et [et] [1]",
+    "locus l[o]cus [1]",
+    "mimi [mimi] [1]",
+  ]
+}
+
+test "a word that line ends divide is listed whole" {
+  expect listed("in\nth[e-\nat]-\nro\nest")
+    == ["in in [1]", "theatro th[e|at]|ro [2, 3, 4]", "est est [5]"]
+  expect listed("the-\n------") == ["the[---] the|[---] [1]"]
+}
+
+test "punctuation divides words, and a gap or a remark by itself isn't one" {
+  expect listed("[---] D·M, [...] (?) vacat ἐπ’ [a?]")
+    == ["D D [1]", "M M [1]", "ἐπ’ ἐπ’ [1]", "a [a?] [1]"]
+  expect listed("") == []
+}
+
+test "each occurrence is graded by what survives of the letters that were cut" {
+  expect graded("locus") == "5/5 intact"
+  expect graded("loc(us)") == "3/3 intact"
+  expect graded("lo\u{323}cus") == "5/5 dotted"
+  expect graded(each("[lo]cus", "lo[..]s", "lo++s", "[l\u{323}o]c\u{323}us")) == "3/5 mostly"
+  expect graded("[mi]mi") == "2/4 partly"
+  expect graded("[Au]g(ustorum)") == "1/3 partly"
+  expect graded("[locus]") == "0/5 supplied"
+  expect graded("(centurio)") == "0/0 supplied"
+}
+
+test "a word that touches an uncounted gap is a fragment" {
+  expect graded(each("loc[---]", "[---]loc", "l[---]oc", "loc-\n[---]")) == "3/? fragment"
+  expect graded("loc[c.2]") == "3/c.5 fragment"
+  expect graded("[loc---]") == "0/? supplied"
+  expect graded("[--- lo]cus [---]") == "3/5 mostly"
+}
