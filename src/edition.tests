@@ -1,5 +1,7 @@
+import ./helpers
+
 fn fault(text: Str) -> Text {
-  _ = parse(text) catch e {
+  _ = helpers.parse(text) catch e {
     return "{e.place.row}:{e.place.column}: {e.reason.message()}"
   }
 
@@ -30,4 +32,18 @@ test "marks outside the core set are refused" {
 test "the last line can't end with a hyphen" {
   expect fault("in\n[the-]\n\n")
     == "2:5: no line follows this hyphen; if the rest is lost, add a line of [---]"
+}
+
+test "a heading starts an inscription, and the file names one that has none" {
+  found = read("seats", "a\n\n # Seat [1] \nb\nc\n#\nd\n# Empty\n")
+  expect found.inscriptions.map(inscription => inscription.title)
+    == ["seats", "Seat [1]", "seats", "Empty"]
+  expect read("seats", "\n# Seat\na").inscriptions.size == 1
+  expect read("seats", " \n") == Edition {}
+}
+
+test "a bracket or a hyphen doesn't reach into the next inscription" {
+  found = read("seats", "# A\n[a\n# B\nb]\n# C\nc-\n# D\nd")
+  expect found.problems.map(problem => (problem.place.row, problem.reason))
+    == [(2, :never_closed('[')), (4, :never_opened(']')), (6, :dangling_hyphen)]
 }

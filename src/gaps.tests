@@ -1,7 +1,7 @@
-import ./edition
+import ./helpers
 import ./reading
 
-fn read(edited: Str) -> Text { reading.text(edition.parse(edited)) }
+fn read(edited: Str) -> Text { reading.text(helpers.parse(edited)) }
 
 test "dots count lost letters" {
   expect read(each("a[...]b", "a[. . .]b", "a[ . . . ]b", "a[..3..]b", "a[+++]b")) == "a[...]b"

@@ -1,46 +1,95 @@
 // These tests run the real main on a simulated machine.
-import server/scenarios { CommandResult, run_command, write_file }
+import server/scenarios { CommandResult, run_command, start_command, write_file }
 
-const seat_report = """
-  Stone
-  line  survive  width  letters
-     1        5      7  LOC[..]MI
-
-  Reading
-  locus mimi
-
-  Words
-  word   edited   survive  grade   line
-  locus  loc(us)      3/3  intact  1
-  mimi   [mi]mi       2/4  partly  1
-
-  """
+const seat = "loc(us) [mi]mi\n"
+const greek = "# Row 5\nτόπος [μί-\nμ]ων\n# Row 6\n[---]ς Τόπ\u{323}ος\n"
 
 fn with_tool(scene: fn()) {
-  scenarios.run(main, autostart: false, files: [("seat", "loc(us) [mi]mi\n")], scene)
+  scenarios.run(main, autostart: false, files: [("seat", seat), ("greek", greek)], scene)
 }
 
-test "reads a file or standard input" with scenarios {
+fn printed(lines: Str) -> CommandResult { CommandResult { stdout: "{lines}\n" } }
+
+test "prints the stone, the reading and the words" with scenarios {
+  expected = """
+    # seat
+
+    line  survive  width  stone
+       1        5      7  LOC[..]MI
+
+    locus mimi
+
+    # Word list
+
+    word   edited   survive  grade   line  inscription
+    locus  loc(us)      3/3  intact     1  seat
+    mimi   [mi]mi       2/4  partly     1  seat
+    """
+
+  with_tool(() => { expect run_command("seat") == printed(expected) })
+}
+
+test "one word list covers every file, in alphabetical order" with scenarios {
+  expected = """
+    word    edited    survive  grade     line  inscription
+    locus   loc(us)       3/3  intact       1  seat
+    mimi    [mi]mi        2/4  partly       1  seat
+    μίμων   [μί|μ]ων      2/5  partly     1-2  Row 5
+    [---]ς  [---]ς        1/?  fragment     1  Row 6
+    τόπος   τόπος         5/5  intact       1  Row 5
+    Τόπος   Τόπ\u{323}ος         5/5  dotted       1  Row 6
+    """
+
   with_tool(() => {
-    expect run_command("seat") == CommandResult { stdout: seat_report }
-    expect run_command("", input: "\u{feff}loc(us) [mi]mi") == CommandResult { stdout: seat_report }
-    expect run_command("--help").stdout.contains("usage")
+    expect run_command("--only words greek seat") == printed(expected)
   })
 }
 
-test "a fault in the text exits with 1, and says where it is" with scenarios {
+test "prints only the stone or the reading, and reads standard input" with scenarios {
   with_tool(() => {
-    expect run_command("", input: "locus\nmi[mi")
-      == CommandResult { exit_code: 1, stderr: "leiden: stdin:2:3: this '[' is never closed\n" }
+    expect run_command("--only reading greek")
+      == printed("# Row 5\n\nτόπος μίμων\n\n# Row 6\n\n[---]ς Τόπος")
+    expect run_command("--only stone", input: "\u{feff}{seat}")
+      == printed("# stdin\n\nline  survive  width  stone\n   1        5      7  LOC[..]MI")
+    expect run_command("--only reading", input: "") == CommandResult {}
   })
 }
 
-test "input that can't be read exits with 2" with scenarios {
+test "a title can't send commands to the terminal" with scenarios {
   with_tool(() => {
-    expect run_command("x")
+    expect not run_command("", input: "# a\u{1b}[2J\nb").stdout.has(0x1b)
+  })
+}
+
+test "faults in the text exit with 1, and say where they are" with scenarios {
+  stderr = """
+    leiden: bad:2:3: this '[' is never closed
+    leiden: bad:4:2: this ')' closes nothing
+
+    """
+
+  with_tool(() => {
+    write_file("bad", "locus\nmi[mi\n# Next\na)")
+    expect run_command("seat bad") == CommandResult { exit_code: 1, stderr }
+  })
+}
+
+test "input that can't be read, or a wrong option, exits with 2" with scenarios {
+  with_tool(() => {
+    expect run_command("seat x")
       == CommandResult { exit_code: 2, stderr: "leiden: \"x\": no such file or folder\n" }
     write_file("latin1", [u8(0xe9), 'a'])
     expect run_command("latin1")
       == CommandResult { exit_code: 2, stderr: "leiden: latin1: this isn't UTF-8 text\n" }
+    expect run_command("--only letters seat").exit_code == 2
+    expect run_command("--help").stdout.contains("usage")
+  })
+}
+
+test "a reader that goes away ends the tool with 141" with scenarios {
+  with_tool(() => {
+    process = start_command("seat")
+    process.close_output()
+    expect process.wait_for_exit(1m) == 141
   })
 }

@@ -1,6 +1,6 @@
-import ./edition
+import ./helpers
 
-fn read(edited: Str) -> Text { text(edition.parse(edited)) }
+fn read(edited: Str) -> Text { text(helpers.parse(edited)) }
 
 test "brackets and dots are smoothed away" {
   expect read("[Imp(erator) Caes]ar Aug(ustus)") == "Imperator Caesar Augustus"

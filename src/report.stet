@@ -1,17 +1,34 @@
 // Lays out what the command prints.
+import printf
 import unicode
-import ./brackets { Sign }
+import ./edition { Inscription }
 import ./reading
 import ./stone
 import ./words { Word }
 
-pub fn of(signs: [Sign]) -> Text {
-  "Stone\n{stone_table(signs)}\nReading\n{reading.text(signs)}\n\nWords\n{word_table(words.find(signs))}"
+pub type Part = stone | reading | words
+
+data Occurrence { word: Word, title: Str }
+
+// Prints every part, or `only` one. The word list covers all of the inscriptions.
+pub fn of(inscriptions: [Inscription], only: Part?) -> Text {
+  var blocks = List<Text>()
+  if only != :words {
+    for inscription in inscriptions {
+      blocks.push("# {printf.replace_control_chars(inscription.title)}\n")
+      if only != :reading { blocks.push(stone_table(inscription)) }
+      if only != :stone { blocks.push("{reading.text(inscription.signs)}\n") }
+    }
+  }
+
+  if only is none { blocks.push("# Word list\n") }
+  if only is none | some(:words) { blocks.push(word_table(inscriptions)) }
+  blocks.join("\n")
 }
 
-fn stone_table(signs: [Sign]) -> Text {
-  var rows: List<List<Text>> = [["line", "survive", "width", "letters"]]
-  for line in stone.lines(signs) {
+fn stone_table(inscription: Inscription) -> Text {
+  var rows: List<List<Text>> = [["line", "survive", "width", "stone"]]
+  for line in stone.lines(inscription.signs) {
     number: Text = line.number.map(known => "{known}") else ""
     rows.push([number, "{line.tally.surviving}", line.tally.width.figure(), line.picture])
   }
@@ -19,16 +36,24 @@ fn stone_table(signs: [Sign]) -> Text {
   unicode.format_table(rows, [:right, :right, :right])
 }
 
-// The sort is stable, so the occurrences of a word stay in the order of the text.
-fn word_table(take found: List<Word>) -> Text {
-  found.sort_by(word => word.sort_key[..])
-  var rows: List<List<Text>> = [["word", "edited", "survive", "grade", "line"]]
-  for word in found {
-    survive = "{word.tally.surviving}/{word.tally.width.figure()}"
-    rows.push([word.form, word.edited, survive, word.grade.name, line_range(word.lines)])
+fn word_table(inscriptions: [Inscription]) -> Text {
+  var occurrences = List<Occurrence>()
+  for inscription in inscriptions {
+    for word in take words.find(inscription.signs) {
+      occurrences.push(Occurrence { word, title: inscription.title })
+    }
   }
 
-  unicode.format_table(rows, [:left, :left, :right])
+  // The sort is stable, so the occurrences of a word stay in the order of the input.
+  occurrences.sort_by(occurrence => occurrence.word.sort_key[..])
+  var rows: List<List<Text>> = [["word", "edited", "survive", "grade", "line", "inscription"]]
+  for occurrence in occurrences { rows.push(word_row(occurrence.word, occurrence.title)) }
+  unicode.format_table(rows, [:left, :left, :right, :left, :right])
+}
+
+fn word_row(word: Word, title: Str) -> List<Text> {
+  survive = "{word.tally.surviving}/{word.tally.width.figure()}"
+  [word.form, word.edited, survive, word.grade.name, line_range(word.lines), title]
 }
 
 fn line_range(lines: [Int]) -> Text {

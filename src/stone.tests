@@ -1,8 +1,8 @@
-import ./edition
+import ./helpers
 
 // Each line as its number, its picture, and its surviving letters out of its width.
 fn shown(edited: Str) -> List<Text> {
-  lines(edition.parse(edited)).map(line => {
+  lines(helpers.parse(edited)).map(line => {
     number: Text = line.number.map(known => "{known}") else "-"
     "{number} {line.picture} {line.tally.surviving}/{line.tally.width.figure()}"
   })

@@ -1,11 +1,11 @@
-import ./edition
+import ./helpers
 
 fn listed(edited: Str) -> List<Text> {
-  find(edition.parse(edited)).map(word => "{word.form} {word.edited} {word.lines}")
+  find(helpers.parse(edited)).map(word => "{word.form} {word.edited} {word.lines}")
 }
 
 fn graded(edited: Str) -> Text {
-  [word] = find(edition.parse(edited)) else panic("expected one word")
+  [word] = find(helpers.parse(edited)) else panic("expected one word")
   "{word.tally.surviving}/{word.tally.width.figure()} {word.grade.name}"
 }
 
