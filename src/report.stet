@@ -1,6 +1,6 @@
 // Lays out what the command prints.
 import printf
-import unicode
+import ./columns
 import ./edition { Inscription }
 import ./reading
 import ./stone
@@ -33,7 +33,7 @@ fn stone_table(inscription: Inscription) -> Text {
     rows.push([number, "{line.tally.surviving}", line.tally.width.figure(), line.picture])
   }
 
-  unicode.format_table(rows, [:right, :right, :right])
+  columns.format(rows, [:right, :right, :right])
 }
 
 fn word_table(inscriptions: [Inscription]) -> Text {
@@ -48,12 +48,19 @@ fn word_table(inscriptions: [Inscription]) -> Text {
   occurrences.sort_by(occurrence => occurrence.word.sort_key[..])
   var rows: List<List<Text>> = [["word", "edited", "survive", "grade", "line", "inscription"]]
   for occurrence in occurrences { rows.push(word_row(occurrence.word, occurrence.title)) }
-  unicode.format_table(rows, [:left, :left, :right, :left, :right])
+  columns.format(rows, [:left, :left, :right, :left, :right])
 }
 
 fn word_row(word: Word, title: Str) -> List<Text> {
   survive = "{word.tally.surviving}/{word.tally.width.figure()}"
-  [word.form, word.edited, survive, word.grade.name, line_range(word.lines), title]
+  [
+    word.form,
+    word.edited,
+    survive,
+    word.grade.name,
+    line_range(word.lines),
+    printf.replace_control_chars(title),
+  ]
 }
 
 fn line_range(lines: [Int]) -> Text {

@@ -1,0 +1,26 @@
+#!/bin/sh
+# Runs a corpus of 20,000 inscriptions through the built program, and then a few extreme shapes.
+set -eu
+
+repeat() { awk -v count="$1" -v text="$2" 'BEGIN { while (count-- > 0) printf "%s", text }'; }
+
+expect_equal() {
+  [ "$2" = "$3" ] || { echo "$1: expected '$3', but got '$2'"; exit 1; }
+}
+
+repeat 20000 '# Seat\n[L(ucio) Aur]elio panto-\n[mimo] τόπος [---]\n' > corpus
+"$PROGRAM" corpus > out
+expect_equal corpus "$(grep -c '^pantomimo  *panto|\[mimo\]  *5/9  *mostly  *1-2  Seat$' out)" 20000
+
+repeat 100000 'lo[cus] m(imi) ' > one_line
+"$PROGRAM" --only stone one_line > out
+expect_equal 'one long line' "$(awk 'NR == 4 { print $2, $3 }' out)" '300000 600000'
+
+{ printf '['; repeat 100000 'a-\n'; printf ']b'; } > one_word
+"$PROGRAM" --only words one_word > out
+expect_equal 'one long word' "$(awk 'NR == 2 { print $3, $5 }' out)" '1/100001 1-100001'
+
+# The other rows mustn't be padded to the length of the long word.
+{ repeat 20000 a; repeat 20000 ' b'; } > uneven
+"$PROGRAM" --only words uneven > out
+[ "$(wc -c < out)" -lt 2000000 ] || { echo 'uneven words: the list is too large'; exit 1; }
