@@ -48,6 +48,7 @@ test "a gap outside square brackets" {
 }
 
 test "a full stop isn't a lost letter" {
+  expect read("[fec.], [f(ec.)] fec.; et") == "fec., fec. fec.; et"
   expect read("fecit. [fecit.] f(ecit). [fecit. Et] [---].")
     == "fecit. fecit. fecit. fecit. Et [---]."
 }

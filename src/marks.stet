@@ -140,7 +140,8 @@ fn next_mark(chars: [Char], at: Size) -> (Mark, Int) {
 fn ends_clause(chars: [Char], at: Size) -> Bool {
   previous = chars.get(at - 1) else return false
   if not letters.can_end_word(previous) { return false }
-  after = if chars.get(at + 1) is some(']' | ')' | ',') { at + 2 } else { at + 1 }
+  var after = at + 1
+  while chars.get(after) is some(']' | ')' | ',' | ';' | ':') { after += 1 }
   next = skip_spaces(chars, after)
   next == chars.size or (next > after and chars[next] != '.')
 }
