@@ -8,6 +8,12 @@
   Some publishers mean any length by it, and their texts need `[---]` in its place.
 - **Is `ab[---]cd` one word, or the ends of two?** The editor's spacing decides, so it's listed as
   one fragment, with no length.
+- **When is a dot a full stop?** When it comes straight after a word, and a space or the line's end
+  follows, with at most closing brackets and punctuation between. Any other dot stands for a letter.
+  So `[fecit.]` is a whole word, and a lost last letter has to be written as `[feci][.]`. `D.M.S` has
+  two unreadable letters in it, and interpuncts have to be written as `D·M·S`.
+- **Is a blank (`vacat`) a gap?** No. A width counts letters, so a blank is shown on the stone, but
+  adds nothing and doesn't make the width unknown.
 
 ## Rules that must always hold
 
@@ -19,3 +25,28 @@
 5. A word's grade never makes it look better preserved than it is.
 6. A text whose brackets don't pair up, or that has a mark which the program doesn't know, is
    refused with the place of the fault. It's never guessed at.
+
+## Other rules that a user would notice
+
+- If any inscription is refused, nothing is printed but the faults, one for each such inscription.
+- A bare number such as `[3]` is refused, since some databases mean a gap of unknown length by it.
+  So is a range such as `[c.5-7]`, and a length of 0 or above 4,294,967,295.
+- An estimate with dashes on one side only, as in `[c.5 ---]`, is a gap of unknown length, and so are
+  dots mixed with dashes or a `?`.
+- A run of more than 80 lost or unreadable letters is printed as a number between dots.
+- A space between a gap and its bracket divides words, as in `[--- ]locus`, unless there's one on
+  both sides, as in `[ --- ]`.
+- A hyphen on an inscription's last line is refused, and so is one in the middle of a line.
+- A dot under a restored or expanded letter doesn't make it survive. Any dot below is taken as the
+  editor's, even in a transliteration such as `ḥ`.
+- The stone is shown in capitals, with no accents, iota subscripts, spaces, apostrophes or
+  punctuation, and with V for u and I for j.
+- A raised dot straight after a word and before a space is the Greek colon, and so the editor's. Any
+  other is an interpunct.
+- `vacat`, `vac.` and `vac` are blanks only in small letters, and as whole words or in parentheses.
+  Write `VACAT` if the stone has that word. `(sic)` is an expansion if a letter follows it.
+- The reading text is one paragraph. It keeps gaps and punctuation, and leaves out blanks and remarks.
+- Lines are numbered from 1 in each inscription. Blank rows and rows of bare dashes aren't counted.
+- An inscription with no title takes its file's name, or `stdin`.
+- The word list is sorted by its letters' Unicode order, ignoring case, accents and gaps, so Latin
+  comes before Greek. Ties stay in the order of the input. A gap with no letter isn't a word.
