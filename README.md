@@ -95,7 +95,7 @@ Brackets may stay open across lines.
 | `vacat`, `vac.`, `(vac.)` | a space left blank | | none |
 | `?`, `!`, `(sic)` | the editor's remarks | | none |
 
-Accents, apostrophes and ordinary punctuation are read too. Any other mark, such as `⟦ ⟧`, `< >`,
+Accents, apostrophes and the punctuation `. , ; :` are read too. Any other mark, such as `⟦ ⟧`, `< >`,
 `{ }`, `/` or an underline, is refused with its row and column.
 
 ## What's proved, and what's tested
