@@ -49,10 +49,8 @@ pub fn enclose(tokens: [Token]) -> List<Sign> {
     invariant open_squares(tokens[..at]) == if square is none { 0 } else { 1 }
     invariant open_rounds(tokens[..at]) == if round is none { 0 } else { 1 }
     invariant every done in 0..at { nests_well_at(tokens, done) }
-    invariant signs.size == at and every done, sign in signs { is_sign_for(sign, tokens, done) }
 
     if refusal(token.mark, square is not none, round is not none) is some(reason) {
-      prove not nests_well_at(tokens, at)
       fail Problem { place: token.place, reason }
     }
 

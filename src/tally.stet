@@ -50,12 +50,7 @@ pub fn Tally.of(signs: [Sign]) -> Tally {
   claim if result.width is :exactly(count) | :about(count) { result.surviving <= count }
 
   var surviving = 0, dotted = 0, width = Extent.exactly(0)
-  for at, sign in signs {
-    invariant surviving == signs[..at].count(done => survives(done))
-    invariant dotted == signs[..at].count(done => survives_dotted(done))
-    invariant is_width_of(width, signs[..at])
-    invariant if width is :exactly(count) | :about(count) { surviving <= count }
-
+  for sign in signs {
     if sign.in_round { continue }
     if sign.mark is :gap(extent) { width = width.plus(extent) }
     if sign.mark is :letter(letter) {

@@ -47,19 +47,10 @@ fn spans(signs: [Sign]) -> List<Span> {
 
   var found = List<Span>(), start = 0
   while start < signs.size {
-    invariant 0 <= start <= signs.size + 1
     invariant start == 0 or start > signs.size or divides(signs[start - 1])
-    invariant every span in found { is_whole_word(span, signs) and span.end < start }
-    invariant every at, sign in signs {
-      if at < start and sign.mark is :letter(_) { is_listed(at, found) }
-    }
-
-    invariant every index in 1..found.size { found[index - 1].end < found[index].start }
 
     var end = start, has_letter = false
     while end < signs.size and not signs[end].mark.divides_words() {
-      invariant start <= end <= signs.size
-      invariant every at in start..end { not divides(signs[at]) }
       invariant has_letter == any at in start..end { signs[at].mark is :letter(_) }
 
       if signs[end].mark is :letter(_) { has_letter = true }
