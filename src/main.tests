@@ -55,6 +55,118 @@ test "prints only the stone or the reading, and reads standard input" with scena
   })
 }
 
+test "square brackets with only blank space in them are a gap of unknown length" with scenarios {
+  expected = """
+    # Seat
+
+    line  survive  width  stone
+       1        8      ?  ΤΟΠΟΣΘΕΑ[---]
+       2        7      ?  [---]ΩΝΜΙΜΩΝ
+
+    τόπος θεα[---] [---]ων μίμων
+
+    # Word list
+
+    word      edited    survive  grade     line  inscription
+    θεα[---]  θεα[---]      3/?  fragment     1  Seat
+    μίμων     μίμων         5/5  intact       2  Seat
+    τόπος     τόπος         5/5  intact       1  Seat
+    [---]ων   [---]ων       2/?  fragment     2  Seat
+    """
+
+  input = "# Seat\nτόπος θεα[      ]\n[      ]ων μίμων\n"
+  with_tool(() => { expect run_command("", input: input) == printed(expected) })
+}
+
+test "so are empty brackets and queried ones, and their spaces don't divide words" with scenarios {
+  expected = """
+    word        edited      survive  grade     line  inscription
+    [---]ae     [---]ae         2/?  fragment     1  stdin
+    loc[---]us  loc[---]us      5/?  fragment     1  stdin
+    loc[---]us  loc[---]us      5/?  fragment     1  stdin
+    mi[---]     mi[---]         2/?  fragment     1  stdin
+    """
+
+  input = "loc[]us loc[ ]us mi[?] [ ? ]ae\n"
+  with_tool(() => {
+    expect run_command("--only words", input: input) == printed(expected)
+  })
+}
+
+test "a pair of brackets with only a line end in it is a gap on both lines" with scenarios {
+  expected = """
+    # stdin
+
+    line  survive  width  stone
+       1        7      ?  LOCVSMI[---]
+       2        4      ?  [---]ORVM
+
+    locus mi[---] [---]orum
+
+    # Word list
+
+    word       edited     survive  grade     line  inscription
+    locus      locus          5/5  intact       1  stdin
+    mi[---]    mi[---]        2/?  fragment     1  stdin
+    [---]orum  [---]orum      4/?  fragment     2  stdin
+    """
+
+  input = "locus mi[\n]orum\n"
+  with_tool(() => { expect run_command("", input: input) == printed(expected) })
+}
+
+test "each line's share of a pair of brackets is taken by itself" with scenarios {
+  expected = """
+    # stdin
+
+    line  survive  width  stone
+       1        9      ?  LOCVS[---]MIMI
+       2        0      ?  [---]
+       3        5      ?  LOCVS[---]
+       4        2      6  [....]ET
+       5        3      8  SCA[.....]
+       6        2      ?  [---]AE
+    """
+
+  input = "locus [ ] mimi\n[ ]\nlocus [\nmimi] et\nsca[enici\n]ae\n"
+  with_tool(() => {
+    expect run_command("--only stone", input: input) == printed(expected)
+  })
+}
+
+test "brackets that hold anything else, or stay open after a hyphen, are no gap" with scenarios {
+  expected = """
+    # stdin
+
+    line  survive  width  stone
+       1        0      3  [...]
+       2        9     15  ATRO[......]LOCVS
+       3        2      2  DM
+
+    theatro mimi et locus D M
+
+    # Word list
+
+    word     edited      survive  grade     line  inscription
+    D        D               1/1  intact       3  stdin
+    et       [et]            0/2  supplied     2  stdin
+    locus    locus           5/5  intact       2  stdin
+    M        M               1/1  intact       3  stdin
+    mimi     [mimi?]         0/4  supplied     2  stdin
+    theatro  [the|]atro      4/7  mostly     1-2  stdin
+    """
+
+  input = "[the-\n]atro [mimi?] [et ]locus\nD[·]M [vacat]\n"
+  with_tool(() => { expect run_command("", input: input) == printed(expected) })
+}
+
+test "a blank bracket that's never closed is refused at its own column" with scenarios {
+  stderr = "leiden: stdin:1:12: this '[' is never closed\n"
+  with_tool(() => {
+    expect run_command("", input: "loc[ ]us mi[\n") == CommandResult { exit_code: 1, stderr }
+  })
+}
+
 test "a title can't send commands to the terminal" with scenarios {
   with_tool(() => {
     expect not run_command("", input: "# a\u{1b}[2J\nb").stdout.has(0x1b)
