@@ -1,6 +1,7 @@
 // Builds an inscription piece by piece, writes it out as an editor would, and compares the whole
 // report with one that's worked out from the pieces.
 import tasks
+import unicode
 import ./edition
 
 table Glyph | edited: Str | carved: Str | sorted: Str {
@@ -12,8 +13,18 @@ table Glyph | edited: Str | carved: Str | sorted: Str {
 type Kind = clear | dotted | restored | expanded | restored_expansion | lost | estimated | unknown
 type Boundary = joined | spaced | hyphenated | new_line
 
+// What an editor may put between square brackets for a gap of unknown length.
+table Filler | written: Str {
+  dashes     | "---"
+  nothing    | ""
+  spaces     | "   "
+  odd_spaces | "\t\u{a0}"
+  query      | "?"
+  queries    | " ? ?? "
+}
+
 // If `closes` is false, the piece's brackets stay open for the next one, where they can.
-data Piece { kind: Kind, glyph: Glyph, after: Boundary, closes: Bool }
+data Piece { kind: Kind, glyph: Glyph, filler: Filler, after: Boundary, closes: Bool }
 
 fn Piece.is_gap(self) -> Bool { @kind is :lost | :estimated | :unknown }
 fn Piece.survives(self) -> Bool { @kind is :clear | :dotted }
@@ -28,9 +39,12 @@ fn Piece.written(self) -> (Text, Text, Text) {
     :restored_expansion => ("[(", @glyph.edited, ")]")
     :lost => ("[", "..", "]")
     :estimated => ("[", "c.3", "]")
-    :unknown => ("[", "---", "]")
+    :unknown => ("[", @filler.written, "]")
   }
 }
+
+// The report writes every gap of unknown length with dashes.
+fn Piece.as_printed(self) -> Piece { Piece { ..self, filler: :dashes } }
 
 fn write_edition(pieces: [Piece]) -> Text {
   var text = "", is_open = false
@@ -131,7 +145,8 @@ test "the report matches a simple model" (pieces: Pieces) {
 
   expect body(of(found.inscriptions, :stone), 3) == lines
 
-  groups = split_after(pieces, after => after is :spaced | :new_line)
+  printed = pieces.map(piece => piece.as_printed())
+  groups = split_after(printed, after => after is :spaced | :new_line)
   expect body(of(found.inscriptions, :reading), 2)
     == [groups.map(group => expected_form(group)).join(" ")]
 
@@ -149,6 +164,65 @@ test "the report matches a simple model" (pieces: Pieces) {
 
   rows.sort_by(row => row.0[..])
   expect body(of(found.inscriptions, :words), 1) == rows.map(row => row.1)
+}
+
+// One line's share of a pair of square brackets.
+type Share = unknown(Filler) | restored(Restoration) | hyphenated
+
+table Restoration | written: Str {
+  letters         | "et"
+  doubted         | "? et?"
+  spaced          | " et "
+  dots            | ".."
+  interpunct      | "·"
+  vacat           | "vacat"
+}
+
+// What stands between one pair of square brackets and the next.
+table Outside | written: Str {
+  nothing     | ""
+  letter      | "a"
+  space       | " "
+  full_stop   | "a. "
+  expansion   | "(a)"
+  vacat       | " vacat"
+  line_end    | "\n"
+  hyphen      | "a-\n"
+  queried_row | "\n?\n"
+}
+
+type Shares = List<Share> where 1 <= it.size <= 4
+data Pair { before: Outside, shares: Shares }
+
+// With `has_dashes`, each gap of unknown length is written as --- in place of its filler.
+fn write_pair(pair: Pair, has_dashes: Bool) -> Text {
+  var rows = List<Text>(), follows_hyphen = false
+  for at, share in pair.shares {
+    is_last = at == pair.shares.size - 1
+    row: Text = match share {
+      :unknown(filler) => filler.written
+      :restored(restoration) => restoration.written
+      :hyphenated => if is_last { "e" } else { "e-" }
+    }
+
+    // A blank row isn't a line of the stone, so it has no share.
+    is_line = at == 0 or is_last or not unicode.trim(row).is_empty()
+    is_gap = share is :unknown(_) and is_line and not follows_hyphen
+    rows.push(if is_gap and has_dashes { "---" } else { row })
+    if is_line { follows_hyphen = share is :hyphenated }
+  }
+
+  "{pair.before.written}[{rows.join("\n")}]"
+}
+
+fn report_on(pairs: [Pair], has_dashes: Bool) -> Text {
+  found = edition.read("test", pairs.map(pair => write_pair(pair, has_dashes)).join(""))
+  expect found.problems == []
+  of(found.inscriptions, none)
+}
+
+test "how a gap is written changes nothing, in brackets that span any lines" (pairs: List<Pair>) {
+  expect report_on(pairs, has_dashes: false) == report_on(pairs, has_dashes: true)
 }
 
 const scraps: List<Text> = [
