@@ -14,6 +14,11 @@
   two unreadable letters in it, and interpuncts have to be written as `D·M·S`.
 - **Is a blank (`vacat`) a gap?** No. A width counts letters, so a blank is shown on the stone, but
   adds nothing and doesn't make the width unknown.
+- **Is a row of only `?`, inside square brackets, one lost line?** It's read as if it were `---`, so
+  it's an unknown number of lines, and isn't numbered. A blank row there is skipped, as anywhere.
+- **How far does a hyphen keep an open bracket from being a gap?** For the next line's share alone,
+  even if that has a `?`. So `[the-` and then `?]atro` is `theatro`, and with `? ]atro` the space
+  divides it, as in `[the? ]atro`.
 
 ## Rules that must always hold
 
@@ -21,8 +26,10 @@
    lines its brackets span.
 2. An expanded abbreviation adds no width to the stone's line.
 3. A word that brackets or a line end divide is listed whole, and each occurrence is listed once.
-4. A gap of unknown length never acquires a number, and nor does the line or the word that it's in.
-5. A word's grade never makes it look better preserved than it is.
+4. A gap of unknown length never acquires a number, and nor does the line or the word that it's in,
+   however the gap is written.
+5. A word's grade never makes it look better preserved than it is. One that touches a gap of unknown
+   length is never `intact`.
 6. A text whose brackets don't pair up, or that has a mark which the program doesn't know, is
    refused with the place of the fault. It's never guessed at.
 

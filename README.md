@@ -88,12 +88,18 @@ Brackets may stay open across lines.
 | `[...]`, `[. . .]`, `[..3..]` | three lost letters | no | 3 |
 | `[c.5]`, `[- ca. 5 -]` | about five lost letters | no | c.5 |
 | `[---]`, `[- - -]`, `[-]`, `[…]` | a gap of unknown length | no | ? |
+| `[]`, `[   ]`, `[?]`, `[ ? ]` | a gap of unknown length | no | ? |
+| `mi[` at a line's end, `]orum` at its start | a gap of unknown length on that line | no | ? |
 | `+++`, or dots outside brackets | traces that can't be read | no | 1 each |
 | `------` as a whole row | an unknown number of lost lines | no | ? |
 | `the-`, `[the]-`, `[the-]` at a line's end | a word that goes on in the next line | | |
 | `D·M` | an interpunct | | none |
 | `vacat`, `vac.`, `(vac.)` | a space left blank | | none |
 | `?`, `!`, `(sic)` | the editor's remarks | | none |
+
+Each line's share of a pair of square brackets is taken by itself. If it's empty, or holds only spaces
+and question marks, it's read as `---`, so `loc[ ]us` is the one fragment `loc[---]us`. The exception
+is a bracket that's still open after a hyphen: `[the-` and then `]atro` is the whole word `theatro`.
 
 Accents, apostrophes and the punctuation `. , ; :` are read too. Any other mark, such as `⟦ ⟧`, `< >`,
 `{ }`, `/` or an underline, is refused with its row and column.
@@ -118,7 +124,8 @@ every such text:
   is restored, dotted or lost.
 
 The rest is only tested: splitting the text into those marks (which includes telling a hyphen from a
-gap, and putting a space at a line end that has no hyphen), cutting it into lines, drawing the stone,
-the reading text, and spelling, sorting and printing the word list. The tests have examples, a
-comparison of the whole report with a simple model on generated inscriptions, jumbled input, and a
-corpus of 20,000 inscriptions. Sums and indexes are checked at run time where they aren't proved.
+gap, finding the gap in empty square brackets, and putting a space at a line end that has no hyphen),
+cutting it into lines, drawing the stone, the reading text, and spelling, sorting and printing the
+word list. The tests have examples, a comparison of the whole report with a simple model on generated
+inscriptions, another of empty brackets with `[---]`, jumbled input, and a corpus of 20,000
+inscriptions. Sums and indexes are checked at run time where they aren't proved.

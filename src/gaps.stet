@@ -40,6 +40,15 @@ pub fn scan(chars: [Char], at: Size) -> (Extent, Int)? {
   (measure(chars[at..end]), end)
 }
 
+// A line's share of a pair of square brackets is a gap of unknown length if it holds nothing but
+// spaces and question marks. Returns where the share that begins at `start` ends, if it's like
+// that.
+pub fn empty_share_end(chars: [Char], start: Size) -> Size? {
+  var end = start
+  while end < chars.size and (is_space(chars[end]) or chars[end] == '?') { end += 1 }
+  if end == chars.size or chars[end] == ']' { end } else { none }
+}
+
 // A single dash is a gap in [-] or [- locus], but anywhere else it may be a hyphen.
 fn touches_bracket(chars: [Char], at: Size) -> Bool {
   chars.get(at - 1) is some('[' | '(') or chars.get(at + 1) is some(']' | ')')

@@ -35,6 +35,19 @@ test "a gap of unknown length has no number, however it's written" {
   expect read("a[{written}]b") == "a[---]b"
 }
 
+test "an empty share is no gap on the line after a hyphen, if its bracket was open there" {
+  expect read(each("[the-\n]atro", "[the-\n\n  ]atro", "[the-\n?]atro", "[th(e-)\n]atro"))
+    == "theatro"
+  expect read(each("[the-]\n[]atro", "[the]-\n[ ]atro", "[the-\n][?]atro")) == "the[---]atro"
+  expect read("[the-\natro\n]rum") == "theatro [---]rum"
+  expect read("the[-\n]atro") == "the[---] [---]atro"
+}
+
+test "a question mark on a row of its own is only a gap inside square brackets" {
+  expect read("[a\n?\nb]") == "a [---] b"
+  expect read("[a]\n?\n[b] (?) c()") == "a b c"
+}
+
 test "a gap may share its brackets with letters" {
   expect read("[--- Aug]usti f[ilius ---]") == "[---] Augusti filius [---]"
   expect read("[--- ]locus[ ---]") == "[---] locus [---]"

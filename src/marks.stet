@@ -32,27 +32,49 @@ pub data Row { number: Int, text: Str }
 // Each row that isn't blank is a line of the stone, and ends with `line_end`. That doesn't end a
 // word, so a `space` is put before it unless the row has a hyphen.
 pub fn scan(rows: [Row]) -> List<Token> {
-  var tokens = List<Token>(), line_count = 0
+  var tokens = List<Token>(), line_count = 0, in_square = false
   var last_hyphen: Place? = none
   for row in rows {
     chars = unicode.split_suffix_where(row.text, c => is_space(c)).0.char_list()
     if chars.is_empty() { continue }
 
+    // After a hyphen, an open bracket needn't hold anything more, as in "[the-" and then "]atro".
+    opening_gap_end: Size? = if in_square and last_hyphen is none {
+      gaps.empty_share_end(chars, 0)
+    } else {
+      none
+    }
+
     // A row of bare dashes stands for an unknown number of lost lines, so editors don't number it.
-    is_numbered = not chars.all(c => is_space(c) or gaps.is_dash(c))
+    // An empty share that fills its row is read as such dashes.
+    is_numbered =
+      opening_gap_end != chars.size and not chars.all(c => is_space(c) or gaps.is_dash(c))
     if is_numbered { line_count += 1 }
     line: Int? = if is_numbered { line_count } else { none }
-    last_hyphen = scan_row(edit tokens, chars, row.number, line)
+    last_hyphen = scan_row(edit tokens, chars, row.number, line, opening_gap_end)
+    if chars.last_where(c => c is '[' | ']') is some(bracket) { in_square = bracket == '[' }
   }
 
   if last_hyphen is some(place) { fail Problem { place, reason: :dangling_hyphen } }
   tokens
 }
 
-// Returns the place of the row's hyphen, if it has one.
-fn scan_row(edit tokens: List<Token>, chars: [Char], row: Int, line: Int?) -> Place? {
+// Returns the place of the row's hyphen, if it has one. If the row begins with an empty share of
+// an earlier row's square bracket, `opening_gap_end` is where that ends.
+fn scan_row(
+  edit tokens: List<Token>,
+  chars: [Char],
+  row: Int,
+  line: Int?,
+  opening_gap_end: Size?,
+) -> Place? {
   var hyphen: Place? = none
   var at = skip_spaces(chars, 0)
+  if opening_gap_end is some(gap_end) {
+    tokens.push(Token { mark: :gap(:unknown), place: Place { row, column: 1 }, line })
+    at = gap_end
+  }
+
   while at < chars.size {
     place = Place { row, column: at + 1 }
     (mark, end) = editor_word(tokens, chars[at..]).map(((word, size)) => (word, at + size))
@@ -60,6 +82,10 @@ fn scan_row(edit tokens: List<Token>, chars: [Char], row: Int, line: Int?) -> Pl
     if mark is :hyphen { hyphen = place }
     tokens.push(Token { mark, place, line })
     at = end
+    if mark is :open_square and gaps.empty_share_end(chars, at) is some(gap_end) {
+      tokens.push(Token { mark: :gap(:unknown), place: Place { row, column: at + 1 }, line })
+      at = gap_end
+    }
   }
 
   place = Place { row, column: chars.size + 1 }

@@ -36,6 +36,7 @@ test "a gap gives its line an exact, an estimated or no width" {
 test "a row of bare dashes is an unknown number of lines, so it isn't numbered" {
   expect shown("- - - -\na\n\n[---]\nb\n------")
     == ["- [---] 0/?", "1 A 1/1", "2 [---] 0/?", "3 B 1/1", "- [---] 0/?"]
+  expect shown("[a\n{each("---", "?")}\nb]") == ["1 [.] 0/1", "- [---] 0/?", "2 [.] 0/1"]
 }
 
 test "a hyphen isn't on the stone" {

@@ -20,6 +20,10 @@ expect_equal 'one long line' "$(awk 'NR == 4 { print $2, $3 }' out)" '300000 600
 "$PROGRAM" --only words one_word > out
 expect_equal 'one long word' "$(awk 'NR == 2 { print $3, $5 }' out)" '1/100001 1-100001'
 
+{ printf 'a['; repeat 100000 ' ?'; repeat 100000 '\n?'; printf ']b'; } > one_gap
+"$PROGRAM" --only words one_gap > out
+expect_equal 'one long gap' "$(grep -c ' 1/?  *fragment ' out)" 2
+
 # The other rows mustn't be padded to the length of the long word.
 { repeat 20000 a; repeat 20000 ' b'; } > uneven
 "$PROGRAM" --only words uneven > out
