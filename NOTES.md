@@ -39,7 +39,8 @@
 - A bare number such as `[3]` is refused, since some databases mean a gap of unknown length by it.
   So is a range such as `[c.5-7]`, and a length of 0 or above 4,294,967,295.
 - An estimate with dashes on one side only, as in `[c.5 ---]`, is a gap of unknown length, and so are
-  dots mixed with dashes or a `?`.
+  dots mixed with dashes or a `?`, as in `[?...]`, `[...?]` or `[c.5 c.?]`. A `?` straight after a
+  word, as in `[lo?..]`, is a remark on that word.
 - A run of more than 80 lost or unreadable letters is printed as a number between dots.
 - A space between a gap and its bracket divides words, as in `[--- ]locus`, unless there's one on
   both sides, as in `[ --- ]`.

@@ -59,7 +59,10 @@ fn notation_end(chars: [Char], start: Size) -> Size {
   var end = start, next = start
   while next < chars.size and not is_hyphen(chars, next) {
     c = chars[next]
-    if c is '.' | '…' or is_dash(c) or c.is_digit() or (c == '?' and next > start) {
+    if c is '.' | '…'
+        or is_dash(c)
+        or c.is_digit()
+        or (c == '?' and (next > start or queries_dots(chars, next))) {
       end = next + 1
     } else {
       end = circa_end(chars, next) else break
@@ -70,6 +73,12 @@ fn notation_end(chars: [Char], start: Size) -> Size {
   }
 
   end
+}
+
+// The ? in [?...] is part of the gap, but the one in [lo?..] is a remark on the letters.
+fn queries_dots(chars: [Char], at: Size) -> Bool {
+  chars.get(skip_spaces(chars, at + 1)) == '.'
+    and not (chars.get(at - 1) is some(previous) and letters.can_end_word(previous))
 }
 
 // [. . .] is one gap, but in [... ...] the editor knows where one lost word ends.
@@ -109,8 +118,10 @@ fn measure(written: [Char]) -> Extent {
   if after.any(c => c.is_digit()) { fail Reason.unclear_number }
   count = parse_count(written[first..end])
 
-  // Dashes around an estimate only decorate it. On one side, they're a further gap.
+  // Dashes around an estimate only decorate it. On one side, they're a further gap, and so
+  // is "c.?" or "..?" on either.
   if before.has('c') {
+    if has_queried_dot(before) or has_queried_dot(after) { return :unknown }
     return if is_open_ended(before) == is_open_ended(after) { :about(count) } else { :unknown }
   }
 
@@ -124,6 +135,7 @@ fn measure(written: [Char]) -> Extent {
 
 fn is_dots(written: [Char]) -> Bool { written.all(c => c == '.' or is_space(c)) }
 fn is_open_ended(written: [Char]) -> Bool { written.any(c => is_dash(c) or c == '…') }
+fn has_queried_dot(written: [Char]) -> Bool { written.has('.') and written.has('?') }
 
 fn parse_count(digits: [Char]) -> u32 {
   number = letters.text_of(digits).to_int() else fail Reason.gap_out_of_range

@@ -35,6 +35,16 @@ test "a gap of unknown length has no number, however it's written" {
   expect read("a[{written}]b") == "a[---]b"
 }
 
+test "a question mark among dots takes away their length, on either side of them" {
+  expect read("a[{each("?...", "? ...", " ?. . . ", "...?", ".?.")}]b") == "a[---]b"
+  expect read("[lo?..]s [lo]?..") == "lo[..]s lo++"
+}
+
+test "an estimate gives no number to a gap of unknown length beside it" {
+  expect read("a[{each("c.5 c.?", "ca.? c.5", ".? c.5", "c.5 ..?", "- c.? c.5 -")}]b") == "a[---]b"
+  expect read("a[{each("c.5 ?", "- ca. 5? -")}]b") == "a[c.5]b"
+}
+
 test "an empty share is no gap on the line after a hyphen, if its bracket was open there" {
   expect read(each("[the-\n]atro", "[the-\n\n  ]atro", "[the-\n?]atro", "[th(e-)\n]atro"))
     == "theatro"
