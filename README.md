@@ -116,8 +116,7 @@ every such text:
 - A width is the sum of the letters and gaps outside parentheses, so an expansion adds nothing.
 - A width is unknown just when it includes a gap of unknown length, and is then written as `?`.
   Otherwise it's an estimate just when it includes an estimated gap.
-- A gap that's written with no digits only has a length if it's a row of dots. (Counting `+` signs
-  is only tested.)
+- A gap that's written with no digits only has a length if it's a row of dots or `+` signs.
 - Each letter is in exactly one word, which runs from one space, interpunct or punctuation mark to
   the next. No bracket or line end cuts it short.
 - A word's counts give the grade in the table above, and a word is never `intact` if a letter of it

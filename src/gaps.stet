@@ -17,11 +17,6 @@ pub fn is_hyphen(chars: [Char], at: Size) -> Bool {
 
 // Returns the gap that starts at `at` and where it ends, or none if no gap starts there.
 pub fn scan(chars: [Char], at: Size) -> (Extent, Int)? {
-  if chars[at] == '+' {
-    count = chars[at..].find_where(c => c != '+') else chars.size - at
-    return (:exactly(count), at + count)
-  }
-
   // The spaces in [ --- ] are padding. One by itself, as in [--- ]locus, divides words.
   if at > 0 and chars[at - 1] == '[' and is_space(chars[at]) {
     start = skip_spaces(chars, at)
@@ -54,9 +49,13 @@ fn touches_bracket(chars: [Char], at: Size) -> Bool {
   chars.get(at - 1) is some('[' | '(') or chars.get(at + 1) is some(']' | ')')
 }
 
-// Finds the end of a run of dots, dashes and numbers, which may have spaces between them.
+// Finds the end of a run of + signs, or else of dots, dashes and numbers, which may have spaces
+// between them.
 fn notation_end(chars: [Char], start: Size) -> Size {
   var end = start, next = start
+  while end < chars.size and chars[end] == '+' { end += 1 }
+  if end > start { return end }
+
   while next < chars.size and not is_hyphen(chars, next) {
     c = chars[next]
     if c is '.' | '…'
@@ -98,16 +97,19 @@ fn circa_end(chars: [Char], at: Size) -> Size? {
 }
 
 fn measure(written: [Char]) -> Extent {
-  // With no number from the editor, only a row of dots has a length, and that's one for each dot.
+  // With no number from the editor, only a row of dots or + signs has a length, of one for each.
   claim if not written.any(c => c.is_digit()) {
     succeeds
-      and if written.all(c => c == '.' or is_space(c)) {
+      and if written.all(c => c == '+') {
+        result is :exactly(count) and count == written.size
+      } else if written.all(c => c == '.' or is_space(c)) {
         result is :exactly(count) and count == written.count(c => c == '.')
       } else {
         result is :unknown
       }
   }
 
+  if written.all(c => c == '+') { return :exactly(written.size) }
   first = written.find_where(c => c.is_digit()) else {
     return if is_dots(written) { :exactly(written.count(c => c == '.')) } else { :unknown }
   }

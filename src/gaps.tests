@@ -5,6 +5,7 @@ fn read(edited: Str) -> Text { reading.text(helpers.parse(edited)) }
 
 test "dots count lost letters" {
   expect read(each("a[...]b", "a[. . .]b", "a[ . . . ]b", "a[..3..]b", "a[+++]b")) == "a[...]b"
+  expect read("a[ +++ ]b a[+++ ]b a[ +++]b") == "a[...]b a[...] b a [...]b"
   expect read("a[.] b[.]") == "a[.] b[.]"
   expect read("[lo..s]") == "lo[..]s"
   expect read("a[... ..]b") == "a[...] [..]b"
