@@ -52,6 +52,7 @@
 - A raised dot straight after a word and before a space is the Greek colon, and so the editor's. Any
   other is an interpunct.
 - `vacat`, `vac.` and `vac` are blanks only in small letters, and as whole words or in parentheses.
+  A whole word is what it is anywhere else, so `[et ]vacat` has a blank, and `vac.a` has none.
   Write `VACAT` if the stone has that word. `(sic)` is an expansion if a letter follows it.
 - The reading text is one paragraph. It keeps gaps and punctuation, and leaves out blanks and remarks.
 - Lines are numbered from 1 in each inscription. Blank rows and rows of bare dashes aren't counted.

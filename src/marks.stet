@@ -77,7 +77,7 @@ fn scan_row(
 
   while at < chars.size {
     place = Place { row, column: at + 1 }
-    (mark, end) = editor_word(tokens, chars[at..]).map(((word, size)) => (word, at + size))
+    (mark, end) = editor_word(tokens, chars, at)
       else (next_mark(chars, at) catch reason { fail Problem { place, reason } })
     if mark is :hyphen { hyphen = place }
     tokens.push(Token { mark, place, line })
@@ -95,21 +95,23 @@ fn scan_row(
 }
 
 // Recognizes the words that are the editor's own, whose letters mustn't be counted. Returns the
-// mark, and how many characters it takes.
-fn editor_word(before: [Token], rest: [Char]) -> (Mark, Int)? {
+// mark, and where it ends.
+fn editor_word(before: [Token], chars: [Char], at: Size) -> (Mark, Size)? {
+  rest = chars[at..]
+
   // In the middle of a word, as in mu(sic)us, it's an expansion.
   sic = "(sic)"
   if starts_with(rest, sic) and not (rest.get(sic.size) is some(next) and letters.is_letter(next)) {
-    return (:remark(sic), sic.size)
+    return (:remark(sic), at + sic.size)
   }
 
   for word in ["(vacat)", "(vac.)", "(vac)"] {
-    if starts_with(rest, word) { return (:blank, word.size) }
+    if starts_with(rest, word) { return (:blank, at + word.size) }
   }
 
   for word in ["vacat", "vac.", "vac"] {
-    if starts_with(rest, word) and is_between_words(before, rest[word.size..]) {
-      return (:blank, word.size)
+    if starts_with(rest, word) and is_word_start(before) and is_word_end(chars, at + word.size) {
+      return (:blank, at + word.size)
     }
   }
 
@@ -120,12 +122,26 @@ fn starts_with(chars: [Char], ascii: Str) -> Bool {
   chars.size >= ascii.size and every at in 0..ascii.size { chars[at] == Char(ascii[at]) }
 }
 
-// Brackets and line ends don't divide words, so "[re]vacat" and "vacat(io)" are ordinary ones.
-fn is_between_words(before: [Token], after: [Char]) -> Bool {
-  previous = before.last_where(token => token.mark is not :open_square | :open_round | :line_end)
-  next = after.first_where(c => c is not ']' | ')')
-  (previous?.mark.divides_words() else true)
-    and (next.map(c => is_space(c) or c is ',' | '.' | ';' | ':' | '?') else true)
+// These marks neither divide a word nor add to it. So "[re]vacat" and "vacat(io)" are ordinary
+// words, and the vacat in "[et ]vacat(?)" stands by itself.
+fn Mark.is_transparent(self) -> Bool {
+  self is :open_square | :close_square | :open_round | :close_round | :remark(_) | :line_end
+}
+
+fn is_word_start(before: [Token]) -> Bool {
+  before.last_where(token => not token.mark.is_transparent())?.mark.divides_words() else true
+}
+
+fn is_word_end(chars: [Char], start: Size) -> Bool {
+  var at = start
+  while at < chars.size {
+    (mark, end) = next_mark(chars, at) catch _ { return false }  // scan_row reports the fault
+    if mark is :open_square and gaps.empty_share_end(chars, end) is not none { return false }
+    if not mark.is_transparent() { return mark.divides_words() }
+    at = end
+  }
+
+  true
 }
 
 // Returns the mark that starts at `at`, and where it ends.

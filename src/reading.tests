@@ -56,3 +56,11 @@ test "vacat is only the editor's when it's a whole word in small letters" {
   expect read("[re]vacat vacat(io) vacca pri-\nvacat vacat-\nio VACAT")
     == "revacat vacatio vacca privacat vacatio VACAT"
 }
+
+test "what divides any other word divides vacat, and nothing else does" {
+  blank = each("vacat", "vac.", "vac")
+  expect read(each("[et ]{blank} a", "et {blank}[ a]", "et·{blank}·a", "et ?{blank}(!) a"))
+    == "et a"
+  expect read("vac.a vacat.o [vac?]ca [vacat?]io") == "vac+a vacat+o vacca vacatio"
+  expect read("vacat{each("[]", "[ ]", "[ --- ]", "[---]")}") == "vacat[---]"
+}
