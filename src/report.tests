@@ -6,28 +6,136 @@ import ./edition
 
 table Glyph | edited: Str | carved: Str | sorted: Str {
   a         | "a"         | "A"         | "a"
+  c         | "c"         | "C"         | "c"
   u         | "U"         | "V"         | "u"
   omega     | "ῷ"         | "Ω"         | "ω"
 }
 
-type Kind = clear | dotted | restored | expanded | restored_expansion | lost | estimated | unknown
-type Boundary = joined | spaced | hyphenated | new_line
+type Kind =
+  | clear
+  | dotted
+  | restored
+  | expanded
+  | restored_expansion
+  | traces(Traces)
+  | lost(Counted)
+  | estimated(Estimate)
+  | unknown(Unknown)
 
-// What an editor may put between square brackets for a gap of unknown length.
-table Filler | written: Str {
-  dashes     | "---"
-  nothing    | ""
-  spaces     | "   "
-  odd_spaces | "\t\u{a0}"
-  query      | "?"
-  queries    | " ? ?? "
+// The dots have a + on each side, so that they can't be taken for a neighbor's full stop.
+table Traces  | written: Str | count: Int {
+  one         | "+"          | 1
+  three       | "+++"        | 3
+  dot         | "+.+"        | 3
+  spaced_dots | "+. .+"      | 4
 }
 
-// If `closes` is false, the piece's brackets stay open for the next one, where they can.
-data Piece { kind: Kind, glyph: Glyph, filler: Filler, after: Boundary, closes: Bool }
+table Counted   | written: Str | count: Int {
+  one           | "."          | 1
+  two           | ".."         | 2
+  spaced        | ". . ."      | 3
+  padded        | " ... "      | 3
+  numbered      | "..3.."      | 3
+  pluses        | "++"         | 2
+  padded_pluses | " ++ "       | 2
+  longest_drawn | "..80.."     | 80
+}
 
-fn Piece.is_gap(self) -> Bool { @kind is :lost | :estimated | :unknown }
+table Estimate | written: Str | count: Int {
+  plain        | "c.3"        | 3
+  spaced       | "ca. 12"     | 12
+  padded       | " c.4 "      | 4
+  dashed       | "- ca. 5 -"  | 5
+  close_dashed | "-c.6-"      | 6
+  dotted       | "..c.7.."    | 7
+  queried      | "c.8?"       | 8
+}
+
+// What an editor may put between square brackets for a gap of unknown length.
+table Unknown | written: Str {
+  dashes      | "---"
+  dash        | "-"
+  long_dashes | " — — "
+  ellipsis    | "…"
+  mixed       | "..--.."
+  query_first | "?.."
+  query_last  | "..?"
+  circa       | "ca.?"
+  open_ended  | "c.5 ---"
+  two_gaps    | "c.5 c.?"
+  nothing     | ""
+  spaces      | "   "
+  odd_spaces  | "\t\u{a0}"
+  query       | "?"
+  queries     | " ? ?? "
+}
+
+// What's written straight after a piece, and how the stone and the reading text show it. A doubt
+// goes inside the piece's brackets, and the others go after them.
+table Note   | written: Str | carved: Str | read: Str {
+  nothing    | ""           | ""          | ""
+  doubt      | "?"          | ""          | ""
+  query      | "(?)"        | ""          | ""
+  surprise   | "(!)"        | ""          | ""
+  sic        | "(sic)"      | ""          | ""
+  blank      | "(vac.)"     | "(vac.)"    | ""
+  apostrophe | "’"          | ""          | "’"
+}
+
+// What comes between two pieces. It's only carved if it's in no brackets.
+table Boundary     | written: Str  | carved: Str | read: Str {
+  joined           | ""            | ""          | ""
+  hyphenated       | "-\n"         | ""          | ""
+  indented_hyphen  | "- \r\n\n  "  | ""          | ""
+  spaced           | " "           | ""          | " "
+  new_line         | "\n"          | ""          | " "
+  lost_lines       | "\n- - - -\n" | ""          | " [---] "
+  interpunct       | "·"           | "·"         | " "
+  loose_interpunct | " · "         | "·"         | " "
+  comma            | ","           | ""          | ", "
+  full_stop        | ". "          | ""          | ". "
+  last_stop        | ".\n"         | ""          | ". "
+  greek_colon      | "\u{387} "    | ""          | "· "
+  vacat            | " vacat "     | "(vac.)"    | " "
+  vac              | " vac. "      | "(vac.)"    | " "
+  pointed_vac      | "•vac•"       | "·(vac.)·"  | " "
+}
+
+fn Boundary.ends_line(self) -> Bool { @written.has('\n') }
+fn Boundary.ends_word(self) -> Bool { not @read.is_empty() }
+
+// If `closes` is false, the piece's brackets stay open for the next one.
+data Piece { kind: Kind, glyph: Glyph, note: Note, after: Boundary, closes: Bool }
+
+fn Piece.is_gap(self) -> Bool { @kind is :traces(_) | :lost(_) | :estimated(_) | :unknown(_) }
 fn Piece.survives(self) -> Bool { @kind is :clear | :dotted }
+
+// Changes the choices that can't be written down, or that would mean something else.
+fn writable(pieces: [Piece]) -> List<Piece> {
+  var settled = copy pieces
+  for at, edit piece in settled {
+    is_last = at == pieces.size - 1
+    if is_last { piece.after = :joined }
+
+    // A hyphen or a stop has to come straight after a letter or a bracket.
+    needs_word_end =
+      piece.after is :hyphenated | :indented_hyphen | :full_stop | :last_stop | :greek_colon
+    if piece.note is :doubt and (piece.is_gap() or (piece.survives() and needs_word_end)) {
+      piece.note = :query
+    }
+
+    if piece.note is :sic and piece.after is :joined and not is_last { piece.note = :surprise }
+
+    can_stay_open = not is_last
+      and piece.kind is :restored | :expanded | :restored_expansion
+      and pieces[at + 1].kind == piece.kind
+      and piece.note is :nothing
+      and piece.after is not :lost_lines
+    if not can_stay_open { piece.closes = true }
+  }
+
+  settled
+}
 
 // The opening brackets, what's between them and the closing ones.
 fn Piece.written(self) -> (Text, Text, Text) {
@@ -37,31 +145,36 @@ fn Piece.written(self) -> (Text, Text, Text) {
     :restored => ("[", @glyph.edited, "]")
     :expanded => ("(", @glyph.edited, ")")
     :restored_expansion => ("[(", @glyph.edited, ")]")
-    :lost => ("[", "..", "]")
-    :estimated => ("[", "c.3", "]")
-    :unknown => ("[", @filler.written, "]")
+    :traces(traces) => ("", traces.written, "")
+    :lost(lost) => ("[", lost.written, "]")
+    :estimated(estimate) => ("[", estimate.written, "]")
+    :unknown(unknown) => ("[", unknown.written, "]")
   }
 }
 
-// The report writes every gap of unknown length with dashes.
-fn Piece.as_printed(self) -> Piece { Piece { ..self, filler: :dashes } }
+// The same, in the one way that the report writes each gap.
+fn Piece.printed(self) -> (Text, Text, Text) {
+  match @kind {
+    :traces(traces) => ("", "+".repeat(traces.count), "")
+    :lost(lost) => ("[", ".".repeat(lost.count), "]")
+    :estimated(estimate) => ("[", "c.{estimate.count}", "]")
+    :unknown(_) => ("[", "---", "]")
+    else => @written()
+  }
+}
+
+fn Piece.enclosed(self, parts: (Text, Text, Text), opens: Bool, closes: Bool) -> Text {
+  opening = if opens { parts.0[..] } else { "" }
+  closing = if closes { parts.2[..] } else { "" }
+  ending = if @note is :doubt { "?{closing}" } else { "{closing}{@note.written}" }
+  "{opening}{parts.1}{ending}"
+}
 
 fn write_edition(pieces: [Piece]) -> Text {
-  var text = "", is_open = false
+  var text = ""
   for at, piece in pieces {
-    (opening, body, closing) = piece.written()
-    if not is_open { text.add(opening) }
-    text.add(body)
-    is_last = at == pieces.size - 1
-    is_open = not (is_last or piece.closes or piece.is_gap()) and pieces[at + 1].kind == piece.kind
-    if not is_open { text.add(closing) }
-    if is_last { break }
-    text.add(match piece.after {
-      :joined => ""
-      :spaced => " "
-      :hyphenated => "-\n"
-      :new_line => "\n"
-    })
+    text.add(piece.enclosed(piece.written(), at == 0 or pieces[at - 1].closes, piece.closes))
+    text.add(piece.after.written)
   }
 
   text
@@ -80,15 +193,16 @@ fn split_after(pieces: [Piece], is_end: fn(Boundary) -> Bool) -> List<List<Piece
 fn letters_cut(pieces: [Piece]) -> Int {
   pieces.sum(piece => match piece.kind {
     :clear | :dotted | :restored => 1
-    :lost => 2
-    :estimated => 3
-    :expanded | :restored_expansion | :unknown => 0
+    :traces(traces) => traces.count
+    :lost(lost) => lost.count
+    :estimated(estimate) => estimate.count
+    :expanded | :restored_expansion | :unknown(_) => 0
   })
 }
 
 fn expected_width(pieces: [Piece]) -> Text {
-  if pieces.any(piece => piece.kind is :unknown) { return "?" }
-  prefix = if pieces.any(piece => piece.kind is :estimated) { "c." } else { "" }
+  if pieces.any(piece => piece.kind is :unknown(_)) { return "?" }
+  prefix = if pieces.any(piece => piece.kind is :estimated(_)) { "c." } else { "" }
   "{prefix}{letters_cut(pieces)}"
 }
 
@@ -99,30 +213,78 @@ fn expected_picture(line: [Piece]) -> Text {
       :clear => piece.glyph.carved
       :dotted => "{piece.glyph.carved}\u{323}"
       :restored => "[.]"
-      :lost => "[..]"
-      :estimated => "[c.3]"
-      :unknown => "[---]"
       :expanded | :restored_expansion => ""
+      :traces(_) | :lost(_) | :estimated(_) | :unknown(_) => piece.read()
     })
+
+    drawn.add(piece.note.carved)
+    if piece.closes { drawn.add(piece.after.carved) }
   }
 
   while drawn.contains(".][.") { drawn = drawn.replace(".][.", "..") }
+  for count in 81..=letters_cut(line) {
+    drawn = drawn.replace("[{".".repeat(count)}]", "[..{count}..]")
+  }
+
   drawn
 }
 
+fn Piece.read(self) -> Text {
+  (opening, gap, closing) = @printed()
+  if @is_gap() { "{opening}{gap}{closing}" } else { @glyph.edited }
+}
+
 fn expected_form(word: [Piece]) -> Text {
-  word
-    .map(piece => if piece.is_gap() { "[{piece.written().1}]" } else { "{piece.glyph.edited}" })
-    .join("")
+  word.map(piece => "{piece.read()}{piece.note.read}").join("")
+}
+
+fn expected_edited(word: [Piece]) -> Text {
+  var text = ""
+  for at, piece in word {
+    is_last = at == word.size - 1
+    opens = at == 0 or word[at - 1].closes
+    text.add(piece.enclosed(piece.printed(), opens, is_last or piece.closes))
+    if not is_last and piece.after.ends_line() { text.push('|') }
+  }
+
+  text
 }
 
 fn expected_grade(word: [Piece]) -> Text {
   surviving = word.count(piece => piece.survives())
   if surviving == 0 { return "supplied" }
-  if word.any(piece => piece.kind is :estimated | :unknown) { return "fragment" }
+  if word.any(piece => piece.kind is :estimated(_) | :unknown(_)) { return "fragment" }
   if surviving * 2 <= letters_cut(word) { return "partly" }
   if surviving < letters_cut(word) { return "mostly" }
   if word.any(piece => piece.kind is :dotted) { "dotted" } else { "intact" }
+}
+
+fn expected_lines(pieces: [Piece]) -> List<Text> {
+  var rows = List<Text>()
+  for index, line in split_after(pieces, after => after.ends_line()) {
+    surviving = line.count(piece => piece.survives())
+    rows.push("{index + 1} {surviving} {expected_width(line)} {expected_picture(line)}".trim())
+    if line[line.size - 1].after is :lost_lines { rows.push("0 ? [---]") }
+  }
+
+  rows
+}
+
+fn expected_words(pieces: [Piece]) -> List<Text> {
+  var rows = List<(Text, Text)>(), first_line = 1
+  for word in split_after(pieces, after => after.ends_word()) {
+    last_line = first_line + word[..word.size - 1].count(piece => piece.after.ends_line())
+    range = if first_line == last_line { "{first_line}" } else { "{first_line}-{last_line}" }
+    key = word.filter(piece => not piece.is_gap()).map(piece => piece.glyph.sorted).join("")
+    spellings = "{expected_form(word)} {expected_edited(word)}"
+    survive = "{word.count(piece => piece.survives())}/{expected_width(word)}"
+    row = "{spellings} {survive} {expected_grade(word)} {range} test"
+    if not key.is_empty() { rows.push((key, row)) }
+    first_line += word.count(piece => piece.after.ends_line())
+  }
+
+  rows.sort_by(row => row.0[..])
+  rows.map(row => row.1)
 }
 
 // The rows of a printed table below its header, each with single spaces between its cells.
@@ -130,40 +292,47 @@ fn body(printed: Str, header_rows: Size) -> List<Text> {
   printed.lines()[header_rows..].map(row => row.words().list().join(" "))
 }
 
-// With no more than 30 pieces, a run of lost letters is always short enough to be drawn as dots.
-type Pieces = List<Piece> where 1 <= it.size <= 30
-
-test "the report matches a simple model" (pieces: Pieces) {
+fn compare_with_model(drawn: [Piece]) {
+  pieces = writable(drawn)
   found = edition.read("test", write_edition(pieces))
   expect found.problems == []
-
-  var lines = List<Text>()
-  for index, line in split_after(pieces, after => after is :hyphenated | :new_line) {
-    surviving = line.count(piece => piece.survives())
-    lines.push("{index + 1} {surviving} {expected_width(line)} {expected_picture(line)}".trim())
-  }
-
-  expect body(of(found.inscriptions, :stone), 3) == lines
-
-  printed = pieces.map(piece => piece.as_printed())
-  groups = split_after(printed, after => after is :spaced | :new_line)
+  expect body(of(found.inscriptions, :stone), 3) == expected_lines(pieces)
   expect body(of(found.inscriptions, :reading), 2)
-    == [groups.map(group => expected_form(group)).join(" ")]
+    == [pieces.map(piece => "{expected_form([piece])}{piece.after.read}").join("")]
+  expect body(of(found.inscriptions, :words), 1) == expected_words(pieces)
+}
 
-  var rows = List<(Text, Text)>(), first_line = 1
-  for word in groups {
-    last_line = first_line + word[..word.size - 1].count(piece => piece.after is :hyphenated)
-    range = if first_line == last_line { "{first_line}" } else { "{first_line}-{last_line}" }
-    key = word.filter(piece => not piece.is_gap()).map(piece => piece.glyph.sorted).join("")
-    edited = write_edition(word).replace("-\n", "|")
-    survive = "{word.count(piece => piece.survives())}/{expected_width(word)}"
-    row = "{expected_form(word)} {edited} {survive} {expected_grade(word)} {range} test"
-    if not key.is_empty() { rows.push((key, row)) }
-    first_line = if word[word.size - 1].after is :new_line { last_line + 1 } else { last_line }
+type Pieces = List<Piece> where 1 <= it.size <= 30
+
+test "the report matches a simple model" (pieces: Pieces) { compare_with_model(pieces) }
+
+// Generated inscriptions would meet only a few of these combinations in one run.
+test "so does every spelling, with each note and boundary after it and each boundary before" {
+  var kinds: List<Kind> = [:clear, :dotted, :restored, :expanded, :restored_expansion]
+  for traces in Traces.all { kinds.push(:traces(traces)) }
+  for lost in Counted.all { kinds.push(:lost(lost)) }
+  for estimate in Estimate.all { kinds.push(:estimated(estimate)) }
+  for unknown in Unknown.all { kinds.push(:unknown(unknown)) }
+
+  for kind in kinds {
+    for note in Note.all {
+      for after in Boundary.all {
+        piece = Piece { kind, glyph: :c, note, after, closes: false }
+        letter = Piece { kind: :clear, glyph: :a, note: :nothing, after, closes: true }
+        compare_with_model([letter, piece, piece, letter])
+      }
+    }
   }
+}
 
-  rows.sort_by(row => row.0[..])
-  expect body(of(found.inscriptions, :words), 1) == rows.map(row => row.1)
+// What may fill a line's share of square brackets, to make it a gap of unknown length.
+table Filler | written: Str {
+  dashes     | "---"
+  nothing    | ""
+  spaces     | "   "
+  odd_spaces | "\t\u{a0}"
+  query      | "?"
+  queries    | " ? ?? "
 }
 
 // One line's share of a pair of square brackets.
