@@ -1,5 +1,6 @@
 // Lays out what the command prints.
 import printf
+import ./brackets { Sign }
 import ./columns
 import ./edition { Inscription }
 import ./reading
@@ -24,6 +25,14 @@ pub fn of(inscriptions: [Inscription], only: Part?) -> Text {
   if only is none { blocks.push("# Word list\n") }
   if only is none | some(:words) { blocks.push(word_table(inscriptions)) }
   blocks.join("\n")
+}
+
+// The two tables agree on how many letters of an inscription survive.
+pub proof fn lines_and_words_add_up(signs: [Sign]) {
+  require stone.ends_with_line_end(signs)
+
+  claim stone.lines(signs).sum(line => line.tally.surviving)
+    == words.find(signs).sum(word => word.tally.surviving)
 }
 
 fn stone_table(inscription: Inscription) -> Text {

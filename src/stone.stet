@@ -2,15 +2,65 @@
 import ./brackets { Sign }
 import ./extent { Extent }
 import ./letters { Letter }
-import ./tally { Tally }
+import ./tally { Tally, is_tally_of, survives }
 
 pub data Line { number: Int?, picture: Text, tally: Tally }
 
 type Cell = carved(Letter) | illegible(Extent) | lost(Extent) | interpunct | blank
 
+spec fn line_count(signs: [Sign]) -> Int { signs.count(sign => sign.mark is :line_end) }
+
+// The signs from `start` up to the one at `end` are one whole line.
+spec fn is_line(signs: [Sign], start: Int, end: Int) -> Bool {
+  0 <= start <= end < signs.size
+    and (start == 0 or signs[start - 1].mark is :line_end)
+    and signs[end].mark is :line_end
+    and every at in start..end { signs[at].mark is not :line_end }
+}
+
+spec fn shows(line: Line, signs: [Sign], start: Int, end: Int) -> Bool {
+  0 <= start <= end < signs.size
+    and line.number == signs[end].line
+    and is_tally_of(line.tally, signs[start..end])
+}
+
+pub spec fn ends_with_line_end(signs: [Sign]) -> Bool {
+  signs.size == 0 or signs[signs.size - 1].mark is :line_end
+}
+
 pub fn lines(signs: [Sign]) -> List<Line> {
+  // Each line is shown once, in order, with its own number and the tally of its own signs.
+  claim result.size == line_count(signs)
+  claim every end in 0..signs.size {
+    every start in 0..=end {
+      if is_line(signs, start, end) {
+        line_count(signs[..end]) < result.size
+          and shows(result[line_count(signs[..end])], signs, start, end)
+      }
+    }
+  }
+
+  // No surviving letter is left out, or counted twice.
+  claim if ends_with_line_end(signs) {
+    result.sum(line => line.tally.surviving) == signs.count(sign => survives(sign))
+  }
+
   var found = List<Line>(), start = 0
   for at, sign in signs {
+    invariant 0 <= start <= at and (start == 0 or signs[start - 1].mark is :line_end)
+    invariant every inner in start..at { signs[inner].mark is not :line_end }
+    invariant found.size == line_count(signs[..at])
+    invariant found.sum(line => line.tally.surviving)
+      == signs[..start].count(each => survives(each))
+    invariant every end in 0..at {
+      every first in 0..=end {
+        if is_line(signs, first, end) {
+          line_count(signs[..end]) < found.size
+            and shows(found[line_count(signs[..end])], signs, first, end)
+        }
+      }
+    }
+
     if sign.mark is :line_end {
       line = signs[start..at]
       found.push(Line { number: sign.line, picture: picture(line), tally: Tally.of(line) })

@@ -8,7 +8,7 @@ pub data Tally {
   width: Extent,
 }
 
-spec fn survives(sign: Sign) -> Bool {
+pub spec fn survives(sign: Sign) -> Bool {
   sign.mark is :letter(_) and not sign.in_square and not sign.in_round
 }
 
@@ -16,7 +16,7 @@ spec fn survives_dotted(sign: Sign) -> Bool {
   survives(sign) and sign.mark is :letter(letter) and letter.is_dotted
 }
 
-spec fn is_unknown_gap(sign: Sign) -> Bool { sign.mark is :gap(:unknown) and not sign.in_round }
+pub spec fn is_unknown_gap(sign: Sign) -> Bool { sign.mark is :gap(:unknown) and not sign.in_round }
 spec fn is_estimated_gap(sign: Sign) -> Bool { sign.mark is :gap(:about(_)) and not sign.in_round }
 
 spec fn letters_cut(sign: Sign) -> Int {
@@ -41,10 +41,14 @@ spec fn is_width_of(width: Extent, signs: [Sign]) -> Bool {
   }
 }
 
+pub spec fn is_tally_of(tally: Tally, signs: [Sign]) -> Bool {
+  tally.surviving == signs.count(sign => survives(sign))
+    and tally.dotted == signs.count(sign => survives_dotted(sign))
+    and is_width_of(tally.width, signs)
+}
+
 pub fn Tally.of(signs: [Sign]) -> Tally {
-  claim result.surviving == signs.count(sign => survives(sign))
-  claim result.dotted == signs.count(sign => survives_dotted(sign))
-  claim is_width_of(result.width, signs)
+  claim is_tally_of(result, signs)
 
   // No more letters survive than there was room for.
   claim if result.width is :exactly(count) | :about(count) { result.surviving <= count }

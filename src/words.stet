@@ -3,7 +3,7 @@ import unicode
 import ./brackets { Sign }
 import ./grade { Grade }
 import ./reading
-import ./tally { Tally }
+import ./tally { Tally, is_tally_of, is_unknown_gap, survives }
 
 pub data Word {
   form: Text,    // as in the reading text
@@ -17,6 +17,13 @@ pub data Word {
 data Span { start: Size, end: Size }
 
 pub fn find(signs: [Sign]) -> List<Word> {
+  // Each span is listed once, in order, with the tally and the grade of its own signs.
+  claim result.size == spans(signs).size
+  claim every index, span in spans(signs) { describes(result[index], signs[span.start..span.end]) }
+
+  // No surviving letter is left out, or counted twice.
+  claim result.sum(word => word.tally.surviving) == signs.count(sign => survives(sign))
+
   spans(signs).map(span => describe(signs[span.start..span.end]))
 }
 
@@ -35,6 +42,14 @@ spec fn is_listed(at: Int, found: [Span]) -> Bool {
   any span in found { span.start <= at < span.end }
 }
 
+spec fn surviving_in(span: Span, signs: [Sign]) -> Int {
+  if span.start <= span.end <= signs.size {
+    signs[span.start..span.end].count(sign => survives(sign))
+  } else {
+    0
+  }
+}
+
 fn spans(signs: [Sign]) -> List<Span> {
   claim every span in result { is_whole_word(span, signs) }
 
@@ -44,10 +59,13 @@ fn spans(signs: [Sign]) -> List<Span> {
   }
 
   claim every index in 1..result.size { result[index - 1].end < result[index].start }
+  claim result.sum(span => surviving_in(span, signs)) == signs.count(sign => survives(sign))
 
   var found = List<Span>(), start = 0
   while start < signs.size {
     invariant start == 0 or start > signs.size or divides(signs[start - 1])
+    invariant found.sum(span => surviving_in(span, signs))
+      == signs[..min(start, signs.size)].count(sign => survives(sign))
 
     var end = start, has_letter = false
     while end < signs.size and not signs[end].mark.divides_words() {
@@ -64,7 +82,18 @@ fn spans(signs: [Sign]) -> List<Span> {
   found
 }
 
+spec fn describes(word: Word, signs: [Sign]) -> Bool {
+  is_tally_of(word.tally, signs) and word.grade == Grade.of(word.tally)
+}
+
 fn describe(signs: [Sign]) -> Word {
+  claim describes(result, signs)
+
+  // A word that touches a gap of unknown length has no length, and no grade that implies one.
+  claim if signs.any(sign => is_unknown_gap(sign)) {
+    result.tally.width is :unknown and result.grade is :fragment | :supplied
+  }
+
   // A word that has a restored or dotted letter, or a gap, is never called intact.
   claim if result.grade is :intact {
     every sign in signs {
