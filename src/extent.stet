@@ -17,6 +17,8 @@ pub fn Extent.plus(self, other: Extent) -> Extent {
 // The extent as it's printed in a column of numbers.
 pub fn Extent.figure(self) -> Text {
   claim if self is :unknown { result == "?" }
+  claim if self is :exactly(count) { result == "{count}" }
+  claim if self is :about(count) { result == "c.{count}" }
 
   match self {
     :exactly(count) => "{count}"
@@ -25,10 +27,16 @@ pub fn Extent.figure(self) -> Text {
   }
 }
 
-pub fn Extent.as_lost(self) -> Text { "[{@notation()}]" }
+pub fn Extent.as_lost(self) -> Text {
+  claim if self is :unknown { result == "[---]" }
+
+  "[{@notation()}]"
+}
 
 // Letters that left traces which nobody can read. If they can't even be counted, it's a plain gap.
 pub fn Extent.as_illegible(self) -> Text {
+  claim if self is :unknown { result == "[---]" }
+
   if self is :exactly(_) { @notation("+") } else { @as_lost() }
 }
 

@@ -3,9 +3,26 @@
 import ./brackets { Sign }
 import ./extent { Extent }
 
+// It's written with letters alone, whatever brackets, remarks or line ends run through it.
+pub spec fn is_plain_word(signs: [Sign]) -> Bool {
+  every sign in signs {
+    sign.mark is not :gap(_) | :apostrophe(_) | :space | :interpunct | :punctuation(_)
+  }
+}
+
+spec fn letter_of(sign: Sign) -> [u8] {
+  if sign.mark is :letter(letter) { letter.spelling.bytes } else { [] }
+}
+
+pub spec fn letters_of(signs: [Sign]) -> [u8] { signs.flat_map(sign => letter_of(sign)) }
+
 pub fn text(signs: [Sign]) -> Text {
+  claim if is_plain_word(signs) { result == letters_of(signs) }
+
   var reading = "", needs_space = false
-  for sign in signs {
+  for at, sign in signs {
+    invariant if is_plain_word(signs) { not needs_space and reading == letters_of(signs[..at]) }
+
     match sign.mark {
       :letter(letter) => add(edit reading, edit needs_space, letter.spelling)
       :gap(extent) => add(edit reading, edit needs_space, gap_text(sign, extent))

@@ -37,12 +37,18 @@ pub proof fn lines_and_words_add_up(signs: [Sign]) {
 
 fn stone_table(inscription: Inscription) -> Text {
   var rows: List<List<Text>> = [["line", "survive", "width", "stone"]]
-  for line in stone.lines(inscription.signs) {
-    number: Text = line.number.map(known => "{known}") else ""
-    rows.push([number, "{line.tally.surviving}", line.tally.width.figure(), line.picture])
-  }
-
+  for line in stone.lines(inscription.signs) { rows.push(stone_row(line)) }
   columns.format(rows, [:right, :right, :right])
+}
+
+fn stone_row(line: stone.Line) -> List<Text> {
+  // The counts are in the right columns, and an unknown width is printed with no number.
+  claim result.size == 4 and result[1] == "{line.tally.surviving}"
+  claim result[2] == line.tally.width.figure()
+  claim if line.tally.width is :unknown { result[2] == "?" }
+
+  number: Text = line.number.map(known => "{known}") else ""
+  [number, "{line.tally.surviving}", line.tally.width.figure(), line.picture]
 }
 
 fn word_table(inscriptions: [Inscription]) -> Text {
@@ -61,6 +67,10 @@ fn word_table(inscriptions: [Inscription]) -> Text {
 }
 
 fn word_row(word: Word, title: Str) -> List<Text> {
+  claim result.size == 6 and result[0] == word.form and result[3] == word.grade.name
+  claim result[2] == "{word.tally.surviving}/{word.tally.width.figure()}"
+  claim if word.tally.width is :unknown { result[2] == "{word.tally.surviving}/?" }
+
   survive = "{word.tally.surviving}/{word.tally.width.figure()}"
   [
     word.form,

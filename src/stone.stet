@@ -2,7 +2,7 @@
 import ./brackets { Sign }
 import ./extent { Extent }
 import ./letters { Letter }
-import ./tally { Tally, is_tally_of, survives }
+import ./tally { Tally, is_tally_of, is_unknown_gap, survives }
 
 pub data Line { number: Int?, picture: Text, tally: Tally }
 
@@ -76,6 +76,7 @@ fn cell(sign: Sign) -> Cell? {
   claim (result is some(:carved(_)))
     == (sign.mark is :letter(_) and not sign.in_square and not sign.in_round)
   claim if sign.in_round { result is none }
+  claim (result is some(:lost(:unknown) | :illegible(:unknown))) == is_unknown_gap(sign)
 
   match sign.mark {
     _ if sign.in_round => none
@@ -103,8 +104,18 @@ fn picture(line: [Sign]) -> Text {
   drawn
 }
 
+spec fn counted_loss(of: Cell) -> Int {
+  if of is :lost(:exactly(count)) { count } else { 0 }
+}
+
 // Lost letters that are next to each other share a pair of brackets, if they can all be counted.
 fn merge_losses(cells: [Cell]) -> List<Cell> {
+  // Nothing else is dropped or moved, so a gap of unknown length isn't merged into a number.
+  claim result.filter(each_cell => each_cell is not :lost(:exactly(_)))
+    == cells.filter(each_cell => each_cell is not :lost(:exactly(_)))
+  claim result.sum(each_cell => counted_loss(each_cell))
+    == cells.sum(each_cell => counted_loss(each_cell))
+
   var merged = List<Cell>()
   for next in cells {
     if next is :lost(:exactly(more)) and merged.last() is some(:lost(:exactly(count))) {

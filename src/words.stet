@@ -17,7 +17,7 @@ pub data Word {
 data Span { start: Size, end: Size }
 
 pub fn find(signs: [Sign]) -> List<Word> {
-  // Each span is listed once, in order, with the tally and the grade of its own signs.
+  // Each span is listed once, in order, with the letters, tally and grade of its own signs.
   claim result.size == spans(signs).size
   claim every index, span in spans(signs) { describes(result[index], signs[span.start..span.end]) }
 
@@ -83,7 +83,9 @@ fn spans(signs: [Sign]) -> List<Span> {
 }
 
 spec fn describes(word: Word, signs: [Sign]) -> Bool {
-  is_tally_of(word.tally, signs) and word.grade == Grade.of(word.tally)
+  is_tally_of(word.tally, signs)
+    and word.grade == Grade.of(word.tally)
+    and if reading.is_plain_word(signs) { word.form == reading.letters_of(signs) }
 }
 
 fn describe(signs: [Sign]) -> Word {
@@ -121,6 +123,9 @@ fn describe(signs: [Sign]) -> Word {
 
 // The brackets and line ends at a word's edges may belong to its neighbors, as in "[et ]locus".
 fn without_outer_layout(word: [Sign]) -> [Sign] {
+  claim reading.letters_of(result) == reading.letters_of(word)
+  claim if reading.is_plain_word(word) { reading.is_plain_word(result) }
+
   first = word.find_where(sign => not is_layout(sign)) else panic("a word has a letter")
   last = word.find_last_where(sign => not is_layout(sign)) else panic("a word has a letter")
   word[first..last + 1]
