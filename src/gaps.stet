@@ -1,4 +1,5 @@
 // Reads the ways to write a gap: ... for three letters, c.5 for about five, and --- for any number.
+import ./conventions { is_extent_of, is_gap, is_gap_character }
 import ./extent { Extent }
 import ./letters { is_space, skip_spaces }
 import ./problem { Reason }
@@ -17,13 +18,17 @@ pub fn is_hyphen(chars: [Char], at: Size) -> Bool {
 
 // Returns the gap that starts at `at` and where it ends, or none if no gap starts there.
 pub fn scan(chars: [Char], at: Size) -> (Extent, Int)? {
+  claim if succeeds and result is some((extent, end)) {
+    at < end <= chars.size and is_gap(extent, chars[at..end])
+  }
+
   // The spaces in [ --- ] are padding. One by itself, as in [--- ]locus, divides words.
   if at > 0 and chars[at - 1] == '[' and is_space(chars[at]) {
     start = skip_spaces(chars, at)
     end = notation_end(chars, start)
     bracket = skip_spaces(chars, end)
     if end == start or bracket == end or chars.get(bracket) != ']' { return none }
-    return (measure(chars[start..end]), bracket)
+    return (measure(chars[at..bracket]), bracket)
   }
 
   end = notation_end(chars, at)
@@ -52,11 +57,26 @@ fn touches_bracket(chars: [Char], at: Size) -> Bool {
 // Finds the end of a run of + signs, or else of dots, dashes and numbers, which may have spaces
 // between them.
 fn notation_end(chars: [Char], start: Size) -> Size {
+  require start <= chars.size
+
+  claim start <= result <= chars.size
+  claim result == start or not is_space(chars[start])
+  claim every at in start..result {
+    is_gap_character(chars[..result], at) and (at > start or chars[at] != 'a')
+  }
+
   var end = start, next = start
   while end < chars.size and chars[end] == '+' { end += 1 }
   if end > start { return end }
 
   while next < chars.size and not is_hyphen(chars, next) {
+    invariant start <= end <= next <= chars.size and (end > start or next == start)
+    invariant end == start or not is_space(chars[start])
+    invariant every at in end..next { is_space(chars[at]) }
+    invariant every at in start..end {
+      is_gap_character(chars[..end], at) and (at > start or chars[at] != 'a')
+    }
+
     c = chars[next]
     if c is '.' | '…'
         or is_dash(c)
@@ -97,21 +117,16 @@ fn circa_end(chars: [Char], at: Size) -> Size? {
 }
 
 fn measure(written: [Char]) -> Extent {
-  // With no number from the editor, only a row of dots or + signs has a length, of one for each.
-  claim if not written.any(c => c.is_digit()) {
-    succeeds
-      and if written.all(c => c == '+') {
-        result is :exactly(count) and count == written.size
-      } else if written.all(c => c == '.' or is_space(c)) {
-        result is :exactly(count) and count == written.count(c => c == '.')
-      } else {
-        result is :unknown
-      }
-  }
+  proved require written.any(c => not is_space(c))
 
-  if written.all(c => c == '+') { return :exactly(written.size) }
+  claim if succeeds { is_extent_of(result, written) }
+
+  // A gap is only ever refused for its number.
+  claim if not written.any(c => c.is_digit()) { succeeds }
+
   first = written.find_where(c => c.is_digit()) else {
-    return if is_dots(written) { :exactly(written.count(c => c == '.')) } else { :unknown }
+    is_counted = written.all(c => c is '.' | '+' or is_space(c))
+    return if is_counted { :exactly(written.count(c => c is '.' | '+')) } else { :unknown }
   }
 
   end = first + (written[first..].find_where(c => not c.is_digit()) else written.size - first)
