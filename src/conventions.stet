@@ -1,7 +1,8 @@
 // How each mark may be written, for the scanner's claims. The scanner doesn't run any of this, and
 // only the classes of characters in letters.stet are common to both.
 import ./extent { Extent }
-import ./letters { is_space }
+import ./letters { is_accent, is_apostrophe, is_letter, is_space }
+import ./marks { Mark, Row, Token }
 
 // A dash of any kind, or an ellipsis.
 pub spec fn is_stroke(c: Char) -> Bool { c is '-' | '\u{2010}'..='\u{2015}' | '\u{2212}' | '…' }
@@ -49,4 +50,64 @@ pub spec fn is_extent_of(extent: Extent, written: [Char]) -> Bool {
 
 pub spec fn is_gap(extent: Extent, written: [Char]) -> Bool {
   is_extent_of(extent, written) and every at in 0..written.size { is_gap_character(written, at) }
+}
+
+spec fn is_ascii(written: [Char], word: Str) -> Bool {
+  written.size == word.size and every at in 0..word.size { Int(written[at]) == Int(word[at]) }
+}
+
+spec fn is_one_of(written: [Char], choices: [Char]) -> Bool {
+  written.size == 1 and choices.has(written[0])
+}
+
+pub spec fn is_written_as(mark: Mark, written: [Char]) -> Bool {
+  opaque
+  match mark {
+    :letter(_) => written.size > 0
+      and is_letter(written[0])
+      and every c in written[1..] { is_accent(c) }
+    :gap(extent) => is_gap(extent, written)
+    :open_square => written == ['[']
+    :close_square => written == [']']
+    :open_round => written == ['(']
+    :close_round => written == [')']
+    :apostrophe(c) => written == [c] and is_apostrophe(c)
+    :remark(_) => is_one_of(written, ['?', '!']) or is_ascii(written, "(sic)")
+    :blank => is_ascii(written, "vacat")
+      or is_ascii(written, "vac.")
+      or is_ascii(written, "vac")
+      or is_ascii(written, "(vacat)")
+      or is_ascii(written, "(vac.)")
+      or is_ascii(written, "(vac)")
+    :space => written.size == 0 or (written.size == 1 and is_space(written[0]))
+    :interpunct => is_one_of(written, ['\u{b7}', '\u{387}', '∙', '•'])
+    :punctuation(_) => is_one_of(written, ['.', ',', ';', ':', '\u{37e}', '\u{b7}', '\u{387}'])
+    :hyphen => is_one_of(written, ['-', '\u{2010}', '\u{2011}'])
+    :line_end => written == ['\n']
+  }
+}
+
+pub spec fn are_well_written(tokens: [Token]) -> Bool {
+  every token in tokens { is_written_as(token.mark, token.written) }
+}
+
+pub spec fn text_of_tokens(tokens: [Token]) -> [Char] { tokens.flat_map(token => token.written) }
+
+// A row without the spaces at its ends, and then a line end. A blank row is nothing.
+pub spec fn text_of_row(chars: [Char]) -> [Char] {
+  first = chars.find_where(c => not is_space(c)) else return []
+  last = chars.find_last_where(c => not is_space(c)) else return []
+  chars[first..last + 1] + ['\n']
+}
+
+pub spec fn text_of_rows(rows: [Row]) -> [Char] {
+  rows.flat_map(row => text_of_row(row.text.chars.remaining()))
+}
+
+// From `start` to a closing bracket or the end of the row, there are only spaces and question
+// marks.
+pub spec fn is_empty_share(chars: [Char], start: Int, end: Int) -> Bool {
+  0 <= start <= end <= chars.size
+    and (end == chars.size or chars[end] == ']')
+    and every at in start..end { chars[at] == '?' or is_space(chars[at]) }
 }

@@ -44,6 +44,14 @@ pub fn scan(chars: [Char], at: Size) -> (Extent, Int)? {
 // spaces and question marks. Returns where the share that begins at `start` ends, if it's like
 // that.
 pub fn empty_share_end(chars: [Char], start: Size) -> Size? {
+  require start <= chars.size
+
+  claim every end in start..=chars.size {
+    (result == end) == conventions.is_empty_share(chars, start, end)
+  }
+
+  claim if result is some(end) { start <= end <= chars.size }
+
   var end = start
   while end < chars.size and (is_space(chars[end]) or chars[end] == '?') { end += 1 }
   if end == chars.size or chars[end] == ']' { end } else { none }

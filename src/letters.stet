@@ -33,6 +33,11 @@ pub fn can_end_word(c: Char) -> Bool {
 pub fn is_space(c: Char) -> Bool { c == '\t' or unicode.category(c) is :space_separator }
 
 pub fn skip_spaces(chars: [Char], start: Size) -> Size {
+  require start <= chars.size
+
+  claim start <= result <= chars.size and (result == chars.size or not is_space(chars[result]))
+  claim every at in start..result { is_space(chars[at]) }
+
   var at = start
   while at < chars.size and is_space(chars[at]) { at += 1 }
   at

@@ -1,5 +1,5 @@
 // Splits an edition's text into marks. What the brackets do to them is decided in brackets.stet.
-import unicode
+import ./conventions { are_well_written, is_written_as, text_of_rows, text_of_tokens }
 import ./extent { Extent }
 import ./gaps
 import ./letters { Letter, is_space, skip_spaces }
@@ -23,8 +23,9 @@ pub type Mark =
 
 pub fn Mark.divides_words(self) -> Bool { self is :space | :interpunct | :punctuation(_) }
 
-// `line` is the number of the line on the stone, if it has one.
-pub data Token { mark: Mark, place: Place, line: Int? }
+// `line` is the number of the line on the stone, if it has one. `written` is the characters that
+// the mark was read from.
+pub data Token { mark: Mark, place: Place, line: Int?, written: ProofOnly<List<Char>> }
 
 // A line of the input file.
 pub data Row { number: Int, text: Str }
@@ -32,11 +33,19 @@ pub data Row { number: Int, text: Str }
 // Each row that isn't blank is a line of the stone, and ends with `line_end`. That doesn't end a
 // word, so a `space` is put before it unless the row has a hyphen.
 pub fn scan(rows: [Row]) -> List<Token> {
+  // Every character is read once, in order, as part of a mark that may be written that way.
+  claim if succeeds {
+    text_of_tokens(result) == text_of_rows(rows) and are_well_written(result)
+  }
+
   var tokens = List<Token>(), line_count = 0, in_square = false
   var last_hyphen: Place? = none
-  for row in rows {
-    chars = unicode.split_suffix_where(row.text, c => is_space(c)).0.char_list()
-    if chars.is_empty() { continue }
+  for index, row in rows {
+    invariant text_of_tokens(tokens) == text_of_rows(rows[..index]) and are_well_written(tokens)
+
+    untrimmed = row.text.char_list()
+    last = untrimmed.find_last_where(c => not is_space(c)) else continue
+    chars = untrimmed[..last + 1]
 
     // After a hyphen, an open bracket needn't hold anything more, as in "[the-" and then "]atro".
     opening_gap_end: Size? = if in_square and last_hyphen is none {
@@ -68,35 +77,68 @@ fn scan_row(
   line: Int?,
   opening_gap_end: Size?,
 ) -> Place? {
+  proved require chars.size > 0 and not is_space(chars[chars.size - 1])
+  proved require if opening_gap_end is some(gap_end) {
+    conventions.is_empty_share(chars, 0, gap_end)
+  }
+
+  proved require are_well_written(tokens)
+
+  claim if succeeds {
+    text_of_tokens(tokens) == text_of_tokens(old tokens) + conventions.text_of_row(chars)
+      and are_well_written(tokens)
+  }
+
   var hyphen: Place? = none
   var at = skip_spaces(chars, 0)
+  spec first = at
+  prove conventions.text_of_row(chars) == chars[first..] + ['\n']
   if opening_gap_end is some(gap_end) {
-    tokens.push(Token { mark: :gap(:unknown), place: Place { row, column: 1 }, line })
+    tokens.push(empty_share_gap(chars, at, gap_end, Place { row, column: 1 }, line))
     at = gap_end
   }
 
   while at < chars.size {
+    invariant first <= at <= chars.size
+    invariant text_of_tokens(tokens) == text_of_tokens(old tokens) + chars[first..at]
+    invariant are_well_written(tokens)
+
     place = Place { row, column: at + 1 }
     (mark, end) = editor_word(tokens, chars, at)
       else (next_mark(chars, at) catch reason { fail Problem { place, reason } })
     if mark is :hyphen { hyphen = place }
-    tokens.push(Token { mark, place, line })
+    tokens.push(Token { mark, place, line, written: proof_only(chars[at..end]) })
     at = end
     if mark is :open_square and gaps.empty_share_end(chars, at) is some(gap_end) {
-      tokens.push(Token { mark: :gap(:unknown), place: Place { row, column: at + 1 }, line })
+      tokens.push(empty_share_gap(chars, at, gap_end, Place { row, column: at + 1 }, line))
       at = gap_end
     }
   }
 
   place = Place { row, column: chars.size + 1 }
-  if hyphen is none { tokens.push(Token { mark: :space, place, line }) }
-  tokens.push(Token { mark: :line_end, place, line })
+  if hyphen is none {
+    tokens.push(Token { mark: :space, place, line, written: proof_only([]) })
+  }
+
+  tokens.push(Token { mark: :line_end, place, line, written: proof_only(['\n']) })
   hyphen
+}
+
+fn empty_share_gap(chars: [Char], start: Size, end: Size, place: Place, line: Int?) -> Token {
+  proved require conventions.is_empty_share(chars, start, end)
+
+  claim is_written_as(result.mark, result.written)
+
+  Token { mark: :gap(:unknown), place, line, written: proof_only(chars[start..end]) }
 }
 
 // Recognizes the words that are the editor's own, whose letters mustn't be counted. Returns the
 // mark, and where it ends.
 fn editor_word(before: [Token], chars: [Char], at: Size) -> (Mark, Size)? {
+  claim if result is some((mark, end)) {
+    at < end <= chars.size and mark is :remark(_) | :blank and is_written_as(mark, chars[at..end])
+  }
+
   rest = chars[at..]
 
   // In the middle of a word, as in mu(sic)us, it's an expansion.
@@ -146,6 +188,10 @@ fn is_word_end(chars: [Char], start: Size) -> Bool {
 
 // Returns the mark that starts at `at`, and where it ends.
 fn next_mark(chars: [Char], at: Size) -> (Mark, Int) {
+  claim if succeeds {
+    at < result.1 <= chars.size and is_written_as(result.0, chars[at..result.1])
+  }
+
   if chars[at] == '.' and ends_clause(chars, at) { return (:punctuation('.'), at + 1) }
   if gaps.is_hyphen(chars, at) { return (:hyphen, at + 1) }
   if gaps.scan(chars, at) is some((extent, end)) { return (:gap(extent), end) }
