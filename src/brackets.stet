@@ -1,18 +1,40 @@
 // Pairs up the brackets of a whole inscription, so a pair may span any number of lines.
+import ./conventions { are_well_written, is_written_as, text_of_tokens, unclosed }
 import ./marks { Mark, Token }
 import ./problem { Place, Problem, Reason }
 
 // A mark, the brackets that it stands in, and the number of its line.
 pub data Sign { mark: Mark, in_square: Bool, in_round: Bool, line: Int? }
 
-spec fn open_squares(tokens: [Token]) -> Int {
+pub spec fn open_squares(tokens: [Token]) -> Int {
   tokens.count(token => token.mark is :open_square)
     - tokens.count(token => token.mark is :close_square)
 }
 
-spec fn open_rounds(tokens: [Token]) -> Int {
+pub spec fn open_rounds(tokens: [Token]) -> Int {
   tokens.count(token => token.mark is :open_round)
     - tokens.count(token => token.mark is :close_round)
+}
+
+// No other mark hides a bracket, apart from the pair in "(sic)" or "(vac.)".
+proof fn mark_keeps_its_brackets(token: Token) {
+  require is_written_as(token.mark, token.written)
+
+  claim open_squares([token]) == unclosed(token.written, '[', ']')
+  claim open_rounds([token]) == unclosed(token.written, '(', ')')
+}
+
+// The brackets that are open after some marks are those that are open in their text.
+pub proof fn marks_keep_their_brackets(tokens: [Token]) {
+  require are_well_written(tokens)
+
+  claim open_squares(tokens) == unclosed(text_of_tokens(tokens), '[', ']')
+  claim open_rounds(tokens) == unclosed(text_of_tokens(tokens), '(', ')')
+
+  if tokens.last() is some(last) {
+    marks_keep_their_brackets(tokens[..tokens.size - 1])
+    mark_keeps_its_brackets(last)
+  }
 }
 
 // The only nesting that's allowed is an expansion inside a restoration, as in [Aug(usti)].

@@ -111,3 +111,7 @@ pub spec fn is_empty_share(chars: [Char], start: Int, end: Int) -> Bool {
     and (end == chars.size or chars[end] == ']')
     and every at in start..end { chars[at] == '?' or is_space(chars[at]) }
 }
+
+pub spec fn unclosed(text: [Char], opening: Char, closing: Char) -> Int {
+  text.count(c => c == opening) - text.count(c => c == closing)
+}

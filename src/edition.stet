@@ -2,10 +2,13 @@
 // one.
 import unicode
 import ./brackets { Sign }
+import ./conventions { text_of_tokens, unclosed }
 import ./marks { Row }
 import ./problem { Problem }
+import ./stone
 
-pub data Inscription { title: Text, signs: List<Sign> }
+pub type Inscription { pub readonly title: Text, pub readonly signs: List<Sign> }
+  claim stone.ends_with_line_end(@signs)
 
 // Each inscription that's refused has one problem, which is the first that was found in it.
 pub data Edition { inscriptions: List<Inscription> = [], problems: List<Problem> = [] }
@@ -16,7 +19,7 @@ data Section { title: Str, rows: List<Row> }
 pub fn read(file_name: Str, text: Str) -> Edition {
   var edition = Edition {}
   for section in sections(text) {
-    signs = brackets.enclose(marks.scan(section.rows)) catch problem {
+    signs = signs_of(section.rows) catch problem {
       edition.problems.push(problem)
       continue
     }
@@ -26,6 +29,34 @@ pub fn read(file_name: Str, text: Str) -> Edition {
   }
 
   edition
+}
+
+// The sign is taken as restored or expanded just if `text` leaves that kind of bracket open.
+spec fn is_enclosed_by(sign: Sign, text: [Char]) -> Bool {
+  sign.in_square == (unclosed(text, '[', ']') > 0)
+    and sign.in_round == (unclosed(text, '(', ')') > 0)
+}
+
+fn signs_of(rows: [Row]) -> List<Sign> {
+  claim if succeeds { stone.ends_with_line_end(result) }
+
+  // What decides whether a letter survives is the brackets in the editor's text, on whatever line.
+  claim if succeeds {
+    marks.scan(rows) returns tokens and result.size == tokens.size and every at, sign in result {
+      sign.mark == tokens[at].mark and is_enclosed_by(sign, text_of_tokens(tokens[..at + 1]))
+    }
+  }
+
+  tokens = marks.scan(rows)
+  prove every count in 0..=tokens.size {
+    brackets.open_squares(tokens[..count]) == unclosed(text_of_tokens(tokens[..count]), '[', ']')
+      and brackets.open_rounds(tokens[..count])
+        == unclosed(text_of_tokens(tokens[..count]), '(', ')')
+  } by {
+    brackets.marks_keep_their_brackets(tokens[..count])
+  }
+
+  brackets.enclose(tokens)
 }
 
 fn sections(text: Str) -> List<Section> {

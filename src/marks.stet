@@ -38,6 +38,8 @@ pub fn scan(rows: [Row]) -> List<Token> {
     text_of_tokens(result) == text_of_rows(rows) and are_well_written(result)
   }
 
+  claim if succeeds and result.last() is some(token) { token.mark is :line_end }
+
   var tokens = List<Token>(), line_count = 0, in_square = false
   var last_hyphen: Place? = none
   for index, row in rows {
@@ -88,6 +90,8 @@ fn scan_row(
     text_of_tokens(tokens) == text_of_tokens(old tokens) + conventions.text_of_row(chars)
       and are_well_written(tokens)
   }
+
+  claim if succeeds { tokens.last() is some(token) and token.mark is :line_end }
 
   var hyphen: Place? = none
   var at = skip_spaces(chars, 0)

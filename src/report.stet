@@ -1,6 +1,5 @@
 // Lays out what the command prints.
 import printf
-import ./brackets { Sign }
 import ./columns
 import ./edition { Inscription }
 import ./reading
@@ -28,11 +27,9 @@ pub fn of(inscriptions: [Inscription], only: Part?) -> Text {
 }
 
 // The two tables agree on how many letters of an inscription survive.
-pub proof fn lines_and_words_add_up(signs: [Sign]) {
-  require stone.ends_with_line_end(signs)
-
-  claim stone.lines(signs).sum(line => line.tally.surviving)
-    == words.find(signs).sum(word => word.tally.surviving)
+pub proof fn lines_and_words_add_up(inscription: Inscription) {
+  claim stone.lines(inscription.signs).sum(line => line.tally.surviving)
+    == words.find(inscription.signs).sum(word => word.tally.surviving)
 }
 
 fn stone_table(inscription: Inscription) -> Text {
