@@ -115,3 +115,49 @@ pub spec fn is_empty_share(chars: [Char], start: Int, end: Int) -> Bool {
 pub spec fn unclosed(text: [Char], opening: Char, closing: Char) -> Int {
   text.count(c => c == opening) - text.count(c => c == closing)
 }
+
+// A hyphen comes straight after a word, and only closing brackets follow it on its row. After a dot
+// nothing may follow, since the dash in [..-] is part of the gap.
+pub spec fn is_hyphen_at(chars: [Char], at: Int) -> Bool {
+  0 < at < chars.size
+    and chars[at] is '-' | '\u{2010}' | '\u{2011}'
+    and (every later in at + 1..chars.size { chars[later] is ']' | ')' })
+    and match chars[at - 1] {
+      '.' => at == chars.size - 1
+      ']' | ')' | '+' => true
+      other => is_letter(other) or is_accent(other) or is_apostrophe(other)
+    }
+}
+
+pub spec fn has_hyphen_in(chars: [Char], start: Int, end: Int) -> Bool {
+  any at in start..end { is_hyphen_at(chars, at) }
+}
+
+pub spec fn ends_in_hyphen(tokens: [Token]) -> Bool {
+  last = tokens.last() else return false
+  last.mark is :hyphen
+    or (last.mark is :close_square | :close_round and ends_in_hyphen(tokens[..tokens.size - 1]))
+}
+
+pub spec fn is_at_line_start(tokens: [Token]) -> Bool {
+  tokens.size == 0 or tokens[tokens.size - 1].mark is :line_end
+}
+
+pub spec fn ends_in_added_space(tokens: [Token]) -> Bool {
+  tokens.last() is some(last) and last.mark is :space and last.written.size == 0
+}
+
+// Nothing divides a word between its hyphen and the next line's first mark. Any other line end has
+// a space added before it, and a space is added nowhere else.
+pub spec fn divides_rightly(before: [Token], next: Mark) -> Bool {
+  if ends_in_hyphen(before) {
+    next is :close_square | :close_round | :line_end
+  } else {
+    (next is :line_end) == ends_in_added_space(before)
+      and not (next is :space and is_at_line_start(before))
+  }
+}
+
+pub spec fn are_divided_rightly(tokens: [Token]) -> Bool {
+  every at, token in tokens { divides_rightly(tokens[..at], token.mark) }
+}

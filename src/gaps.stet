@@ -1,5 +1,5 @@
 // Reads the ways to write a gap: ... for three letters, c.5 for about five, and --- for any number.
-import ./conventions { is_extent_of, is_gap, is_gap_character }
+import ./conventions { has_hyphen_in, is_extent_of, is_gap, is_gap_character }
 import ./extent { Extent }
 import ./letters { is_space, skip_spaces }
 import ./problem { Reason }
@@ -9,6 +9,8 @@ pub fn is_dash(c: Char) -> Bool { c is '-' | '\u{2010}'..='\u{2015}' | '\u{2212}
 // A hyphen carries a word on to the next line. It follows the word directly, and only closing
 // brackets come after it, as in "the-", "[the]-" or "[the-]". It's never part of a gap.
 pub fn is_hyphen(chars: [Char], at: Size) -> Bool {
+  claim result == conventions.is_hyphen_at(chars, at)
+
   if chars[at] is not '-' | '\u{2010}' | '\u{2011}' { return false }
   previous = chars.get(at - 1) else return false
   rest = chars[at + 1..]
@@ -19,7 +21,7 @@ pub fn is_hyphen(chars: [Char], at: Size) -> Bool {
 // Returns the gap that starts at `at` and where it ends, or none if no gap starts there.
 pub fn scan(chars: [Char], at: Size) -> (Extent, Int)? {
   claim if succeeds and result is some((extent, end)) {
-    at < end <= chars.size and is_gap(extent, chars[at..end])
+    at < end <= chars.size and is_gap(extent, chars[at..end]) and not has_hyphen_in(chars, at, end)
   }
 
   // The spaces in [ --- ] are padding. One by itself, as in [--- ]locus, divides words.
@@ -50,7 +52,9 @@ pub fn empty_share_end(chars: [Char], start: Size) -> Size? {
     (result == end) == conventions.is_empty_share(chars, start, end)
   }
 
-  claim if result is some(end) { start <= end <= chars.size }
+  claim if result is some(end) {
+    start <= end <= chars.size and not has_hyphen_in(chars, start, end)
+  }
 
   var end = start
   while end < chars.size and (is_space(chars[end]) or chars[end] == '?') { end += 1 }
@@ -68,6 +72,7 @@ fn notation_end(chars: [Char], start: Size) -> Size {
   require start <= chars.size
 
   claim start <= result <= chars.size
+  claim not has_hyphen_in(chars, start, result)
   claim result == start or not is_space(chars[start])
   claim every at in start..result {
     is_gap_character(chars[..result], at) and (at > start or chars[at] != 'a')
@@ -79,6 +84,7 @@ fn notation_end(chars: [Char], start: Size) -> Size {
 
   while next < chars.size and not is_hyphen(chars, next) {
     invariant start <= end <= next <= chars.size and (end > start or next == start)
+    invariant not has_hyphen_in(chars, start, end)
     invariant end == start or not is_space(chars[start])
     invariant every at in end..next { is_space(chars[at]) }
     invariant every at in start..end {

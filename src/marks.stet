@@ -1,5 +1,8 @@
 // Splits an edition's text into marks. What the brackets do to them is decided in brackets.stet.
-import ./conventions { are_well_written, is_written_as, text_of_rows, text_of_tokens }
+import ./conventions {
+  are_divided_rightly, are_well_written, ends_in_added_space, ends_in_hyphen, has_hyphen_in,
+  is_at_line_start, is_written_as, text_of_rows, text_of_tokens,
+}
 import ./extent { Extent }
 import ./gaps
 import ./letters { Letter, is_space, skip_spaces }
@@ -38,12 +41,17 @@ pub fn scan(rows: [Row]) -> List<Token> {
     text_of_tokens(result) == text_of_rows(rows) and are_well_written(result)
   }
 
-  claim if succeeds and result.last() is some(token) { token.mark is :line_end }
+  // A hyphen leaves no divider in its word, and a line always follows it.
+  claim if succeeds { are_divided_rightly(result) and is_at_line_start(result) }
+  claim if succeeds and result.size > 0 { not ends_in_hyphen(result[..result.size - 1]) }
 
   var tokens = List<Token>(), line_count = 0, in_square = false
   var last_hyphen: Place? = none
   for index, row in rows {
     invariant text_of_tokens(tokens) == text_of_rows(rows[..index]) and are_well_written(tokens)
+    invariant are_divided_rightly(tokens) and is_at_line_start(tokens)
+    invariant (last_hyphen is not none)
+      == (tokens.size > 0 and ends_in_hyphen(tokens[..tokens.size - 1]))
 
     untrimmed = row.text.char_list()
     last = untrimmed.find_last_where(c => not is_space(c)) else continue
@@ -85,13 +93,23 @@ fn scan_row(
   }
 
   proved require are_well_written(tokens)
+    and are_divided_rightly(tokens)
+    and is_at_line_start(tokens)
 
   claim if succeeds {
     text_of_tokens(tokens) == text_of_tokens(old tokens) + conventions.text_of_row(chars)
       and are_well_written(tokens)
   }
 
-  claim if succeeds { tokens.last() is some(token) and token.mark is :line_end }
+  claim if succeeds {
+    tokens.size > 0 and is_at_line_start(tokens) and are_divided_rightly(tokens)
+  }
+
+  // The row's word goes on just if the row is written with a hyphen.
+  claim if succeeds { (result is not none) == has_hyphen_in(chars, 0, chars.size) }
+  claim if succeeds {
+    (result is not none) == ends_in_hyphen(tokens[..tokens.size - 1])
+  }
 
   var hyphen: Place? = none
   var at = skip_spaces(chars, 0)
@@ -106,6 +124,11 @@ fn scan_row(
     invariant first <= at <= chars.size
     invariant text_of_tokens(tokens) == text_of_tokens(old tokens) + chars[first..at]
     invariant are_well_written(tokens)
+    invariant are_divided_rightly(tokens)
+    invariant not ends_in_added_space(tokens)
+    invariant if is_at_line_start(tokens) { at == first }
+    invariant (hyphen is not none) == ends_in_hyphen(tokens)
+    invariant (hyphen is not none) == has_hyphen_in(chars, 0, at)
 
     place = Place { row, column: at + 1 }
     (mark, end) = editor_word(tokens, chars, at)
@@ -142,6 +165,8 @@ fn editor_word(before: [Token], chars: [Char], at: Size) -> (Mark, Size)? {
   claim if result is some((mark, end)) {
     at < end <= chars.size and mark is :remark(_) | :blank and is_written_as(mark, chars[at..end])
   }
+
+  claim if result is some((_, end)) { chars[at] is '(' | 'v' and not has_hyphen_in(chars, at, end) }
 
   rest = chars[at..]
 
@@ -194,6 +219,12 @@ fn is_word_end(chars: [Char], start: Size) -> Bool {
 fn next_mark(chars: [Char], at: Size) -> (Mark, Int) {
   claim if succeeds {
     at < result.1 <= chars.size and is_written_as(result.0, chars[at..result.1])
+  }
+
+  claim if succeeds { (result.0 is :hyphen) == has_hyphen_in(chars, at, result.1) }
+  claim if succeeds and chars[at] is ']' | ')' { result.0 is :close_square | :close_round }
+  claim if succeeds {
+    result.0 is not :line_end and (result.0 is not :space or is_space(chars[at]))
   }
 
   if chars[at] == '.' and ends_clause(chars, at) { return (:punctuation('.'), at + 1) }
