@@ -161,3 +161,57 @@ pub spec fn divides_rightly(before: [Token], next: Mark) -> Bool {
 pub spec fn are_divided_rightly(tokens: [Token]) -> Bool {
   every at, token in tokens { divides_rightly(tokens[..at], token.mark) }
 }
+
+pub spec fn has_empty_share_at(chars: [Char], start: Int) -> Bool {
+  any end in start..=chars.size { is_empty_share(chars, start, end) }
+}
+
+pub spec fn is_filler(written: [Char]) -> Bool {
+  every c in written { c == '?' or is_space(c) }
+}
+
+pub spec fn leaves_square_open(text: [Char]) -> Bool {
+  text.find_last_where(c => c is '[' | ']') is some(at) and text[at] == '['
+}
+
+// A line's share of a pair of square brackets begins here. One that carries on a hyphenated word
+// is left out, since it may be empty.
+pub spec fn is_at_share_start(tokens: [Token]) -> Bool {
+  last = tokens.last() else return false
+  match last.mark {
+    :open_square => true
+    :line_end =>
+      leaves_square_open(text_of_tokens(tokens)) and not ends_in_hyphen(tokens[..tokens.size - 1])
+    else => false
+  }
+}
+
+// Since such a share began, there have been only spaces and question marks, and no gap.
+pub spec fn ends_in_empty_share(tokens: [Token]) -> Bool {
+  last = tokens.last() else return false
+  is_at_share_start(tokens)
+    or (last.mark is :space | :remark(_)
+      and is_filler(last.written)
+      and ends_in_empty_share(tokens[..tokens.size - 1]))
+}
+
+pub spec fn is_implied_gap(token: Token) -> Bool {
+  token.mark is :gap(_) and is_filler(token.written)
+}
+
+pub spec fn ends_in_implied_gap(tokens: [Token]) -> Bool {
+  tokens.last() is some(last) and is_implied_gap(last)
+}
+
+// No share ends while it's empty, and a gap that isn't written out is always a whole share.
+pub spec fn fills_shares(before: [Token], next: Token) -> Bool {
+  (next.mark is not :close_square | :line_end or not ends_in_empty_share(before))
+    and (not is_implied_gap(next) or (next.mark is :gap(:unknown) and is_at_share_start(before)))
+    and (not ends_in_implied_gap(before)
+      or next.mark is :close_square
+      or (next.mark is :space and next.written.size == 0))
+}
+
+pub spec fn are_shares_filled(tokens: [Token]) -> Bool {
+  every at, token in tokens { fills_shares(tokens[..at], token) }
+}

@@ -21,7 +21,10 @@ pub fn is_hyphen(chars: [Char], at: Size) -> Bool {
 // Returns the gap that starts at `at` and where it ends, or none if no gap starts there.
 pub fn scan(chars: [Char], at: Size) -> (Extent, Int)? {
   claim if succeeds and result is some((extent, end)) {
-    at < end <= chars.size and is_gap(extent, chars[at..end]) and not has_hyphen_in(chars, at, end)
+    at < end <= chars.size
+      and is_gap(extent, chars[at..end])
+      and not conventions.is_filler(chars[at..end])
+      and not has_hyphen_in(chars, at, end)
   }
 
   // The spaces in [ --- ] are padding. One by itself, as in [--- ]locus, divides words.
@@ -48,12 +51,9 @@ pub fn scan(chars: [Char], at: Size) -> (Extent, Int)? {
 pub fn empty_share_end(chars: [Char], start: Size) -> Size? {
   require start <= chars.size
 
-  claim every end in start..=chars.size {
-    (result == end) == conventions.is_empty_share(chars, start, end)
-  }
-
+  claim (result is not none) == conventions.has_empty_share_at(chars, start)
   claim if result is some(end) {
-    start <= end <= chars.size and not has_hyphen_in(chars, start, end)
+    conventions.is_empty_share(chars, start, end) and not has_hyphen_in(chars, start, end)
   }
 
   var end = start
@@ -73,7 +73,7 @@ fn notation_end(chars: [Char], start: Size) -> Size {
 
   claim start <= result <= chars.size
   claim not has_hyphen_in(chars, start, result)
-  claim result == start or not is_space(chars[start])
+  claim result == start or not conventions.is_filler(chars[start..result])
   claim every at in start..result {
     is_gap_character(chars[..result], at) and (at > start or chars[at] != 'a')
   }
@@ -85,7 +85,9 @@ fn notation_end(chars: [Char], start: Size) -> Size {
   while next < chars.size and not is_hyphen(chars, next) {
     invariant start <= end <= next <= chars.size and (end > start or next == start)
     invariant not has_hyphen_in(chars, start, end)
-    invariant end == start or not is_space(chars[start])
+    invariant end == start
+      or not conventions.is_filler(chars[start..end])
+      or (chars[end - 1] == '?' and chars.get(next) == '.')
     invariant every at in end..next { is_space(chars[at]) }
     invariant every at in start..end {
       is_gap_character(chars[..end], at) and (at > start or chars[at] != 'a')

@@ -1,7 +1,7 @@
 // Splits an edition's text into marks. What the brackets do to them is decided in brackets.stet.
 import ./conventions {
-  are_divided_rightly, are_well_written, ends_in_added_space, ends_in_hyphen, has_hyphen_in,
-  is_at_line_start, is_written_as, text_of_rows, text_of_tokens,
+  are_divided_rightly, are_shares_filled, are_well_written, ends_in_added_space, ends_in_hyphen,
+  has_hyphen_in, is_at_line_start, is_written_as, text_of_rows, text_of_tokens,
 }
 import ./extent { Extent }
 import ./gaps
@@ -45,11 +45,16 @@ pub fn scan(rows: [Row]) -> List<Token> {
   claim if succeeds { are_divided_rightly(result) and is_at_line_start(result) }
   claim if succeeds and result.size > 0 { not ends_in_hyphen(result[..result.size - 1]) }
 
+  // A line's empty share of square brackets always becomes a gap of unknown length.
+  claim if succeeds { are_shares_filled(result) }
+
   var tokens = List<Token>(), line_count = 0, in_square = false
   var last_hyphen: Place? = none
   for index, row in rows {
     invariant text_of_tokens(tokens) == text_of_rows(rows[..index]) and are_well_written(tokens)
     invariant are_divided_rightly(tokens) and is_at_line_start(tokens)
+    invariant are_shares_filled(tokens)
+    invariant in_square == conventions.leaves_square_open(text_of_tokens(tokens))
     invariant (last_hyphen is not none)
       == (tokens.size > 0 and ends_in_hyphen(tokens[..tokens.size - 1]))
 
@@ -92,6 +97,9 @@ fn scan_row(
     conventions.is_empty_share(chars, 0, gap_end)
   }
 
+  proved require are_shares_filled(tokens)
+  proved require (opening_gap_end is not none)
+    == (conventions.is_at_share_start(tokens) and conventions.has_empty_share_at(chars, 0))
   proved require are_well_written(tokens)
     and are_divided_rightly(tokens)
     and is_at_line_start(tokens)
@@ -104,6 +112,8 @@ fn scan_row(
   claim if succeeds {
     tokens.size > 0 and is_at_line_start(tokens) and are_divided_rightly(tokens)
   }
+
+  claim if succeeds { are_shares_filled(tokens) }
 
   // The row's word goes on just if the row is written with a hyphen.
   claim if succeeds { (result is not none) == has_hyphen_in(chars, 0, chars.size) }
@@ -125,6 +135,12 @@ fn scan_row(
     invariant text_of_tokens(tokens) == text_of_tokens(old tokens) + chars[first..at]
     invariant are_well_written(tokens)
     invariant are_divided_rightly(tokens)
+    invariant are_shares_filled(tokens)
+    invariant if conventions.ends_in_empty_share(tokens) {
+      not conventions.has_empty_share_at(chars, at)
+    }
+
+    invariant if conventions.ends_in_implied_gap(tokens) { at == chars.size or chars[at] == ']' }
     invariant not ends_in_added_space(tokens)
     invariant if is_at_line_start(tokens) { at == first }
     invariant (hyphen is not none) == ends_in_hyphen(tokens)
@@ -143,10 +159,12 @@ fn scan_row(
   }
 
   place = Place { row, column: chars.size + 1 }
+  prove conventions.is_empty_share(chars, at, at) and not conventions.ends_in_empty_share(tokens)
   if hyphen is none {
     tokens.push(Token { mark: :space, place, line, written: proof_only([]) })
   }
 
+  prove not conventions.ends_in_empty_share(tokens)
   tokens.push(Token { mark: :line_end, place, line, written: proof_only(['\n']) })
   hyphen
 }
@@ -222,7 +240,12 @@ fn next_mark(chars: [Char], at: Size) -> (Mark, Int) {
   }
 
   claim if succeeds { (result.0 is :hyphen) == has_hyphen_in(chars, at, result.1) }
-  claim if succeeds and chars[at] is ']' | ')' { result.0 is :close_square | :close_round }
+  claim if succeeds {
+    (result.0 is :close_square) == (chars[at] == ']')
+      and (result.0 is :close_round) == (chars[at] == ')')
+  }
+
+  claim if succeeds and result.0 is :gap(_) { not conventions.is_filler(chars[at..result.1]) }
   claim if succeeds {
     result.0 is not :line_end and (result.0 is not :space or is_space(chars[at]))
   }
