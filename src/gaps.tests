@@ -9,6 +9,7 @@ test "dots count lost letters" {
   expect read("a[.] b[.]") == "a[.] b[.]"
   expect read("[lo..s]") == "lo[..]s"
   expect read("a[... ..]b") == "a[...] [..]b"
+  expect read("a[.. .]b a[. ..]b") == "a[..] [.]b a[.] [..]b"
   expect read("[..4294967295..]") == "[..4294967295..]"
 }
 
@@ -72,6 +73,7 @@ test "a gap outside square brackets" {
 }
 
 test "a full stop isn't a lost letter" {
+  expect read("fec.: et") == "fec.: et"
   expect read("[fec.], [f(ec.)] fec.; et") == "fec., fec. fec.; et"
   expect read("fecit. [fecit.] f(ecit). [fecit. Et] [---].")
     == "fecit. fecit. fecit. fecit. Et [---]."
@@ -79,7 +81,7 @@ test "a full stop isn't a lost letter" {
 
 test "a number that isn't clearly a length is refused" {
   expect read(
-    each("[3]", "5 locus", "[--5--]", "[..5]", "[c.5-7]", "[abc.5]")
+    each("[3]", "[5..]", "[..5--]", "5 locus", "[--5--]", "[..5]", "[c.5-7]", "[abc.5]")
   ) fails problem.Problem { reason: :unclear_number, .. }
   expect read(each("[c.0]", "[c.4294967296]", "[..99999999999999999999..]")) fails problem.Problem {
     reason: :gap_out_of_range,

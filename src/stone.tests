@@ -45,6 +45,8 @@ test "a hyphen isn't on the stone" {
 
 test "interpuncts and blanks are shown, but only letters are counted" {
   expect shown("D·M [· S]") == ["1 D·M[.] 2/3"]
-  expect shown("a {each("vacat", "vac.", "(vac.)", "(vacat)")} b’ (sic)?") == ["1 A(vac.)B 2/2"]
+  expect shown("D{each("\u{387}", "∙", "•")}M") == ["1 D·M 2/2"]
+  expect shown("a {each("vacat", "vac.", "vac", "(vac.)", "(vac)", "(vacat)")} b’ (sic)?")
+    == ["1 A(vac.)B 2/2"]
   expect shown("a vacat, [vacat] b vacat.") == ["1 A(vac.)B(vac.) 2/2"]
 }

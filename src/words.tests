@@ -34,7 +34,7 @@ test "punctuation divides words, and a gap or a remark by itself isn't one" {
 test "each occurrence is graded by what survives of the letters that were cut" {
   expect graded("locus") == "5/5 intact"
   expect graded("loc(us)") == "3/3 intact"
-  expect graded("lo\u{323}cus") == "5/5 dotted"
+  expect graded(each("lo\u{323}cus", "l\u{1ecd}cus")) == "5/5 dotted"
   expect graded(each("[lo]cus", "lo[..]s", "lo++s", "[l\u{323}o]c\u{323}us")) == "3/5 mostly"
   expect graded("[mi]mi") == "2/4 partly"
   expect graded("[Au]g(ustorum)") == "1/3 partly"
@@ -47,4 +47,14 @@ test "a word that touches an uncounted gap is a fragment" {
   expect graded("loc[c.2]") == "3/c.5 fragment"
   expect graded("[loc---]") == "0/? supplied"
   expect graded("[--- lo]cus [---]") == "3/5 mostly"
+}
+
+test "a gap outside square brackets keeps its kind" {
+  expect listed("M(---) M(-) lo++s c.5us")
+    == ["M(---) M(---) [1]", "M(---) M(---) [1]", "lo++s lo++s [1]", "[c.5]us [c.5]us [1]"]
+}
+
+test "a word sorts the same in any case, with any accents" {
+  expect find(helpers.parse("τόπος ΤΟΠΟΣ τ[..]οπ̣οσ")).map(word => word.sort_key)
+    == ["τοποσ", "τοποσ", "τοποσ"]
 }
