@@ -29,6 +29,13 @@ test "marks outside the core set are refused" {
     == "1:2: underlined letters aren't read; put lost letters in square brackets"
 }
 
+test "a dash or a number that could mean several things is refused" {
+  expect fault(" a-b") == "1:3: a single dash has to end a line, as in the-, or be a gap, as in [-]"
+  expect fault("a[3]")
+    == "1:3: a number is only read as the length of a gap, as in [c.5] or [..5..]"
+  expect fault("[c.0]") == "1:2: a gap's length has to be from 1 to 4294967295"
+}
+
 test "the last line can't end with a hyphen" {
   expect fault("in\n[the-]\n\n")
     == "2:5: no line follows this hyphen; if the rest is lost, add a line of [---]"
@@ -39,6 +46,7 @@ test "a heading starts an inscription, and the file names one that has none" {
   expect found.inscriptions.map(inscription => inscription.title)
     == ["seats", "Seat [1]", "seats", "Empty"]
   expect read("seats", "\n# Seat\na").inscriptions.size == 1
+  expect read("seats", "\u{a0}\n\u{a0}# Seat\na").inscriptions.map(seat => seat.title) == ["Seat"]
   expect read("seats", " \n") == Edition {}
 }
 

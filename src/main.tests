@@ -186,6 +186,22 @@ test "faults in the text exit with 1, and say where they are" with scenarios {
   })
 }
 
+test "every refused inscription of every file is reported" with scenarios {
+  stderr = """
+    leiden: one:2:1: this '[' is never closed
+    leiden: one:4:1: this '(' is never closed
+    leiden: one:6:1: this ']' closes nothing
+    leiden: two:1:1: this ')' closes nothing
+
+    """
+
+  with_tool(() => {
+    write_file("one", "#\n[a\n#\n(a\n#\n]a")
+    write_file("two", ")a")
+    expect run_command("one two seat") == CommandResult { exit_code: 1, stderr }
+  })
+}
+
 test "input that can't be read, or a wrong option, exits with 2" with scenarios {
   with_tool(() => {
     expect run_command("seat x")

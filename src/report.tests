@@ -3,6 +3,7 @@
 import tasks
 import unicode
 import ./edition
+import ./problem
 
 table Glyph | edited: Str | carved: Str | sorted: Str {
   a         | "a"         | "A"         | "a"
@@ -323,6 +324,28 @@ test "so does every spelling, with each note and boundary after it and each boun
       }
     }
   }
+}
+
+test "a stray mark is refused at its own row and column" (first: Pieces, second: Pieces) {
+  before = "\u{a0}\n# Title\n\t {write_edition(writable(first))}"
+  rows = before.lines()
+  place = problem.Place { row: rows.size, column: rows[rows.size - 1].char_count() + 1 }
+  faults: List<(Text, problem.Reason)> = [
+    ("<", :unknown_mark('<')),
+    ("]", :never_opened(']')),
+    (")", :never_opened(')')),
+  ]
+
+  for (stray, reason) in faults {
+    found = edition.read("test", "{before}{stray} {write_edition(writable(second))}")
+    expect found == edition.Edition { problems: [problem.Problem { place, reason }] }
+  }
+}
+
+test "an inscription is read the same after any other" (first: Pieces, second: Pieces) {
+  texts = [first, second].map(pieces => "# Seat\n{write_edition(writable(pieces))}\n")
+  expect edition.read("test", texts.join("")).inscriptions
+    == texts.flat_map(text => edition.read("test", text).inscriptions)
 }
 
 // What may fill a line's share of square brackets, to make it a gap of unknown length.
