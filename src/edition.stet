@@ -4,7 +4,7 @@ import unicode
 import ./brackets { Sign }
 import ./conventions { text_of_tokens, unclosed }
 import ./marks { Row }
-import ./problem { Problem }
+import ./problem { Place, Problem }
 import ./stone
 
 pub type Inscription { pub readonly title: Text, pub readonly signs: List<Sign> }
@@ -13,12 +13,17 @@ pub type Inscription { pub readonly title: Text, pub readonly signs: List<Sign> 
 // Each inscription that's refused has one problem, which is the first that was found in it.
 pub data Edition { inscriptions: List<Inscription> = [], problems: List<Problem> = [] }
 
-data Section { title: Str, rows: List<Row> }
+data Section { title: Str, rows: List<Row> = [], problem: Problem? = none }
 
 // `file_name` is the title of an inscription that has none.
 pub fn read(file_name: Str, text: Str) -> Edition {
   var edition = Edition {}
   for section in sections(text) {
+    if section.problem is some(problem) {
+      edition.problems.push(problem)
+      continue
+    }
+
     signs = signs_of(section.rows) catch problem {
       edition.problems.push(problem)
       continue
@@ -64,12 +69,19 @@ fn sections(text: Str) -> List<Section> {
   for index, line in text.lines() {
     trimmed = unicode.trim(line)
     if trimmed.strip_prefix("#") is some(title) {
-      found.push(Section { title: unicode.trim(title), rows: [] })
+      found.push(Section { title: unicode.trim(title), problem: heading_problem(index + 1, line) })
     } else if not trimmed.is_empty() {
-      if found.is_empty() { found.push(Section { title: "", rows: [] }) }
+      if found.is_empty() { found.push(Section { title: "" }) }
       found[found.size - 1].rows.push(Row { number: index + 1, text: line })
     }
   }
 
   found
+}
+
+// If a file's rows end with a lone CR, its first heading would take them all as its title.
+fn heading_problem(row: Int, heading: Str) -> Problem? {
+  chars = heading.trim_end().char_list()
+  at = try chars.find('\r')
+  Problem { place: Place { row, column: at + 1 }, reason: :unknown_mark('\r') }
 }

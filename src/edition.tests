@@ -25,8 +25,14 @@ test "marks outside the core set are refused" {
   expect fault("⟦Geta⟧") == "1:1: '⟦' (U+27E6) isn't one of the marks that this program reads"
   expect fault("a\rb") == "1:2: U+000D isn't one of the marks that this program reads"
   expect fault("[a]\u{323}") == "1:4: this accent or dot isn't attached to a letter"
-  expect fault(each("ab\u{332}", "a\u{1e07}"))
+  expect fault(each("ab\u{332}", "ab\u{333}", "a\u{1e07}"))
     == "1:2: underlined letters aren't read; put lost letters in square brackets"
+}
+
+test "a heading doesn't swallow rows that end with a lone CR" {
+  expect fault("a\n # τό\rlocus\rmimi\r")
+    == "2:6: U+000D isn't one of the marks that this program reads"
+  expect fault(each("# Seat\r\nlocus", "# Seat\r\r\nlocus")) == "accepted"
 }
 
 test "a dash or a number that could mean several things is refused" {

@@ -50,7 +50,7 @@ pub fn Letter.read(written: [Char]) -> Letter? {
   require written.size > 0
 
   parts = unicode.nfd(text_of(written)).char_list()
-  if parts.any(part => part is '\u{331}' | '\u{332}') { return none }
+  if parts.any(part => part is '\u{331}' | '\u{332}' | '\u{333}') { return none }
   Letter {
     spelling: unicode.nfc(text_of(parts.filter(part => part != dot_below))),
     base: parts[0],
