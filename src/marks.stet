@@ -36,6 +36,8 @@ pub data Row { number: Int, text: Str }
 // Each row that isn't blank is a line of the stone, and ends with `line_end`. That doesn't end a
 // word, so a `space` is put before it unless the row has a hyphen.
 pub fn scan(rows: [Row]) -> List<Token> {
+  claim terminates
+
   // Every character is read once, in order, as part of a mark that may be written that way.
   claim if succeeds {
     text_of_tokens(result) == text_of_rows(rows) and are_well_written(result)

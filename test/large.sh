@@ -24,6 +24,11 @@ expect_equal 'one long word' "$(awk 'NR == 2 { print $3, $5 }' out)" '1/100001 1
 "$PROGRAM" --only words one_gap > out
 expect_equal 'one long gap' "$(grep -c ' 1/?  *fragment ' out)" 2
 
+# Looking for the edges of vacat, or for dots after a question mark, mustn't take quadratic time.
+{ repeat 100000 '?'; printf vacat; repeat 100000 '(?)'; repeat 100000 ' ?vac? ?'; printf ' a'; } > remarks
+"$PROGRAM" --only stone remarks > out
+expect_equal 'many remarks' "$(awk 'NR == 4 { print $2, $3 }' out)" '1 1'
+
 # The other rows mustn't be padded to the length of the long word.
 { repeat 20000 a; repeat 20000 ' b'; } > uneven
 "$PROGRAM" --only words uneven > out
