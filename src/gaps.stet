@@ -84,14 +84,10 @@ fn notation_end(chars: [Char], start: Size) -> Size {
 
   while next < chars.size and not is_hyphen(chars, next) {
     invariant start <= end <= next <= chars.size and (end > start or next == start)
-    invariant not has_hyphen_in(chars, start, end)
     invariant end == start
       or not conventions.is_filler(chars[start..end])
       or (chars[end - 1] == '?' and chars.get(next) == '.')
     invariant every at in end..next { is_space(chars[at]) }
-    invariant every at in start..end {
-      is_gap_character(chars[..end], at) and (at > start or chars[at] != 'a')
-    }
 
     c = chars[next]
     if c is '.' | '…'

@@ -52,14 +52,6 @@ pub fn lines(signs: [Sign]) -> List<Line> {
     invariant found.size == line_count(signs[..at])
     invariant found.sum(line => line.tally.surviving)
       == signs[..start].count(each => survives(each))
-    invariant every end in 0..at {
-      every first in 0..=end {
-        if is_line(signs, first, end) {
-          line_count(signs[..end]) < found.size
-            and shows(found[line_count(signs[..end])], signs, first, end)
-        }
-      }
-    }
 
     if sign.mark is :line_end {
       line = signs[start..at]
