@@ -27,9 +27,10 @@ pub fn scan(chars: [Char], at: Size) -> (Extent, Int)? {
       and not has_hyphen_in(chars, at, end)
   }
 
-  // The spaces in [ --- ] are padding. One by itself, as in [--- ]locus, divides words.
+  // The spaces in [ --- ] and [ ? --- ] are padding. One by itself, as in [--- ]locus, divides
+  // words.
   if at > 0 and chars[at - 1] == '[' and is_space(chars[at]) {
-    start = skip_spaces(chars, at)
+    start = skip_filler(chars, at)
     end = notation_end(chars, start)
     bracket = skip_spaces(chars, end)
     if end == start or bracket == end or chars.get(bracket) != ']' { return none }
@@ -56,9 +57,21 @@ pub fn empty_share_end(chars: [Char], start: Size) -> Size? {
     conventions.is_empty_share(chars, start, end) and not has_hyphen_in(chars, start, end)
   }
 
+  end = skip_filler(chars, start)
+  if end == chars.size or chars[end] == ']' { end } else { none }
+}
+
+// Finds the end of a run of spaces and question marks.
+fn skip_filler(chars: [Char], start: Size) -> Size {
+  require start <= chars.size
+
+  claim start <= result <= chars.size
+  claim result == chars.size or not (is_space(chars[result]) or chars[result] == '?')
+  claim every at in start..result { is_space(chars[at]) or chars[at] == '?' }
+
   var end = start
   while end < chars.size and (is_space(chars[end]) or chars[end] == '?') { end += 1 }
-  if end == chars.size or chars[end] == ']' { end } else { none }
+  end
 }
 
 // A single dash is a gap in [-] or [- locus], but anywhere else it may be a hyphen.

@@ -42,6 +42,12 @@ test "a question mark among dots takes away their length, on either side of them
   expect read("[lo?..]s [lo]?..") == "lo[..]s lo++"
 }
 
+test "a question mark doesn't turn a gap's padding into word spaces" {
+  written = each(" --- ? ", " ? --- ", " ?--- ", " ? … ", " ?? ... ", " ? c.5 ")
+  expect read("a[{written}]b") == "a[---]b"
+  expect read("a[ ? ---]b a[ ? et ]b") == "a [---]b a et b"
+}
+
 test "an estimate gives no number to a gap of unknown length beside it" {
   expect read("a[{each("c.5 c.?", "ca.? c.5", ".? c.5", "c.5 ..?", "- c.? c.5 -")}]b") == "a[---]b"
   expect read("a[{each("c.5 ?", "- ca. 5? -")}]b") == "a[c.5]b"

@@ -61,6 +61,7 @@ table Unknown | written: Str {
   mixed       | "..--.."
   query_first | "?.."
   query_last  | "..?"
+  doubted     | " ? --- "
   circa       | "ca.?"
   open_ended  | "c.5 ---"
   two_gaps    | "c.5 c.?"
