@@ -44,8 +44,8 @@
 - A run of more than 80 lost or unreadable letters is printed as a number between dots.
 - A space between a gap and its bracket divides words, as in `[--- ]locus`, unless there's one on
   both sides, as in `[ --- ]`. A `?` at the start of such a gap makes its length unknown, even in
-  `[ ? c.5 ]`. Spaces around several gaps do divide words, as in `[ ... ... ]`, and each unbroken run
-  of `+` signs is a gap of its own.
+  `[ ? c.5 ]`. Spaces around several gaps do divide words, as in `[ ... ... ]`, and each unbroken
+  run of `+` signs is a gap of its own.
 - A hyphen on an inscription's last line is refused, and so is one in the middle of a line.
 - A dot under a restored or expanded letter doesn't make it survive. Any dot below is taken as the
   editor's, even in a transliteration such as `ḥ`.

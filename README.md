@@ -106,25 +106,54 @@ Accents, apostrophes and the punctuation `. , ; :` are read too. Any other mark,
 
 ## What's proved, and what's tested
 
-The proofs start from a text that has been split into letters, gaps and brackets. These hold for
-every such text:
+The proofs run from the rows of one inscription to the cells of the two tables. These hold for every
+inscription that's accepted.
 
-- Its brackets are accepted just when they pair up, with no nesting but `[( )]`. Each letter is
-  taken as restored or expanded just when it stands between such brackets, on whatever line.
+Reading the text:
+
+- Each character, apart from the spaces at a row's ends, is read once, as part of a mark that may be
+  written that way. So no bracket or dash is skipped, and no unknown sign gets through.
+- A gap has an exact length only if it's a row of dots or `+` signs, which are counted, or a number
+  with nothing but dots and spaces. It's an estimate only if `c.` or `ca.` comes before its number,
+  with dashes on both sides or on neither. Any other gap has no length.
+- A line's empty share of square brackets always becomes a gap of unknown length, unless the bracket
+  was still open after a hyphen.
+- A hyphen is always found, and leaves no space or other divider before the next line's first mark.
+  Every other line end divides words.
+- The brackets pair up, with no nesting but `[( )]`. A letter is taken as restored or expanded just
+  when the text before it leaves such a bracket open, on whatever line.
+
+Counting:
+
+- Each line and each word is counted once, from its own letters and gaps. The surviving letters of
+  the lines add up to those of the words.
 - The letters that are counted as surviving, or chosen for the picture of the stone, are exactly
   those in no brackets.
 - A width is the sum of the letters and gaps outside parentheses, so an expansion adds nothing.
-- A width is unknown just when it includes a gap of unknown length, and is then written as `?`.
+- A width is unknown just when it includes a gap of unknown length, and its cell then shows `?`.
   Otherwise it's an estimate just when it includes an estimated gap.
-- A gap that's written with no digits only has a length if it's a row of dots or `+` signs.
 - Each letter is in exactly one word, which runs from one space, interpunct or punctuation mark to
-  the next. No bracket or line end cuts it short.
+  the next. No bracket or hyphenated line end cuts it short. A word with no gap or apostrophe is
+  spelled with all of its letters, in order.
 - A word's counts give the grade in the table above, and a word is never `intact` if a letter of it
-  is restored, dotted or lost.
+  was read as restored, dotted or lost.
 
-The rest is only tested: splitting the text into those marks (which includes telling a hyphen from a
-gap, finding the gap in empty square brackets, and putting a space at a line end that has no hyphen),
-cutting it into lines, drawing the stone, the reading text, and spelling, sorting and printing the
-word list. The tests have examples, a comparison of the whole report with a simple model on generated
-inscriptions, another of empty brackets with `[---]`, jumbled input, and a corpus of 20,000
-inscriptions. Sums and indexes are checked at run time where they aren't proved.
+These jobs are only tested:
+
+- Accepting a well-written text, and giving the right message and place for a fault.
+- Telling which characters are letters, accents, apostrophes or spaces, and reading a letter's
+  spelling, dot or underline.
+- Choosing between two readings of the same characters: a full stop or a lost letter, a Greek colon
+  or an interpunct, and whether `vacat`, `(sic)` or `c.` is made of ordinary letters.
+- Deciding where a written gap begins and ends, which spaces are its padding, and the value of the
+  number in `[c.5]` or `[..5..]`.
+- Splitting a file into inscriptions and rows, and numbering the lines.
+- Drawing the stone, the reading text, the `edited` column, and spelling a word that has a gap or an
+  apostrophe.
+- Gathering, sorting and printing the rows of the tables, and the options and exit codes.
+
+The tests have examples, and compare the whole report with a simple model on generated inscriptions,
+which have many spellings of each gap, and traces, interpuncts, punctuation, blanks and remarks. They
+also compare empty brackets with `[---]`, put stray marks in generated texts, and run jumbled input
+and a corpus of 20,000 inscriptions. Sums and indexes are checked at run time where they aren't
+proved, so it's only tested that no input makes the program panic.
