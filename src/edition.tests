@@ -47,6 +47,11 @@ test "the last line can't end with a hyphen" {
     == "2:5: no line follows this hyphen; if the rest is lost, add a line of [---]"
 }
 
+test "a hyphen is refused if the next line doesn't carry on its word" {
+  expect fault("the-\n{each("(vacat)", "?\natro", "·atro", ", et", "[·]")}")
+    == "1:4: the next line doesn't carry on this word; if the rest is lost, begin it with [---]"
+}
+
 test "a heading starts an inscription, and the file names one that has none" {
   found = read("seats", "a\n\n # Seat [1] \nb\nc\n#\nd\n# Empty\n")
   expect found.inscriptions.map(inscription => inscription.title)

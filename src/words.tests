@@ -25,6 +25,12 @@ test "a word that line ends divide is listed whole" {
   expect listed("the-\n------") == ["the[---] the|[---] [1]"]
 }
 
+test "a space beside a hyphen's blank, remark or bracket doesn't cut its word short" {
+  expect graded(each("the-\n(vac.) atro", "the (vac.)-\natro", "the-\n(?) atro")) == "7/7 intact"
+  expect graded(each("the-\n[ atr]o", "[the-\n? ]atro")) == "4/7 mostly"
+  expect graded("the-\n[ ---]") == "3/? fragment"
+}
+
 test "punctuation divides words, and a gap or a remark by itself isn't one" {
   expect listed("[---] D·M, [...] (?) vacat ἐπ’ [a?]")
     == ["D D [1]", "M M [1]", "ἐπ’ ἐπ’ [1]", "a [a?] [1]"]
