@@ -5,10 +5,12 @@ import ./brackets { Sign }
 import ./conventions { text_of_tokens, unclosed }
 import ./marks { Row }
 import ./problem { Place, Problem }
+import ./spacing
 import ./stone
 
 pub type Inscription { pub readonly title: Text, pub readonly signs: List<Sign> }
   claim stone.ends_with_line_end(@signs)
+  claim spacing.are_hyphens_carried_on(@signs)
 
 // Each inscription that's refused has one problem, which is the first that was found in it.
 pub data Edition { inscriptions: List<Inscription> = [], problems: List<Problem> = [] }
