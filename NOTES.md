@@ -17,8 +17,8 @@
 - **Is a row of only `?`, inside square brackets, one lost line?** It's read as if it were `---`, so
   it's an unknown number of lines, and isn't numbered. A blank row there is skipped, as anywhere.
 - **How far does a hyphen keep an open bracket from being a gap?** For the next line's share alone,
-  even if that has a `?`. So `[the-` and then `?]atro` is `theatro`, and with `? ]atro` the space
-  divides it, as in `[the? ]atro`.
+  even if that has a `?`. So `[the-` and then `?]atro` or `? ]atro` is `theatro`. With `] et` there's
+  no gap either, so the word is `the`, with three letters.
 
 ## Rules that must always hold
 
@@ -47,6 +47,9 @@
   `[ ? c.5 ]`. Spaces around several gaps do divide words, as in `[ ... ... ]`, and each unbroken
   run of `+` signs is a gap of its own.
 - A hyphen on an inscription's last line is refused, and so is one in the middle of a line.
+- Spaces between a hyphen and the parts of its word divide nothing, so `the-` and then `(vac.) atro`
+  is `theatro`. The hyphen is refused if punctuation, an interpunct or the next line's end comes
+  before any letter or gap, unless a square bracket is still open after it.
 - A dot under a restored or expanded letter doesn't make it survive. Any dot below is taken as the
   editor's, even in a transliteration such as `ḥ`.
 - The stone is shown in capitals, with no accents, iota subscripts, spaces, apostrophes or

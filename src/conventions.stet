@@ -80,6 +80,7 @@ pub spec fn is_written_as(mark: Mark, written: [Char]) -> Bool {
       or is_ascii(written, "(vac.)")
       or is_ascii(written, "(vac)")
     :space => written.size == 0 or (written.size == 1 and is_space(written[0]))
+    :padding => false  // The scanner reads it as a space.
     :interpunct => is_one_of(written, ['\u{b7}', '\u{387}', '∙', '•'])
     :punctuation(_) => is_one_of(written, ['.', ',', ';', ':', '\u{37e}', '\u{b7}', '\u{387}'])
     :hyphen => is_one_of(written, ['-', '\u{2010}', '\u{2011}'])

@@ -45,12 +45,15 @@ spec fn is_enclosed_by(sign: Sign, text: [Char]) -> Bool {
 }
 
 fn signs_of(rows: [Row]) -> List<Sign> {
-  claim if succeeds { stone.ends_with_line_end(result) }
+  claim if succeeds {
+    stone.ends_with_line_end(result) and spacing.are_hyphens_carried_on(result)
+  }
 
   // What decides whether a letter survives is the brackets in the editor's text, on whatever line.
   claim if succeeds {
     marks.scan(rows) returns tokens and result.size == tokens.size and every at, sign in result {
-      sign.mark == tokens[at].mark and is_enclosed_by(sign, text_of_tokens(tokens[..at + 1]))
+      (sign.mark == tokens[at].mark or (sign.mark is :padding and tokens[at].mark is :space))
+        and is_enclosed_by(sign, text_of_tokens(tokens[..at + 1]))
     }
   }
 
@@ -63,7 +66,13 @@ fn signs_of(rows: [Row]) -> List<Sign> {
     brackets.marks_keep_their_brackets(tokens[..count])
   }
 
-  brackets.enclose(tokens)
+  var signs = brackets.enclose(tokens)
+  spacing.mark_padding(edit signs)
+  if spacing.unfinished_hyphen(signs) is some(at) {
+    fail Problem { place: tokens[at].place, reason: :unfinished_word }
+  }
+
+  signs
 }
 
 fn sections(text: Str) -> List<Section> {

@@ -19,6 +19,7 @@ pub type Mark =
   | remark(Text)      // the editor's ?, ! or (sic)
   | blank             // a space that the mason left uncut
   | space
+  | padding            // a space that divides no words, which spacing.stet decides
   | interpunct         // a point that the mason cut between words
   | punctuation(Char)  // the editor's
   | hyphen

@@ -11,6 +11,7 @@ pub type Reason =
   | underlined_letter
   | stray_dash
   | dangling_hyphen
+  | unfinished_word
   | unclear_number
   | gap_out_of_range
   | never_closed(Char)
@@ -25,6 +26,8 @@ pub fn Reason.message(self) -> Text {
     :underlined_letter => "underlined letters aren't read; put lost letters in square brackets"
     :stray_dash => "a single dash has to end a line, as in the-, or be a gap, as in [-]"
     :dangling_hyphen => "no line follows this hyphen; if the rest is lost, add a line of [---]"
+    :unfinished_word =>
+      "the next line doesn't carry on this word; if the rest is lost, begin it with [---]"
     :unclear_number => "a number is only read as the length of a gap, as in [c.5] or [..5..]"
     :gap_out_of_range => "a gap's length has to be from 1 to {u32.max_value()}"
     :never_closed(bracket) => "this '{bracket}' is never closed"

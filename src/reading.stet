@@ -33,7 +33,7 @@ pub fn text(signs: [Sign]) -> Text {
       }
       :space | :interpunct => needs_space = not reading.is_empty()
       :open_square | :close_square | :open_round | :close_round => {}
-      :remark(_) | :blank | :hyphen | :line_end => {}
+      :remark(_) | :blank | :padding | :hyphen | :line_end => {}
     }
   }
 

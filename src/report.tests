@@ -410,7 +410,10 @@ fn write_pair(pair: Pair, has_dashes: Bool) -> Text {
 
 fn report_on(pairs: [Pair], has_dashes: Bool) -> Text {
   found = edition.read("test", pairs.map(pair => write_pair(pair, has_dashes)).join(""))
-  expect found.problems == []
+  has_unfinished_word =
+    pairs.any(pair => pair.before is :hyphen and pair.shares[0] is :restored(:interpunct))
+  reasons: List<problem.Reason> = if has_unfinished_word { [:unfinished_word] } else { [] }
+  expect found.problems.map(fault => fault.reason) == reasons
   of(found.inscriptions, none)
 }
 

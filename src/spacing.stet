@@ -1,5 +1,94 @@
-// What may stand between the parts of one word.
+// Decides which spaces only pad the marks beside them, and so divide no words.
 import ./brackets { Sign }
+import ./marks { Mark }
+
+fn is_word_part(mark: Mark) -> Bool { mark is :letter(_) | :gap(_) }
+
+spec fn has_no_word_part(signs: [Sign], start: Int, end: Int) -> Bool {
+  0 <= start <= end <= signs.size
+    and every at in start..end { signs[at].mark is not :letter(_) | :gap(_) }
+}
+
+// There's no letter or gap between it and a hyphen.
+spec fn is_by_hyphen(signs: [Sign], at: Int) -> Bool {
+  any hyphen in 0..signs.size {
+    signs[hyphen].mark is :hyphen and has_no_word_part(signs, min(at, hyphen), max(at, hyphen))
+  }
+}
+
+// Nothing has changed, except that some spaces by a hyphen have become padding.
+pub spec fn is_padded_from(padded: [Sign], signs: [Sign]) -> Bool {
+  padded.size == signs.size and every at, sign in signs {
+    padded[at] == sign
+      or (sign.mark is :space
+        and padded[at] == Sign { ..sign, mark: :padding }
+        and is_by_hyphen(signs, at))
+  }
+}
+
+pub fn mark_padding(edit signs: List<Sign>) {
+  claim is_padded_from(signs, old signs)
+
+  for at in hyphen_padding(signs) {
+    invariant is_padded_from(signs, old signs)
+
+    if signs[at].mark is :space { signs[at].mark = :padding }
+  }
+}
+
+// Finds the spaces between a hyphen and the parts of its word, as in "the-" and then "(vac.) atro".
+fn hyphen_padding(signs: [Sign]) -> List<Size> {
+  claim every at in result { at < signs.size and is_by_hyphen(signs, at) }
+
+  var found = List<Size>()
+  for hyphen, sign in signs {
+    if sign.mark is not :hyphen { continue }
+    for at in reach_start(signs, hyphen)..reach_end(signs, hyphen) {
+      if is_written_space(signs, at) { found.push(at) }
+    }
+  }
+
+  found
+}
+
+// The scanner adds a space before a line end that has no hyphen. That one always divides words.
+fn is_written_space(signs: [Sign], at: Size) -> Bool {
+  signs[at].mark is :space and signs.get(at + 1)?.mark is not some(:line_end)
+}
+
+fn reach_start(signs: [Sign], hyphen: Size) -> Size {
+  require hyphen < signs.size
+
+  claim has_no_word_part(signs, result, hyphen)
+
+  before =
+    signs[..hyphen].find_last_where(sign => is_word_part(sign.mark) or sign.mark is :line_end)
+  if before is some(at) { at + 1 } else { 0 }
+}
+
+// A hyphen reaches the next line's first letter or gap. If a square bracket is open at the line
+// end, it reaches no further than that bracket does, so "[the-" and then "] et" are two words.
+fn reach_end(signs: [Sign], hyphen: Size) -> Size {
+  require hyphen < signs.size
+
+  claim has_no_word_part(signs, hyphen, result)
+
+  var is_next_line = false, is_bracket_open = false
+  for at in hyphen..signs.size {
+    match signs[at].mark {
+      :letter(_) | :gap(_) => return at
+      :close_square if is_bracket_open => return at
+      :line_end if is_next_line => return at
+      :line_end => {
+        is_next_line = true
+        is_bracket_open = signs[at].in_square
+      }
+      else => {}
+    }
+  }
+
+  signs.size
+}
 
 // A square bracket that's still open after a hyphen needn't hold any more of the word.
 spec fn carries_on(sign: Sign) -> Bool {
@@ -18,4 +107,31 @@ pub spec fn are_hyphens_carried_on(signs: [Sign]) -> Bool {
   every at, sign in signs {
     if sign.mark is :hyphen { is_carried_on(signs, at) }
   }
+}
+
+// Finds the first hyphen whose word is divided before anything has carried it on.
+pub fn unfinished_hyphen(signs: [Sign]) -> Size? {
+  claim if result is none { are_hyphens_carried_on(signs) }
+  claim if result is some(at) {
+    at < signs.size and signs[at].mark is :hyphen and not is_carried_on(signs, at)
+  }
+
+  var waiting: Size? = none
+  for at, sign in signs {
+    invariant every done in 0..(waiting else at) {
+      done < at and if signs[done].mark is :hyphen { is_carried_on(signs, done) }
+    }
+
+    invariant if waiting is some(hyphen) {
+      hyphen < at and signs[hyphen].mark is :hyphen and every since in hyphen..at {
+        not signs[since].mark.divides_words() and not carries_on(signs[since])
+      }
+    }
+
+    if sign.mark is :hyphen and waiting is none { waiting = at }
+    if is_word_part(sign.mark) or (sign.mark is :line_end and sign.in_square) { waiting = none }
+    if sign.mark.divides_words() and waiting is not none { break }
+  }
+
+  waiting
 }

@@ -77,7 +77,7 @@ fn cell(sign: Sign) -> Cell? {
     :interpunct => if sign.in_square { none } else { :interpunct }
     :blank => if sign.in_square { none } else { :blank }
     :open_square | :close_square | :open_round | :close_round => none
-    :apostrophe(_) | :remark(_) | :space | :punctuation(_) | :hyphen | :line_end => none
+    :apostrophe(_) | :remark(_) | :space | :padding | :punctuation(_) | :hyphen | :line_end => none
   }
 }
 

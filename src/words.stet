@@ -132,7 +132,8 @@ fn without_outer_layout(word: [Sign]) -> [Sign] {
 }
 
 fn is_layout(sign: Sign) -> Bool {
-  sign.mark is :open_square | :close_square | :open_round | :close_round | :hyphen | :line_end
+  sign.mark is :open_square | :close_square | :open_round | :close_round | :padding | :hyphen
+    | :line_end
 }
 
 // Brackets that open before the word or close after it are repeated at its edges.
@@ -158,7 +159,7 @@ fn spelling(sign: Sign) -> Text {
     :apostrophe(mark) => "{mark}"
     :remark(remark) => remark
     :blank => "(vac.)"
-    :hyphen => ""
+    :padding | :hyphen => ""
     :line_end => "|"
     :space | :interpunct | :punctuation(_) => panic("a word has no divider in it")
   }
