@@ -55,6 +55,13 @@ test "a word that touches an uncounted gap is a fragment" {
   expect graded("[--- lo]cus [---]") == "3/5 mostly"
 }
 
+test "a line end or a remark in a gap's brackets doesn't part the gap from its word" {
+  expect listed("loc[ - - -\n- - - ]us") == ["loc[---] loc[---] [1]", "[---]us [---]us [2]"]
+  expect graded("loc[{each(" --- (?) ", "--- (?)", "? ---", " ++--- ")}]us") == "5/? fragment"
+  expect graded("loc[{each(" +++? ", " ... (?) ")}]us") == "5/8 mostly"
+  expect listed("loc[ .. .. ]us") == ["loc[..] loc[..] [1]", "[..]us [..]us [1]"]
+}
+
 test "a gap outside square brackets keeps its kind" {
   expect listed("M(---) M(-) lo++s c.5us")
     == ["M(---) M(---) [1]", "M(---) M(---) [1]", "lo++s lo++s [1]", "[c.5]us [c.5]us [1]"]
