@@ -40,3 +40,47 @@ test "a hyphenated word is listed as it would be on one line, whatever stands by
   expect graded("{start}{hyphen}\n{indent}{second.opening}{padding}{second.rest}y est")
     == graded("{start}{second.opening}{second.rest}y est")
 }
+
+table Gap           | written: Str {
+  dashes            | "- - -"
+  ellipsis          | "…"
+  dots              | "..."
+  numbered          | "..5.."
+  estimate          | "c.5"
+  traces            | "+++"
+  traces_and_dashes | "+---"
+  two_words         | "... ..."
+}
+
+// A bare ? is left out, since it may be a part of the gap, and change its length.
+table Remark | written: Str {
+  doubt      | "(?)"
+  surprise   | "!"
+  sic        | "(sic)"
+}
+
+// One line's share of a pair of square brackets.
+data Share { before: Remark?, gap: Gap, after: Remark? }
+type Shares = List<Share> where 1 <= it.size <= 3
+
+fn Share.written(self) -> Text {
+  before: Text = @before.map(remark => "{remark.written} ") else ""
+  after: Text = @after.map(remark => " {remark.written}") else ""
+  "{before}{@gap.written}{after}"
+}
+
+test "gaps touch the same words with any padding and remarks, over any lines" (
+  shares: Shares,
+  is_padded: Bool,
+) {
+  bare = shares.map(share => share.gap.written).join("\n")
+  padding = if is_padded { " " } else { "" }
+  dressed = shares.map(share => "{padding}{share.written()}{padding}").join("\n")
+  expect graded("loc[{dressed}]us") == graded("loc[{bare}]us")
+}
+
+test "a space on one side of a gap, or by a restored letter, still divides words" (share: Share) {
+  expect graded("in[ {share.written()}]us")[0] == "in 2/2 intact"
+  expect graded("loc[{share.written()} ]in").last() == "in 2/2 intact"
+  expect graded("i[n {share.written()} e]t") == ["in 1/2 partly", "et 1/2 partly"]
+}
