@@ -8,6 +8,10 @@
   Some publishers mean any length by it, and their texts need `[---]` in its place.
 - **Is `ab[---]cd` one word, or the ends of two?** The editor's spacing decides, so it's listed as
   one fragment, with no length.
+- **Does a space between a gap and its bracket divide words?** Yes, so `locus` is intact in
+  `[--- ]locus`, and so is `loc` in `loc[ --- Aug]usti`. The spaces are only padding if the line's
+  share holds nothing but gaps and remarks, and has a space or a line end on both sides. So `--- ]us`
+  at a line's start is a fragment, and a whole word there has to be written as `---] locus`.
 - **When is a dot a full stop?** When it comes straight after a word, and a space or the line's end
   follows, with at most closing brackets and punctuation between. Any other dot stands for a letter.
   So `[fecit.]` is a whole word, and a lost last letter has to be written as `[feci][.]`. `D.M.S` has
@@ -42,10 +46,8 @@
   dots mixed with dashes or a `?`, as in `[?...]`, `[...?]` or `[c.5 c.?]`. A `?` straight after a
   word, as in `[lo?..]`, is a remark on that word.
 - A run of more than 80 lost or unreadable letters is printed as a number between dots.
-- A space between a gap and its bracket divides words, as in `[--- ]locus`, unless there's one on
-  both sides, as in `[ --- ]`. A `?` at the start of such a gap makes its length unknown, even in
-  `[ ? c.5 ]`. Spaces around several gaps do divide words, as in `[ ... ... ]`, and each unbroken
-  run of `+` signs is a gap of its own.
+- A `?` at the start of a single padded gap makes its length unknown, even in `[ ? c.5 ]`.
+- A space between a gap and a remark at its bracket divides nothing, as in `loc[--- (?)]us`.
 - A hyphen on an inscription's last line is refused, and so is one in the middle of a line.
 - Spaces between a hyphen and the parts of its word divide nothing, so `the-` and then `(vac.) atro`
   is `theatro`. The hyphen is refused if punctuation, an interpunct or the next line's end comes

@@ -27,8 +27,8 @@ pub fn scan(chars: [Char], at: Size) -> (Extent, Int)? {
       and not has_hyphen_in(chars, at, end)
   }
 
-  // The spaces in [ --- ] and [ ? --- ] are padding. One by itself, as in [--- ]locus, divides
-  // words.
+  // A gap that's padded on both sides is read whole, so the dash in [ - ] is a gap, and the ? in
+  // [ ? c.5 ] is a part of one. spacing.stet finds any other padding.
   if at > 0 and chars[at - 1] == '[' and is_space(chars[at]) {
     start = skip_filler(chars, at)
     end = notation_end(chars, start)

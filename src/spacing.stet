@@ -16,20 +16,28 @@ spec fn is_by_hyphen(signs: [Sign], at: Int) -> Bool {
   }
 }
 
-// Nothing has changed, except that some spaces by a hyphen have become padding.
+// It's in square brackets, and there's no letter between it and a gap.
+spec fn is_by_gap(signs: [Sign], at: Int) -> Bool {
+  0 <= at < signs.size and signs[at].in_square and any gap in 0..signs.size {
+    signs[gap].mark is :gap(_)
+      and (has_no_word_part(signs, at, gap) or has_no_word_part(signs, gap + 1, at))
+  }
+}
+
+// Nothing has changed, except that some spaces by a hyphen or a gap have become padding.
 pub spec fn is_padded_from(padded: [Sign], signs: [Sign]) -> Bool {
   padded.size == signs.size and every at, sign in signs {
     padded[at] == sign
       or (sign.mark is :space
         and padded[at] == Sign { ..sign, mark: :padding }
-        and is_by_hyphen(signs, at))
+        and (is_by_hyphen(signs, at) or is_by_gap(signs, at)))
   }
 }
 
 pub fn mark_padding(edit signs: List<Sign>) {
   claim is_padded_from(signs, old signs)
 
-  for at in hyphen_padding(signs) {
+  for at in hyphen_padding(signs) + gap_padding(signs) {
     invariant is_padded_from(signs, old signs)
 
     if signs[at].mark is :space { signs[at].mark = :padding }
@@ -108,6 +116,56 @@ pub spec fn are_hyphens_carried_on(signs: [Sign]) -> Bool {
     if sign.mark is :hyphen { is_carried_on(signs, at) }
   }
 }
+
+// Finds the padding in each line's share of a pair of square brackets.
+fn gap_padding(signs: [Sign]) -> List<Size> {
+  claim every at in result { is_by_gap(signs, at) }
+
+  var found = List<Size>(), start = 0
+  for end, sign in signs {
+    if sign.mark is not :open_square | :close_square | :line_end { continue }
+    starts_line = signs.get(start - 1)?.mark is some(:line_end)
+    for offset in share_padding(signs[start..end], starts_line) {
+      if is_written_space(signs, start + offset) { found.push(start + offset) }
+    }
+
+    start = end + 1
+  }
+
+  found
+}
+
+// A remark doesn't part a gap from its bracket, so the space in "[--- (?)]us" is padding. So are
+// the outer spaces of a share that has only gaps, if it has a space or a line end on both sides.
+fn share_padding(share: [Sign], starts_line: Bool) -> List<Size> {
+  claim every at in result { is_by_gap(share, at) }
+
+  if not share.all(sign => sign.in_square) { return [] }
+  first = share.find_where(sign => not is_aside(sign.mark)) else return []
+  last = share.find_last_where(sign => not is_aside(sign.mark)) else panic("there's a first")
+  is_padded = (starts_line or share[0].mark is :space)
+    and share[share.size - 1].mark is :space
+    and share.all(sign => is_aside(sign.mark) or is_loss(sign))
+
+  var start = 0, end = share.size
+  if not is_padded {
+    while share[start].mark is :space { start += 1 }
+    while share[end - 1].mark is :space { end -= 1 }
+  }
+
+  var found = List<Size>()
+  for at in start..end {
+    if (at < first and is_loss(share[first])) or (at > last and is_loss(share[last])) {
+      found.push(at)
+    }
+  }
+
+  found
+}
+
+// The parentheses are those of a remark such as "(?)".
+fn is_aside(mark: Mark) -> Bool { mark is :space | :remark(_) | :open_round | :close_round }
+fn is_loss(sign: Sign) -> Bool { sign.mark is :gap(_) and not sign.in_round }
 
 // Finds the first hyphen whose word is divided before anything has carried it on.
 pub fn unfinished_hyphen(signs: [Sign]) -> Size? {
