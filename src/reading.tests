@@ -1,4 +1,5 @@
 import ./helpers
+import ./problem
 
 fn read(edited: Str) -> Text { text(helpers.parse(edited)) }
 
@@ -30,6 +31,13 @@ test "a hyphen joins a word across a line end, wherever the brackets close" {
       "t-\nhe\u{2010}\na\u{323}-\ntro",
     )
   ) == "theatro"
+}
+
+test "a hyphen beside a remark or a blank isn't a gap" {
+  expect read(each("[the?-]\natro", "[the!-]\natro", "the?-\natro")) == "theatro"
+  expect read(
+    each("[the-] vacat\natro", "[the-](?)\natro", "[the-?]\natro", "the-?\natro")
+  ) fails problem.Problem { reason: :stray_dash, .. }
 }
 
 test "a hyphen may carry on a gap, but a gap's last dash isn't a hyphen" {
