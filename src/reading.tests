@@ -40,6 +40,20 @@ test "a hyphen beside a remark or a blank isn't a gap" {
   ) fails problem.Problem { reason: :stray_dash, .. }
 }
 
+test "a dash that ends a line's last word joins it or is refused, whatever remarks it has" {
+  (opening, closing) = each(("", ""), ("[", "]"), ("(", ")"), ("[(", ")]"))
+  before = each("", "?", "!", "??")
+  dash = each("-", "\u{2010}", "\u{2011}")
+  inside = each("", "?", "!", " ?")
+  outside = each("", "?", " (?)", "(sic)", " vacat", " [vac.]")
+  edited = "th{opening}e{before}{dash}{inside}{closing}{outside}\natro"
+  if inside.is_empty() and outside.is_empty() {
+    expect read(edited) == "theatro"
+  } else {
+    expect read(edited) fails problem.Problem { reason: :stray_dash, .. }
+  }
+}
+
 test "a hyphen may carry on a gap, but a gap's last dash isn't a hyphen" {
   expect read("[---]-\natro") == "[---]atro"
   expect read("the-\n[---]") == "the[---]"

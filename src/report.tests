@@ -119,9 +119,8 @@ fn writable(pieces: [Piece]) -> List<Piece> {
     is_last = at == pieces.size - 1
     if is_last { piece.after = :joined }
 
-    // A hyphen or a stop has to come straight after a letter or a bracket.
-    needs_word_end =
-      piece.after is :hyphenated | :indented_hyphen | :full_stop | :last_stop | :greek_colon
+    // A stop has to come straight after a letter or a bracket.
+    needs_word_end = piece.after is :full_stop | :last_stop | :greek_colon
     if piece.note is :doubt and (piece.is_gap() or (piece.survives() and needs_word_end)) {
       piece.note = :query
     }
