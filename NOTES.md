@@ -48,7 +48,10 @@
 - A run of more than 80 lost or unreadable letters is printed as a number between dots.
 - A `?` at the start of a single padded gap makes its length unknown, even in `[ ? c.5 ]`.
 - A space between a gap and a remark at its bracket divides nothing, as in `loc[--- (?)]us`.
-- A hyphen on an inscription's last line is refused, and so is one in the middle of a line.
+- A hyphen on an inscription's last line is refused. So is one in the middle of a line, unless it's
+  just inside a bracket or has a `?` after it, as in `[Aug-] lib`, where it's a gap.
+- A `?` or `!` may come before a hyphen, as in `[the?-]`. A hyphen with only remarks or blanks after
+  it is refused, as in `[the-?]` or `[the-] vacat`. Write `[the] (vac.)-` for that.
 - Spaces between a hyphen and the parts of its word divide nothing, so `the-` and then `(vac.) atro`
   is `theatro`. The hyphen is refused if punctuation, an interpunct or the next line's end comes
   before any letter or gap, unless a square bracket is still open after it.

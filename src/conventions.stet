@@ -117,17 +117,20 @@ pub spec fn unclosed(text: [Char], opening: Char, closing: Char) -> Int {
   text.count(c => c == opening) - text.count(c => c == closing)
 }
 
+// The word may have a ? or a ! on it.
+spec fn ends_in_word(text: [Char]) -> Bool {
+  at = text.find_last_where(c => c is not '?' | '!') else return false
+  last = text[at]
+  last is ']' | ')' | '+' or is_letter(last) or is_accent(last) or is_apostrophe(last)
+}
+
 // A hyphen comes straight after a word, and only closing brackets follow it on its row. After a dot
 // nothing may follow, since the dash in [..-] is part of the gap.
 pub spec fn is_hyphen_at(chars: [Char], at: Int) -> Bool {
   0 < at < chars.size
     and chars[at] is '-' | '\u{2010}' | '\u{2011}'
     and (every later in at + 1..chars.size { chars[later] is ']' | ')' })
-    and match chars[at - 1] {
-      '.' => at == chars.size - 1
-      ']' | ')' | '+' => true
-      other => is_letter(other) or is_accent(other) or is_apostrophe(other)
-    }
+    and if chars[at - 1] == '.' { at == chars.size - 1 } else { ends_in_word(chars[..at]) }
 }
 
 pub spec fn has_hyphen_in(chars: [Char], start: Int, end: Int) -> Bool {

@@ -6,8 +6,8 @@ import ./problem { Reason }
 
 pub fn is_dash(c: Char) -> Bool { c is '-' | '\u{2010}'..='\u{2015}' | '\u{2212}' }
 
-// A hyphen carries a word on to the next line. It follows the word directly, and only closing
-// brackets come after it, as in "the-", "[the]-" or "[the-]". It's never part of a gap.
+// A hyphen carries a word on to the next line. It follows the word, and only closing
+// brackets come after it, as in "the-", "[the]-" or "[the?-]". It's never part of a gap.
 pub fn is_hyphen(chars: [Char], at: Size) -> Bool {
   claim result == conventions.is_hyphen_at(chars, at)
 
@@ -15,7 +15,14 @@ pub fn is_hyphen(chars: [Char], at: Size) -> Bool {
   previous = chars.get(at - 1) else return false
   rest = chars[at + 1..]
   if previous == '.' { return rest.is_empty() }
-  letters.can_end_word(previous) and rest.all(c => c is ']' | ')')
+  letters.follows_word(chars, at) and rest.all(c => c is ']' | ')')
+}
+
+// The gap that starts at `at` is written like a hyphen, but for what comes after it on its row.
+pub fn looks_like_hyphen(chars: [Char], at: Size) -> Bool {
+  chars.get(at) is some('-' | '\u{2010}' | '\u{2011}')
+    and letters.follows_word(chars, at)
+    and notation_end(chars, at) <= skip_filler(chars, at + 1)
 }
 
 // Returns the gap that starts at `at` and where it ends, or none if no gap starts there.

@@ -125,6 +125,9 @@ fn scan_row(
   }
 
   var hyphen: Place? = none
+
+  // In "[the-] vacat", nobody can tell whether the dash is a hyphen or a gap.
+  var unclear_dash: Place? = none
   var at = skip_spaces(chars, 0)
   spec first = at
   prove conventions.text_of_row(chars) == chars[first..] + ['\n']
@@ -153,6 +156,12 @@ fn scan_row(
     (mark, end) = editor_word(tokens, chars, at)
       else (next_mark(chars, at) catch reason { fail Problem { place, reason } })
     if mark is :hyphen { hyphen = place }
+    if mark is :gap(_) and gaps.looks_like_hyphen(chars, at) {
+      unclear_dash = place
+    } else if not mark.is_transparent() and mark is not :space | :blank {
+      unclear_dash = none
+    }
+
     tokens.push(Token { mark, place, line, written: proof_only(chars[at..end]) })
     at = end
     if mark is :open_square and gaps.empty_share_end(chars, at) is some(gap_end) {
@@ -160,6 +169,8 @@ fn scan_row(
       at = gap_end
     }
   }
+
+  if unclear_dash is some(dash) { fail Problem { place: dash, reason: :stray_dash } }
 
   place = Place { row, column: chars.size + 1 }
   prove conventions.is_empty_share(chars, at, at) and not conventions.ends_in_empty_share(tokens)
