@@ -85,6 +85,12 @@ test "a full stop isn't a lost letter" {
     == "fecit. fecit. fecit. fecit. Et [---]."
 }
 
+test "nor is one that comes after a remark, or before a separate gap" {
+  expect read(each("fecit?. et", "fecit!. et", "[fecit?.] et")) == "fecit. et"
+  expect read(each("fecit. ...us", "[fecit.] ...us", "[fecit.] . . .us")) == "fecit. +++us"
+  expect read("fec. . . et") == "fec+++ et"
+}
+
 test "a number that isn't clearly a length is refused" {
   expect read(
     each("[3]", "[5..]", "[..5--]", "5 locus", "[--5--]", "[..5]", "[c.5-7]", "[abc.5]")
