@@ -91,6 +91,13 @@ test "nor is one that comes after a remark, or before a separate gap" {
   expect read("fec. . . et") == "fec+++ et"
 }
 
+test "the end of a sentence is read the same before anything that starts the next" {
+  (opening, closing) = each(("", ""), ("[", "]"), ("(", ")"))
+  sentence = "fec{opening}it{each("", "?", "!", "?!")}.{closing}"
+  next = each("et", "..us", "...", "..5..", "++", "---", "…", "c.5", "[...]", "[. .]", "(et)")
+  expect read("{sentence} {next}") == "fecit. {read(next)}"
+}
+
 test "a number that isn't clearly a length is refused" {
   expect read(
     each("[3]", "[5..]", "[..5--]", "5 locus", "[--5--]", "[..5]", "[c.5-7]", "[abc.5]")

@@ -119,12 +119,8 @@ fn writable(pieces: [Piece]) -> List<Piece> {
     is_last = at == pieces.size - 1
     if is_last { piece.after = :joined }
 
-    // A stop has to come straight after a letter or a bracket.
-    needs_word_end = piece.after is :full_stop | :last_stop | :greek_colon
-    if piece.note is :doubt and (piece.is_gap() or (piece.survives() and needs_word_end)) {
-      piece.note = :query
-    }
-
+    // A ? would be a part of the gap.
+    if piece.note is :doubt and piece.is_gap() { piece.note = :query }
     if piece.note is :sic and piece.after is :joined and not is_last { piece.note = :surprise }
 
     can_stay_open = not is_last
