@@ -12,10 +12,14 @@
   `[--- ]locus`, and so is `loc` in `loc[ --- Aug]usti`. The spaces are only padding if the line's
   share holds nothing but gaps and remarks, and has a space or a line end on both sides. So `--- ]us`
   at a line's start is a fragment, and a whole word there has to be written as `---] locus`.
-- **When is a dot a full stop?** When it comes straight after a word, and a space or the line's end
-  follows, with at most closing brackets and punctuation between. Any other dot stands for a letter.
+- **When is a dot a full stop?** When it comes straight after a word or its `?` or `!`, and a space
+  or the line's end follows, with at most closing brackets and punctuation between. Any other dot
+  stands for a letter, even in `fecit.[ et]`, and so does the first of the spaced dots in `lo. .s`.
   So `[fecit.]` is a whole word, and a lost last letter has to be written as `[feci][.]`. `D.M.S` has
   two unreadable letters in it, and interpuncts have to be written as `D·M·S`.
+- **When is a raised dot on the stone?** Where a dot would be a full stop, it's taken for the editor's
+  Greek colon, even in Latin. So `D· M·` and a line's last interpunct aren't drawn, unless a space is
+  put before them. The alternative is to take it for a colon only after a Greek letter.
 - **Is a blank (`vacat`) a gap?** No. A width counts letters, so a blank is shown on the stone, but
   adds nothing and doesn't make the width unknown.
 - **Is a row of only `?`, inside square brackets, one lost line?** It's read as if it were `---`, so
@@ -59,8 +63,6 @@
   editor's, even in a transliteration such as `ḥ`.
 - The stone is shown in capitals, with no accents, iota subscripts, spaces, apostrophes or
   punctuation, and with V for u and I for j.
-- A raised dot straight after a word and before a space is the Greek colon, and so the editor's. Any
-  other is an interpunct.
 - `vacat`, `vac.` and `vac` are blanks only in small letters, and as whole words or in parentheses.
   A whole word is what it is anywhere else, so `[et ]vacat` has a blank, and `vac.a` has none.
   Write `VACAT` if the stone has that word. `(sic)` is an expansion if a letter follows it.

@@ -133,7 +133,7 @@ fn queries_dots(chars: [Char], at: Size) -> Bool {
 }
 
 // [. . .] is one gap, but in [... ...] the editor knows where one lost word ends.
-fn divides_dots(chars: [Char], space_start: Size, space_end: Size) -> Bool {
+pub fn divides_dots(chars: [Char], space_start: Size, space_end: Size) -> Bool {
   chars.get(space_start - 1) == '.'
     and chars.get(space_end) == '.'
     and (chars.get(space_start - 2) == '.' or chars.get(space_end + 1) == '.')

@@ -298,10 +298,16 @@ fn next_mark(chars: [Char], at: Size) -> (Mark, Int) {
 // A dot is punctuation if it comes straight after a word and before a space, as in "fecit. " or
 // "[fecit.] ". Anywhere else, it stands for a letter, or for an interpunct if it's raised.
 fn ends_clause(chars: [Char], at: Size) -> Bool {
-  previous = chars.get(at - 1) else return false
-  if not letters.can_end_word(previous) { return false }
+  if not letters.follows_word(chars, at) { return false }
   var after = at + 1
   while chars.get(after) is some(']' | ')' | ',' | ';' | ':') { after += 1 }
   next = skip_spaces(chars, after)
-  next == chars.size or (next > after and chars[next] != '.')
+  if next == chars.size { return true }
+
+  // The first dot in "lo. .s" is a part of the gap.
+  starts_gap = after == at + 1
+    and chars[at] == '.'
+    and chars[next] == '.'
+    and not gaps.divides_dots(chars, after, next)
+  next > after and not starts_gap
 }
