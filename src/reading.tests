@@ -74,6 +74,12 @@ test "interpuncts divide words, and the editor's remarks are left out" {
   expect read("mu(sic)us") == "musicus"
 }
 
+test "the expansion in mu(sic)us isn't lost to a bracket or a line end" {
+  expect read(each("[mu(sic)]us", "mu(sic)[us]", "mu(sic)-\nus")) == "musicus"
+  expect read("locu(sic)[ et] locu(sic)[---] locu(sic)(vac.) locu(sic)(sic)")
+    == "locu et locu[---] locu locu"
+}
+
 test "vacat is only the editor's when it's a whole word in small letters" {
   expect read("[re]vacat vacat(io) vacca pri-\nvacat vacat-\nio VACAT")
     == "revacat vacatio vacca privacat vacatio VACAT"

@@ -62,6 +62,11 @@ test "a line end or a remark in a gap's brackets doesn't part the gap from its w
   expect listed("loc[ .. .. ]us") == ["loc[..] loc[..] [1]", "[..]us [..]us [1]"]
 }
 
+test "a word's last c isn't taken for circa" {
+  expect graded(each("lo\u{323}c.?", "l\u{1ecd}c.?")) == "3/? fragment"
+  expect graded("[lo]c.?") == "1/? fragment"
+}
+
 test "a gap outside square brackets keeps its kind" {
   expect listed("M(---) M(-) lo++s c.5us")
     == ["M(---) M(---) [1]", "M(---) M(---) [1]", "lo++s lo++s [1]", "[c.5]us [c.5]us [1]"]
