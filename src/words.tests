@@ -1,3 +1,4 @@
+import unicode
 import ./helpers
 
 fn listed(edited: Str) -> List<Text> {
@@ -75,4 +76,37 @@ test "a gap outside square brackets keeps its kind" {
 test "a word sorts the same in any case, with any accents" {
   expect find(helpers.parse("τόπος ΤΟΠΟΣ τ[..]οπ̣οσ")).map(word => word.sort_key)
     == ["τοποσ", "τοποσ", "τοποσ"]
+}
+
+// Pieces of a word, some of which can be taken for the editor's own words.
+table Scrap  | written: Str {
+  a          | "a"
+  dotted     | "\u{1ecd}"
+  accented   | "ῷ"
+  sic        | "(sic)a"
+  vacat      | "vacat"
+  circa      | "c.?a"
+  long_circa | "ca.?a"
+}
+
+fn forms(edited: Str) -> List<Text> { find(helpers.parse(edited)).map(word => word.form) }
+
+type Scraps = List<Scrap> where it.size <= 5
+
+test "a word keeps its letters wherever it's divided, and however it's typed" (scraps: Scraps) {
+  word = "x{scraps.map(scrap => scrap.written).join("")}"
+  expect forms(unicode.nfd(word)) == forms(word)
+
+  for (at, _) in unicode.char_indices(word) {
+    (start, rest) = (word[..at], word[at..])
+    is_in_mark =
+      start.count("(") > start.count(")") or rest.starts_with(".") or rest.starts_with("?")
+    if at == 0 or is_in_mark or start.ends_with("?") { continue }
+    expect forms("[{start}]{rest}") == forms(word)
+
+    // At the start of a bracket or a line, c.? is a gap.
+    if rest.starts_with("c.") or rest.starts_with("ca.") { continue }
+    expect forms("{start}[{rest}]") == forms(word)
+    expect forms("{start}-\n{rest}") == forms(word)
+  }
 }
