@@ -65,7 +65,10 @@
   punctuation, and with V for u and I for j.
 - `vacat`, `vac.` and `vac` are blanks only in small letters, and as whole words or in parentheses.
   A whole word is what it is anywhere else, so `[et ]vacat` has a blank, and `vac.a` has none.
-  Write `VACAT` if the stone has that word. `(sic)` is an expansion if a letter follows it.
+  Write `VACAT` if the stone has that word.
+- `(sic)` is an expansion if a letter follows it, or if it's between letters that a square bracket
+  or a hyphen divides, as in `[mu(sic)]us`.
+- `c.` isn't circa straight after a letter, even past a `]`, as in `[lo]c.`.
 - The reading text is one paragraph. It keeps gaps and punctuation, and leaves out blanks and remarks.
 - Lines are numbered from 1 in each inscription. Blank rows and rows of bare dashes aren't counted.
 - Rows end with LF or CR LF. A lone CR is refused, even inside a title.

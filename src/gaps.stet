@@ -141,11 +141,17 @@ pub fn divides_dots(chars: [Char], space_start: Size, space_end: Size) -> Bool {
 
 // Finds the end of the "c." or "ca." that comes before an estimate.
 fn circa_end(chars: [Char], at: Size) -> Size? {
-  if chars[at] != 'c' or (at > 0 and letters.is_letter(chars[at - 1])) { return none }
+  if chars[at] != 'c' or follows_letter(chars, at) { return none }
   dot = if chars.get(at + 1) == 'a' { at + 2 } else { at + 1 }
   if chars.get(dot) != '.' { return none }
   next = try chars.get(skip_spaces(chars, dot + 1))
   if next.is_digit() or next == '?' { dot + 1 } else { none }
+}
+
+// The c in "[lo]c." belongs to its word, just as in "loc.".
+fn follows_letter(chars: [Char], at: Size) -> Bool {
+  last = if chars.get(at - 1) == ']' { at - 2 } else { at - 1 }
+  chars.get(last) is some(c) and (letters.is_letter(c) or letters.is_accent(c))
 }
 
 fn measure(written: [Char]) -> Extent {

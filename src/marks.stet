@@ -204,7 +204,7 @@ fn editor_word(before: [Token], chars: [Char], at: Size) -> (Mark, Size)? {
 
   // In the middle of a word, as in mu(sic)us, it's an expansion.
   sic = "(sic)"
-  if starts_with(rest, sic) and not (rest.get(sic.size) is some(next) and letters.is_letter(next)) {
+  if starts_with(rest, sic) and not is_inside_word(before, chars, at + sic.size) {
     return (:remark(sic), at + sic.size)
   }
 
@@ -219,6 +219,21 @@ fn editor_word(before: [Token], chars: [Char], at: Size) -> (Mark, Size)? {
   }
 
   none
+}
+
+// What ends at `end` has a letter straight after it, or else has letters on both sides of it, past
+// any square brackets or hyphens.
+fn is_inside_word(before: [Token], chars: [Char], end: Size) -> Bool {
+  if chars.get(end) is some(next) and letters.is_letter(next) { return true }
+
+  var at = end
+  if chars.get(at) == ']' { at += 1 }
+  if chars.get(at) == '[' { at += 1 }
+  if at == chars.size { return false }
+  (mark, _) = next_mark(chars, at) catch _ { return false }  // scan_row reports the fault
+  mark is :letter(_) | :hyphen
+    and before.last_where(token => not token.mark.is_transparent())?.mark
+      is some(:letter(_) | :hyphen)
 }
 
 fn starts_with(chars: [Char], ascii: Str) -> Bool {

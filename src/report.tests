@@ -121,7 +121,10 @@ fn writable(pieces: [Piece]) -> List<Piece> {
 
     // A ? would be a part of the gap.
     if piece.note is :doubt and piece.is_gap() { piece.note = :query }
-    if piece.note is :sic and piece.after is :joined and not is_last { piece.note = :surprise }
+
+    // In the middle of a word, (sic) is an expansion.
+    is_inside_word = piece.after is :joined or not (piece.after.ends_word() or piece.is_gap())
+    if piece.note is :sic and is_inside_word and not is_last { piece.note = :surprise }
 
     can_stay_open = not is_last
       and piece.kind is :restored | :expanded | :restored_expansion
