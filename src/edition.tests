@@ -42,6 +42,11 @@ test "a dash or a number that could mean several things is refused" {
   expect fault("[c.0]") == "1:2: a gap's length has to be from 1 to 4294967295"
 }
 
+test "lost lines can't be a part of an expansion" {
+  expect fault(each("Aug(usti\n------\nlib)", "[Aug(usti\n?\nlib)]"))
+    == "2:1: lost lines can't be inside parentheses"
+}
+
 test "the last line can't end with a hyphen" {
   expect fault("in\n[the-]\n\n")
     == "2:5: no line follows this hyphen; if the rest is lost, add a line of [---]"
