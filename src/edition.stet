@@ -12,6 +12,11 @@ pub type Inscription { pub readonly title: Text, pub readonly signs: List<Sign> 
   claim stone.ends_with_line_end(@signs)
   claim spacing.are_hyphens_carried_on(@signs)
 
+  // Parentheses take no room, so they would give lost lines a width of 0.
+  claim every sign in @signs {
+    if sign.line is none { not sign.in_round }
+  }
+
 // Each inscription that's refused has one problem, which is the first that was found in it.
 pub data Edition { inscriptions: List<Inscription> = [], problems: List<Problem> = [] }
 
