@@ -37,12 +37,14 @@ pub proof fn marks_keep_their_brackets(tokens: [Token]) {
   }
 }
 
-// The only nesting that's allowed is an expansion inside a restoration, as in [Aug(usti)].
+// The only nesting that's allowed is an expansion inside a restoration, as in [Aug(usti)]. No
+// expansion runs through lost lines, which have no number.
 spec fn nests_well_at(tokens: [Token], at: Int) -> Bool {
   0 <= at < tokens.size
     and 0 <= open_squares(tokens[..at + 1]) <= 1
     and 0 <= open_rounds(tokens[..at + 1]) <= 1
     and (tokens[at].mark is not :open_square | :close_square or open_rounds(tokens[..at]) == 0)
+    and (tokens[at].line is not none or open_rounds(tokens[..at + 1]) == 0)
 }
 
 spec fn is_well_bracketed(tokens: [Token]) -> Bool {
@@ -82,6 +84,10 @@ pub fn enclose(tokens: [Token]) -> List<Sign> {
       :open_round => round = token.place
       :close_round => round = none
       else => {}
+    }
+
+    if token.line is none and round is not none {
+      fail Problem { place: token.place, reason: :lost_lines_inside_round }
     }
 
     signs.push(Sign {

@@ -18,6 +18,7 @@ pub type Reason =
   | never_opened(Char)
   | already_open(Char)
   | square_inside_round
+  | lost_lines_inside_round
 
 pub fn Reason.message(self) -> Text {
   match self {
@@ -34,6 +35,7 @@ pub fn Reason.message(self) -> Text {
     :never_opened(bracket) => "this '{bracket}' closes nothing"
     :already_open(bracket) => "this '{bracket}' is inside another '{bracket}'"
     :square_inside_round => "a square bracket can't be inside parentheses"
+    :lost_lines_inside_round => "lost lines can't be inside parentheses"
   }
 }
 
