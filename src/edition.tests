@@ -35,6 +35,11 @@ test "a heading doesn't swallow rows that end with a lone CR" {
   expect fault(each("# Seat\r\nlocus", "# Seat\r\r\nlocus")) == "accepted"
 }
 
+test "nor rows that end with a word processor's line break" {
+  expect fault("# Seat\u{2028}locus\u{2028}mimi")
+    == "1:7: U+2028 isn't one of the marks that this program reads"
+}
+
 test "a dash or a number that could mean several things is refused" {
   expect fault(" a-b") == "1:3: a single dash has to end a line, as in the-, or be a gap, as in [-]"
   expect fault("a[3]")
