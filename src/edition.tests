@@ -40,6 +40,14 @@ test "nor rows that end with a word processor's line break" {
     == "1:7: U+2028 isn't one of the marks that this program reads"
 }
 
+test "a heading refuses just the white space that a row does" {
+  for code in u32(0)..=0xffff {
+    c = Char.of(code) else continue
+    if not unicode.trim("{c}").is_empty() { continue }
+    expect fault("#a{c}b") == fault("aa{c}b")
+  }
+}
+
 test "a dash or a number that could mean several things is refused" {
   expect fault(" a-b") == "1:3: a single dash has to end a line, as in the-, or be a gap, as in [-]"
   expect fault("a[3]")
