@@ -71,7 +71,7 @@
 - `c.` isn't circa straight after a letter, even past a `]`, as in `[lo]c.`.
 - The reading text is one paragraph. It keeps gaps and punctuation, and leaves out blanks and remarks.
 - Lines are numbered from 1 in each inscription. Blank rows and rows of bare dashes aren't counted.
-- Rows end with LF or CR LF. A lone CR is refused, even inside a title.
+- Rows end with LF or CR LF. Any other line break, such as a lone CR, is refused, even in a title.
 - An inscription with no title takes its file's name, or `stdin`.
 - The word list is sorted by its letters' Unicode order, ignoring case, accents and gaps, so Latin
   comes before Greek. Ties stay in the order of the input. A gap with no letter isn't a word.

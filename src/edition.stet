@@ -3,6 +3,7 @@
 import unicode
 import ./brackets { Sign }
 import ./conventions { text_of_tokens, unclosed }
+import ./letters
 import ./marks { Row }
 import ./problem { Place, Problem }
 import ./spacing
@@ -95,9 +96,10 @@ fn sections(text: Str) -> List<Section> {
   found
 }
 
-// If a file's rows end with a lone CR, its first heading would take them all as its title.
+// If a file's rows end with a lone CR or some other line break, its first heading would take them
+// all as its title.
 fn heading_problem(row: Int, heading: Str) -> Problem? {
   chars = heading.trim_end().char_list()
-  at = try chars.find('\r')
-  Problem { place: Place { row, column: at + 1 }, reason: :unknown_mark('\r') }
+  at = try chars.find_where(c => letters.is_line_break(c))
+  Problem { place: Place { row, column: at + 1 }, reason: :unknown_mark(chars[at]) }
 }

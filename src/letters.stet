@@ -37,6 +37,8 @@ pub fn follows_word(chars: [Char], at: Size) -> Bool {
 // lines of the stone together.
 pub fn is_space(c: Char) -> Bool { c == '\t' or unicode.category(c) is :space_separator }
 
+pub fn is_line_break(c: Char) -> Bool { c is '\n'..='\r' | '\u{85}' | '\u{2028}' | '\u{2029}' }
+
 pub fn skip_spaces(chars: [Char], start: Size) -> Size {
   require start <= chars.size
 
