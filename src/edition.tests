@@ -29,6 +29,11 @@ test "marks outside the core set are refused" {
     == "1:2: underlined letters aren't read; put lost letters in square brackets"
 }
 
+test "an underline that spans two letters is refused" {
+  expect fault("lo\u{35f}cus")
+    == "1:2: underlined letters aren't read; put lost letters in square brackets"
+}
+
 test "a heading doesn't swallow rows that end with a lone CR" {
   expect fault("a\n # τό\rlocus\rmimi\r")
     == "2:6: U+000D isn't one of the marks that this program reads"
