@@ -31,3 +31,23 @@ test "a dot below is found however it's typed, and taken off the spelling" {
   expect Letter.read(['a', '\u{307}'])
     == Letter { spelling: "\u{227}", base: 'a', is_dotted: false }
 }
+
+// Each of Unicode's combining marks that draws a level line below a letter, by its Unicode name.
+table Underline           | mark: Char {
+  minus_sign_below        | '\u{320}'
+  macron_below            | '\u{331}'
+  low_line                | '\u{332}'
+  double_low_line         | '\u{333}'
+  equals_sign_below       | '\u{347}'
+  double_macron_below     | '\u{35f}'
+  wiggly_line_below       | '\u{1ab6}'
+  macron_left_half_below  | '\u{fe2b}'
+  macron_right_half_below | '\u{fe2c}'
+  conjoining_macron_below | '\u{fe2d}'
+}
+
+test "no underlined letter is read, whatever else is on it" {
+  letter = each("a", "ῷ", "\u{1ea1}", "X\u{305}", "X\u{336}", "ḫ").char_list()
+  expect Letter.read(letter) is not none
+  expect Letter.read(letter + [each(Underline.all).mark]) is none
+}
