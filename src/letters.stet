@@ -18,6 +18,11 @@ pub fn is_letter(c: Char) -> Bool {
 
 pub fn is_accent(c: Char) -> Bool { unicode.category(c) is :nonspacing_mark | :spacing_mark }
 
+fn is_underline(c: Char) -> Bool {
+  c is '\u{320}' | '\u{331}'..='\u{333}' | '\u{347}' | '\u{35f}' | '\u{1ab6}'
+    | '\u{fe2b}'..='\u{fe2d}'
+}
+
 // The ways to type an apostrophe, and the marks that make a Greek letter a numeral.
 pub fn is_apostrophe(c: Char) -> Bool {
   c is '\'' | '\u{b4}' | '\u{2bc}' | '\u{1fbd}' | '\u{1fbf}' | '\u{2019}'
@@ -57,7 +62,7 @@ pub fn Letter.read(written: [Char]) -> Letter? {
   require written.size > 0
 
   parts = unicode.nfd(text_of(written)).char_list()
-  if parts.any(part => part is '\u{331}' | '\u{332}' | '\u{333}') { return none }
+  if parts.any(part => is_underline(part)) { return none }
   Letter {
     spelling: unicode.nfc(text_of(parts.filter(part => part != dot_below))),
     base: parts[0],
