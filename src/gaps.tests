@@ -61,6 +61,11 @@ test "an empty share is no gap on the line after a hyphen, if its bracket was op
   expect read("the[-\n]atro") == "the[---] [---]atro"
 }
 
+test "empty brackets after a lone dash show that it's no hyphen, as any other gap does" {
+  expect read("[a-] [{each("---", "", " ", "?")}]") == "a[---] [---]"
+  expect read("[a-] [{each("---", "", " ", "?")}\nb]") == "a[---] [---] b"
+}
+
 test "a question mark on a row of its own is only a gap inside square brackets" {
   expect read("[a\n?\nb]") == "a [---] b"
   expect read("[a]\n?\n[b] (?) c()") == "a b c"
