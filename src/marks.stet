@@ -166,6 +166,7 @@ fn scan_row(
     at = end
     if mark is :open_square and gaps.empty_share_end(chars, at) is some(gap_end) {
       tokens.push(empty_share_gap(chars, at, gap_end, Place { row, column: at + 1 }, line))
+      unclear_dash = none
       at = gap_end
     }
   }
