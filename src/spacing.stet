@@ -24,11 +24,13 @@ spec fn is_by_gap(signs: [Sign], at: Int) -> Bool {
   }
 }
 
-// Nothing has changed, except that some spaces by a hyphen or a gap have become padding.
+// Nothing has changed, except that some spaces by a hyphen or a gap have become padding. The one
+// before a line end never does.
 pub spec fn is_padded_from(padded: [Sign], signs: [Sign]) -> Bool {
   padded.size == signs.size and every at, sign in signs {
     padded[at] == sign
       or (sign.mark is :space
+        and signs.get(at + 1)?.mark is not some(:line_end)
         and padded[at] == Sign { ..sign, mark: :padding }
         and (is_by_hyphen(signs, at) or is_by_gap(signs, at)))
   }
@@ -40,20 +42,19 @@ pub fn mark_padding(edit signs: List<Sign>) {
   for at in hyphen_padding(signs) + gap_padding(signs) {
     invariant is_padded_from(signs, old signs)
 
-    if signs[at].mark is :space { signs[at].mark = :padding }
+    if is_written_space(signs, at) { signs[at].mark = :padding }
   }
 }
 
-// Finds the spaces between a hyphen and the parts of its word, as in "the-" and then "(vac.) atro".
+// Finds the positions between a hyphen and the parts of its word, as in "the-" and then "(vac.)
+// atro".
 fn hyphen_padding(signs: [Sign]) -> List<Size> {
   claim every at in result { at < signs.size and is_by_hyphen(signs, at) }
 
   var found = List<Size>()
   for hyphen, sign in signs {
     if sign.mark is not :hyphen { continue }
-    for at in reach_start(signs, hyphen)..reach_end(signs, hyphen) {
-      if is_written_space(signs, at) { found.push(at) }
-    }
+    for at in reach_start(signs, hyphen)..reach_end(signs, hyphen) { found.push(at) }
   }
 
   found
@@ -117,7 +118,7 @@ pub spec fn are_hyphens_carried_on(signs: [Sign]) -> Bool {
   }
 }
 
-// Finds the padding in each line's share of a pair of square brackets.
+// Finds where a space would be padding, in each line's share of a pair of square brackets.
 fn gap_padding(signs: [Sign]) -> List<Size> {
   claim every at in result { is_by_gap(signs, at) }
 
@@ -125,9 +126,7 @@ fn gap_padding(signs: [Sign]) -> List<Size> {
   for end, sign in signs {
     if sign.mark is not :open_square | :close_square | :line_end { continue }
     starts_line = signs.get(start - 1)?.mark is some(:line_end)
-    for offset in share_padding(signs[start..end], starts_line) {
-      if is_written_space(signs, start + offset) { found.push(start + offset) }
-    }
+    for offset in share_padding(signs[start..end], starts_line) { found.push(start + offset) }
 
     start = end + 1
   }

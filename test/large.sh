@@ -29,6 +29,11 @@ expect_equal 'one long gap' "$(grep -c ' 1/?  *fragment ' out)" 2
 "$PROGRAM" --only stone remarks > out
 expect_equal 'many remarks' "$(awk 'NR == 4 { print $2, $3 }' out)" '1 1'
 
+# Nor must looking for the padding by a hyphen or a gap.
+{ printf a; repeat 100000 ' (?) (sic)-\n'; printf '[ '; repeat 100000 '(?) '; echo '--- ]b'; } > padded
+"$PROGRAM" --only words padded > out
+expect_equal 'much padding' "$(awk 'NR > 1 { print $1, $3, $4 }' out)" 'a[---]b 2/? fragment'
+
 # The other rows mustn't be padded to the length of the long word.
 { repeat 20000 a; repeat 20000 ' b'; } > uneven
 "$PROGRAM" --only words uneven > out
