@@ -2,6 +2,20 @@
 
 ## Open questions about the spec
 
+- **Are `[(?)]`, `[!]` and `[()]` gaps?** No, since the owner's rule for empty brackets names only
+  spaces and question marks. So `a[(?)]b` is 2/2 `intact`. Reading them as `[---]` would be safer.
+- **Does a `?` take away the length of `[+++]` or `[c.5]`?** No, though it does that of `[...]`. The
+  exception is a `?` at the start of a single padded gap, as in `[ ? c.5 ]` or `[ ? +++ ]`. The
+  alternative is that any `?` in a gap makes its length unknown.
+- **Is `vacat` a blank when it touches a gap or follows a hyphen?** No, it's a part of a word, as in
+  `pri-` and then `vacat`. So its letters are counted as surviving in `[---]vacat`, and in `the-` and
+  then `vac. atro`. `(vac.)` is a blank anywhere. The alternative is to refuse the bare word there.
+- **Are `(sic!)`, `(vacat?)` and `(vac. c.3)` the editor's notes?** They're read as expansions, so
+  `locu(sic!)` is spelled `locusic`. Its counts are right. Each such note could be added to the marks.
+- **Is `------?` or `………` an unknown number of lines?** No, it's one numbered line of unknown width,
+  like `[------]`. Only a row of bare dashes is left unnumbered.
+- **Is a long dash at a line's end a hyphen?** No. `the–` is refused, and `[the–]` ends in a gap, so
+  the next line begins a new word. So does `[the.-]`.
 - **Does a dotted letter survive?** Something of it is on the stone, so it's counted as surviving.
   A word that has one is never graded `intact`.
 - **Is `[...]` three letters, or a gap of unknown length?** Three, as in the Leiden conventions.
@@ -17,9 +31,9 @@
   stands for a letter, even in `fecit.[ et]`, and so does the first of the spaced dots in `lo. .s`.
   So `[fecit.]` is a whole word, and a lost last letter has to be written as `[feci][.]`. `D.M.S` has
   two unreadable letters in it, and interpuncts have to be written as `D·M·S`.
-- **When is a raised dot on the stone?** Where a dot would be a full stop, it's taken for the editor's
-  Greek colon, even in Latin. So `D· M·` and a line's last interpunct aren't drawn, unless a space is
-  put before them. The alternative is to take it for a colon only after a Greek letter.
+- **When is a raised dot on the stone?** Straight after a word, and before a space or the line's
+  end, it's taken for the editor's Greek colon, even in Latin. So those in `D· M·` aren't drawn, unless
+  a space is put before them. The alternative is to take it for a colon only after a Greek letter.
 - **Is a blank (`vacat`) a gap?** No. A width counts letters, so a blank is shown on the stone, but
   adds nothing and doesn't make the width unknown.
 - **Is a row of only `?`, inside square brackets, one lost line?** It's read as if it were `---`, so
@@ -50,7 +64,6 @@
   dots mixed with dashes or a `?`, as in `[?...]`, `[...?]` or `[c.5 c.?]`. A `?` straight after a
   word, as in `[lo?..]`, is a remark on that word.
 - A run of more than 80 lost or unreadable letters is printed as a number between dots.
-- A `?` at the start of a single padded gap makes its length unknown, even in `[ ? c.5 ]`.
 - A space between a gap and a remark at its bracket divides nothing, as in `loc[--- (?)]us`.
 - A hyphen on an inscription's last line is refused. So is one in the middle of a line, unless it's
   just inside a bracket or has a `?` after it, as in `[Aug-] lib`, where it's a gap.
@@ -71,6 +84,7 @@
 - `c.` isn't circa straight after a letter, even past a `]`, as in `[lo]c.`.
 - The reading text is one paragraph. It keeps gaps and punctuation, and leaves out blanks and remarks.
 - Lines are numbered from 1 in each inscription. Blank rows and rows of bare dashes aren't counted.
+  A row of bare dashes is refused inside parentheses.
 - Rows end with LF or CR LF. Any other line break, such as a lone CR, is refused, even in a title.
 - An inscription with no title takes its file's name, or `stdin`.
 - The word list is sorted by its letters' Unicode order, ignoring case, accents and gaps, so Latin

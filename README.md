@@ -92,7 +92,7 @@ Brackets may stay open across lines.
 | `mi[` at a line's end, `]orum` at its start | a gap of unknown length on that line | no | ? |
 | `+++`, or dots outside brackets | traces that can't be read | no | 1 each |
 | `------` as a whole row | an unknown number of lost lines | no | ? |
-| `the-`, `[the]-`, `[the-]` at a line's end | a word that goes on in the next line | | |
+| `the-`, `[the]-`, `[the-]`, `[the?-]` at a line's end | a word that goes on in the next line | | |
 | `D·M` | an interpunct | | none |
 | `vacat`, `vac.`, `(vac.)` | a space left blank | | none |
 | `?`, `!`, `(sic)` | the editor's remarks | | none |
@@ -118,8 +118,12 @@ Reading the text:
   with dashes on both sides or on neither. Any other gap has no length.
 - A line's empty share of square brackets always becomes a gap of unknown length, unless the bracket
   was still open after a hyphen.
-- A hyphen is always found, and leaves no space or other divider before the next line's first mark.
+- A `-` that follows a word, and has only closing brackets after it on its row, is read as a hyphen.
   Every other line end divides words.
+- Nothing divides a word between its hyphen and its next letter or gap, unless a square bracket is
+  open at the line end. That's checked on every inscription, and one that breaks it is refused.
+- Apart from those inside a written gap, a space divides words unless it's by a hyphen, or by a gap
+  and in square brackets, with no letter between.
 - The brackets pair up, with no nesting but `[( )]`. A letter is taken as restored or expanded just
   when the text before it leaves such a bracket open, on whatever line.
 
@@ -131,10 +135,11 @@ Counting:
   those in no brackets.
 - A width is the sum of the letters and gaps outside parentheses, so an expansion adds nothing.
 - A width is unknown just when it includes a gap of unknown length, and its cell then shows `?`.
-  Otherwise it's an estimate just when it includes an estimated gap.
-- Each letter is in exactly one word, which runs from one space, interpunct or punctuation mark to
-  the next. No bracket or hyphenated line end cuts it short. A word with no gap or apostrophe is
-  spelled with all of its letters, in order.
+  Otherwise it's an estimate just when it includes an estimated gap. A gap in parentheses, as in
+  `M(---)`, isn't included, and no unnumbered row of lost lines is in parentheses.
+- Each letter is in exactly one word, which runs from one dividing space, interpunct or punctuation
+  mark to the next, whatever brackets are in it. A word with no gap or apostrophe is spelled with all
+  of its letters, in order.
 - A word's counts give the grade in the table above, and a word is never `intact` if a letter of it
   was read as restored, dotted or lost.
 
@@ -145,8 +150,10 @@ These jobs are only tested:
   spelling, dot or underline.
 - Choosing between two readings of the same characters: a full stop or a lost letter, a Greek colon
   or an interpunct, and whether `vacat`, `(sic)` or `c.` is made of ordinary letters.
-- Deciding where a written gap begins and ends, which spaces are its padding, and the value of the
-  number in `[c.5]` or `[..5..]`.
+- Deciding where a written gap begins and ends, and the value of the number in `[c.5]` or `[..5..]`.
+- Deciding which spaces by a gap are only its padding, and so whether a word touches the gap.
+- Refusing a dash that could be a hyphen or a gap, and joining a word whose bracket is open after
+  its hyphen, if a remark or a blank comes first on the next line.
 - Splitting a file into inscriptions and rows, and numbering the lines.
 - Drawing the stone, the reading text, the `edited` column, and spelling a word that has a gap or an
   apostrophe.
@@ -154,6 +161,7 @@ These jobs are only tested:
 
 The tests have examples, and compare the whole report with a simple model on generated inscriptions,
 which have many spellings of each gap, and traces, interpuncts, punctuation, blanks and remarks. They
-also compare empty brackets with `[---]`, put stray marks in generated texts, and run jumbled input
-and a corpus of 20,000 inscriptions. Sums and indexes are checked at run time where they aren't
-proved, so it's only tested that no input makes the program panic.
+also compare empty brackets with `[---]`, padded gaps with bare ones and divided words with whole
+ones, put stray marks in generated texts, and run jumbled input and a corpus of 20,000 inscriptions.
+Sums and indexes are checked at run time where they aren't proved, so it's only tested that no input
+makes the program panic.
