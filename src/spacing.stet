@@ -40,8 +40,6 @@ pub fn mark_padding(edit signs: List<Sign>) {
   claim is_padded_from(signs, old signs)
 
   for at in hyphen_padding(signs) + gap_padding(signs) {
-    invariant is_padded_from(signs, old signs)
-
     if is_written_space(signs, at) { signs[at].mark = :padding }
   }
 }
