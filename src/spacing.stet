@@ -44,8 +44,13 @@ pub fn mark_padding(edit signs: List<Sign>) {
   }
 }
 
-// Finds the positions between a hyphen and the parts of its word, as in "the-" and then "(vac.)
-// atro".
+// The scanner adds a space before a line end that has no hyphen. That one always divides words.
+fn is_written_space(signs: [Sign], at: Size) -> Bool {
+  signs[at].mark is :space and signs.get(at + 1)?.mark is not some(:line_end)
+}
+
+// Finds where a space would be padding, between a hyphen and the parts of its word. There's one in
+// "the-" and then "(vac.) atro".
 fn hyphen_padding(signs: [Sign]) -> List<Size> {
   claim every at in result { at < signs.size and is_by_hyphen(signs, at) }
 
@@ -56,11 +61,6 @@ fn hyphen_padding(signs: [Sign]) -> List<Size> {
   }
 
   found
-}
-
-// The scanner adds a space before a line end that has no hyphen. That one always divides words.
-fn is_written_space(signs: [Sign], at: Size) -> Bool {
-  signs[at].mark is :space and signs.get(at + 1)?.mark is not some(:line_end)
 }
 
 fn reach_start(signs: [Sign], hyphen: Size) -> Size {
@@ -97,25 +97,6 @@ fn reach_end(signs: [Sign], hyphen: Size) -> Size {
   signs.size
 }
 
-// A square bracket that's still open after a hyphen needn't hold any more of the word.
-spec fn carries_on(sign: Sign) -> Bool {
-  sign.mark is :letter(_) | :gap(_) or (sign.mark is :line_end and sign.in_square)
-}
-
-spec fn is_carried_on(signs: [Sign], hyphen: Int) -> Bool {
-  hyphen >= 0 and any next in hyphen..signs.size {
-    carries_on(signs[next])
-      and every at in hyphen..next { signs[at].mark is not :space | :interpunct | :punctuation(_) }
-  }
-}
-
-// No word ends at its hyphen.
-pub spec fn are_hyphens_carried_on(signs: [Sign]) -> Bool {
-  every at, sign in signs {
-    if sign.mark is :hyphen { is_carried_on(signs, at) }
-  }
-}
-
 // Finds where a space would be padding, in each line's share of a pair of square brackets.
 fn gap_padding(signs: [Sign]) -> List<Size> {
   claim every at in result { is_by_gap(signs, at) }
@@ -125,7 +106,6 @@ fn gap_padding(signs: [Sign]) -> List<Size> {
     if sign.mark is not :open_square | :close_square | :line_end { continue }
     starts_line = signs.get(start - 1)?.mark is some(:line_end)
     for offset in share_padding(signs[start..end], starts_line) { found.push(start + offset) }
-
     start = end + 1
   }
 
@@ -163,6 +143,25 @@ fn share_padding(share: [Sign], starts_line: Bool) -> List<Size> {
 // The parentheses are those of a remark such as "(?)".
 fn is_aside(mark: Mark) -> Bool { mark is :space | :remark(_) | :open_round | :close_round }
 fn is_loss(sign: Sign) -> Bool { sign.mark is :gap(_) and not sign.in_round }
+
+// A square bracket that's still open after a hyphen needn't hold any more of the word.
+spec fn carries_on(sign: Sign) -> Bool {
+  sign.mark is :letter(_) | :gap(_) or (sign.mark is :line_end and sign.in_square)
+}
+
+spec fn is_carried_on(signs: [Sign], hyphen: Int) -> Bool {
+  hyphen >= 0 and any next in hyphen..signs.size {
+    carries_on(signs[next])
+      and every at in hyphen..next { signs[at].mark is not :space | :interpunct | :punctuation(_) }
+  }
+}
+
+// No word ends at its hyphen.
+pub spec fn are_hyphens_carried_on(signs: [Sign]) -> Bool {
+  every at, sign in signs {
+    if sign.mark is :hyphen { is_carried_on(signs, at) }
+  }
+}
 
 // Finds the first hyphen whose word is divided before anything has carried it on.
 pub fn unfinished_hyphen(signs: [Sign]) -> Size? {
