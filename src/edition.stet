@@ -63,6 +63,13 @@ fn signs_of(rows: [Row]) -> List<Sign> {
     }
   }
 
+  // A space only stops dividing words if it's by a hyphen or a gap.
+  claim if succeeds {
+    marks.scan(rows) returns tokens
+      and brackets.enclose(tokens) returns enclosed
+      and spacing.is_padded_from(result, enclosed)
+  }
+
   tokens = marks.scan(rows)
   prove every count in 0..=tokens.size {
     brackets.open_squares(tokens[..count]) == unclosed(text_of_tokens(tokens[..count]), '[', ']')
