@@ -160,6 +160,25 @@ test "brackets that hold anything else, or stay open after a hyphen, are no gap"
   with_tool(() => { expect run_command("", input: input) == printed(expected) })
 }
 
+test "a space between a gap and its bracket divides no words" with scenarios {
+  expected = """
+    word       edited     survive  grade     line  inscription
+    [---]ae    [---]ae        2/?  fragment     2  stdin
+    Augusti    [Aug]usti      4/7  mostly       1  stdin
+    Aureli     Aur[eli]       3/6  partly       1  stdin
+    et         [et]           0/2  supplied     2  stdin
+    loc[---]   loc[---]       3/?  fragment     1  stdin
+    ludi       ludi           4/4  intact       2  stdin
+    mimi       mimi           4/4  intact       2  stdin
+    [---]orum  [---]orum      4/?  fragment     1  stdin
+    """
+
+  input = "loc[ - - - Aug]usti Aur[eli - - - ]orum\n[--- ]ae [---] mimi [et ]ludi\n"
+  with_tool(() => {
+    expect run_command("--only words", input: input) == printed(expected)
+  })
+}
+
 test "a blank bracket that's never closed is refused at its own column" with scenarios {
   stderr = "leiden: stdin:1:12: this '[' is never closed\n"
   with_tool(() => {
