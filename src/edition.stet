@@ -12,6 +12,7 @@ import ./stone
 pub type Inscription { pub readonly title: Text, pub readonly signs: List<Sign> }
   claim stone.ends_with_line_end(@signs)
   claim spacing.are_hyphens_carried_on(@signs)
+  claim spacing.do_gaps_reach_brackets(@signs)
 
   // Parentheses take no room, so they would give lost lines a width of 0.
   claim every sign in @signs {
@@ -54,6 +55,8 @@ fn signs_of(rows: [Row]) -> List<Sign> {
   claim if succeeds {
     stone.ends_with_line_end(result) and spacing.are_hyphens_carried_on(result)
   }
+
+  claim if succeeds { spacing.do_gaps_reach_brackets(result) }
 
   // What decides whether a letter survives is the brackets in the editor's text, on whatever line.
   claim if succeeds {

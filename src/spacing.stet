@@ -36,6 +36,31 @@ pub spec fn is_padded_from(padded: [Sign], signs: [Sign]) -> Bool {
   }
 }
 
+// The sign at `gap` is a gap inside the square bracket at `bracket`, and only spaces and remarks
+// are between them. A gap in parentheses is an expansion.
+pub spec fn is_nearest_gap(signs: [Sign], bracket: Int, gap: Int) -> Bool {
+  0 <= bracket < signs.size
+    and 0 <= gap < signs.size
+    and signs[gap].mark is :gap(_)
+    and signs[gap].in_square
+    and not signs[gap].in_round
+    and signs[bracket].mark == if bracket < gap { Mark.open_square } else { Mark.close_square }
+    and every at in min(bracket, gap) + 1..max(bracket, gap) {
+      signs[at].mark is :space | :padding | :remark(_) | :open_round | :close_round
+    }
+}
+
+// No word is divided between a square bracket and the gap that's nearest inside it.
+pub spec fn do_gaps_reach_brackets(signs: [Sign]) -> Bool {
+  every bracket in 0..signs.size {
+    every gap in 0..signs.size {
+      if is_nearest_gap(signs, bracket, gap) {
+        every at in min(bracket, gap)..max(bracket, gap) { signs[at].mark is not :space }
+      }
+    }
+  }
+}
+
 pub fn mark_padding(edit signs: List<Sign>) {
   claim is_padded_from(signs, old signs)
 

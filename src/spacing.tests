@@ -79,8 +79,30 @@ test "gaps touch the same words with any padding and remarks, over any lines" (
   expect graded("loc[{dressed}]us") == graded("loc[{bare}]us")
 }
 
-test "a space on one side of a gap, or by a restored letter, still divides words" (share: Share) {
-  expect graded("in[ {share.written()}]us")[0] == "in 2/2 intact"
-  expect graded("loc[{share.written()} ]in").last() == "in 2/2 intact"
+// What else the brackets hold, on the far side of a gap.
+table Rest   | written: Str {
+  nothing    | ""
+  letters    | " et "
+  expansion  | " f(ilio) "
+  interpunct | "·"
+  blank      | " (vac.) "
+  next_line  | " et\nin "
+}
+
+test "a word touches the gap in its bracket, whatever else the bracket holds" (
+  share: Share,
+  rest: Rest,
+) {
+  padding = each(" ", "\t\u{a0} ", " (?) ", " ( ! ) ")
+  expect graded("loc[{padding}{share.written()}{rest.written}]us")
+    == graded("loc[{share.gap.written}{rest.written}]us")
+  expect graded("loc[{rest.written}{share.written()}{padding}]us")
+    == graded("loc[{rest.written}{share.gap.written}]us")
+}
+
+test "a space outside the bracket, or by a restored letter, still divides words" (share: Share) {
+  expect graded("in [ {share.written()} ] et") == ["in 2/2 intact", "et 2/2 intact"]
+  expect graded("in[ et {share.written()} et ]ludi")
+    == ["in 2/2 intact", "et 0/2 supplied", "et 0/2 supplied", "ludi 4/4 intact"]
   expect graded("i[n {share.written()} e]t") == ["in 1/2 partly", "et 1/2 partly"]
 }
