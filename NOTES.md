@@ -22,10 +22,6 @@
   Some publishers mean any length by it, and their texts need `[---]` in its place.
 - **Is `ab[---]cd` one word, or the ends of two?** The editor's spacing decides, so it's listed as
   one fragment, with no length.
-- **Does a space between a gap and its bracket divide words?** Yes, so `locus` is intact in
-  `[--- ]locus`, and so is `loc` in `loc[ --- Aug]usti`. The spaces are only padding if the line's
-  share holds nothing but gaps and remarks, and has a space or a line end on both sides. So `--- ]us`
-  at a line's start is a fragment, and a whole word there has to be written as `---] locus`.
 - **When is a dot a full stop?** When it comes straight after a word or its `?` or `!`, and a space
   or the line's end follows, with at most closing brackets and punctuation between. Any other dot
   stands for a letter, even in `fecit.[ et]`, and so does the first of the spaced dots in `lo. .s`.
@@ -54,6 +50,8 @@
    length is never `intact`.
 6. A text whose brackets don't pair up, or that has a mark which the program doesn't know, is
    refused with the place of the fault. It's never guessed at.
+7. A word that touches a square bracket, with a gap as the nearest thing inside it apart from spaces
+   and remarks, is never graded `intact` or `dotted`.
 
 ## Other rules that a user would notice
 
@@ -64,7 +62,6 @@
   dots mixed with dashes or a `?`, as in `[?...]`, `[...?]` or `[c.5 c.?]`. A `?` straight after a
   word, as in `[lo?..]`, is a remark on that word.
 - A run of more than 80 lost or unreadable letters is printed as a number between dots.
-- A space between a gap and a remark at its bracket divides nothing, as in `loc[--- (?)]us`.
 - A hyphen on an inscription's last line is refused. So is one in the middle of a line, unless it's
   just inside a bracket or has a `?` after it, as in `[Aug-] lib`, where it's a gap.
 - A `?` or `!` may come before a hyphen, as in `[the?-]`. A hyphen with only remarks or blanks after

@@ -101,6 +101,10 @@ Each line's share of a pair of square brackets is taken by itself. If it's empty
 and question marks, it's read as `---`, so `loc[ ]us` is the one fragment `loc[---]us`. The exception
 is a bracket that's still open after a hyphen: `[the-` and then `]atro` is the whole word `theatro`.
 
+Spaces between a square bracket and a gap inside it divide no words, even with remarks among them, so
+`loc[ --- Aug]usti` and `[--- (?) ]ae` have the fragments `loc[---]` and `[---]ae`. Put the space
+outside the bracket if the word is whole, as in `[---] mimi`.
+
 Accents, apostrophes and the punctuation `. , ; :` are read too. Any other mark, such as `⟦ ⟧`, `< >`,
 `{ }`, `/` or an underline, is refused with its row and column.
 
@@ -122,8 +126,9 @@ Reading the text:
   Every other line end divides words.
 - Nothing divides a word between its hyphen and its next letter or gap, unless a square bracket is
   open at the line end. That's checked on every inscription, and one that breaks it is refused.
-- Apart from those inside a written gap, a space divides words unless it's by a hyphen, or by a gap
-  and in square brackets, with no letter between.
+- Apart from those inside a written gap, a space divides words unless it's by a hyphen with no letter
+  between, or between a gap in square brackets and its bracket or line end, with only spaces and
+  remarks beside it. One that's between a gap and its bracket in that way never divides words.
 - The brackets pair up, with no nesting but `[( )]`. A letter is taken as restored or expanded just
   when the text before it leaves such a bracket open, on whatever line.
 
@@ -151,7 +156,6 @@ These jobs are only tested:
 - Choosing between two readings of the same characters: a full stop or a lost letter, a Greek colon
   or an interpunct, and whether `vacat`, `(sic)` or `c.` is made of ordinary letters.
 - Deciding where a written gap begins and ends, and the value of the number in `[c.5]` or `[..5..]`.
-- Deciding which spaces by a gap are only its padding, and so whether a word touches the gap.
 - Refusing a dash that could be a hyphen or a gap, and joining a word whose bracket is open after
   its hyphen, if a remark or a blank comes first on the next line.
 - Splitting a file into inscriptions and rows, and numbering the lines.

@@ -5,7 +5,7 @@ fn read(edited: Str) -> Text { reading.text(helpers.parse(edited)) }
 
 test "dots count lost letters" {
   expect read(each("a[...]b", "a[. . .]b", "a[ . . . ]b", "a[..3..]b", "a[+++]b")) == "a[...]b"
-  expect read("a[ +++ ]b a[+++ ]b a[ +++]b") == "a[...]b a[...] b a [...]b"
+  expect read(each("a[ +++ ]b", "a[+++ ]b", "a[ +++]b")) == "a[...]b"
   expect read("a[.] b[.]") == "a[.] b[.]"
   expect read("[lo..s]") == "lo[..]s"
   expect read("a[... ..]b") == "a[...] [..]b"
@@ -45,7 +45,7 @@ test "a question mark among dots takes away their length, on either side of them
 test "a question mark doesn't turn a gap's padding into word spaces" {
   written = each(" --- ? ", " ? --- ", " ?--- ", " ? … ", " ?? ... ", " ? c.5 ")
   expect read("a[{written}]b") == "a[---]b"
-  expect read("a[ ? ---]b a[ ? et ]b") == "a [---]b a et b"
+  expect read("a[ ? ---]b a[ ? et ]b") == "a[---]b a et b"
 }
 
 test "an estimate gives no number to a gap of unknown length beside it" {
@@ -73,7 +73,7 @@ test "a question mark on a row of its own is only a gap inside square brackets" 
 
 test "a gap may share its brackets with letters" {
   expect read("[--- Aug]usti f[ilius ---]") == "[---] Augusti filius [---]"
-  expect read("[--- ]locus[ ---]") == "[---] locus [---]"
+  expect read("[--- ]locus[ ---]") == "[---]locus[---]"
 }
 
 test "a gap outside square brackets" {

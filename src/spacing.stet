@@ -16,11 +16,32 @@ spec fn is_by_hyphen(signs: [Sign], at: Int) -> Bool {
   }
 }
 
-// It's in square brackets, and there's no letter between it and a gap.
+// The sign at `edge` is a square bracket or a line end, and the nearest thing inside the brackets,
+// apart from spaces and remarks, is the gap at `gap`. A gap in parentheses is an expansion.
+pub spec fn is_nearest_gap(signs: [Sign], gap: Int, edge: Int) -> Bool {
+  0 <= edge < signs.size
+    and 0 <= gap < signs.size
+    and signs[gap].mark is :gap(_)
+    and signs[gap].in_square
+    and not signs[gap].in_round
+    and match signs[edge].mark {
+      :open_square => edge < gap
+      :close_square => gap < edge
+      :line_end => true
+      else => false
+    }
+    and every at in min(gap, edge) + 1..max(gap, edge) {
+      signs[at].mark is :space | :padding | :remark(_) | :open_round | :close_round
+    }
+}
+
+spec fn pads_gap(signs: [Sign], at: Int, gap: Int, edge: Int) -> Bool {
+  is_nearest_gap(signs, gap, edge) and min(gap, edge) < at < max(gap, edge)
+}
+
 spec fn is_by_gap(signs: [Sign], at: Int) -> Bool {
-  0 <= at < signs.size and signs[at].in_square and any gap in 0..signs.size {
-    signs[gap].mark is :gap(_)
-      and (has_no_word_part(signs, at, gap) or has_no_word_part(signs, gap + 1, at))
+  any gap in 0..signs.size {
+    any edge in 0..signs.size { pads_gap(signs, at, gap, edge) }
   }
 }
 
@@ -36,25 +57,11 @@ pub spec fn is_padded_from(padded: [Sign], signs: [Sign]) -> Bool {
   }
 }
 
-// The sign at `gap` is a gap inside the square bracket at `bracket`, and only spaces and remarks
-// are between them. A gap in parentheses is an expansion.
-pub spec fn is_nearest_gap(signs: [Sign], bracket: Int, gap: Int) -> Bool {
-  0 <= bracket < signs.size
-    and 0 <= gap < signs.size
-    and signs[gap].mark is :gap(_)
-    and signs[gap].in_square
-    and not signs[gap].in_round
-    and signs[bracket].mark == if bracket < gap { Mark.open_square } else { Mark.close_square }
-    and every at in min(bracket, gap) + 1..max(bracket, gap) {
-      signs[at].mark is :space | :padding | :remark(_) | :open_round | :close_round
-    }
-}
-
 // No word is divided between a square bracket and the gap that's nearest inside it.
 pub spec fn do_gaps_reach_brackets(signs: [Sign]) -> Bool {
   every bracket in 0..signs.size {
     every gap in 0..signs.size {
-      if is_nearest_gap(signs, bracket, gap) {
+      if is_nearest_gap(signs, gap, bracket) and signs[bracket].mark is not :line_end {
         every at in min(bracket, gap)..max(bracket, gap) { signs[at].mark is not :space }
       }
     }
@@ -63,6 +70,7 @@ pub spec fn do_gaps_reach_brackets(signs: [Sign]) -> Bool {
 
 pub fn mark_padding(edit signs: List<Sign>) {
   claim is_padded_from(signs, old signs)
+  claim do_gaps_reach_brackets(signs)
 
   for at in hyphen_padding(signs) + gap_padding(signs) {
     if is_written_space(signs, at) { signs[at].mark = :padding }
@@ -122,52 +130,62 @@ fn reach_end(signs: [Sign], hyphen: Size) -> Size {
   signs.size
 }
 
-// Finds where a space would be padding, in each line's share of a pair of square brackets.
+// Finds where a space would be padding, between a gap and either edge of its line's share of a pair
+// of square brackets. Remarks don't part them, so both spaces in "[--- (?) ]us" are padding.
 fn gap_padding(signs: [Sign]) -> List<Size> {
-  claim every at in result { is_by_gap(signs, at) }
-
-  var found = List<Size>(), start = 0
-  for end, sign in signs {
-    if sign.mark is not :open_square | :close_square | :line_end { continue }
-    starts_line = signs.get(start - 1)?.mark is some(:line_end)
-    for offset in share_padding(signs[start..end], starts_line) { found.push(start + offset) }
-    start = end + 1
-  }
-
-  found
-}
-
-// A remark doesn't part a gap from its bracket, so the space in "[--- (?)]us" is padding. So are
-// the outer spaces of a share that has only gaps, if it has a space or a line end on both sides.
-fn share_padding(share: [Sign], starts_line: Bool) -> List<Size> {
-  claim every at in result { is_by_gap(share, at) }
-
-  if not share.all(sign => sign.in_square) { return [] }
-  first = share.find_where(sign => not is_aside(sign.mark)) else return []
-  last = share.find_last_where(sign => not is_aside(sign.mark)) else panic("there's a first")
-  is_padded = (starts_line or share[0].mark is :space)
-    and share[share.size - 1].mark is :space
-    and share.all(sign => is_aside(sign.mark) or is_loss(sign))
-
-  var start = 0, end = share.size
-  if not is_padded {
-    while share[start].mark is :space { start += 1 }
-    while share[end - 1].mark is :space { end -= 1 }
-  }
+  claim every at in result { at < signs.size and is_by_gap(signs, at) }
+  claim every gap in 0..signs.size { has_padding_of(result, signs, gap) }
 
   var found = List<Size>()
-  for at in start..end {
-    if (at < first and is_loss(share[first])) or (at > last and is_loss(share[last])) {
-      found.push(at)
+  for gap, sign in signs {
+    invariant every at in found { at < signs.size and is_by_gap(signs, at) }
+    invariant every done in 0..gap { has_padding_of(found, signs, done) }
+
+    if sign.mark is :gap(_) and sign.in_square and not sign.in_round {
+      found.append(padding_of(signs, gap))
     }
   }
 
   found
 }
 
+spec fn has_padding_of(found: [Size], signs: [Sign], gap: Int) -> Bool {
+  every edge in 0..signs.size {
+    every at in 0..signs.size {
+      if pads_gap(signs, at, gap, edge) { found.has(at) }
+    }
+  }
+}
+
+fn padding_of(signs: [Sign], gap: Size) -> List<Size> {
+  proved require gap < signs.size and signs[gap].mark is :gap(_)
+  proved require signs[gap].in_square and not signs[gap].in_round
+
+  claim every at in result { at < signs.size and is_by_gap(signs, at) }
+  claim has_padding_of(result, signs, gap)
+
+  var start = gap, end = gap + 1
+  while start > 0 and is_aside(signs[start - 1].mark) { start -= 1 }
+  while end < signs.size and is_aside(signs[end].mark) { end += 1 }
+
+  var found = List<Size>()
+  if signs.get(start - 1)?.mark is some(:open_square | :line_end) {
+    prove is_nearest_gap(signs, gap, start - 1)
+    for at in start..gap { found.push(at) }
+  }
+
+  if signs.get(end)?.mark is some(:close_square | :line_end) {
+    prove is_nearest_gap(signs, gap, end)
+    for at in gap + 1..end { found.push(at) }
+  }
+
+  found
+}
+
 // The parentheses are those of a remark such as "(?)".
-fn is_aside(mark: Mark) -> Bool { mark is :space | :remark(_) | :open_round | :close_round }
-fn is_loss(sign: Sign) -> Bool { sign.mark is :gap(_) and not sign.in_round }
+fn is_aside(mark: Mark) -> Bool {
+  mark is :space | :padding | :remark(_) | :open_round | :close_round
+}
 
 // A square bracket that's still open after a hyphen needn't hold any more of the word.
 spec fn carries_on(sign: Sign) -> Bool {
