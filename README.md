@@ -147,6 +147,8 @@ Counting:
   of its letters, in order.
 - A word's counts give the grade in the table above, and a word is never `intact` if a letter of it
   was read as restored, dotted or lost.
+- A word that touches a square bracket is never `intact` or `dotted` if a gap is the nearest thing
+  inside the bracket on that line, apart from spaces and remarks.
 
 These jobs are only tested:
 

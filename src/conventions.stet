@@ -88,6 +88,12 @@ pub spec fn is_written_as(mark: Mark, written: [Char]) -> Bool {
   }
 }
 
+pub proof fn no_gap_is_empty(token: Token) {
+  require is_written_as(token.mark, token.written)
+
+  claim token.mark is not :gap(:exactly(0))
+}
+
 pub spec fn are_well_written(tokens: [Token]) -> Bool {
   every token in tokens { is_written_as(token.mark, token.written) }
 }

@@ -13,6 +13,7 @@ pub type Inscription { pub readonly title: Text, pub readonly signs: List<Sign> 
   claim stone.ends_with_line_end(@signs)
   claim spacing.are_hyphens_carried_on(@signs)
   claim spacing.do_gaps_reach_brackets(@signs)
+  claim every sign in @signs { sign.mark is not :gap(:exactly(0)) }
 
   // Parentheses take no room, so they would give lost lines a width of 0.
   claim every sign in @signs {
@@ -57,6 +58,9 @@ fn signs_of(rows: [Row]) -> List<Sign> {
   }
 
   claim if succeeds { spacing.do_gaps_reach_brackets(result) }
+  claim if succeeds {
+    every sign in result { sign.mark is not :gap(:exactly(0)) }
+  }
 
   // What decides whether a letter survives is the brackets in the editor's text, on whatever line.
   claim if succeeds {
@@ -80,6 +84,10 @@ fn signs_of(rows: [Row]) -> List<Sign> {
         == unclosed(text_of_tokens(tokens[..count]), '(', ')')
   } by {
     brackets.marks_keep_their_brackets(tokens[..count])
+  }
+
+  prove every token in tokens { token.mark is not :gap(:exactly(0)) } by {
+    conventions.no_gap_is_empty(token)
   }
 
   var signs = brackets.enclose(tokens)

@@ -1,8 +1,10 @@
 // Finds each occurrence of a word, whatever brackets or line ends run through it.
 import unicode
 import ./brackets { Sign }
+import ./edition { Inscription }
 import ./grade { Grade }
 import ./reading
+import ./spacing
 import ./tally { Tally, is_tally_of, is_unknown_gap, survives }
 
 pub data Word {
@@ -25,6 +27,17 @@ pub fn find(signs: [Sign]) -> List<Word> {
   claim result.sum(word => word.tally.surviving) == signs.count(sign => survives(sign))
 
   spans(signs).map(span => describe(signs[span.start..span.end]))
+}
+
+// A word that touches a square bracket, with a gap as the nearest thing inside it, is never graded
+// as if all of it survived.
+pub proof fn scraps_arent_whole(inscription: Inscription, index: Int, bracket: Int, gap: Int) {
+  require spacing.is_nearest_gap(inscription.signs, gap, bracket)
+  require inscription.signs[bracket].mark is :open_square | :close_square
+
+  claim if spans(inscription.signs).get(index) is some(span) and span.start <= bracket < span.end {
+    find(inscription.signs)[index].grade is not :intact | :dotted
+  }
 }
 
 spec fn divides(sign: Sign) -> Bool { sign.mark is :space | :interpunct | :punctuation(_) }
@@ -94,6 +107,13 @@ fn describe(signs: [Sign]) -> Word {
   // A word that touches a gap of unknown length has no length, and no grade that implies one.
   claim if signs.any(sign => is_unknown_gap(sign)) {
     result.tally.width is :unknown and result.grade is :fragment | :supplied
+  }
+
+  // Nor does any other gap leave a word with all of its letters.
+  claim if result.grade is :intact | :dotted {
+    every sign in signs {
+      if sign.mark is :gap(extent) { sign.in_round or extent is :exactly(0) }
+    }
   }
 
   // A word that has a restored or dotted letter, or a gap, is never called intact.
