@@ -179,6 +179,30 @@ test "a space between a gap and its bracket divides no words" with scenarios {
   })
 }
 
+test "a row of dashes with a doubt after it isn't numbered" with scenarios {
+  expected = """
+    # stdin
+
+    line  survive  width  stone
+                0      ?  [---]
+       1        5      5  LOCVS
+                0      ?  [---]
+       2        0      ?  [---]
+       3        4      4  MIMI
+
+    [---] locus [---] [---] mimi
+
+    # Word list
+
+    word   edited  survive  grade   line  inscription
+    locus  locus       5/5  intact     1  stdin
+    mimi   mimi        4/4  intact     3  stdin
+    """
+
+  input = "------?\nlocus\n- - - - - - (?)\n[------]\nmimi\n"
+  with_tool(() => { expect run_command("", input: input) == printed(expected) })
+}
+
 test "a blank bracket that's never closed is refused at its own column" with scenarios {
   stderr = "leiden: stdin:1:12: this '[' is never closed\n"
   with_tool(() => {
