@@ -419,6 +419,32 @@ test "how a gap is written changes nothing, in brackets that span any lines" (pa
   expect report_on(pairs, has_dashes: false) == report_on(pairs, has_dashes: true)
 }
 
+// The whole report, or else the fault that stops it.
+fn outcome(text: Str) -> (Text, List<problem.Problem>) {
+  found = edition.read("test", text)
+  (of(found.inscriptions, none), found.problems)
+}
+
+table Stroke | written: Str {
+  hyphen     | "-"
+  long_dash  | "—"
+  minus      | "\u{2212}"
+  spaced     | " -"
+  odd_space  | "\u{a0}–"
+}
+
+type Strokes = List<Stroke> where 1 <= it.size <= 8
+
+test "a doubt after a row of dashes changes nothing, wherever the row is" (strokes: Strokes) {
+  row = strokes.map(stroke => stroke.written).join("")
+  places = [("", ""), ("a\n", "\nb"), ("a-\n", "\nb"), ("[a\n", "\n]b"), ("a(b\n", "\nc)")]
+  for (before, after) in places {
+    for doubt in ["?", "(?)", " ?", " \t(?) "] {
+      expect outcome("{before}{row}{doubt}{after}") == outcome("{before}{row}{after}")
+    }
+  }
+}
+
 const scraps: List<Text> = [
   "a",
   "ῷ",

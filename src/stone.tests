@@ -39,6 +39,12 @@ test "a row of bare dashes is an unknown number of lines, so it isn't numbered" 
   expect shown("[a\n{each("---", "?")}\nb]") == ["1 [.] 0/1", "- [---] 0/?", "2 [.] 0/1"]
 }
 
+test "a row with anything more than dashes and one doubt is numbered" {
+  row = each("[------]", "[------]?", "[------?]", "------??", "------!", "? ------", "………?")
+  expect shown("{row}\na") == ["1 [---] 0/?", "2 A 1/1"]
+  expect shown("{each("?", " (?)")}\na") == ["1  0/0", "2 A 1/1"]
+}
+
 test "a hyphen isn't on the stone" {
   expect shown("the-\n[at-]\nro") == ["1 THE 3/3", "2 [..] 0/2", "3 RO 2/2"]
 }
