@@ -12,8 +12,8 @@
   then `vac. atro`. `(vac.)` is a blank anywhere. The alternative is to refuse the bare word there.
 - **Are `(sic!)`, `(vacat?)` and `(vac. c.3)` the editor's notes?** They're read as expansions, so
   `locu(sic!)` is spelled `locusic`. Its counts are right. Each such note could be added to the marks.
-- **Is `------?` or `………` an unknown number of lines?** No, it's one numbered line of unknown width,
-  like `[------]`. Only a row of bare dashes is left unnumbered.
+- **Is `………` an unknown number of lines?** No, it's one numbered line of unknown width, like
+  `[------]`. Only a row of bare dashes is left unnumbered.
 - **Is a long dash at a line's end a hyphen?** No. `the–` is refused, and `[the–]` ends in a gap, so
   the next line begins a new word. So does `[the.-]`.
 - **Does a dotted letter survive?** Something of it is on the stone, so it's counted as surviving.
@@ -81,7 +81,8 @@
 - `c.` isn't circa straight after a letter, even past a `]`, as in `[lo]c.`.
 - The reading text is one paragraph. It keeps gaps and punctuation, and leaves out blanks and remarks.
 - Lines are numbered from 1 in each inscription. Blank rows and rows of bare dashes aren't counted.
-  A row of bare dashes is refused inside parentheses.
+  A row of bare dashes is refused inside parentheses, and anywhere if it has only one dash. A `?` or
+  a `(?)` after the dashes changes none of that, but `------??` is a numbered line.
 - Rows end with LF or CR LF. Any other line break, such as a lone CR, is refused, even in a title.
 - An inscription with no title takes its file's name, or `stdin`.
 - The word list is sorted by its letters' Unicode order, ignoring case, accents and gaps, so Latin

@@ -91,7 +91,7 @@ Brackets may stay open across lines.
 | `[]`, `[   ]`, `[?]`, `[ ? ]` | a gap of unknown length | no | ? |
 | `mi[` at a line's end, `]orum` at its start | a gap of unknown length on that line | no | ? |
 | `+++`, or dots outside brackets | traces that can't be read | no | 1 each |
-| `------` as a whole row | an unknown number of lost lines | no | ? |
+| `------`, `------?` or `------ (?)` as a whole row | an unknown number of lost lines | no | ? |
 | `the-`, `[the]-`, `[the-]`, `[the?-]` at a line's end | a word that goes on in the next line | | |
 | `D·M` | an interpunct | | none |
 | `vacat`, `vac.`, `(vac.)` | a space left blank | | none |
@@ -115,8 +115,9 @@ inscription that's accepted.
 
 Reading the text:
 
-- Each character, apart from the spaces at a row's ends, is read once, as part of a mark that may be
-  written that way. So no bracket or dash is skipped, and no unknown sign gets through.
+- Each character is read once, as part of a mark that may be written that way, apart from the spaces
+  at a row's ends and a `?` or `(?)` that ends a row of bare dashes. So no square bracket or dash is
+  skipped, and no unknown sign gets through.
 - A gap has an exact length only if it's a row of dots or `+` signs, which are counted, or a number
   with nothing but dots and spaces. It's an estimate only if `c.` or `ca.` comes before its number,
   with dashes on both sides or on neither. Any other gap has no length.

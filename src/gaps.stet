@@ -53,6 +53,16 @@ pub fn scan(chars: [Char], at: Size) -> (Extent, Int)? {
   (measure(chars[at..end]), end)
 }
 
+// A row of bare dashes means the same with a "?" or a "(?)" at its end, so that's cut off.
+pub fn without_doubt(row: [Char]) -> [Char] {
+  claim result == conventions.without_doubt(row)
+
+  start = row.find_where(c => not is_space(c) and not is_dash(c)) else return row
+  if not row[..start].any(c => is_dash(c)) { return row }
+  last = row.find_last_where(c => not is_space(c)) else panic("there's a dash")
+  if row[start..last + 1] is ['?'] | ['(', '?', ')'] { row[..start] } else { row }
+}
+
 // A line's share of a pair of square brackets is a gap of unknown length if it holds nothing but
 // spaces and question marks. Returns where the share that begins at `start` ends, if it's like
 // that.

@@ -61,7 +61,8 @@ pub fn scan(rows: [Row]) -> List<Token> {
     invariant (last_hyphen is not none)
       == (tokens.size > 0 and ends_in_hyphen(tokens[..tokens.size - 1]))
 
-    untrimmed = row.text.char_list()
+    written = row.text.char_list()
+    untrimmed = gaps.without_doubt(written)
     last = untrimmed.find_last_where(c => not is_space(c)) else continue
     chars = untrimmed[..last + 1]
 
