@@ -203,6 +203,32 @@ test "a row of dashes with a doubt after it isn't numbered" with scenarios {
   with_tool(() => { expect run_command("", input: input) == printed(expected) })
 }
 
+test "a raised dot is only the editor's colon after Greek" with scenarios {
+  expected = """
+    # stdin
+
+    line  survive  width  stone
+       1        2      2  D·M·
+       2        9      9  LOCVS·MIMI·
+       3       10     10  ΤΟΠΟΣΜΙΜΩΝ
+
+    Dis Manibus locus mimi τόπος· μίμων
+
+    # Word list
+
+    word     edited     survive  grade   line  inscription
+    Dis      D(is)          1/1  intact     1  stdin
+    locus    locus          5/5  intact     2  stdin
+    Manibus  M(anibus)      1/1  intact     1  stdin
+    mimi     mimi           4/4  intact     2  stdin
+    μίμων    μίμων          5/5  intact     3  stdin
+    τόπος    τόπος          5/5  intact     3  stdin
+    """
+
+  input = "D(is)· M(anibus)·\nlocus·mimi·\nτόπος· μίμων\n"
+  with_tool(() => { expect run_command("", input: input) == printed(expected) })
+}
+
 test "a blank bracket that's never closed is refused at its own column" with scenarios {
   stderr = "leiden: stdin:1:12: this '[' is never closed\n"
   with_tool(() => {
