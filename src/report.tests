@@ -98,6 +98,9 @@ table Boundary     | written: Str  | carved: Str | read: Str {
   full_stop        | ". "          | ""          | ". "
   last_stop        | ".\n"         | ""          | ". "
   greek_colon      | "\u{387} "    | ""          | "· "
+  last_colon       | "·\n"         | ""          | "· "
+  raised_dot       | "\u{387} "    | "·"         | " "
+  last_dot         | "·\n"         | "·"         | " "
   vacat            | " vacat "     | "(vac.)"    | " "
   vac              | " vac. "      | "(vac.)"    | " "
   pointed_vac      | "•vac•"       | "·(vac.)·"  | " "
@@ -114,10 +117,20 @@ fn Piece.survives(self) -> Bool { @kind is :clear | :dotted }
 
 // Changes the choices that can't be written down, or that would mean something else.
 fn writable(pieces: [Piece]) -> List<Piece> {
-  var settled = copy pieces
+  var settled = copy pieces, follows_greek = false
   for at, edit piece in settled {
     is_last = at == pieces.size - 1
     if is_last { piece.after = :joined }
+
+    // A raised dot is a colon just if the last letter on its row is Greek.
+    if not piece.is_gap() { follows_greek = piece.glyph is :omega }
+    piece.after = match piece.after {
+      :greek_colon | :raised_dot => if follows_greek { :greek_colon } else { :raised_dot }
+      :last_colon | :last_dot => if follows_greek { :last_colon } else { :last_dot }
+      other => other
+    }
+
+    if piece.after.ends_line() { follows_greek = false }
 
     // A ? would be a part of the gap.
     if piece.note is :doubt and piece.is_gap() { piece.note = :query }
@@ -320,6 +333,10 @@ test "so does every spelling, with each note and boundary after it and each boun
         piece = Piece { kind, glyph: :c, note, after, closes: false }
         letter = Piece { kind: :clear, glyph: :a, note: :nothing, after, closes: true }
         compare_with_model([letter, piece, piece, letter])
+        if after is :greek_colon | :last_colon {
+          greek = Piece { ..piece, glyph: :omega }
+          compare_with_model([Piece { ..letter, glyph: :omega }, greek, greek, piece, letter])
+        }
       }
     }
   }
