@@ -27,9 +27,6 @@
   stands for a letter, even in `fecit.[ et]`, and so does the first of the spaced dots in `lo. .s`.
   So `[fecit.]` is a whole word, and a lost last letter has to be written as `[feci][.]`. `D.M.S` has
   two unreadable letters in it, and interpuncts have to be written as `D·M·S`.
-- **When is a raised dot on the stone?** Straight after a word, and before a space or the line's
-  end, it's taken for the editor's Greek colon, even in Latin. So those in `D· M·` aren't drawn, unless
-  a space is put before them. The alternative is to take it for a colon only after a Greek letter.
 - **Is a blank (`vacat`) a gap?** No. A width counts letters, so a blank is shown on the stone, but
   adds nothing and doesn't make the width unknown.
 - **Is a row of only `?`, inside square brackets, one lost line?** It's read as if it were `---`, so
@@ -79,6 +76,8 @@
 - `(sic)` is an expansion if a letter follows it, or if it's between letters that a square bracket
   or a hyphen divides, as in `[mu(sic)]us`.
 - `c.` isn't circa straight after a letter, even past a `]`, as in `[lo]c.`.
+- The last letter before a raised dot may be restored or expanded, but those of a remark, a blank or
+  `c.5` don't count. So `τόπος(sic)·` ends in a colon. With no letter on its row, it's an interpunct.
 - The reading text is one paragraph. It keeps gaps and punctuation, and leaves out blanks and remarks.
 - Lines are numbered from 1 in each inscription. Blank rows and rows of bare dashes aren't counted.
   A row of bare dashes is refused inside parentheses, and anywhere if it has only one dash. A `?` or

@@ -93,7 +93,8 @@ Brackets may stay open across lines.
 | `+++`, or dots outside brackets | traces that can't be read | no | 1 each |
 | `------`, `------?` or `------ (?)` as a whole row | an unknown number of lost lines | no | ? |
 | `the-`, `[the]-`, `[the-]`, `[the?-]` at a line's end | a word that goes on in the next line | | |
-| `D·M` | an interpunct | | none |
+| `D·M`, `D· M·` | interpuncts | | none |
+| `τόπος·` before a space or a line's end, if the last letter on its row is Greek | the editor's colon | | none |
 | `vacat`, `vac.`, `(vac.)` | a space left blank | | none |
 | `?`, `!`, `(sic)` | the editor's remarks | | none |
 

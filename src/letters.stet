@@ -18,6 +18,8 @@ pub fn is_letter(c: Char) -> Bool {
 
 pub fn is_accent(c: Char) -> Bool { unicode.category(c) is :nonspacing_mark | :spacing_mark }
 
+pub fn is_greek(c: Char) -> Bool { unicode.script(c) is :greek }
+
 fn is_underline(c: Char) -> Bool {
   c is '\u{320}' | '\u{331}'..='\u{333}' | '\u{347}' | '\u{35f}' | '\u{1ab6}'
     | '\u{fe2b}'..='\u{fe2d}'

@@ -129,6 +129,7 @@ fn scan_row(
 
   // In "[the-] vacat", nobody can tell whether the dash is a hyphen or a gap.
   var unclear_dash: Place? = none
+  var context = Context {}
   var at = skip_spaces(chars, 0)
   spec first = at
   prove conventions.text_of_row(chars) == chars[first..] + ['\n']
@@ -155,7 +156,8 @@ fn scan_row(
 
     place = Place { row, column: at + 1 }
     (mark, end) = editor_word(tokens, chars, at)
-      else (next_mark(chars, at) catch reason { fail Problem { place, reason } })
+      else (next_mark(chars, at, context) catch reason { fail Problem { place, reason } })
+    context = context.after(mark)
     if mark is :hyphen { hyphen = place }
     if mark is :gap(_) and gaps.looks_like_hyphen(chars, at) {
       unclear_dash = place
@@ -264,8 +266,17 @@ fn is_word_end(chars: [Char], start: Size) -> Bool {
   true
 }
 
+// What the earlier marks of a row tell about the next one.
+data Context { last_letter: Char? = none }
+
+fn Context.after(self, mark: Mark) -> Context {
+  Context { last_letter: if mark is :letter(letter) { letter.base } else { @last_letter } }
+}
+
+fn Context.is_greek(self) -> Bool { @last_letter is some(c) and letters.is_greek(c) }
+
 // Returns the mark that starts at `at`, and where it ends.
-fn next_mark(chars: [Char], at: Size) -> (Mark, Int) {
+fn next_mark(chars: [Char], at: Size, context: Context = Context {}) -> (Mark, Int) {
   claim if succeeds {
     at < result.1 <= chars.size and is_written_as(result.0, chars[at..result.1])
   }
@@ -302,7 +313,7 @@ fn next_mark(chars: [Char], at: Size) -> (Mark, Int) {
     '?' | '!' => :remark("{c}")
     ',' | ';' | ':' => :punctuation(c)
     '\u{37e}' => :punctuation(';')  // the Greek question mark
-    '\u{b7}' | '\u{387}' if ends_clause(chars, at) => :punctuation('\u{b7}')  // the Greek colon
+    '\u{b7}' | '\u{387}' if context.is_greek() and ends_clause(chars, at) => :punctuation('\u{b7}')
     '\u{b7}' | '\u{387}' | '∙' | '•' => :interpunct
     _ if is_space(c) => :space
     _ if letters.is_accent(c) => fail Reason.stray_accent

@@ -68,6 +68,13 @@ test "Greek keeps its elisions, numerals and punctuation" {
     == "ἐπ’ ἀγαθῷ\u{b7} ἔτους ιβ\u{2b9}. τίς;"
 }
 
+test "a raised dot goes by the last letter of the text, and not by a remark's or a gap's" {
+  expect read("τόπος{each("", "?", "(sic)", " (vac.)", " vacat")}· et") == "τόπος· et"
+  expect read("τόπος [c.5]· et") == "τόπος [c.5]· et"
+  expect read("{each("ᾈ", "ϡ", "\u{2126}", "α\u{323}’")}· et").contains("·")
+  expect read("τόπος D(is)· אב· τόπος\n[---]· μί-\n[---]·") == "τόπος Dis אב τόπος [---] μί[---]"
+}
+
 test "interpuncts divide words, and the editor's remarks are left out" {
   expect read("D(is)·M(anibus) · locu(sic) [mimi?] (?) vacat the(vac.)atro (!)")
     == "Dis Manibus locu mimi theatro"
