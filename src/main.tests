@@ -229,6 +229,29 @@ test "a raised dot is only the editor's colon after Greek" with scenarios {
   with_tool(() => { expect run_command("", input: input) == printed(expected) })
 }
 
+test "square brackets with only doubts in them are a gap, in parentheses or not" with scenarios {
+  expected = """
+    # stdin
+
+    line  survive  width  stone
+       1        6      ?  MI[---]LO[---]VS
+       2        2      ?  [---]AE[....]
+
+    mi[---] lo[---]us [---]ae mimi
+
+    # Word list
+
+    word       edited     survive  grade     line  inscription
+    [---]ae    [---]ae        2/?  fragment     2  stdin
+    lo[---]us  lo[---]us      4/?  fragment     1  stdin
+    mi[---]    mi[---]        2/?  fragment     1  stdin
+    mimi       [mimi(?)]      0/4  supplied     2  stdin
+    """
+
+  input = "mi[(?)] lo[!]us\n[ () ]ae [mimi(?)]\n"
+  with_tool(() => { expect run_command("", input: input) == printed(expected) })
+}
+
 test "a blank bracket that's never closed is refused at its own column" with scenarios {
   stderr = "leiden: stdin:1:12: this '[' is never closed\n"
   with_tool(() => {
