@@ -67,6 +67,7 @@ pub spec fn is_written_as(mark: Mark, written: [Char]) -> Bool {
       and is_letter(written[0])
       and every c in written[1..] { is_accent(c) }
     :gap(extent) => is_gap(extent, written)
+      or (extent is :unknown and is_filler(written) and unclosed(written, '(', ')') == 0)
     :open_square => written == ['[']
     :close_square => written == [']']
     :open_round => written == ['(']
@@ -121,12 +122,13 @@ pub spec fn text_of_rows(rows: [Row]) -> [Char] {
   rows.flat_map(row => text_of_row(without_doubt(row.text.chars.remaining())))
 }
 
-// From `start` to a closing bracket or the end of the row, there are only spaces and question
-// marks.
+// From `start` to a closing bracket or the end of the row, there's only filler, which leaves no
+// parenthesis open.
 pub spec fn is_empty_share(chars: [Char], start: Int, end: Int) -> Bool {
   0 <= start <= end <= chars.size
     and (end == chars.size or chars[end] == ']')
-    and every at in start..end { chars[at] == '?' or is_space(chars[at]) }
+    and is_filler(chars[start..end])
+    and unclosed(chars[start..end], '(', ')') == 0
 }
 
 pub spec fn unclosed(text: [Char], opening: Char, closing: Char) -> Int {
@@ -182,12 +184,22 @@ pub spec fn are_divided_rightly(tokens: [Token]) -> Bool {
   every at, token in tokens { divides_rightly(tokens[..at], token.mark) }
 }
 
-pub spec fn has_empty_share_at(chars: [Char], start: Int) -> Bool {
-  any end in start..=chars.size { is_empty_share(chars, start, end) }
+// The rest of a share has only spaces, ?, ! and pairs of parentheses around those. `in_round` says
+// that such a pair is open at `at`.
+pub spec fn has_empty_share_at(chars: [Char], at: Int, in_round: Bool) -> Bool {
+  decreases chars.size - at
+
+  if not (0 <= at < chars.size) { return not in_round }
+  match chars[at] {
+    ']' => not in_round
+    '(' => not in_round and has_empty_share_at(chars, at + 1, true)
+    ')' => in_round and has_empty_share_at(chars, at + 1, false)
+    other => (other is '?' | '!' or is_space(other)) and has_empty_share_at(chars, at + 1, in_round)
+  }
 }
 
 pub spec fn is_filler(written: [Char]) -> Bool {
-  every c in written { c == '?' or is_space(c) }
+  every c in written { c is '?' | '!' | '(' | ')' or is_space(c) }
 }
 
 pub spec fn leaves_square_open(text: [Char]) -> Bool {
@@ -206,13 +218,17 @@ pub spec fn is_at_share_start(tokens: [Token]) -> Bool {
   }
 }
 
-// Since such a share began, there have been only spaces and question marks, and no gap.
-pub spec fn ends_in_empty_share(tokens: [Token]) -> Bool {
+// Since such a share began, there has been only filler, and no gap. `in_round` says that a pair of
+// parentheses is still open.
+pub spec fn ends_in_empty_share(tokens: [Token], in_round: Bool) -> Bool {
   last = tokens.last() else return false
-  is_at_share_start(tokens)
-    or (last.mark is :space | :remark(_)
-      and is_filler(last.written)
-      and ends_in_empty_share(tokens[..tokens.size - 1]))
+  before = tokens[..tokens.size - 1]
+  match last.mark {
+    :open_round => in_round and ends_in_empty_share(before, false)
+    :close_round => not in_round and ends_in_empty_share(before, true)
+    :space | :remark(_) => is_filler(last.written) and ends_in_empty_share(before, in_round)
+    else => not in_round and is_at_share_start(tokens)
+  }
 }
 
 pub spec fn is_implied_gap(token: Token) -> Bool {
@@ -225,7 +241,7 @@ pub spec fn ends_in_implied_gap(tokens: [Token]) -> Bool {
 
 // No share ends while it's empty, and a gap that isn't written out is always a whole share.
 pub spec fn fills_shares(before: [Token], next: Token) -> Bool {
-  (next.mark is not :close_square | :line_end or not ends_in_empty_share(before))
+  (next.mark is not :close_square | :line_end or not ends_in_empty_share(before, false))
     and (not is_implied_gap(next) or (next.mark is :gap(:unknown) and is_at_share_start(before)))
     and (not ends_in_implied_gap(before)
       or next.mark is :close_square

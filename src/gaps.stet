@@ -69,7 +69,7 @@ pub fn without_doubt(row: [Char]) -> [Char] {
 pub fn empty_share_end(chars: [Char], start: Size) -> Size? {
   require start <= chars.size
 
-  claim (result is not none) == conventions.has_empty_share_at(chars, start)
+  claim (result is not none) == conventions.has_empty_share_at(chars, start, false)
   claim if result is some(end) {
     conventions.is_empty_share(chars, start, end) and not has_hyphen_in(chars, start, end)
   }

@@ -71,6 +71,14 @@ test "a question mark on a row of its own is only a gap inside square brackets" 
   expect read("[a]\n?\n[b] (?) c()") == "a b c"
 }
 
+test "remarks in brackets are no gap after a hyphen, or with anything else among them" {
+  expect read("[the-\n{each("!", "(?)", "()", "( ! ) ? ")}]atro") == "theatro"
+  expect read(each("mi[(sic)]", "mi[(vac.)]", "mi[(?\n)]", "m[i(?)]", "m[(?i)]")) == "mi"
+  expect read("a[(())]") fails problem.Problem { reason: :already_open('('), .. }
+  expect read("a[)(]") fails problem.Problem { reason: :never_opened(')'), .. }
+  expect read("a[(?]") fails problem.Problem { reason: :square_inside_round, .. }
+}
+
 test "a gap may share its brackets with letters" {
   expect read("[--- Aug]usti f[ilius ---]") == "[---] Augusti filius [---]"
   expect read("[--- ]locus[ ---]") == "[---]locus[---]"

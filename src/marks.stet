@@ -103,7 +103,7 @@ fn scan_row(
 
   proved require are_shares_filled(tokens)
   proved require (opening_gap_end is not none)
-    == (conventions.is_at_share_start(tokens) and conventions.has_empty_share_at(chars, 0))
+    == (conventions.is_at_share_start(tokens) and conventions.has_empty_share_at(chars, 0, false))
   proved require are_well_written(tokens)
     and are_divided_rightly(tokens)
     and is_at_line_start(tokens)
@@ -144,8 +144,12 @@ fn scan_row(
     invariant are_well_written(tokens)
     invariant are_divided_rightly(tokens)
     invariant are_shares_filled(tokens)
-    invariant if conventions.ends_in_empty_share(tokens) {
-      not conventions.has_empty_share_at(chars, at)
+    invariant if conventions.ends_in_empty_share(tokens, false) {
+      not conventions.has_empty_share_at(chars, at, false)
+    }
+
+    invariant if conventions.ends_in_empty_share(tokens, true) {
+      not conventions.has_empty_share_at(chars, at, true)
     }
 
     invariant if conventions.ends_in_implied_gap(tokens) { at == chars.size or chars[at] == ']' }
@@ -177,12 +181,13 @@ fn scan_row(
   if unclear_dash is some(dash) { fail Problem { place: dash, reason: :stray_dash } }
 
   place = Place { row, column: chars.size + 1 }
-  prove conventions.is_empty_share(chars, at, at) and not conventions.ends_in_empty_share(tokens)
+  prove conventions.is_empty_share(chars, at, at)
+    and not conventions.ends_in_empty_share(tokens, false)
   if hyphen is none {
     tokens.push(Token { mark: :space, place, line, written: proof_only([]) })
   }
 
-  prove not conventions.ends_in_empty_share(tokens)
+  prove not conventions.ends_in_empty_share(tokens, false)
   tokens.push(Token { mark: :line_end, place, line, written: proof_only(['\n']) })
   hyphen
 }

@@ -70,6 +70,8 @@ table Unknown | written: Str {
   odd_spaces  | "\t\u{a0}"
   query       | "?"
   queries     | " ? ?? "
+  surprise    | "!"
+  remarks     | " (?) ()! "
 }
 
 // What's written straight after a piece, and how the stone and the reading text show it. A doubt
@@ -372,6 +374,10 @@ table Filler | written: Str {
   odd_spaces | "\t\u{a0}"
   query      | "?"
   queries    | " ? ?? "
+  surprise   | "!"
+  doubt      | "(?)"
+  round      | "()"
+  remarks    | " ( ! ? )(?) ! "
 }
 
 // One line's share of a pair of square brackets.
