@@ -2,8 +2,6 @@
 
 ## Open questions about the spec
 
-- **Are `[(?)]`, `[!]` and `[()]` gaps?** No, since the owner's rule for empty brackets names only
-  spaces and question marks. So `a[(?)]b` is 2/2 `intact`. Reading them as `[---]` would be safer.
 - **Does a `?` take away the length of `[+++]` or `[c.5]`?** No, though it does that of `[...]`. The
   exception is a `?` at the start of a single padded gap, as in `[ ? c.5 ]` or `[ ? +++ ]`. The
   alternative is that any `?` in a gap makes its length unknown.

@@ -88,7 +88,7 @@ Brackets may stay open across lines.
 | `[...]`, `[. . .]`, `[..3..]` | three lost letters | no | 3 |
 | `[c.5]`, `[- ca. 5 -]` | about five lost letters | no | c.5 |
 | `[---]`, `[- - -]`, `[-]`, `[…]` | a gap of unknown length | no | ? |
-| `[]`, `[   ]`, `[?]`, `[ ? ]` | a gap of unknown length | no | ? |
+| `[]`, `[   ]`, `[?]`, `[ ? ]`, `[(?)]`, `[!]` | a gap of unknown length | no | ? |
 | `mi[` at a line's end, `]orum` at its start | a gap of unknown length on that line | no | ? |
 | `+++`, or dots outside brackets | traces that can't be read | no | 1 each |
 | `------`, `------?` or `------ (?)` as a whole row | an unknown number of lost lines | no | ? |
@@ -98,9 +98,10 @@ Brackets may stay open across lines.
 | `vacat`, `vac.`, `(vac.)` | a space left blank | | none |
 | `?`, `!`, `(sic)` | the editor's remarks | | none |
 
-Each line's share of a pair of square brackets is taken by itself. If it's empty, or holds only spaces
-and question marks, it's read as `---`, so `loc[ ]us` is the one fragment `loc[---]us`. The exception
-is a bracket that's still open after a hyphen: `[the-` and then `]atro` is the whole word `theatro`.
+Each line's share of a pair of square brackets is taken by itself. If it's empty, or holds only spaces,
+`?`, `!` and pairs of parentheses with nothing but those in them, it's read as `---`. So `loc[ ]us` is
+the one fragment `loc[---]us`. The exception is a bracket that's still open after a hyphen: `[the-` and
+then `]atro` is the whole word `theatro`.
 
 Spaces between a square bracket and a gap inside it divide no words, even with remarks among them, so
 `loc[ --- Aug]usti` and `[--- (?) ]ae` have the fragments `loc[---]` and `[---]ae`. Put the space
@@ -122,8 +123,9 @@ Reading the text:
 - A gap has an exact length only if it's a row of dots or `+` signs, which are counted, or a number
   with nothing but dots and spaces. It's an estimate only if `c.` or `ca.` comes before its number,
   with dashes on both sides or on neither. Any other gap has no length.
-- A line's empty share of square brackets always becomes a gap of unknown length, unless the bracket
-  was still open after a hyphen.
+- A line's share of square brackets that's empty, or has only spaces, `?`, `!` and pairs of
+  parentheses around those, always becomes a gap of unknown length, unless the bracket was still open
+  after a hyphen.
 - A `-` that follows a word, and has only closing brackets after it on its row, is read as a hyphen.
   Every other line end divides words.
 - Nothing divides a word between its hyphen and its next letter or gap, unless a square bracket is

@@ -22,7 +22,7 @@ pub fn is_hyphen(chars: [Char], at: Size) -> Bool {
 pub fn looks_like_hyphen(chars: [Char], at: Size) -> Bool {
   chars.get(at) is some('-' | '\u{2010}' | '\u{2011}')
     and letters.follows_word(chars, at)
-    and notation_end(chars, at) <= skip_filler(chars, at + 1)
+    and notation_end(chars, at) <= skip_queries(chars, at + 1)
 }
 
 // Returns the gap that starts at `at` and where it ends, or none if no gap starts there.
@@ -37,7 +37,7 @@ pub fn scan(chars: [Char], at: Size) -> (Extent, Int)? {
   // A gap that's padded on both sides is read whole, so the dash in [ - ] is a gap, and the ? in
   // [ ? c.5 ] is a part of one. spacing.stet finds any other padding.
   if at > 0 and chars[at - 1] == '[' and is_space(chars[at]) {
-    start = skip_filler(chars, at)
+    start = skip_queries(chars, at)
     end = notation_end(chars, start)
     bracket = skip_spaces(chars, end)
     if end == start or bracket == end or chars.get(bracket) != ']' { return none }
@@ -64,8 +64,8 @@ pub fn without_doubt(row: [Char]) -> [Char] {
 }
 
 // A line's share of a pair of square brackets is a gap of unknown length if it holds nothing but
-// spaces and question marks. Returns where the share that begins at `start` ends, if it's like
-// that.
+// spaces, ?, ! and pairs of parentheses around those. Returns where the share that begins at
+// `start` ends, if it's like that.
 pub fn empty_share_end(chars: [Char], start: Size) -> Size? {
   require start <= chars.size
 
@@ -74,12 +74,27 @@ pub fn empty_share_end(chars: [Char], start: Size) -> Size? {
     conventions.is_empty_share(chars, start, end) and not has_hyphen_in(chars, start, end)
   }
 
-  end = skip_filler(chars, start)
-  if end == chars.size or chars[end] == ']' { end } else { none }
+  var end = start, in_round = false
+  while end < chars.size and chars[end] != ']' {
+    invariant start <= end <= chars.size and conventions.is_filler(chars[start..end])
+    invariant conventions.unclosed(chars[start..end], '(', ')') == if in_round { 1 } else { 0 }
+    invariant conventions.has_empty_share_at(chars, start, false)
+      == conventions.has_empty_share_at(chars, end, in_round)
+
+    match chars[end] {
+      '(' if not in_round => in_round = true
+      ')' if in_round => in_round = false
+      other => if other is not '?' | '!' and not is_space(other) { return none }
+    }
+
+    end += 1
+  }
+
+  if in_round { none } else { end }
 }
 
 // Finds the end of a run of spaces and question marks.
-fn skip_filler(chars: [Char], start: Size) -> Size {
+fn skip_queries(chars: [Char], start: Size) -> Size {
   require start <= chars.size
 
   claim start <= result <= chars.size
