@@ -252,6 +252,27 @@ test "square brackets with only doubts in them are a gap, in parentheses or not"
   with_tool(() => { expect run_command("", input: input) == printed(expected) })
 }
 
+test "(sic!) is a remark" with scenarios {
+  expected = """
+    # stdin
+
+    line  survive  width  stone
+       1       12     12  LOCVMIMIMVVS
+
+    locu mimi musicus
+
+    # Word list
+
+    word     edited      survive  grade   line  inscription
+    locu     locu(sic!)      4/4  intact     1  stdin
+    mimi     mimi            4/4  intact     1  stdin
+    musicus  mu(sic)us       4/4  intact     1  stdin
+    """
+
+  input = "locu(sic!) mimi (sic!) mu(sic)us\n"
+  with_tool(() => { expect run_command("", input: input) == printed(expected) })
+}
+
 test "a blank bracket that's never closed is refused at its own column" with scenarios {
   stderr = "leiden: stdin:1:12: this '[' is never closed\n"
   with_tool(() => {
