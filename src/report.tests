@@ -82,6 +82,7 @@ table Note   | written: Str | carved: Str | read: Str {
   query      | "(?)"        | ""          | ""
   surprise   | "(!)"        | ""          | ""
   sic        | "(sic)"      | ""          | ""
+  sic_indeed | "(sic!)"     | ""          | ""
   blank      | "(vac.)"     | "(vac.)"    | ""
   apostrophe | "’"          | ""          | "’"
 }
@@ -498,6 +499,21 @@ const scraps: List<Text> = [
   "[---]",
   "(a)",
 ]
+
+test "(sic!) is a remark between any marks, just as (!) is" {
+  for before in scraps {
+    for after in scraps {
+      // Square brackets with only (!) in them are a gap, and (!) can't be inside parentheses.
+      if before is "[" | "(" { continue }
+      for outer in ["", "a", "[a]"] {
+        (shown, faults) = outcome("{outer}{before}(sic!){after}{outer}")
+        (expected, expected_faults) = outcome("{outer}{before}(!){after}{outer}")
+        expect faults.map(fault => fault.reason) == expected_faults.map(fault => fault.reason)
+        expect body(shown.replace("(sic!)", "(!)"), 0) == body(expected, 0)
+      }
+    }
+  }
+}
 
 fn read_and_report(text: Str) {
   _ = tasks.isolated(limits: tasks.Limits { cpu: :total(1s), memory: 1 << 28 }, () => {

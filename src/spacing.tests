@@ -13,6 +13,7 @@ table Aside  | written: Str {
   query      | "?"
   doubt      | "(?)"
   surprise   | "(!)"
+  sic_indeed | "(sic!)"
   blank      | "(vac.)"
   lost_blank | "[(vac.)]"
 }
@@ -57,6 +58,7 @@ table Remark | written: Str {
   doubt      | "(?)"
   surprise   | "!"
   sic        | "(sic)"
+  sic_indeed | "(sic!)"
 }
 
 // One line's share of a pair of square brackets.
