@@ -8,8 +8,7 @@
 - **Is `vacat` a blank when it touches a gap or follows a hyphen?** No, it's a part of a word, as in
   `pri-` and then `vacat`. So its letters are counted as surviving in `[---]vacat`, and in `the-` and
   then `vac. atro`. `(vac.)` is a blank anywhere. The alternative is to refuse the bare word there.
-- **Are `(sic!)`, `(vacat?)` and `(vac. c.3)` the editor's notes?** They're read as expansions, so
-  `locu(sic!)` is spelled `locusic`. Its counts are right. Each such note could be added to the marks.
+- **Are `(vacat?)` and `(vac. c.3)` the editor's notes?** They're read as expansions.
 - **Is `………` an unknown number of lines?** No, it's one numbered line of unknown width, like
   `[------]`. Only a row of bare dashes is left unnumbered.
 - **Is a long dash at a line's end a hyphen?** No. `the–` is refused, and `[the–]` ends in a gap, so
@@ -47,6 +46,7 @@
    refused with the place of the fault. It's never guessed at.
 7. A word that touches a square bracket, with a gap as the nearest thing inside it apart from spaces
    and remarks, is never graded `intact` or `dotted`.
+8. The letters of a blank or a remark are never counted as surviving, or spelled into a word.
 
 ## Other rules that a user would notice
 
@@ -72,7 +72,7 @@
   A whole word is what it is anywhere else, so `[et ]vacat` has a blank, and `vac.a` has none.
   Write `VACAT` if the stone has that word.
 - `(sic)` is an expansion if a letter follows it, or if it's between letters that a square bracket
-  or a hyphen divides, as in `[mu(sic)]us`.
+  or a hyphen divides, as in `[mu(sic)]us`. `(sic!)` never is, so `mu(sic!)us` is `muus`.
 - `c.` isn't circa straight after a letter, even past a `]`, as in `[lo]c.`.
 - The last letter before a raised dot may be restored or expanded, but those of a remark, a blank or
   `c.5` don't count. So `τόπος(sic)·` ends in a colon. With no letter on its row, it's an interpunct.

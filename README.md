@@ -96,7 +96,7 @@ Brackets may stay open across lines.
 | `D·M`, `D· M·` | interpuncts | | none |
 | `τόπος·` before a space or a line's end, if the last letter on its row is Greek | the editor's colon | | none |
 | `vacat`, `vac.`, `(vac.)` | a space left blank | | none |
-| `?`, `!`, `(sic)` | the editor's remarks | | none |
+| `?`, `!`, `(sic)`, `(sic!)` | the editor's remarks | | none |
 
 Each line's share of a pair of square brackets is taken by itself. If it's empty, or holds only spaces,
 `?`, `!` and pairs of parentheses with nothing but those in them, it's read as `---`. So `loc[ ]us` is

@@ -16,7 +16,7 @@ pub spec fn open_rounds(tokens: [Token]) -> Int {
     - tokens.count(token => token.mark is :close_round)
 }
 
-// No other mark hides a bracket, apart from the pair in "(sic)" or "(vac.)".
+// No other mark hides a bracket, apart from the pair in "(sic)", "(sic!)" or "(vac.)".
 proof fn mark_keeps_its_brackets(token: Token) {
   require is_written_as(token.mark, token.written)
 

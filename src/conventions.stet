@@ -73,7 +73,8 @@ pub spec fn is_written_as(mark: Mark, written: [Char]) -> Bool {
     :open_round => written == ['(']
     :close_round => written == [')']
     :apostrophe(c) => written == [c] and is_apostrophe(c)
-    :remark(_) => is_one_of(written, ['?', '!']) or is_ascii(written, "(sic)")
+    :remark(_) =>
+      is_one_of(written, ['?', '!']) or is_ascii(written, "(sic)") or is_ascii(written, "(sic!)")
     :blank => is_ascii(written, "vacat")
       or is_ascii(written, "vac.")
       or is_ascii(written, "vac")

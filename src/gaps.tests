@@ -73,7 +73,8 @@ test "a question mark on a row of its own is only a gap inside square brackets" 
 
 test "remarks in brackets are no gap after a hyphen, or with anything else among them" {
   expect read("[the-\n{each("!", "(?)", "()", "( ! ) ? ")}]atro") == "theatro"
-  expect read(each("mi[(sic)]", "mi[(vac.)]", "mi[(?\n)]", "m[i(?)]", "m[(?i)]")) == "mi"
+  expect read(each("mi[(sic)]", "mi[(sic!)]", "mi[(vac.)]", "mi[(?\n)]", "m[i(?)]", "m[(?i)]"))
+    == "mi"
   expect read("a[(())]") fails problem.Problem { reason: :already_open('('), .. }
   expect read("a[)(]") fails problem.Problem { reason: :never_opened(')'), .. }
   expect read("a[(?]") fails problem.Problem { reason: :square_inside_round, .. }

@@ -16,7 +16,7 @@ pub type Mark =
   | open_round
   | close_round
   | apostrophe(Char)  // for an elision or a numeral, as in ἐπ’ or ιβʹ
-  | remark(Text)      // the editor's ?, ! or (sic)
+  | remark(Text)      // the editor's ?, !, (sic) or (sic!)
   | blank             // a space that the mason left uncut
   | space
   | padding            // a space that divides no words, which spacing.stet decides
@@ -300,6 +300,10 @@ fn next_mark(chars: [Char], at: Size, context: Context = Context {}) -> (Mark, I
   if chars[at] == '.' and ends_clause(chars, at) { return (:punctuation('.'), at + 1) }
   if gaps.is_hyphen(chars, at) { return (:hyphen, at + 1) }
   if gaps.scan(chars, at) is some((extent, end)) { return (:gap(extent), end) }
+
+  // Unlike "(sic)", this can't be an expansion, so what's around it doesn't matter.
+  sic = "(sic!)"
+  if starts_with(chars[at..], sic) { return (:remark(sic), at + sic.size) }
 
   c = chars[at]
   if letters.is_letter(c) {
