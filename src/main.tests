@@ -273,6 +273,53 @@ test "(sic!) is a remark" with scenarios {
   with_tool(() => { expect run_command("", input: input) == printed(expected) })
 }
 
+test "vacat is a blank by a gap or after a hyphen" with scenarios {
+  expected = """
+    # Seat
+
+    line  survive  width  stone
+       1       10     10  LOCVSINTHE
+       2        4      ?  (vac.)ATRO[---](vac.)
+       3        4      ?  (vac.)[---]MIMI
+
+    locus in theatro [---] [---] mimi
+
+    # Word list
+
+    word     edited          survive  grade   line  inscription
+    in       in                  2/2  intact     1  Seat
+    locus    locus               5/5  intact     1  Seat
+    mimi     mimi                4/4  intact     3  Seat
+    theatro  the|(vac.)atro      7/7  intact   1-2  Seat
+    """
+
+  input = "# Seat\nlocus in the-\nvac. atro [---]vacat\nvac.[---] mimi\n"
+  with_tool(() => { expect run_command("", input: input) == printed(expected) })
+}
+
+test "vacat is a word if a letter is joined to it, or it's in capitals" with scenarios {
+  expected = """
+    word        edited      survive  grade     line  inscription
+    priVACAT    pri|VACAT       8/8  intact     1-2  stdin
+    revacat     [re]vacat       5/7  mostly       1  stdin
+    vac[---]    vac[---]        3/?  fragment     1  stdin
+    [---]VACAT  [---]VACAT      5/?  fragment     1  stdin
+    vacatio     vacat(io)       5/5  intact       1  stdin
+    """
+
+  input = "[re]vacat vacat(io) vac[---] [---]VACAT pri-\nVACAT\n"
+  with_tool(() => {
+    expect run_command("--only words", input: input) == printed(expected)
+  })
+}
+
+test "a vacat doesn't finish a hyphenated word" with scenarios {
+  stderr = "leiden: stdin:1:4: the next line doesn't carry on this word; if the rest is lost, begin it with [---]\n"
+  with_tool(() => {
+    expect run_command("", input: "pri-\nvacat\n") == CommandResult { exit_code: 1, stderr }
+  })
+}
+
 test "a blank bracket that's never closed is refused at its own column" with scenarios {
   stderr = "leiden: stdin:1:12: this '[' is never closed\n"
   with_tool(() => {
