@@ -1,0 +1,120 @@
+import ./edition
+import ./helpers
+import ./problem
+import ./reading
+import ./report
+
+// The whole report, or else why the text is refused.
+fn outcome(text: Str) -> (Text, List<problem.Reason>) {
+  found = edition.read("test", text)
+  (report.of(found.inscriptions, none), found.problems.map(fault => fault.reason))
+}
+
+fn read(edited: Str) -> Text { reading.text(helpers.parse(edited)) }
+
+// What may come before a blank, with no letter at its end.
+table Before  | written: Str {
+  nothing     | ""
+  space       | "a "
+  greek       | "τόπος "
+  line_end    | "a\n"
+  hyphen      | "a-\n"
+  lost_hyphen | "[a-]\n"
+  lone_dash   | "[a-] "
+  gap         | "a[---]"
+  empty       | "a[]"
+  estimate    | "[c.5]"
+  traces      | "a++"
+  dots        | "a.."
+  interpunct  | "a·"
+  comma       | "a,"
+  apostrophe  | "a’"
+  blank       | "a(vac.)"
+}
+
+// What may come after one, with no letter or hyphen at its start.
+table After    | written: Str {
+  nothing      | ""
+  space        | " a"
+  line_end     | "\na"
+  gap          | "[---]a"
+  padded_gap   | "[ --- a]"
+  empty        | "[]a"
+  remarks      | "[(?)]a"
+  lone_dash    | "[-]\na"
+  queried_dash | "[?-]\na"
+  dashes       | "---"
+  stray_dash   | "-a"
+  unclear_dash | "-?\na"
+  ellipsis     | "…"
+  estimate     | "[c.5]"
+  traces       | "+a"
+  queried_dots | "?..a"
+  full_stop    | "?. a"
+  raised_dot   | "· a"
+  interpunct   | "·a"
+  comma        | ",a"
+  apostrophe   | "’a"
+  blank        | "(vac.)a"
+  sic          | "(sic)"
+  unexpanded   | "(---)"
+}
+
+// These marks neither join a blank to anything nor part it from anything.
+const wrappings: List<(Text, Text)> = [
+  ("", ""),
+  ("[", "]"),
+  ("?", "!"),
+  ("(?)", "(?)"),
+  ("(sic!)", "(sic!)"),
+  ("[(", "?)]"),
+]
+
+test "a bare vacat is read as (vac.) would be, if nothing is joined to it" {
+  blank = each("vacat", "vac.")
+  (opening, closing) = each(wrappings)
+  for before in Before.all {
+    for after in After.all {
+      (start, end) = ("{before.written}{opening}", "{closing}{after.written}")
+      expect outcome("{start}{blank}{end}") == outcome("{start}(vac.){end}")
+    }
+  }
+}
+
+test "its letters are a word's if a letter or a hyphen is joined to it, past brackets and remarks" {
+  word = each("vacat", "vac.")
+  (opening, closing) = each(wrappings)
+  wrapped = "{opening}{word}{closing}"
+  for letter in ["a", "\u{1ea1}", "ῷ", "[a]", "(a)"] {
+    for after in After.all {
+      text = "{letter}{wrapped}{after.written}"
+      if outcome(text).1.is_empty() { expect read(text).contains("vac") }
+    }
+
+    for before in Before.all {
+      expect read("{before.written}{wrapped}{letter}").contains("vac")
+    }
+  }
+
+  expect read("[---]{opening}vacat{closing}-\nio") == "[---]vacatio"
+  expect read("[---]vac.{each("-", "(?)-", "(sic)-")}\nio") == "[---]vac+io"
+}
+
+test "a dash that would be a hyphen after (vac.) keeps vac. a word" {
+  expect read(each("[vac.-]\nio", "vac.?-\nio")) == "vac[---] io"
+}
+
+test "a dot parts vac. from a letter that's only a part of another blank or of c.5" {
+  expect read("a {each("vac.vac.", "vac.[vacat]", "[vac.]vac.vac.")} b") == "a b"
+  expect read("[vac.c.5] vac.vacatio vacat[vacat]") == "[c.5] vac+vacatio vacatvacat"
+}
+
+test "vac with no dot or with several is only a blank if it's a whole word" {
+  expect read("[---]vac vac[---] vac.. vac...a pri-\nvac")
+    == "[---]vac vac[---] vac++ vac+++a privac"
+  expect read("a vac(sic!) b") == "a b"
+}
+
+test "vacat with a dot or an accent on its last letter is a word" {
+  expect read("[---]vacat\u{323} vacat\u{307}") == "[---]vacat vaca\u{1e6b}"
+}
