@@ -5,9 +5,6 @@
 - **Does a `?` take away the length of `[+++]` or `[c.5]`?** No, though it does that of `[...]`. The
   exception is a `?` at the start of a single padded gap, as in `[ ? c.5 ]` or `[ ? +++ ]`. The
   alternative is that any `?` in a gap makes its length unknown.
-- **Is `vacat` a blank when it touches a gap or follows a hyphen?** No, it's a part of a word, as in
-  `pri-` and then `vacat`. So its letters are counted as surviving in `[---]vacat`, and in `the-` and
-  then `vac. atro`. `(vac.)` is a blank anywhere. The alternative is to refuse the bare word there.
 - **Are `(vacat?)` and `(vac. c.3)` the editor's notes?** They're read as expansions.
 - **Is `………` an unknown number of lines?** No, it's one numbered line of unknown width, like
   `[------]`. Only a row of bare dashes is left unnumbered.
@@ -68,9 +65,11 @@
   editor's, even in a transliteration such as `ḥ`.
 - The stone is shown in capitals, with no accents, iota subscripts, spaces, apostrophes or
   punctuation, and with V for u and I for j.
-- `vacat`, `vac.` and `vac` are blanks only in small letters, and as whole words or in parentheses.
-  A whole word is what it is anywhere else, so `[et ]vacat` has a blank, and `vac.a` has none.
-  Write `VACAT` if the stone has that word.
+- A letter or a hyphen is joined to `vacat` or `vac.` if only brackets and remarks are between them.
+  So `[vacat?]io` and `vac.a` are words, but `a[---]vacat`, `a’vacat` and `a(vac.)vacat` have blanks.
+  `vac.[vacat]` is two blanks, and `vacat[vacat]` is a word.
+- `vac` with no dot is a blank only in parentheses, or as a whole word with no `(sic)` on it.
+  `vac..` is letters and traces.
 - `(sic)` is an expansion if a letter follows it, or if it's between letters that a square bracket
   or a hyphen divides, as in `[mu(sic)]us`. `(sic!)` never is, so `mu(sic!)us` is `muus`.
 - `c.` isn't circa straight after a letter, even past a `]`, as in `[lo]c.`.

@@ -107,6 +107,11 @@ Spaces between a square bracket and a gap inside it divide no words, even with r
 `loc[ --- Aug]usti` and `[--- (?) ]ae` have the fragments `loc[---]` and `[---]ae`. Put the space
 outside the bracket if the word is whole, as in `[---] mimi`.
 
+`vacat` or `vac.` in small letters is a blank, even by a gap or after a hyphen, unless another letter on
+its own row, or a hyphen after it, is joined to it, as in `[re]vacat` or `vacat(io)`. **That's a limit:**
+the text can't show whether `pri-` and then `vacat` is one word, so that's taken as a blank too, and the
+hyphen has to be carried on by what follows. Where the stone has those letters, write `VACAT`.
+
 Accents, apostrophes and the punctuation `. , ; :` are read too. Any other mark, such as `⟦ ⟧`, `< >`,
 `{ }`, `/` or an underline, is refused with its row and column.
 

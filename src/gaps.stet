@@ -11,17 +11,18 @@ pub fn is_dash(c: Char) -> Bool { c is '-' | '\u{2010}'..='\u{2015}' | '\u{2212}
 pub fn is_hyphen(chars: [Char], at: Size) -> Bool {
   claim result == conventions.is_hyphen_at(chars, at)
 
-  if chars[at] is not '-' | '\u{2010}' | '\u{2011}' { return false }
-  previous = chars.get(at - 1) else return false
-  rest = chars[at + 1..]
-  if previous == '.' { return rest.is_empty() }
-  letters.follows_word(chars, at) and rest.all(c => c is ']' | ')')
+  if not is_last_dash(chars, at) { return false }
+  if chars.get(at - 1) == '.' { at == chars.size - 1 } else { letters.follows_word(chars, at) }
 }
 
-// The gap that starts at `at` is written like a hyphen, but for what comes after it on its row.
-pub fn looks_like_hyphen(chars: [Char], at: Size) -> Bool {
+// It would be a hyphen if it followed a word.
+pub fn is_last_dash(chars: [Char], at: Size) -> Bool {
+  chars[at] is '-' | '\u{2010}' | '\u{2011}' and chars[at + 1..].all(c => c is ']' | ')')
+}
+
+// The gap that starts at `at` is written like a hyphen, with at most question marks after it.
+pub fn is_lone_dash(chars: [Char], at: Size) -> Bool {
   chars.get(at) is some('-' | '\u{2010}' | '\u{2011}')
-    and letters.follows_word(chars, at)
     and notation_end(chars, at) <= skip_queries(chars, at + 1)
 }
 

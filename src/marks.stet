@@ -161,14 +161,14 @@ fn scan_row(
     place = Place { row, column: at + 1 }
     (mark, end) = editor_word(tokens, chars, at)
       else (next_mark(chars, at, context) catch reason { fail Problem { place, reason } })
-    context = context.after(mark)
     if mark is :hyphen { hyphen = place }
-    if mark is :gap(_) and gaps.looks_like_hyphen(chars, at) {
+    if mark is :gap(_) and gaps.is_lone_dash(chars, at) and context.follows_word(chars, at) {
       unclear_dash = place
     } else if not mark.is_transparent() and mark is not :space | :blank {
       unclear_dash = none
     }
 
+    context = context.after(mark)
     tokens.push(Token { mark, place, line, written: proof_only(chars[at..end]) })
     at = end
     if mark is :open_square and gaps.empty_share_end(chars, at) is some(gap_end) {
@@ -200,8 +200,8 @@ fn empty_share_gap(chars: [Char], start: Size, end: Size, place: Place, line: In
   Token { mark: :gap(:unknown), place, line, written: proof_only(chars[start..end]) }
 }
 
-// Recognizes the words that are the editor's own, whose letters mustn't be counted. Returns the
-// mark, and where it ends.
+// Recognizes the words that are the editor's own only in some places, where their letters mustn't
+// be counted. Returns the mark, and where it ends.
 fn editor_word(before: [Token], chars: [Char], at: Size) -> (Mark, Size)? {
   claim if result is some((mark, end)) {
     at < end <= chars.size and mark is :remark(_) | :blank and is_written_as(mark, chars[at..end])
@@ -209,25 +209,67 @@ fn editor_word(before: [Token], chars: [Char], at: Size) -> (Mark, Size)? {
 
   claim if result is some((_, end)) { chars[at] is '(' | 'v' and not has_hyphen_in(chars, at, end) }
 
-  rest = chars[at..]
-
   // In the middle of a word, as in mu(sic)us, it's an expansion.
-  sic = "(sic)"
-  if starts_with(rest, sic) and not is_inside_word(before, chars, at + sic.size) {
-    return (:remark(sic), at + sic.size)
+  if sic_remark(chars, at) is some((remark, end)) and not is_inside_word(before, chars, end) {
+    return (remark, end)
   }
 
-  for word in ["(vacat)", "(vac.)", "(vac)"] {
-    if starts_with(rest, word) { return (:blank, at + word.size) }
+  if chars[at] != 'v' { return none }
+  if bare_blank_end(chars, at) is some(end) and last_solid_mark(before) is not some(:letter(_)) {
+    return (:blank, end)
   }
 
-  for word in ["vacat", "vac.", "vac"] {
-    if starts_with(rest, word) and is_word_start(before) and is_word_end(chars, at + word.size) {
-      return (:blank, at + word.size)
-    }
+  // With no dot, it's too like the scrap of a word to be a blank by a gap or after a hyphen.
+  vac = "vac"
+  if starts_with(chars[at..], vac) and is_word_start(before) and is_word_end(chars, at + vac.size) {
+    return (:blank, at + vac.size)
   }
 
   none
+}
+
+// Finds the end of a "vacat" or a "vac." that has no letter or hyphen joined to its end.
+fn bare_blank_end(chars: [Char], at: Size) -> Size? {
+  rest = chars[at..]
+  if is_lone_vacat(chars, at) { return at + "vacat".size }
+  if not starts_with(rest, "vac.") or starts_with(rest, "vac..") { return none }
+  end = at + "vac.".size
+  next = find_joined(chars, end) else return end
+
+  // The letters of a second blank, as in "vac.[vacat]", don't make this one a word.
+  if starts_with(chars[next..], "vac.") or is_lone_vacat(chars, next) { end } else { none }
+}
+
+fn is_lone_vacat(chars: [Char], at: Size) -> Bool {
+  starts_with(chars[at..], "vacat") and find_joined(chars, at + "vacat".size) is none
+}
+
+// Finds the letter, accent or hyphen that would be joined to a blank which ended at `start`.
+fn find_joined(chars: [Char], start: Size) -> Size? {
+  var at = start, context = Context { follows_blank: true }
+  while at < chars.size {
+    if letters.is_accent(chars[at]) { return at }
+    if context.follows_blank and gaps.is_last_dash(chars, at) { return at }
+
+    // It's only an expansion if a letter or a hyphen follows, which is then joined anyway.
+    (mark, end) = sic_remark(chars, at)
+      else (next_mark(chars, at, context) catch _ { return none })  // scan_row reports the fault
+    if mark is :letter(_) | :hyphen { return at }
+    if not mark.is_transparent() or opens_empty_share(chars, at) { return none }
+    context = context.after(mark)
+    at = end
+  }
+
+  none
+}
+
+fn sic_remark(chars: [Char], at: Size) -> (Mark, Size)? {
+  sic = "(sic)"
+  if starts_with(chars[at..], sic) { (:remark(sic), at + sic.size) } else { none }
+}
+
+fn opens_empty_share(chars: [Char], at: Size) -> Bool {
+  chars[at] == '[' and gaps.empty_share_end(chars, at + 1) is not none
 }
 
 // What ends at `end` has a letter straight after it, or else has letters on both sides of it, past
@@ -240,9 +282,7 @@ fn is_inside_word(before: [Token], chars: [Char], end: Size) -> Bool {
   if chars.get(at) == '[' { at += 1 }
   if at == chars.size { return false }
   (mark, _) = next_mark(chars, at) catch _ { return false }  // scan_row reports the fault
-  mark is :letter(_) | :hyphen
-    and before.last_where(token => not token.mark.is_transparent())?.mark
-      is some(:letter(_) | :hyphen)
+  mark is :letter(_) | :hyphen and last_solid_mark(before) is some(:letter(_) | :hyphen)
 }
 
 fn starts_with(chars: [Char], ascii: Str) -> Bool {
@@ -255,15 +295,18 @@ fn Mark.is_transparent(self) -> Bool {
   self is :open_square | :close_square | :open_round | :close_round | :remark(_) | :line_end
 }
 
-fn is_word_start(before: [Token]) -> Bool {
-  before.last_where(token => not token.mark.is_transparent())?.mark.divides_words() else true
+// A line ends with a space or a hyphen, so this never finds a letter of an earlier row.
+fn last_solid_mark(before: [Token]) -> read Mark? {
+  before.last_where(token => not token.mark.is_transparent())?.mark
 }
+
+fn is_word_start(before: [Token]) -> Bool { last_solid_mark(before)?.divides_words() else true }
 
 fn is_word_end(chars: [Char], start: Size) -> Bool {
   var at = start
   while at < chars.size {
     (mark, end) = next_mark(chars, at) catch _ { return false }  // scan_row reports the fault
-    if mark is :open_square and gaps.empty_share_end(chars, end) is not none { return false }
+    if opens_empty_share(chars, at) { return false }
     if not mark.is_transparent() { return mark.divides_words() }
     at = end
   }
@@ -272,10 +315,21 @@ fn is_word_end(chars: [Char], start: Size) -> Bool {
 }
 
 // What the earlier marks of a row tell about the next one.
-data Context { last_letter: Char? = none }
+data Context {
+  last_letter: Char? = none,
+  follows_blank: Bool = false,  // with only remarks between
+}
 
 fn Context.after(self, mark: Mark) -> Context {
-  Context { last_letter: if mark is :letter(letter) { letter.base } else { @last_letter } }
+  Context {
+    last_letter: if mark is :letter(letter) { letter.base } else { @last_letter },
+    follows_blank: mark is :blank or (@follows_blank and mark is :remark(_)),
+  }
+}
+
+// The dot of a blank "vac." ends a word as the bracket of "(vac.)" does, though no other dot does.
+fn Context.follows_word(self, chars: [Char], at: Size) -> Bool {
+  @follows_blank or letters.follows_word(chars, at)
 }
 
 fn Context.is_greek(self) -> Bool { @last_letter is some(c) and letters.is_greek(c) }
@@ -297,13 +351,17 @@ fn next_mark(chars: [Char], at: Size, context: Context = Context {}) -> (Mark, I
     result.0 is not :line_end and (result.0 is not :space or is_space(chars[at]))
   }
 
-  if chars[at] == '.' and ends_clause(chars, at) { return (:punctuation('.'), at + 1) }
+  if chars[at] == '.' and ends_clause(chars, at, context) { return (:punctuation('.'), at + 1) }
   if gaps.is_hyphen(chars, at) { return (:hyphen, at + 1) }
+
+  // The ? in "vac.?.." is a remark on the blank, and not a part of the gap.
+  if context.follows_blank and chars[at] == '?' and chars.get(at - 1) == '.' {
+    return (:remark("?"), at + 1)
+  }
+
   if gaps.scan(chars, at) is some((extent, end)) { return (:gap(extent), end) }
 
-  // Unlike "(sic)", this can't be an expansion, so what's around it doesn't matter.
-  sic = "(sic!)"
-  if starts_with(chars[at..], sic) { return (:remark(sic), at + sic.size) }
+  if chars[at] == '(' and note_in_parentheses(chars, at) is some(note) { return note }
 
   c = chars[at]
   if letters.is_letter(c) {
@@ -322,7 +380,8 @@ fn next_mark(chars: [Char], at: Size, context: Context = Context {}) -> (Mark, I
     '?' | '!' => :remark("{c}")
     ',' | ';' | ':' => :punctuation(c)
     '\u{37e}' => :punctuation(';')  // the Greek question mark
-    '\u{b7}' | '\u{387}' if context.is_greek() and ends_clause(chars, at) => :punctuation('\u{b7}')
+    '\u{b7}' | '\u{387}' if context.is_greek() and ends_clause(chars, at, context) =>
+      :punctuation('\u{b7}')
     '\u{b7}' | '\u{387}' | '∙' | '•' => :interpunct
     _ if is_space(c) => :space
     _ if letters.is_accent(c) => fail Reason.stray_accent
@@ -332,10 +391,28 @@ fn next_mark(chars: [Char], at: Size, context: Context = Context {}) -> (Mark, I
   (mark, at + 1)
 }
 
+// Unlike "(sic)", these are the editor's wherever they stand.
+fn note_in_parentheses(chars: [Char], at: Size) -> (Mark, Int)? {
+  claim if result is some((mark, end)) {
+    at < end <= chars.size
+      and mark is :remark(_) | :blank
+      and is_written_as(mark, chars[at..end])
+      and not has_hyphen_in(chars, at, end)
+  }
+
+  sic = "(sic!)"
+  if starts_with(chars[at..], sic) { return (:remark(sic), at + sic.size) }
+  for word in ["(vacat)", "(vac.)", "(vac)"] {
+    if starts_with(chars[at..], word) { return (:blank, at + word.size) }
+  }
+
+  none
+}
+
 // A dot is punctuation if it comes straight after a word and before a space, as in "fecit. " or
 // "[fecit.] ". Anywhere else, it stands for a letter, or for an interpunct if it's raised.
-fn ends_clause(chars: [Char], at: Size) -> Bool {
-  if not letters.follows_word(chars, at) { return false }
+fn ends_clause(chars: [Char], at: Size, context: Context) -> Bool {
+  if not context.follows_word(chars, at) { return false }
   var after = at + 1
   while chars.get(after) is some(']' | ')' | ',' | ';' | ':') { after += 1 }
   next = skip_spaces(chars, after)

@@ -87,15 +87,15 @@ test "the expansion in mu(sic)us isn't lost to a bracket or a line end" {
     == "locu et locu[---] locu locu"
 }
 
-test "vacat is only the editor's when it's a whole word in small letters" {
-  expect read("[re]vacat vacat(io) vacca pri-\nvacat vacat-\nio VACAT")
-    == "revacat vacatio vacca privacat vacatio VACAT"
+test "vacat is only the editor's in small letters, with nothing joined to it" {
+  expect read("[re]vacat vacat(io) vacca pri-\nVACAT vacat-\nio VACAT")
+    == "revacat vacatio vacca priVACAT vacatio VACAT"
 }
 
-test "what divides any other word divides vacat, and nothing else does" {
+test "what divides any other word divides vacat, and so does a gap" {
   blank = each("vacat", "vac.", "vac")
   expect read(each("[et ]{blank} a", "et {blank}[ a]", "et·{blank}·a", "et ?{blank}(!) a"))
     == "et a"
-  expect read("vac.a vacat.o [vac?]ca [vacat?]io") == "vac+a vacat+o vacca vacatio"
-  expect read("vacat{each("[]", "[ ]", "[ --- ]", "[---]")}") == "vacat[---]"
+  expect read("vac.a vacat.o [vac?]ca [vacat?]io") == "vac+a +o vacca vacatio"
+  expect read("vacat{each("[]", "[ ]", "[ --- ]", "[---]")}") == "[---]"
 }

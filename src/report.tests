@@ -430,10 +430,27 @@ fn write_pair(pair: Pair, has_dashes: Bool) -> Text {
   "{pair.before.written}[{rows.join("\n")}]"
 }
 
+// From the first pair's bracket, an interpunct or the line's end comes before any letter or gap.
+fn carries_nothing_on(pairs: [Pair]) -> Bool {
+  shares = pairs[0].shares
+  if shares[0] is not :restored(:vacat) { return shares[0] is :restored(:interpunct) }
+  if shares.size > 1 or pairs.size == 1 { return true }
+  match pairs[1].before {
+    :line_end | :queried_row => true
+    :letter | :full_stop | :expansion | :hyphen => false
+    :space => carries_nothing_on(pairs[1..])
+    // One vacat that's joined to another is a word.
+    :nothing | :vacat =>
+      pairs[1].shares[0] is not :restored(:vacat) and carries_nothing_on(pairs[1..])
+  }
+}
+
 fn report_on(pairs: [Pair], has_dashes: Bool) -> Text {
   found = edition.read("test", pairs.map(pair => write_pair(pair, has_dashes)).join(""))
-  has_unfinished_word =
-    pairs.any(pair => pair.before is :hyphen and pair.shares[0] is :restored(:interpunct))
+  has_unfinished_word = any at in 0..pairs.size {
+    pairs[at].before is :hyphen and carries_nothing_on(pairs[at..])
+  }
+
   reasons: List<problem.Reason> = if has_unfinished_word { [:unfinished_word] } else { [] }
   expect found.problems.map(fault => fault.reason) == reasons
   of(found.inscriptions, none)

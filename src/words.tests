@@ -1,5 +1,6 @@
 import unicode
 import ./helpers
+import ./problem
 
 fn listed(edited: Str) -> List<Text> {
   find(helpers.parse(edited)).map(word => "{word.form} {word.edited} {word.lines}")
@@ -107,6 +108,11 @@ test "a word keeps its letters wherever it's divided, and however it's typed" (s
     // At the start of a bracket or a line, c.? is a gap.
     if rest.starts_with("c.") or rest.starts_with("ca.") { continue }
     expect forms("{start}[{rest}]") == forms(word)
-    expect forms("{start}-\n{rest}") == forms(word)
+    if rest == "vacat" {
+      // By itself on its row, it's a blank.
+      expect forms("{start}-\n{rest}") fails problem.Problem { reason: :unfinished_word, .. }
+    } else {
+      expect forms("{start}-\n{rest}") == forms(word)
+    }
   }
 }
