@@ -67,6 +67,8 @@ const wrappings: List<(Text, Text)> = [
   ("?", "!"),
   ("(?)", "(?)"),
   ("(sic!)", "(sic!)"),
+  ("(sic)", "(sic)"),
+  ("(sic)[", "]"),
   ("[(", "?)]"),
 ]
 
