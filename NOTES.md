@@ -72,6 +72,7 @@
   `vac..` is letters and traces.
 - `(sic)` is an expansion if a letter follows it, or if it's between letters that a square bracket
   or a hyphen divides, as in `[mu(sic)]us`. `(sic!)` never is, so `mu(sic!)us` is `muus`.
+  The letters of a blank don't count, so `mimi (sic)vacat` has a remark and a blank.
 - `c.` isn't circa straight after a letter, even past a `]`, as in `[lo]c.`.
 - The last letter before a raised dot may be restored or expanded, but those of a remark, a blank or
   `c.5` don't count. So `τόπος(sic)·` ends in a colon. With no letter on its row, it's an interpunct.

@@ -215,9 +215,7 @@ fn editor_word(before: [Token], chars: [Char], at: Size) -> (Mark, Size)? {
   }
 
   if chars[at] != 'v' { return none }
-  if bare_blank_end(chars, at) is some(end) and last_solid_mark(before) is not some(:letter(_)) {
-    return (:blank, end)
-  }
+  if lone_blank_end(before, chars, at) is some(end) { return (:blank, end) }
 
   // With no dot, it's too like the scrap of a word to be a blank by a gap or after a hyphen.
   vac = "vac"
@@ -228,20 +226,19 @@ fn editor_word(before: [Token], chars: [Char], at: Size) -> (Mark, Size)? {
   none
 }
 
-// Finds the end of a "vacat" or a "vac." that has no letter or hyphen joined to its end.
-fn bare_blank_end(chars: [Char], at: Size) -> Size? {
+// Finds the end of a "vacat" or a "vac." that has no letter of its row or hyphen joined to it.
+fn lone_blank_end(before: [Token], chars: [Char], at: Size) -> Size? {
   rest = chars[at..]
-  if is_lone_vacat(chars, at) { return at + "vacat".size }
-  if not starts_with(rest, "vac.") or starts_with(rest, "vac..") { return none }
-  end = at + "vac.".size
+  has_dot = starts_with(rest, "vac.") and not starts_with(rest, "vac..")
+  if not has_dot and not starts_with(rest, "vacat") { return none }
+  if last_solid_mark(before) is some(:letter(_)) { return none }
+  end = at + if has_dot { "vac.".size } else { "vacat".size }
   next = find_joined(chars, end) else return end
 
-  // The letters of a second blank, as in "vac.[vacat]", don't make this one a word.
-  if starts_with(chars[next..], "vac.") or is_lone_vacat(chars, next) { end } else { none }
-}
-
-fn is_lone_vacat(chars: [Char], at: Size) -> Bool {
-  starts_with(chars[at..], "vacat") and find_joined(chars, at + "vacat".size) is none
+  // The letters of a second blank, as in "vac.[vacat]", don't make the first a word.
+  is_next_blank = starts_with(chars[next..], "vac.")
+    or (starts_with(chars[next..], "vacat") and find_joined(chars, next + "vacat".size) is none)
+  if has_dot and is_next_blank { end } else { none }
 }
 
 // Finds the letter, accent or hyphen that would be joined to a blank which ended at `start`.
@@ -273,14 +270,13 @@ fn opens_empty_share(chars: [Char], at: Size) -> Bool {
 }
 
 // What ends at `end` has a letter straight after it, or else has letters on both sides of it, past
-// any square brackets or hyphens.
+// any square brackets or hyphens. Those of a blank don't count.
 fn is_inside_word(before: [Token], chars: [Char], end: Size) -> Bool {
-  if chars.get(end) is some(next) and letters.is_letter(next) { return true }
-
   var at = end
   if chars.get(at) == ']' { at += 1 }
   if chars.get(at) == '[' { at += 1 }
-  if at == chars.size { return false }
+  if at == chars.size or lone_blank_end(before, chars, at) is not none { return false }
+  if letters.is_letter(chars[end]) { return true }
   (mark, _) = next_mark(chars, at) catch _ { return false }  // scan_row reports the fault
   mark is :letter(_) | :hyphen and last_solid_mark(before) is some(:letter(_) | :hyphen)
 }

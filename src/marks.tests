@@ -98,7 +98,9 @@ test "its letters are a word's if a letter or a hyphen is joined to it, past bra
     }
   }
 
-  expect read("[---]{opening}vacat{closing}-\nio") == "[---]vacatio"
+  // Next to the letters of a word, (sic) is an expansion.
+  whole = if closing == "(sic)" { "[---]sicvacatsicio" } else { "[---]vacatio" }
+  expect read("[---]{opening}vacat{closing}-\nio") == whole
   expect read("[---]vac.{each("-", "(?)-", "(sic)-")}\nio") == "[---]vac+io"
 }
 
