@@ -34,6 +34,16 @@ expect_equal 'many remarks' "$(awk 'NR == 4 { print $2, $3 }' out)" '1 1'
 "$PROGRAM" --only words padded > out
 expect_equal 'much padding' "$(awk 'NR > 1 { print $1, $3, $4 }' out)" 'a[---]b 2/? fragment'
 
+# Nor must looking for what's joined to a blank, or for the last letter before a raised dot.
+{ repeat 100000 'vac.'; repeat 100000 '(sic!)[](sic)vacat'; repeat 100000 '(sic)'; printf ' τ'; repeat 100000 '+· '; } > blanks
+"$PROGRAM" --only stone blanks > out
+expect_equal 'many blanks' "$(awk 'NR == 4 { print $2, $3 }' out)" '1 ?'
+expect_equal 'many colons' "$(grep -c '·' out || true)" 0
+
+{ printf 'a['; repeat 100000 ' (?) !'; printf ']b\n'; repeat 100000 '- '; printf '(?)\nc'; } > doubts
+"$PROGRAM" --only words doubts > out
+expect_equal 'many doubts' "$(awk 'NR > 1 { printf "%s %s %s;", $1, $4, $5 }' out)" 'a[---]b fragment 1;c intact 2;'
+
 # The other rows mustn't be padded to the length of the long word.
 { repeat 20000 a; repeat 20000 ' b'; } > uneven
 "$PROGRAM" --only words uneven > out
