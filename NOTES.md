@@ -2,32 +2,11 @@
 
 ## Open questions about the spec
 
-- **Does a `?` take away the length of `[+++]` or `[c.5]`?** No, though it does that of `[...]`. The
-  exception is a `?` at the start of a single padded gap, as in `[ ? c.5 ]` or `[ ? +++ ]`. The
-  alternative is that any `?` in a gap makes its length unknown.
-- **Are `(vacat?)` and `(vac. c.3)` the editor's notes?** They're read as expansions.
-- **Is `………` an unknown number of lines?** No, it's one numbered line of unknown width, like
-  `[------]`. Only a row of bare dashes is left unnumbered.
-- **Is a long dash at a line's end a hyphen?** No. `the–` is refused, and `[the–]` ends in a gap, so
-  the next line begins a new word. So does `[the.-]`.
-- **Does a dotted letter survive?** Something of it is on the stone, so it's counted as surviving.
-  A word that has one is never graded `intact`.
-- **Is `[...]` three letters, or a gap of unknown length?** Three, as in the Leiden conventions.
-  Some publishers mean any length by it, and their texts need `[---]` in its place.
-- **Is `ab[---]cd` one word, or the ends of two?** The editor's spacing decides, so it's listed as
-  one fragment, with no length.
-- **When is a dot a full stop?** When it comes straight after a word or its `?` or `!`, and a space
-  or the line's end follows, with at most closing brackets and punctuation between. Any other dot
-  stands for a letter, even in `fecit.[ et]`, and so does the first of the spaced dots in `lo. .s`.
-  So `[fecit.]` is a whole word, and a lost last letter has to be written as `[feci][.]`. `D.M.S` has
-  two unreadable letters in it, and interpuncts have to be written as `D·M·S`.
-- **Is a blank (`vacat`) a gap?** No. A width counts letters, so a blank is shown on the stone, but
-  adds nothing and doesn't make the width unknown.
-- **Is a row of only `?`, inside square brackets, one lost line?** It's read as if it were `---`, so
-  it's an unknown number of lines, and isn't numbered. A blank row there is skipped, as anywhere.
-- **How far does a hyphen keep an open bracket from being a gap?** For the next line's share alone,
-  even if that has a `?`. So `[the-` and then `?]atro` or `? ]atro` is `theatro`. With `] et` there's
-  no gap either, so the word is `the`, with three letters.
+- **Does a word touch a gap that's on the next line of its bracket?** No, since a line end divides
+  words and each line's share is taken by itself. A share with only `(sic)` or `(sic!)` isn't a gap,
+  so `loc` is `intact` in `loc[(sic!)` and then `---]`. Such a share could be read as `[?]` is.
+- **Should `vac(sic)` be a blank?** It's a word of three surviving letters, since the owner wants
+  `vac` and `(sic)` read as they were. `vac(sic!)` and `vacat(sic)` are blanks.
 
 ## Rules that must always hold
 
@@ -46,6 +25,32 @@
 8. The letters of a blank or a remark are never counted as surviving, or spelled into a word.
 
 ## Other rules that a user would notice
+
+The owner has settled these:
+
+- A `?` takes away the length of `[...]`, but `[+++?]` and `[c.5?]` keep theirs. The exception is a
+  `?` at the start of a single padded gap, so `[ ? c.5 ]` and `[ ? +++ ]` have no length.
+- `(vacat?)` and `(vac. c.3)` are read as expansions. They aren't drawn, and their letters are spelled
+  into a word if a letter is joined to them, as in `locu(vacat?)`.
+- `………` is one numbered line of unknown width, like `[------]`.
+- A long dash at a line's end isn't a hyphen. `the–` is refused, and `[the–]` ends in a gap, so the
+  next line begins a new word. So does `[the.-]`.
+- A dotted letter survives, but a word that has one is never graded `intact`.
+- `[...]` is three letters. A text whose publisher means any length by it needs `[---]` in its place.
+- `ab[---]cd` is listed as one fragment, with no length, since the editor's spacing decides.
+- A dot is a full stop when it comes straight after a word or its `?` or `!`, and a space or the
+  line's end follows, with at most closing brackets and punctuation between. Any other dot stands for
+  a letter, even in `fecit.[ et]`, and so does the first of the spaced dots in `lo. .s`. So `[fecit.]`
+  is a whole word, and a lost last letter has to be written as `[feci][.]`. `D.M.S` has two unreadable
+  letters in it, and interpuncts have to be written as `D·M·S`.
+- A blank isn't a gap. It's shown on the stone, but adds no width and doesn't make the width unknown.
+- A row of only `?` inside square brackets is read as `---`, so it's an unknown number of lines, and
+  isn't numbered. So is a row of `!` or `(?)` there. A blank row there is skipped, as anywhere.
+- A hyphen keeps an open bracket from being a gap for the next line's share alone, even if that has a
+  `?`. So `[the-` and then `?]atro` or `? ]atro` is `theatro`. With `] et` there's no gap either, so
+  the word is `the`, with three letters.
+
+These follow from the spec and the tickets, or were chosen where they're silent:
 
 - If any inscription is refused, nothing is printed but the faults, one for each such inscription.
 - A bare number such as `[3]` is refused, since some databases mean a gap of unknown length by it.
@@ -67,7 +72,8 @@
   punctuation, and with V for u and I for j.
 - A letter or a hyphen is joined to `vacat` or `vac.` if only brackets and remarks are between them.
   So `[vacat?]io` and `vac.a` are words, but `a[---]vacat`, `a’vacat` and `a(vac.)vacat` have blanks.
-  `vac.[vacat]` is two blanks, and `vacat[vacat]` is a word.
+  `vac.[vacat]` is two blanks, and `vacat[vacat]` is a word. So is the `vac` in `[vac.-]` at a line's
+  end, though its dash is a gap.
 - `vac` with no dot is a blank only in parentheses, or as a whole word with no `(sic)` on it.
   `vac..` is letters and traces.
 - `(sic)` is an expansion if a letter follows it, or if it's between letters that a square bracket

@@ -165,7 +165,8 @@ These jobs are only tested:
 - Telling which characters are letters, accents, apostrophes or spaces, and reading a letter's
   spelling, dot or underline.
 - Choosing between two readings of the same characters: a full stop or a lost letter, a Greek colon
-  or an interpunct, and whether `vacat`, `(sic)` or `c.` is made of ordinary letters.
+  or an interpunct, and whether `vacat`, `vac.`, `(sic)`, `(sic!)` or `c.` is made of ordinary letters.
+  So it's only tested that the letters of a blank or a remark stay out of the counts and the words.
 - Deciding where a written gap begins and ends, and the value of the number in `[c.5]` or `[..5..]`.
 - Refusing a dash that could be a hyphen or a gap, and joining a word whose bracket is open after
   its hyphen, if a remark or a blank comes first on the next line.
@@ -176,7 +177,8 @@ These jobs are only tested:
 
 The tests have examples, and compare the whole report with a simple model on generated inscriptions,
 which have many spellings of each gap, and traces, interpuncts, punctuation, blanks and remarks. They
-also compare empty brackets with `[---]`, padded gaps with bare ones and divided words with whole
-ones, put stray marks in generated texts, and run jumbled input and a corpus of 20,000 inscriptions.
+also compare empty brackets with `[---]`, padded gaps with bare ones, divided words with whole ones,
+`vacat` with `(vac.)`, `(sic!)` with `(!)` and `------?` with `------`. They put stray marks in
+generated texts, and run jumbled input and a corpus of 20,000 inscriptions.
 Sums and indexes are checked at run time where they aren't proved, so it's only tested that no input
 makes the program panic.
