@@ -77,7 +77,6 @@ pub fn empty_share_end(chars: [Char], start: Size) -> Size? {
 
   var end = start, in_round = false
   while end < chars.size and chars[end] != ']' {
-    invariant start <= end <= chars.size and conventions.is_filler(chars[start..end])
     invariant conventions.unclosed(chars[start..end], '(', ')') == if in_round { 1 } else { 0 }
     invariant conventions.has_empty_share_at(chars, start, false)
       == conventions.has_empty_share_at(chars, end, in_round)

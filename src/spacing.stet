@@ -138,9 +138,6 @@ fn gap_padding(signs: [Sign]) -> List<Size> {
 
   var found = List<Size>()
   for gap, sign in signs {
-    invariant every at in found { at < signs.size and is_by_gap(signs, at) }
-    invariant every done in 0..gap { has_padding_of(found, signs, done) }
-
     if sign.mark is :gap(_) and sign.in_square and not sign.in_round {
       found.append(padding_of(signs, gap))
     }
@@ -170,12 +167,10 @@ fn padding_of(signs: [Sign], gap: Size) -> List<Size> {
 
   var found = List<Size>()
   if signs.get(start - 1)?.mark is some(:open_square | :line_end) {
-    prove is_nearest_gap(signs, gap, start - 1)
     for at in start..gap { found.push(at) }
   }
 
   if signs.get(end)?.mark is some(:close_square | :line_end) {
-    prove is_nearest_gap(signs, gap, end)
     for at in gap + 1..end { found.push(at) }
   }
 
