@@ -2,11 +2,11 @@
 
 ## Open questions about the spec
 
-- **Does a word touch a gap that's on the next line of its bracket?** No, since a line end divides
-  words and each line's share is taken by itself. A share with only `(sic)` or `(sic!)` isn't a gap,
-  so `loc` is `intact` in `loc[(sic!)` and then `---]`. Such a share could be read as `[?]` is.
-- **Should `vac(sic)` be a blank?** It's a word of three surviving letters, since the owner wants
-  `vac` and `(sic)` read as they were. `vac(sic!)` and `vacat(sic)` are blanks.
+- **Do the spaces in `loc⟦ [---] ⟧us` divide words?** No. They're outside the square brackets, but
+  between an erasure's bracket and its gap, so it's one fragment, as `loc⟦ --- ⟧us` is. The other
+  reading would grade `loc` and `us` as `intact`.
+- **Do lost letters merge across an erasure that draws nothing?** No, since the ticket makes no
+  exception. So `[a]⟦(b)⟧[c]` is drawn as `[.][.]`, and not as `[..]`.
 
 ## Rules that must always hold
 
@@ -20,9 +20,13 @@
    length is never `intact`.
 6. A text whose brackets don't pair up, or that has a mark which the program doesn't know, is
    refused with the place of the fault. It's never guessed at.
-7. A word that touches a square bracket, with a gap as the nearest thing inside it apart from spaces
-   and remarks, is never graded `intact` or `dotted`.
+7. A word that touches a square bracket or an erasure's, with a gap as the nearest thing inside it
+   apart from spaces and remarks, is never graded `intact`, `dotted`, `corrected` or `erased`.
 8. The letters of a blank or a remark are never counted as surviving, or spelled into a word.
+9. An omitted letter never survives, takes width or appears on the stone, and a surplus letter never
+   appears in the reading text, however many lines their brackets span.
+10. A word with an omitted, surplus or surviving erased letter is never `intact` or `dotted`.
+11. The surviving letters of an inscription's lines add up to those of its words.
 
 ## Other rules that a user would notice
 
@@ -49,6 +53,9 @@ The owner has settled these:
 - A hyphen keeps an open bracket from being a gap for the next line's share alone, even if that has a
   `?`. So `[the-` and then `?]atro` or `? ]atro` is `theatro`. With `] et` there's no gap either, so
   the word is `the`, with three letters.
+- A word doesn't touch a gap that's on the next line of its bracket. A share with only `(sic)` or
+  `(sic!)` isn't a gap, so `loc` is `intact` in `loc[(sic!)` and then `---]`.
+- `vac(sic)` is a word of three surviving letters. `vac(sic!)` and `vacat(sic)` are blanks.
 
 These follow from the spec and the tickets, or were chosen where they're silent:
 
@@ -65,7 +72,8 @@ These follow from the spec and the tickets, or were chosen where they're silent:
   it is refused, as in `[the-?]` or `[the-] vacat`. Write `[the] (vac.)-` for that.
 - Spaces between a hyphen and the parts of its word divide nothing, so `the-` and then `(vac.) atro`
   is `theatro`. The hyphen is refused if punctuation, an interpunct or the next line's end comes
-  before any letter or gap, unless a square bracket is still open after it.
+  before any letter or gap, unless a square bracket or an erasure is still open after it. So `⟦the-`
+  and then `⟧ et` are two words, but `<the-` and then `> atro` are one, as with parentheses or braces.
 - A dot under a restored or expanded letter doesn't make it survive. Any dot below is taken as the
   editor's, even in a transliteration such as `ḥ`.
 - The stone is shown in capitals, with no accents, iota subscripts, spaces, apostrophes or
@@ -76,11 +84,11 @@ These follow from the spec and the tickets, or were chosen where they're silent:
   end, though its dash is a gap.
 - `vac` with no dot is a blank only in parentheses, or as a whole word with no `(sic)` on it.
   `vac..` is letters and traces.
-- `(sic)` is an expansion if a letter follows it, or if it's between letters that a square bracket
-  or a hyphen divides, as in `[mu(sic)]us`. `(sic!)` never is, so `mu(sic!)us` is `muus`.
+- `(sic)` is an expansion if a letter follows it, or if it's between letters that a hyphen or any
+  brackets but parentheses divide, as in `[mu(sic)]us`. `(sic!)` never is, so `mu(sic!)us` is `muus`.
   The letters of a blank don't count, so `mimi (sic)vacat` has a remark and a blank.
-- `c.` isn't circa straight after a letter, even past a `]`, as in `[lo]c.`.
-- The last letter before a raised dot may be restored or expanded, but those of a remark, a blank or
+- `c.` isn't circa straight after a letter, even past any closing brackets but `)`, as in `[lo]c.`.
+- The last letter before a raised dot may be in any brackets, but those of a remark, a blank or
   `c.5` don't count. So `τόπος(sic)·` ends in a colon. With no letter on its row, it's an interpunct.
 - The reading text is one paragraph. It keeps gaps and punctuation, and leaves out blanks and remarks.
 - Lines are numbered from 1 in each inscription. Blank rows and rows of bare dashes aren't counted.
@@ -90,3 +98,9 @@ These follow from the spec and the tickets, or were chosen where they're silent:
 - An inscription with no title takes its file's name, or `stdin`.
 - The word list is sorted by its letters' Unicode order, ignoring case, accents and gaps, so Latin
   comes before Greek. Ties stay in the order of the input. A gap with no letter isn't a word.
+- A row of bare dashes, or of only `?`, inside an erasure is unnumbered, and is drawn as `⟦[---]⟧`.
+- An expansion's letters are omitted or surplus if it's inside those brackets, so `Aug<(usti)>` is
+  `corrected`. Its gap counts too, so `<M(---)>` is refused. `{Aug}(usti)` is spelled `usti`.
+- A blank or a remark is no letter, so `<vacat>` and `{(sic)}` are refused.
+- If several brackets are never closed, the innermost is reported. A message prints a bracket as the
+  `edited` column does, whichever form was typed.
