@@ -1,5 +1,6 @@
 // How each mark may be written, for the scanner's claims. The scanner doesn't run any of this, and
 // only the classes of characters in letters.stet are common to both.
+import ./bracket_kinds { Bracket }
 import ./extent { Extent }
 import ./letters { is_accent, is_apostrophe, is_letter, is_space }
 import ./marks { Mark, Row, Token }
@@ -60,6 +61,22 @@ spec fn is_one_of(written: [Char], choices: [Char]) -> Bool {
   written.size == 1 and choices.has(written[0])
 }
 
+pub spec fn opens(c: Char, bracket: Bracket) -> Bool {
+  match bracket {
+    :square => c == '['
+    :round => c == '('
+  }
+}
+
+pub spec fn closes(c: Char, bracket: Bracket) -> Bool {
+  match bracket {
+    :square => c == ']'
+    :round => c == ')'
+  }
+}
+
+spec fn closes_any(c: Char) -> Bool { closes(c, :square) or closes(c, :round) }
+
 pub spec fn is_written_as(mark: Mark, written: [Char]) -> Bool {
   opaque
   match mark {
@@ -67,11 +84,9 @@ pub spec fn is_written_as(mark: Mark, written: [Char]) -> Bool {
       and is_letter(written[0])
       and every c in written[1..] { is_accent(c) }
     :gap(extent) => is_gap(extent, written)
-      or (extent is :unknown and is_filler(written) and unclosed(written, '(', ')') == 0)
-    :open_square => written == ['[']
-    :close_square => written == [']']
-    :open_round => written == ['(']
-    :close_round => written == [')']
+      or (extent is :unknown and is_filler(written) and unclosed(written, :round) == 0)
+    :open(bracket) => written.size == 1 and opens(written[0], bracket)
+    :close(bracket) => written.size == 1 and closes(written[0], bracket)
     :apostrophe(c) => written == [c] and is_apostrophe(c)
     :remark(_) =>
       is_one_of(written, ['?', '!']) or is_ascii(written, "(sic)") or is_ascii(written, "(sic!)")
@@ -129,18 +144,18 @@ pub spec fn is_empty_share(chars: [Char], start: Int, end: Int) -> Bool {
   0 <= start <= end <= chars.size
     and (end == chars.size or chars[end] == ']')
     and is_filler(chars[start..end])
-    and unclosed(chars[start..end], '(', ')') == 0
+    and unclosed(chars[start..end], :round) == 0
 }
 
-pub spec fn unclosed(text: [Char], opening: Char, closing: Char) -> Int {
-  text.count(c => c == opening) - text.count(c => c == closing)
+pub spec fn unclosed(text: [Char], bracket: Bracket) -> Int {
+  text.count(c => opens(c, bracket)) - text.count(c => closes(c, bracket))
 }
 
 // The word may have a ? or a ! on it.
 spec fn ends_in_word(text: [Char]) -> Bool {
   at = text.find_last_where(c => c is not '?' | '!') else return false
   last = text[at]
-  last is ']' | ')' | '+' or is_letter(last) or is_accent(last) or is_apostrophe(last)
+  closes_any(last) or last == '+' or is_letter(last) or is_accent(last) or is_apostrophe(last)
 }
 
 // A hyphen comes straight after a word, and only closing brackets follow it on its row. After a dot
@@ -148,7 +163,7 @@ spec fn ends_in_word(text: [Char]) -> Bool {
 pub spec fn is_hyphen_at(chars: [Char], at: Int) -> Bool {
   0 < at < chars.size
     and chars[at] is '-' | '\u{2010}' | '\u{2011}'
-    and (every later in at + 1..chars.size { chars[later] is ']' | ')' })
+    and (every later in at + 1..chars.size { closes_any(chars[later]) })
     and if chars[at - 1] == '.' { at == chars.size - 1 } else { ends_in_word(chars[..at]) }
 }
 
@@ -158,8 +173,7 @@ pub spec fn has_hyphen_in(chars: [Char], start: Int, end: Int) -> Bool {
 
 pub spec fn ends_in_hyphen(tokens: [Token]) -> Bool {
   last = tokens.last() else return false
-  last.mark is :hyphen
-    or (last.mark is :close_square | :close_round and ends_in_hyphen(tokens[..tokens.size - 1]))
+  last.mark is :hyphen or (last.mark is :close(_) and ends_in_hyphen(tokens[..tokens.size - 1]))
 }
 
 pub spec fn is_at_line_start(tokens: [Token]) -> Bool {
@@ -174,7 +188,7 @@ pub spec fn ends_in_added_space(tokens: [Token]) -> Bool {
 // a space added before it, and a space is added nowhere else.
 pub spec fn divides_rightly(before: [Token], next: Mark) -> Bool {
   if ends_in_hyphen(before) {
-    next is :close_square | :close_round | :line_end
+    next is :close(_) | :line_end
   } else {
     (next is :line_end) == ends_in_added_space(before)
       and not (next is :space and is_at_line_start(before))
@@ -212,7 +226,7 @@ pub spec fn leaves_square_open(text: [Char]) -> Bool {
 pub spec fn is_at_share_start(tokens: [Token]) -> Bool {
   last = tokens.last() else return false
   match last.mark {
-    :open_square => true
+    :open(:square) => true
     :line_end =>
       leaves_square_open(text_of_tokens(tokens)) and not ends_in_hyphen(tokens[..tokens.size - 1])
     else => false
@@ -225,8 +239,8 @@ pub spec fn ends_in_empty_share(tokens: [Token], in_round: Bool) -> Bool {
   last = tokens.last() else return false
   before = tokens[..tokens.size - 1]
   match last.mark {
-    :open_round => in_round and ends_in_empty_share(before, false)
-    :close_round => not in_round and ends_in_empty_share(before, true)
+    :open(:round) => in_round and ends_in_empty_share(before, false)
+    :close(:round) => not in_round and ends_in_empty_share(before, true)
     :space | :remark(_) => is_filler(last.written) and ends_in_empty_share(before, in_round)
     else => not in_round and is_at_share_start(tokens)
   }
@@ -242,10 +256,10 @@ pub spec fn ends_in_implied_gap(tokens: [Token]) -> Bool {
 
 // No share ends while it's empty, and a gap that isn't written out is always a whole share.
 pub spec fn fills_shares(before: [Token], next: Token) -> Bool {
-  (next.mark is not :close_square | :line_end or not ends_in_empty_share(before, false))
+  (next.mark is not :close(:square) | :line_end or not ends_in_empty_share(before, false))
     and (not is_implied_gap(next) or (next.mark is :gap(:unknown) and is_at_share_start(before)))
     and (not ends_in_implied_gap(before)
-      or next.mark is :close_square
+      or next.mark is :close(:square)
       or (next.mark is :space and next.written.size == 0))
 }
 

@@ -1,6 +1,7 @@
 // Reads an input file, which holds any number of inscriptions. A row such as "# Seat 12" starts
 // one.
 import unicode
+import ./bracket_kinds { Bracket }
 import ./brackets { Sign }
 import ./conventions { text_of_tokens, unclosed }
 import ./letters
@@ -46,10 +47,9 @@ pub fn read(file_name: Str, text: Str) -> Edition {
   edition
 }
 
-// The sign is taken as restored or expanded just if `text` leaves that kind of bracket open.
+// The sign is taken to be in a kind of bracket just if `text` leaves one open.
 spec fn is_enclosed_by(sign: Sign, text: [Char]) -> Bool {
-  sign.in_square == (unclosed(text, '[', ']') > 0)
-    and sign.in_round == (unclosed(text, '(', ')') > 0)
+  every bracket: Bracket { sign.is_in(bracket) == (unclosed(text, bracket) > 0) }
 }
 
 fn signs_of(rows: [Row]) -> List<Sign> {
@@ -78,11 +78,7 @@ fn signs_of(rows: [Row]) -> List<Sign> {
   }
 
   tokens = marks.scan(rows)
-  prove every count in 0..=tokens.size {
-    brackets.open_squares(tokens[..count]) == unclosed(text_of_tokens(tokens[..count]), '[', ']')
-      and brackets.open_rounds(tokens[..count])
-        == unclosed(text_of_tokens(tokens[..count]), '(', ')')
-  } by {
+  prove every count in 0..=tokens.size { brackets.has_brackets_of_text(tokens[..count]) } by {
     brackets.marks_keep_their_brackets(tokens[..count])
   }
 

@@ -1,4 +1,5 @@
 // Reads the ways to write a gap: ... for three letters, c.5 for about five, and --- for any number.
+import ./bracket_kinds { is_closing, is_opening }
 import ./conventions { has_hyphen_in, is_extent_of, is_gap, is_gap_character }
 import ./extent { Extent }
 import ./letters { is_space, skip_spaces }
@@ -17,7 +18,7 @@ pub fn is_hyphen(chars: [Char], at: Size) -> Bool {
 
 // It would be a hyphen if it followed a word.
 pub fn is_last_dash(chars: [Char], at: Size) -> Bool {
-  chars[at] is '-' | '\u{2010}' | '\u{2011}' and chars[at + 1..].all(c => c is ']' | ')')
+  chars[at] is '-' | '\u{2010}' | '\u{2011}' and chars[at + 1..].all(c => is_closing(c))
 }
 
 // The gap that starts at `at` is written like a hyphen, with at most question marks after it.
@@ -77,7 +78,7 @@ pub fn empty_share_end(chars: [Char], start: Size) -> Size? {
 
   var end = start, in_round = false
   while end < chars.size and chars[end] != ']' {
-    invariant conventions.unclosed(chars[start..end], '(', ')') == if in_round { 1 } else { 0 }
+    invariant conventions.unclosed(chars[start..end], :round) == if in_round { 1 } else { 0 }
     invariant conventions.has_empty_share_at(chars, start, false)
       == conventions.has_empty_share_at(chars, end, in_round)
 
@@ -108,7 +109,8 @@ fn skip_queries(chars: [Char], start: Size) -> Size {
 
 // A single dash is a gap in [-] or [- locus], but anywhere else it may be a hyphen.
 fn touches_bracket(chars: [Char], at: Size) -> Bool {
-  chars.get(at - 1) is some('[' | '(') or chars.get(at + 1) is some(']' | ')')
+  (chars.get(at - 1) is some(before) and is_opening(before))
+    or (chars.get(at + 1) is some(after) and is_closing(after))
 }
 
 // Finds the end of a run of + signs, or else of dots, dashes and numbers, which may have spaces

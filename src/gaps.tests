@@ -77,7 +77,7 @@ test "remarks in brackets are no gap after a hyphen, or with anything else among
     == "mi"
   expect read("a[(())]") fails problem.Problem { reason: :already_open('('), .. }
   expect read("a[)(]") fails problem.Problem { reason: :never_opened(')'), .. }
-  expect read("a[(?]") fails problem.Problem { reason: :square_inside_round, .. }
+  expect read("a[(?]") fails problem.Problem { reason: :misnested(:square, :round), .. }
 }
 
 test "a gap may share its brackets with letters" {

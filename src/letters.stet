@@ -1,5 +1,6 @@
 // Tells letters from other characters, and reads a letter with its accents and its dot.
 import unicode
+import ./bracket_kinds { is_closing }
 
 const dot_below: Char = '\u{323}'
 
@@ -32,7 +33,7 @@ pub fn is_apostrophe(c: Char) -> Bool {
 }
 
 pub fn can_end_word(c: Char) -> Bool {
-  is_letter(c) or is_accent(c) or is_apostrophe(c) or c is ']' | ')' | '+'
+  is_letter(c) or is_accent(c) or is_apostrophe(c) or is_closing(c) or c == '+'
 }
 
 // A word comes straight before `at`, though it may have a ? or a ! on it.

@@ -1,4 +1,5 @@
 // Splits an edition's text into marks. What the brackets do to them is decided in brackets.stet.
+import ./bracket_kinds { Bracket, closed_by, is_closing, opened_by }
 import ./conventions {
   are_divided_rightly, are_shares_filled, are_well_written, ends_in_added_space, ends_in_hyphen,
   has_hyphen_in, is_at_line_start, is_written_as, text_of_rows, text_of_tokens,
@@ -11,10 +12,8 @@ import ./problem { Place, Problem, Reason }
 pub type Mark =
   | letter(Letter)
   | gap(Extent)
-  | open_square
-  | close_square
-  | open_round
-  | close_round
+  | open(Bracket)
+  | close(Bracket)
   | apostrophe(Char)  // for an elision or a numeral, as in ἐπ’ or ιβʹ
   | remark(Text)      // the editor's ?, !, (sic) or (sic!)
   | blank             // a space that the mason left uncut
@@ -171,7 +170,7 @@ fn scan_row(
     context = context.after(mark)
     tokens.push(Token { mark, place, line, written: proof_only(chars[at..end]) })
     at = end
-    if mark is :open_square and gaps.empty_share_end(chars, at) is some(gap_end) {
+    if mark is :open(:square) and gaps.empty_share_end(chars, at) is some(gap_end) {
       tokens.push(empty_share_gap(chars, at, gap_end, Place { row, column: at + 1 }, line))
       unclear_dash = none
       at = gap_end
@@ -287,9 +286,7 @@ fn starts_with(chars: [Char], ascii: Str) -> Bool {
 
 // These marks neither divide a word nor add to it. So "[re]vacat" and "vacat(io)" are ordinary
 // words, and the vacat in "[et ]vacat(?)" stands by itself.
-fn Mark.is_transparent(self) -> Bool {
-  self is :open_square | :close_square | :open_round | :close_round | :remark(_) | :line_end
-}
+fn Mark.is_transparent(self) -> Bool { self is :open(_) | :close(_) | :remark(_) | :line_end }
 
 // A line ends with a space or a hyphen, so this never finds a letter of an earlier row.
 fn last_solid_mark(before: [Token]) -> read Mark? {
@@ -338,8 +335,8 @@ fn next_mark(chars: [Char], at: Size, context: Context = Context {}) -> (Mark, I
 
   claim if succeeds { (result.0 is :hyphen) == has_hyphen_in(chars, at, result.1) }
   claim if succeeds {
-    (result.0 is :close_square) == (chars[at] == ']')
-      and (result.0 is :close_round) == (chars[at] == ')')
+    (result.0 is :close(:square)) == (chars[at] == ']')
+      and (result.0 is :close(:round)) == (chars[at] == ')')
   }
 
   claim if succeeds and result.0 is :gap(_) { not conventions.is_filler(chars[at..result.1]) }
@@ -368,10 +365,8 @@ fn next_mark(chars: [Char], at: Size, context: Context = Context {}) -> (Mark, I
   }
 
   mark: Mark = match c {
-    '[' => :open_square
-    ']' => :close_square
-    '(' => :open_round
-    ')' => :close_round
+    _ if opened_by(c) is some(bracket) => :open(bracket)
+    _ if closed_by(c) is some(bracket) => :close(bracket)
     _ if letters.is_apostrophe(c) => :apostrophe(c)
     '?' | '!' => :remark("{c}")
     ',' | ';' | ':' => :punctuation(c)
@@ -410,7 +405,7 @@ fn note_in_parentheses(chars: [Char], at: Size) -> (Mark, Int)? {
 fn ends_clause(chars: [Char], at: Size, context: Context) -> Bool {
   if not context.follows_word(chars, at) { return false }
   var after = at + 1
-  while chars.get(after) is some(']' | ')' | ',' | ';' | ':') { after += 1 }
+  while chars.get(after) is some(c) and (is_closing(c) or c is ',' | ';' | ':') { after += 1 }
   next = skip_spaces(chars, after)
   if next == chars.size { return true }
 

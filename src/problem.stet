@@ -1,4 +1,5 @@
 // The faults for which an edition is refused.
+import ./bracket_kinds { Bracket }
 
 // A position in the input file. Both numbers start at 1, and a column counts characters.
 pub data Place { row: Int, column: Int }
@@ -17,7 +18,7 @@ pub type Reason =
   | never_closed(Char)
   | never_opened(Char)
   | already_open(Char)
-  | square_inside_round
+  | misnested(inner: Bracket, outer: Bracket)
   | lost_lines_inside_round
 
 pub fn Reason.message(self) -> Text {
@@ -34,7 +35,7 @@ pub fn Reason.message(self) -> Text {
     :never_closed(bracket) => "this '{bracket}' is never closed"
     :never_opened(bracket) => "this '{bracket}' closes nothing"
     :already_open(bracket) => "this '{bracket}' is inside another '{bracket}'"
-    :square_inside_round => "a square bracket can't be inside parentheses"
+    :misnested(inner, outer) => "{inner.singular} can't be inside {outer.plural}"
     :lost_lines_inside_round => "lost lines can't be inside parentheses"
   }
 }

@@ -32,7 +32,7 @@ pub fn text(signs: [Sign]) -> Text {
         needs_space = true
       }
       :space | :interpunct => needs_space = not reading.is_empty()
-      :open_square | :close_square | :open_round | :close_round => {}
+      :open(_) | :close(_) => {}
       :remark(_) | :blank | :padding | :hyphen | :line_end => {}
     }
   }

@@ -25,13 +25,13 @@ pub spec fn is_nearest_gap(signs: [Sign], gap: Int, edge: Int) -> Bool {
     and signs[gap].in_square
     and not signs[gap].in_round
     and match signs[edge].mark {
-      :open_square => edge < gap
-      :close_square => gap < edge
+      :open(:square) => edge < gap
+      :close(:square) => gap < edge
       :line_end => true
       else => false
     }
     and every at in min(gap, edge) + 1..max(gap, edge) {
-      signs[at].mark is :space | :padding | :remark(_) | :open_round | :close_round
+      signs[at].mark is :space | :padding | :remark(_) | :open(:round) | :close(:round)
     }
 }
 
@@ -117,7 +117,7 @@ fn reach_end(signs: [Sign], hyphen: Size) -> Size {
   for at in hyphen..signs.size {
     match signs[at].mark {
       :letter(_) | :gap(_) => return at
-      :close_square if is_bracket_open => return at
+      :close(:square) if is_bracket_open => return at
       :line_end if is_next_line => return at
       :line_end => {
         is_next_line = true
@@ -166,11 +166,11 @@ fn padding_of(signs: [Sign], gap: Size) -> List<Size> {
   while end < signs.size and is_aside(signs[end].mark) { end += 1 }
 
   var found = List<Size>()
-  if signs.get(start - 1)?.mark is some(:open_square | :line_end) {
+  if signs.get(start - 1)?.mark is some(:open(:square) | :line_end) {
     for at in start..gap { found.push(at) }
   }
 
-  if signs.get(end)?.mark is some(:close_square | :line_end) {
+  if signs.get(end)?.mark is some(:close(:square) | :line_end) {
     for at in gap + 1..end { found.push(at) }
   }
 
@@ -179,7 +179,7 @@ fn padding_of(signs: [Sign], gap: Size) -> List<Size> {
 
 // The parentheses are those of a remark such as "(?)".
 fn is_aside(mark: Mark) -> Bool {
-  mark is :space | :padding | :remark(_) | :open_round | :close_round
+  mark is :space | :padding | :remark(_) | :open(:round) | :close(:round)
 }
 
 // A square bracket that's still open after a hyphen needn't hold any more of the word.

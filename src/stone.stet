@@ -76,7 +76,7 @@ fn cell(sign: Sign) -> Cell? {
     :gap(extent) => if sign.in_square { :lost(extent) } else { :illegible(extent) }
     :interpunct => if sign.in_square { none } else { :interpunct }
     :blank => if sign.in_square { none } else { :blank }
-    :open_square | :close_square | :open_round | :close_round => none
+    :open(_) | :close(_) => none
     :apostrophe(_) | :remark(_) | :space | :padding | :punctuation(_) | :hyphen | :line_end => none
   }
 }

@@ -1,5 +1,6 @@
 // Finds each occurrence of a word, whatever brackets or line ends run through it.
 import unicode
+import ./bracket_kinds { Bracket }
 import ./brackets { Sign }
 import ./edition { Inscription }
 import ./grade { Grade }
@@ -33,7 +34,7 @@ pub fn find(signs: [Sign]) -> List<Word> {
 // as if all of it survived.
 pub proof fn scraps_arent_whole(inscription: Inscription, index: Int, bracket: Int, gap: Int) {
   require spacing.is_nearest_gap(inscription.signs, gap, bracket)
-  require inscription.signs[bracket].mark is :open_square | :close_square
+  require inscription.signs[bracket].mark is :open(:square) | :close(:square)
 
   claim if spans(inscription.signs).get(index) is some(span) and span.start <= bracket < span.end {
     find(inscription.signs)[index].grade is not :intact | :dotted
@@ -152,18 +153,21 @@ fn without_outer_layout(word: [Sign]) -> [Sign] {
 }
 
 fn is_layout(sign: Sign) -> Bool {
-  sign.mark is :open_square | :close_square | :open_round | :close_round | :padding | :hyphen
-    | :line_end
+  sign.mark is :open(_) | :close(_) | :padding | :hyphen | :line_end
 }
 
 // Brackets that open before the word or close after it are repeated at its edges.
 fn as_edited(core: [Sign]) -> Text {
   var edited = ""
-  if core[0].in_square { edited.push('[') }
-  if core[0].in_round { edited.push('(') }
+  for bracket in Bracket.all {
+    if core[0].is_in(bracket) { edited.push_char(bracket.opening) }
+  }
+
   for sign in core { edited.add(spelling(sign)) }
-  if core[core.size - 1].in_round { edited.push(')') }
-  if core[core.size - 1].in_square { edited.push(']') }
+  for bracket in reverse Bracket.all {
+    if core[core.size - 1].is_in(bracket) { edited.push_char(bracket.closing) }
+  }
+
   edited
 }
 
@@ -172,10 +176,8 @@ fn spelling(sign: Sign) -> Text {
     :letter(letter) => letter.as_edited()
     :gap(extent) if sign.in_square or sign.in_round => extent.notation()
     :gap(extent) => extent.as_illegible()
-    :open_square => "["
-    :close_square => "]"
-    :open_round => "("
-    :close_round => ")"
+    :open(bracket) => "{bracket.opening}"
+    :close(bracket) => "{bracket.closing}"
     :apostrophe(mark) => "{mark}"
     :remark(remark) => remark
     :blank => "(vac.)"

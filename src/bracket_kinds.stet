@@ -1,0 +1,23 @@
+// The kinds of brackets, and the characters that each is written with.
+
+// The rows go from the outermost to the innermost, and a pair may only be inside those of a lower
+// level. `opening` and `closing` are the forms that are printed.
+pub table Bracket | opening: Char | closing: Char | level: Int | singular: Str      | plural: Str {
+  square          | '['           | ']'           | 1          | "a square bracket" | "square brackets"
+  round           | '('           | ')'           | 2          | "a parenthesis"    | "parentheses"
+}
+
+pub table opened_by(c: Char) -> Bracket? {
+  '['  => :square
+  '('  => :round
+  else => none
+}
+
+pub table closed_by(c: Char) -> Bracket? {
+  ']'  => :square
+  ')'  => :round
+  else => none
+}
+
+pub fn is_opening(c: Char) -> Bool { opened_by(c) is not none }
+pub fn is_closing(c: Char) -> Bool { closed_by(c) is not none }
