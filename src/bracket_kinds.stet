@@ -2,21 +2,24 @@
 
 // The rows go from the outermost to the innermost, and a pair may only be inside those of a lower
 // level. `opening` and `closing` are the forms that are printed.
-pub table Bracket | opening: Char | closing: Char | level: Int | singular: Str      | plural: Str {
-  square          | '['           | ']'           | 1          | "a square bracket" | "square brackets"
-  round           | '('           | ')'           | 2          | "a parenthesis"    | "parentheses"
+pub table Bracket | opening: Char | closing: Char | level: Int | singular: Str          | plural: Str {
+  erasure         | '⟦'           | '⟧'           | 0          | "an erasure's bracket" | "an erasure"
+  square          | '['           | ']'           | 1          | "a square bracket"     | "square brackets"
+  round           | '('           | ')'           | 2          | "a parenthesis"        | "parentheses"
 }
 
 pub table opened_by(c: Char) -> Bracket? {
-  '['  => :square
-  '('  => :round
-  else => none
+  '⟦' or '〚' => :erasure
+  '['         => :square
+  '('         => :round
+  else        => none
 }
 
 pub table closed_by(c: Char) -> Bracket? {
-  ']'  => :square
-  ')'  => :round
-  else => none
+  '⟧' or '〛' => :erasure
+  ']'         => :square
+  ')'         => :round
+  else        => none
 }
 
 pub fn is_opening(c: Char) -> Bool { opened_by(c) is not none }

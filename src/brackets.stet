@@ -5,10 +5,11 @@ import ./marks { Mark, Token }
 import ./problem { Place, Problem, Reason }
 
 // A mark, the brackets that it stands in, and the number of its line.
-pub data Sign { mark: Mark, in_square: Bool, in_round: Bool, line: Int? }
+pub data Sign { mark: Mark, in_erasure: Bool, in_square: Bool, in_round: Bool, line: Int? }
 
 pub fn Sign.is_in(self, bracket: Bracket) -> Bool {
   match bracket {
+    :erasure => @in_erasure
     :square => @in_square
     :round => @in_round
   }
@@ -44,9 +45,9 @@ pub proof fn marks_keep_their_brackets(tokens: [Token]) {
   }
 }
 
-// The only nesting that's allowed is an expansion inside a restoration, as in [Aug(usti)].
 spec fn may_hold(outer: Bracket, inner: Bracket) -> Bool {
   match outer {
+    :erasure => inner is not :erasure
     :square => inner is :round
     :round => false
   }
@@ -101,6 +102,7 @@ pub fn enclose(tokens: [Token]) -> List<Sign> {
 
     signs.push(Sign {
       mark: token.mark,
+      in_erasure: open.has(:erasure),
       in_square: open.has(:square),
       in_round: open.has(:round),
       line: token.line,

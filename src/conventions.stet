@@ -63,6 +63,7 @@ spec fn is_one_of(written: [Char], choices: [Char]) -> Bool {
 
 pub spec fn opens(c: Char, bracket: Bracket) -> Bool {
   match bracket {
+    :erasure => c is '\u{27e6}' | '\u{301a}'
     :square => c == '['
     :round => c == '('
   }
@@ -70,12 +71,15 @@ pub spec fn opens(c: Char, bracket: Bracket) -> Bool {
 
 pub spec fn closes(c: Char, bracket: Bracket) -> Bool {
   match bracket {
+    :erasure => c is '\u{27e7}' | '\u{301b}'
     :square => c == ']'
     :round => c == ')'
   }
 }
 
-spec fn closes_any(c: Char) -> Bool { closes(c, :square) or closes(c, :round) }
+spec fn closes_any(c: Char) -> Bool {
+  closes(c, :erasure) or closes(c, :square) or closes(c, :round)
+}
 
 pub spec fn is_written_as(mark: Mark, written: [Char]) -> Bool {
   opaque

@@ -20,9 +20,21 @@ test "brackets have to pair up" {
   expect fault("Aug(u[s]ti)") == "1:6: a square bracket can't be inside parentheses"
 }
 
+test "an erasure is the outermost bracket, and either form closes it" {
+  expect fault("⟦a [b\nc(d)] e(f)〛 〚g⟧") == "accepted"
+  expect fault("locus [et ⟦Getae⟧]") == "1:11: an erasure's bracket can't be inside square brackets"
+  expect fault("⟦Ge[tae⟧ et]") == "1:8: an erasure's bracket can't be inside square brackets"
+  expect fault("a(⟦b⟧)") == "1:3: an erasure's bracket can't be inside parentheses"
+  expect fault("⟦a\n⟦b⟧⟧") == "2:1: this '⟦' is inside another '⟦'"
+  expect fault("a⟧") == "1:2: this '⟧' closes nothing"
+  expect fault("⟦a]") == "1:3: this ']' closes nothing"
+  expect fault("a ⟦b\n[c]") == "1:3: this '⟦' is never closed"
+  expect fault("⟦a [b") == "1:4: this '[' is never closed"
+}
+
 test "marks outside the core set are refused" {
   expect fault("a<b>") == "1:2: '<' (U+003C) isn't one of the marks that this program reads"
-  expect fault("⟦Geta⟧") == "1:1: '⟦' (U+27E6) isn't one of the marks that this program reads"
+  expect fault("⟪Geta⟫") == "1:1: '⟪' (U+27EA) isn't one of the marks that this program reads"
   expect fault("a\rb") == "1:2: U+000D isn't one of the marks that this program reads"
   expect fault("[a]\u{323}") == "1:4: this accent or dot isn't attached to a letter"
   expect fault(each("ab\u{332}", "ab\u{333}", "a\u{1e07}"))

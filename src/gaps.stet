@@ -1,5 +1,5 @@
 // Reads the ways to write a gap: ... for three letters, c.5 for about five, and --- for any number.
-import ./bracket_kinds { is_closing, is_opening }
+import ./bracket_kinds { Bracket, closed_by, is_closing, is_opening }
 import ./conventions { has_hyphen_in, is_extent_of, is_gap, is_gap_character }
 import ./extent { Extent }
 import ./letters { is_space, skip_spaces }
@@ -175,9 +175,13 @@ fn circa_end(chars: [Char], at: Size) -> Size? {
   if next.is_digit() or next == '?' { dot + 1 } else { none }
 }
 
-// The c in "[lo]c." belongs to its word, just as in "loc.".
+// The c in "[lo]c." or "⟦[lo]⟧c." belongs to its word, just as in "loc.".
 fn follows_letter(chars: [Char], at: Size) -> Bool {
-  last = if chars.get(at - 1) == ']' { at - 2 } else { at - 1 }
+  var last = at - 1
+  for bracket in Bracket.all {
+    if bracket is not :round and last >= 0 and closed_by(chars[last]) == bracket { last -= 1 }
+  }
+
   chars.get(last) is some(c) and (letters.is_letter(c) or letters.is_accent(c))
 }
 

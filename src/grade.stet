@@ -4,6 +4,7 @@ import ./tally { Tally }
 pub type Grade =
   | intact    // every letter is clear on the stone
   | dotted    // every letter survives, but some are uncertain
+  | erased    // every letter survives, but some were erased
   | mostly    // more than half of the letters survive
   | partly    // some letters survive, but no more than half
   | fragment  // some letters survive, but nobody can count how many are lost
@@ -13,16 +14,19 @@ pub fn Grade.of(tally: Tally) -> Grade {
   claim (result is :supplied) == (tally.surviving == 0)
   claim (result is :fragment) == (tally.surviving > 0 and tally.width is not :exactly(_))
   claim if tally.width is :exactly(width) and 0 < tally.surviving <= width {
-    (result is :intact) == (tally.surviving == width and tally.dotted == 0)
-      and (result is :dotted) == (tally.surviving == width and tally.dotted > 0)
+    (result is :intact | :dotted | :erased) == (tally.surviving == width)
       and (result is :mostly) == (tally.surviving < width < 2 * tally.surviving)
       and (result is :partly) == (2 * tally.surviving <= width)
   }
+
+  claim if result is :intact | :dotted | :erased { (result is :erased) == tally.is_erased }
+  claim if result is :intact | :dotted { (result is :dotted) == (tally.dotted > 0) }
 
   if tally.surviving == 0 { return :supplied }
   :exactly(width) = tally.width else return :fragment
   lost = width - tally.surviving
   if lost == 0 {
+    if tally.is_erased { return :erased }
     return if tally.dotted == 0 { :intact } else { :dotted }
   }
 

@@ -269,15 +269,27 @@ fn opens_empty_share(chars: [Char], at: Size) -> Bool {
 }
 
 // What ends at `end` has a letter straight after it, or else has letters on both sides of it, past
-// any square brackets or hyphens. Those of a blank don't count.
+// any hyphens or brackets but parentheses. Those of a blank don't count.
 fn is_inside_word(before: [Token], chars: [Char], end: Size) -> Bool {
-  var at = end
-  if chars.get(at) == ']' { at += 1 }
-  if chars.get(at) == '[' { at += 1 }
+  at = skip_brackets(chars, end)
   if at == chars.size or lone_blank_end(before, chars, at) is not none { return false }
   if letters.is_letter(chars[end]) { return true }
   (mark, _) = next_mark(chars, at) catch _ { return false }  // scan_row reports the fault
   mark is :letter(_) | :hyphen and last_solid_mark(before) is some(:letter(_) | :hyphen)
+}
+
+// Skips the brackets that close at `start`, and then those that open, apart from parentheses.
+fn skip_brackets(chars: [Char], start: Size) -> Size {
+  var at = start
+  for bracket in reverse Bracket.all {
+    if bracket is not :round and at < chars.size and closed_by(chars[at]) == bracket { at += 1 }
+  }
+
+  for bracket in Bracket.all {
+    if bracket is not :round and at < chars.size and opened_by(chars[at]) == bracket { at += 1 }
+  }
+
+  at
 }
 
 fn starts_with(chars: [Char], ascii: Str) -> Bool {

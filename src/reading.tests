@@ -99,3 +99,10 @@ test "what divides any other word divides vacat, and so does a gap" {
   expect read("vac.a vacat.o [vac?]ca [vacat?]io") == "vac+a +o vacca vacatio"
   expect read("vacat{each("[]", "[ ]", "[ --- ]", "[---]")}") == "[---]"
 }
+
+test "hyphens, full stops, vacat and (sic) look past an erasure's brackets" {
+  expect read(each("⟦the-⟧\natro", "⟦the⟧-\natro", "〚[the-]〛\n⟦atro⟧")) == "theatro"
+  expect read(each("⟦fecit.⟧ et", "⟦fecit⟧. et", "〚[fecit.]〛\net")) == "fecit. et"
+  expect read("⟦re⟧vacat vacat⟦io⟧ ⟦et ⟧vacat") == "revacat vacatio et"
+  expect read(each("⟦mu(sic)⟧us", "mu(sic)⟦[us]⟧", "⟦[mu(sic)]⟧⟦[us]⟧")) == "musicus"
+}

@@ -81,9 +81,21 @@ fn cell(sign: Sign) -> Cell? {
   }
 }
 
+// Each erasure's share is drawn by itself, so lost letters don't merge across its edge.
 fn picture(line: [Sign]) -> Text {
+  var whole = ""
+  for part in line.split_where(sign => sign.mark is :open(:erasure) | :close(:erasure)) {
+    drawn = draw(part)
+    if drawn.is_empty() { continue }
+    whole.add(if part[0].in_erasure { "⟦{drawn}⟧" } else { drawn })
+  }
+
+  whole
+}
+
+fn draw(signs: [Sign]) -> Text {
   var drawn = ""
-  for each_cell in merge_losses(line.filter_map(sign => cell(sign))) {
+  for each_cell in merge_losses(signs.filter_map(sign => cell(sign))) {
     drawn.add(match each_cell {
       :carved(letter) => letter.as_carved()
       :illegible(extent) => extent.as_illegible()

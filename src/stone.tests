@@ -56,3 +56,14 @@ test "interpuncts and blanks are shown, but only letters are counted" {
     == ["1 A(vac.)B 2/2"]
   expect shown("a vacat, [vacat] b vacat.") == ["1 A(vac.)B(vac.) 2/2"]
 }
+
+test "each line's share of each erasure is shown, unless it draws nothing" {
+  expect shown("a⟦b\nc·[d]\ne⟧〚f〛 ⟦vacat⟧")
+    == ["1 A⟦B⟧ 2/2", "2 ⟦C·[.]⟧ 1/2", "3 ⟦E⟧⟦F⟧⟦(vac.)⟧ 2/2"]
+  expect shown("a⟦(b)\nc-\n⟧d ⟦[·]⟧") == ["1 A 1/1", "2 ⟦C⟧ 1/1", "3 D 1/1"]
+}
+
+test "lost letters don't merge across an erasure's edge" {
+  expect shown("[a]⟦[b] [c]⟧⟦[d]⟧[e]") == ["1 [.]⟦[..]⟧⟦[.]⟧[.] 0/5"]
+  expect shown("[a]⟦(b)⟧[c]") == ["1 [.][.] 0/2"]
+}

@@ -6,6 +6,7 @@ pub data Tally {
   surviving: Size,
   dotted: Size,  // of the surviving letters
   width: Extent,
+  is_erased: Bool,  // a surviving letter is in an erasure
 }
 
 pub spec fn survives(sign: Sign) -> Bool {
@@ -45,6 +46,7 @@ pub spec fn is_tally_of(tally: Tally, signs: [Sign]) -> Bool {
   tally.surviving == signs.count(sign => survives(sign))
     and tally.dotted == signs.count(sign => survives_dotted(sign))
     and is_width_of(tally.width, signs)
+    and tally.is_erased == signs.any(sign => survives(sign) and sign.in_erasure)
 }
 
 pub fn Tally.of(signs: [Sign]) -> Tally {
@@ -53,7 +55,7 @@ pub fn Tally.of(signs: [Sign]) -> Tally {
   // No more letters survive than there was room for.
   claim if result.width is :exactly(count) | :about(count) { result.surviving <= count }
 
-  var surviving = 0, dotted = 0, width = Extent.exactly(0)
+  var surviving = 0, dotted = 0, width = Extent.exactly(0), is_erased = false
   for sign in signs {
     if sign.in_round { continue }
     if sign.mark is :gap(extent) { width = width.plus(extent) }
@@ -62,11 +64,12 @@ pub fn Tally.of(signs: [Sign]) -> Tally {
       if not sign.in_square {
         surviving += 1
         if letter.is_dotted { dotted += 1 }
+        if sign.in_erasure { is_erased = true }
       }
     }
   }
 
-  Tally { surviving, dotted, width }
+  Tally { surviving, dotted, width, is_erased }
 }
 
 // Writing out an abbreviation anywhere in a line leaves the line as wide as it was.

@@ -37,7 +37,7 @@ pub proof fn scraps_arent_whole(inscription: Inscription, index: Int, bracket: I
   require inscription.signs[bracket].mark is :open(:square) | :close(:square)
 
   claim if spans(inscription.signs).get(index) is some(span) and span.start <= bracket < span.end {
-    find(inscription.signs)[index].grade is not :intact | :dotted
+    find(inscription.signs)[index].grade is not :intact | :dotted | :erased
   }
 }
 
@@ -111,7 +111,7 @@ fn describe(signs: [Sign]) -> Word {
   }
 
   // Nor does any other gap leave a word with all of its letters.
-  claim if result.grade is :intact | :dotted {
+  claim if result.grade is :intact | :dotted | :erased {
     every sign in signs {
       if sign.mark is :gap(extent) { sign.in_round or extent is :exactly(0) }
     }

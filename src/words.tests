@@ -50,6 +50,17 @@ test "each occurrence is graded by what survives of the letters that were cut" {
   expect graded("(centurio)") == "0/0 supplied"
 }
 
+test "a whole word is erased if one of its surviving letters is" {
+  expect graded(each("⟦Getae⟧", "G⟦e⟧tae", "⟦Ge\u{323}tae⟧", "⟦Ge-\nta⟧e\u{323}")) == "5/5 erased"
+  expect graded("Aug⟦(usti)⟧") == "3/3 intact"
+  expect graded("⟦Get[ae]⟧") == "3/5 mostly"
+  expect graded("⟦[Getae]⟧") == "0/5 supplied"
+}
+
+test "an erasure's brackets are repeated outside the others at a word's edges" {
+  expect listed("〚[a(b c)] d 〛e") == ["ab ⟦[a(b)]⟧ [1]", "c ⟦[(c)]⟧ [1]", "d ⟦d⟧ [1]", "e e [1]"]
+}
+
 test "a word that touches an uncounted gap is a fragment" {
   expect graded(each("loc[---]", "[---]loc", "l[---]oc", "loc-\n[---]")) == "3/? fragment"
   expect graded("loc[c.2]") == "3/c.5 fragment"
@@ -66,7 +77,7 @@ test "a line end or a remark in a gap's brackets doesn't part the gap from its w
 
 test "a word's last c isn't taken for circa" {
   expect graded(each("lo\u{323}c.?", "l\u{1ecd}c.?")) == "3/? fragment"
-  expect graded("[lo]c.?") == "1/? fragment"
+  expect graded(each("[lo]c.?", "⟦[lo]⟧c.?")) == "1/? fragment"
 }
 
 test "a gap outside square brackets keeps its kind" {
