@@ -8,6 +8,10 @@ pub table Bracket | opening: Char | closing: Char | level: Int | singular: Str  
   round           | '('           | ')'           | 2          | "a parenthesis"        | "parentheses"
 }
 
+// A frame is a pair that gaps are written in. Each line's share of it is a gap if it's empty, and
+// spaces may pad a gap at its edges.
+pub fn Bracket.is_frame(self) -> Bool { self is :erasure | :square }
+
 pub table opened_by(c: Char) -> Bracket? {
   '⟦' or '〚' => :erasure
   '['         => :square
@@ -24,3 +28,5 @@ pub table closed_by(c: Char) -> Bracket? {
 
 pub fn is_opening(c: Char) -> Bool { opened_by(c) is not none }
 pub fn is_closing(c: Char) -> Bool { closed_by(c) is not none }
+pub fn opens_frame(c: Char) -> Bool { opened_by(c) is some(bracket) and bracket.is_frame() }
+pub fn closes_frame(c: Char) -> Bool { closed_by(c) is some(bracket) and bracket.is_frame() }

@@ -15,6 +15,8 @@ pub fn Sign.is_in(self, bracket: Bracket) -> Bool {
   }
 }
 
+pub fn Sign.is_in_frame(self) -> Bool { @in_square or @in_erasure }
+
 spec fn depth(tokens: [Token], bracket: Bracket) -> Int {
   tokens.count(token => token.mark == :open(bracket))
     - tokens.count(token => token.mark == :close(bracket))

@@ -81,6 +81,8 @@ spec fn closes_any(c: Char) -> Bool {
   closes(c, :erasure) or closes(c, :square) or closes(c, :round)
 }
 
+pub spec fn ends_share(c: Char) -> Bool { closes(c, :square) or closes(c, :erasure) }
+
 pub spec fn is_written_as(mark: Mark, written: [Char]) -> Bool {
   opaque
   match mark {
@@ -146,7 +148,7 @@ pub spec fn text_of_rows(rows: [Row]) -> [Char] {
 // parenthesis open.
 pub spec fn is_empty_share(chars: [Char], start: Int, end: Int) -> Bool {
   0 <= start <= end <= chars.size
-    and (end == chars.size or chars[end] == ']')
+    and (end == chars.size or ends_share(chars[end]))
     and is_filler(chars[start..end])
     and unclosed(chars[start..end], :round) == 0
 }
@@ -210,7 +212,7 @@ pub spec fn has_empty_share_at(chars: [Char], at: Int, in_round: Bool) -> Bool {
 
   if not (0 <= at < chars.size) { return not in_round }
   match chars[at] {
-    ']' => not in_round
+    c if ends_share(c) => not in_round
     '(' => not in_round and has_empty_share_at(chars, at + 1, true)
     ')' => in_round and has_empty_share_at(chars, at + 1, false)
     other => (other is '?' | '!' or is_space(other)) and has_empty_share_at(chars, at + 1, in_round)
@@ -221,18 +223,20 @@ pub spec fn is_filler(written: [Char]) -> Bool {
   every c in written { c is '?' | '!' | '(' | ')' or is_space(c) }
 }
 
-pub spec fn leaves_square_open(text: [Char]) -> Bool {
-  text.find_last_where(c => c is '[' | ']') is some(at) and text[at] == '['
+pub spec fn leaves_open(text: [Char], bracket: Bracket) -> Bool {
+  text.find_last_where(c => opens(c, bracket) or closes(c, bracket)) is some(at)
+    and opens(text[at], bracket)
 }
 
-// A line's share of a pair of square brackets begins here. One that carries on a hyphenated word
-// is left out, since it may be empty.
+// A line's share of square brackets or an erasure begins here. One that carries on a hyphenated
+// word is left out, since it may be empty.
 pub spec fn is_at_share_start(tokens: [Token]) -> Bool {
   last = tokens.last() else return false
   match last.mark {
-    :open(:square) => true
-    :line_end =>
-      leaves_square_open(text_of_tokens(tokens)) and not ends_in_hyphen(tokens[..tokens.size - 1])
+    :open(:square | :erasure) => true
+    :line_end => (leaves_open(text_of_tokens(tokens), :square)
+        or leaves_open(text_of_tokens(tokens), :erasure))
+      and not ends_in_hyphen(tokens[..tokens.size - 1])
     else => false
   }
 }
@@ -260,10 +264,11 @@ pub spec fn ends_in_implied_gap(tokens: [Token]) -> Bool {
 
 // No share ends while it's empty, and a gap that isn't written out is always a whole share.
 pub spec fn fills_shares(before: [Token], next: Token) -> Bool {
-  (next.mark is not :close(:square) | :line_end or not ends_in_empty_share(before, false))
+  (next.mark is not :close(:square | :erasure) | :line_end
+      or not ends_in_empty_share(before, false))
     and (not is_implied_gap(next) or (next.mark is :gap(:unknown) and is_at_share_start(before)))
     and (not ends_in_implied_gap(before)
-      or next.mark is :close(:square)
+      or next.mark is :close(:square | :erasure)
       or (next.mark is :space and next.written.size == 0))
 }
 

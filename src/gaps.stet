@@ -1,5 +1,5 @@
 // Reads the ways to write a gap: ... for three letters, c.5 for about five, and --- for any number.
-import ./bracket_kinds { Bracket, closed_by, is_closing, is_opening }
+import ./bracket_kinds { Bracket, closed_by, closes_frame, is_closing, is_opening, opens_frame }
 import ./conventions { has_hyphen_in, is_extent_of, is_gap, is_gap_character }
 import ./extent { Extent }
 import ./letters { is_space, skip_spaces }
@@ -38,11 +38,12 @@ pub fn scan(chars: [Char], at: Size) -> (Extent, Int)? {
 
   // A gap that's padded on both sides is read whole, so the dash in [ - ] is a gap, and the ? in
   // [ ? c.5 ] is a part of one. spacing.stet finds any other padding.
-  if at > 0 and chars[at - 1] == '[' and is_space(chars[at]) {
+  if at > 0 and opens_frame(chars[at - 1]) and is_space(chars[at]) {
     start = skip_queries(chars, at)
     end = notation_end(chars, start)
     bracket = skip_spaces(chars, end)
-    if end == start or bracket == end or chars.get(bracket) != ']' { return none }
+    is_closed = bracket < chars.size and closes_frame(chars[bracket])
+    if end == start or bracket == end or not is_closed { return none }
     return (measure(chars[at..bracket]), bracket)
   }
 
@@ -65,8 +66,8 @@ pub fn without_doubt(row: [Char]) -> [Char] {
   if row[start..last + 1] is ['?'] | ['(', '?', ')'] { row[..start] } else { row }
 }
 
-// A line's share of a pair of square brackets is a gap of unknown length if it holds nothing but
-// spaces, ?, ! and pairs of parentheses around those. Returns where the share that begins at
+// A line's share of square brackets or an erasure is a gap of unknown length if it holds nothing
+// but spaces, ?, ! and pairs of parentheses around those. Returns where the share that begins at
 // `start` ends, if it's like that.
 pub fn empty_share_end(chars: [Char], start: Size) -> Size? {
   require start <= chars.size
@@ -77,7 +78,7 @@ pub fn empty_share_end(chars: [Char], start: Size) -> Size? {
   }
 
   var end = start, in_round = false
-  while end < chars.size and chars[end] != ']' {
+  while end < chars.size and not closes_frame(chars[end]) {
     invariant conventions.unclosed(chars[start..end], :round) == if in_round { 1 } else { 0 }
     invariant conventions.has_empty_share_at(chars, start, false)
       == conventions.has_empty_share_at(chars, end, in_round)

@@ -123,3 +123,17 @@ test "a number that isn't clearly a length is refused" {
 
   expect read(each("a-b", "a - b")) fails problem.Problem { reason: :stray_dash, .. }
 }
+
+test "an erasure's gaps are written as in square brackets, and printed as outside them" {
+  expect read("a⟦{each("", " ", "?", "(?) !", "-", " - ", " ? c.5 ", "[]", "[ --- ]")}⟧b")
+    == "a[---]b"
+  expect read("a〚{each("...", " . . . ", "..3..", "+++ ")}〛b") == "a+++b"
+  expect read("a⟦c.5⟧b ⟦[..]⟧") == "a[c.5]b [..]"
+}
+
+test "each line's empty share of an erasure is one gap, unless it follows a hyphen" {
+  expect read(each("a⟦\n⟧b", "a⟦[\n]⟧b")) == "a[---] [---]b"
+  expect read("a⟦\n[b]\n⟧c") == "a[---] b [---]c"
+  expect read(each("⟦the-\n⟧atro", "⟦the-\n? ⟧atro", "⟦[the-\n]⟧atro", "⟦[the-]\n ⟧atro"))
+    == "theatro"
+}

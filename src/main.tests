@@ -327,6 +327,25 @@ test "a blank bracket that's never closed is refused at its own column" with sce
   })
 }
 
+test "the stone shows erasures, and the gaps in them" with scenarios {
+  expected = """
+    # stdin
+
+    line  survive  width  stone
+       1        0     10  [..]⟦[.....]⟧[...]
+       2        0      ?  ⟦[---]⟧
+       3        3      ?  LOC⟦[---]⟧⟦+++⟧
+       4        2    c.7  ⟦[c.5]⟧⟦D·M⟧
+       5        3      3  ⟦THE⟧
+       6        4      4  ATRO
+    """
+
+  input = "[et] 〚[Getae]〛 [Aug(usto)]\n⟦------⟧\nloc⟦ ⟧ ⟦...⟧\n⟦[c.5]⟧ ⟦D·M⟧\n⟦the-\n⟧atro\n"
+  with_tool(() => {
+    expect run_command("--only stone", input: input) == printed(expected)
+  })
+}
+
 test "a title can't send commands to the terminal" with scenarios {
   with_tool(() => {
     expect not run_command("", input: "# a\u{1b}[2J\nb").stdout.has(0x1b)

@@ -1,5 +1,5 @@
 // Splits an edition's text into marks. What the brackets do to them is decided in brackets.stet.
-import ./bracket_kinds { Bracket, closed_by, is_closing, opened_by }
+import ./bracket_kinds { Bracket, closed_by, is_closing, opened_by, opens_frame }
 import ./conventions {
   are_divided_rightly, are_shares_filled, are_well_written, ends_in_added_space, ends_in_hyphen,
   has_hyphen_in, is_at_line_start, is_written_as, text_of_rows, text_of_tokens,
@@ -47,16 +47,17 @@ pub fn scan(rows: [Row]) -> List<Token> {
   claim if succeeds { are_divided_rightly(result) and is_at_line_start(result) }
   claim if succeeds and result.size > 0 { not ends_in_hyphen(result[..result.size - 1]) }
 
-  // A line's empty share of square brackets always becomes a gap of unknown length.
+  // A line's empty share of square brackets or an erasure always becomes a gap of unknown length.
   claim if succeeds { are_shares_filled(result) }
 
-  var tokens = List<Token>(), line_count = 0, in_square = false
+  var tokens = List<Token>(), line_count = 0, in_square = false, in_erasure = false
   var last_hyphen: Place? = none
   for index, row in rows {
     invariant text_of_tokens(tokens) == text_of_rows(rows[..index]) and are_well_written(tokens)
     invariant are_divided_rightly(tokens) and is_at_line_start(tokens)
     invariant are_shares_filled(tokens)
-    invariant in_square == conventions.leaves_square_open(text_of_tokens(tokens))
+    invariant in_square == conventions.leaves_open(text_of_tokens(tokens), :square)
+    invariant in_erasure == conventions.leaves_open(text_of_tokens(tokens), :erasure)
     invariant (last_hyphen is not none)
       == (tokens.size > 0 and ends_in_hyphen(tokens[..tokens.size - 1]))
 
@@ -66,7 +67,7 @@ pub fn scan(rows: [Row]) -> List<Token> {
     chars = untrimmed[..last + 1]
 
     // After a hyphen, an open bracket needn't hold anything more, as in "[the-" and then "]atro".
-    opening_gap_end: Size? = if in_square and last_hyphen is none {
+    opening_gap_end: Size? = if (in_square or in_erasure) and last_hyphen is none {
       gaps.empty_share_end(chars, 0)
     } else {
       none
@@ -79,15 +80,22 @@ pub fn scan(rows: [Row]) -> List<Token> {
     if is_numbered { line_count += 1 }
     line: Int? = if is_numbered { line_count } else { none }
     last_hyphen = scan_row(edit tokens, chars, row.number, line, opening_gap_end)
-    if chars.last_where(c => c is '[' | ']') is some(bracket) { in_square = bracket == '[' }
+    in_square = is_open_after(chars, :square, in_square)
+    in_erasure = is_open_after(chars, :erasure, in_erasure)
   }
 
   if last_hyphen is some(place) { fail Problem { place, reason: :dangling_hyphen } }
   tokens
 }
 
+fn is_open_after(row: [Char], bracket: Bracket, was_open: Bool) -> Bool {
+  last =
+    row.last_where(c => opened_by(c) == bracket or closed_by(c) == bracket) else return was_open
+  opened_by(last) == bracket
+}
+
 // Returns the place of the row's hyphen, if it has one. If the row begins with an empty share of
-// an earlier row's square bracket, `opening_gap_end` is where that ends.
+// an earlier row's square bracket or erasure, `opening_gap_end` is where that ends.
 fn scan_row(
   edit tokens: List<Token>,
   chars: [Char],
@@ -151,7 +159,10 @@ fn scan_row(
       not conventions.has_empty_share_at(chars, at, true)
     }
 
-    invariant if conventions.ends_in_implied_gap(tokens) { at == chars.size or chars[at] == ']' }
+    invariant if conventions.ends_in_implied_gap(tokens) {
+      at == chars.size or conventions.ends_share(chars[at])
+    }
+
     invariant not ends_in_added_space(tokens)
     invariant if is_at_line_start(tokens) { at == first }
     invariant (hyphen is not none) == ends_in_hyphen(tokens)
@@ -170,7 +181,9 @@ fn scan_row(
     context = context.after(mark)
     tokens.push(Token { mark, place, line, written: proof_only(chars[at..end]) })
     at = end
-    if mark is :open(:square) and gaps.empty_share_end(chars, at) is some(gap_end) {
+    if mark is :open(bracket)
+        and bracket.is_frame()
+        and gaps.empty_share_end(chars, at) is some(gap_end) {
       tokens.push(empty_share_gap(chars, at, gap_end, Place { row, column: at + 1 }, line))
       unclear_dash = none
       at = gap_end
@@ -265,7 +278,7 @@ fn sic_remark(chars: [Char], at: Size) -> (Mark, Size)? {
 }
 
 fn opens_empty_share(chars: [Char], at: Size) -> Bool {
-  chars[at] == '[' and gaps.empty_share_end(chars, at + 1) is not none
+  opens_frame(chars[at]) and gaps.empty_share_end(chars, at + 1) is not none
 }
 
 // What ends at `end` has a letter straight after it, or else has letters on both sides of it, past
@@ -347,7 +360,7 @@ fn next_mark(chars: [Char], at: Size, context: Context = Context {}) -> (Mark, I
 
   claim if succeeds { (result.0 is :hyphen) == has_hyphen_in(chars, at, result.1) }
   claim if succeeds {
-    (result.0 is :close(:square)) == (chars[at] == ']')
+    (result.0 is :close(:square | :erasure)) == conventions.ends_share(chars[at])
       and (result.0 is :close(:round)) == (chars[at] == ')')
   }
 

@@ -16,22 +16,28 @@ spec fn is_by_hyphen(signs: [Sign], at: Int) -> Bool {
   }
 }
 
-// The sign at `edge` is a square bracket or a line end, and the nearest thing inside the brackets,
-// apart from spaces and remarks, is the gap at `gap`. A gap in parentheses is an expansion.
+// The sign at `edge` is a bracket of a frame or a line end in one, and the nearest thing inside the
+// frame, apart from spaces and remarks, is the gap at `gap`. In an erasure, that may have square
+// brackets of its own. A gap in parentheses is an expansion.
 pub spec fn is_nearest_gap(signs: [Sign], gap: Int, edge: Int) -> Bool {
   0 <= edge < signs.size
     and 0 <= gap < signs.size
     and signs[gap].mark is :gap(_)
-    and signs[gap].in_square
+    and (signs[gap].in_square or signs[gap].in_erasure)
     and not signs[gap].in_round
     and match signs[edge].mark {
-      :open(:square) => edge < gap
-      :close(:square) => gap < edge
-      :line_end => true
+      :open(:square | :erasure) => edge < gap
+      :close(:square | :erasure) => gap < edge
+      :line_end => signs[edge].in_square or signs[edge].in_erasure
       else => false
     }
     and every at in min(gap, edge) + 1..max(gap, edge) {
-      signs[at].mark is :space | :padding | :remark(_) | :open(:round) | :close(:round)
+      match signs[at].mark {
+        :space | :padding | :remark(_) | :open(:round) | :close(:round) => true
+        :open(:square) => at < gap
+        :close(:square) => gap < at
+        else => false
+      }
     }
 }
 
@@ -57,7 +63,7 @@ pub spec fn is_padded_from(padded: [Sign], signs: [Sign]) -> Bool {
   }
 }
 
-// No word is divided between a square bracket and the gap that's nearest inside it.
+// No word is divided between a frame's bracket and the gap that's nearest inside it.
 pub spec fn do_gaps_reach_brackets(signs: [Sign]) -> Bool {
   every bracket in 0..signs.size {
     every gap in 0..signs.size {
@@ -106,23 +112,21 @@ fn reach_start(signs: [Sign], hyphen: Size) -> Size {
   if before is some(at) { at + 1 } else { 0 }
 }
 
-// A hyphen reaches the next line's first letter or gap. If a square bracket is open at the line
-// end, it reaches no further than that bracket does, so "[the-" and then "] et" are two words.
+// A hyphen reaches the next line's first letter or gap. If a frame is open at the line end, it
+// reaches no further than that frame does, so "[the-" and then "] et" are two words.
 fn reach_end(signs: [Sign], hyphen: Size) -> Size {
   require hyphen < signs.size
 
   claim has_no_word_part(signs, hyphen, result)
 
-  var is_next_line = false, is_bracket_open = false
+  var line_end: Size? = none
   for at in hyphen..signs.size {
     match signs[at].mark {
       :letter(_) | :gap(_) => return at
-      :close(:square) if is_bracket_open => return at
-      :line_end if is_next_line => return at
-      :line_end => {
-        is_next_line = true
-        is_bracket_open = signs[at].in_square
-      }
+      :close(bracket)
+        if bracket.is_frame() and line_end is some(end) and signs[end].is_in(bracket) => return at
+      :line_end if line_end is not none => return at
+      :line_end => line_end = at
       else => {}
     }
   }
@@ -130,15 +134,15 @@ fn reach_end(signs: [Sign], hyphen: Size) -> Size {
   signs.size
 }
 
-// Finds where a space would be padding, between a gap and either edge of its line's share of a pair
-// of square brackets. Remarks don't part them, so both spaces in "[--- (?) ]us" are padding.
+// Finds where a space would be padding, between a gap and either edge of its line's share of a
+// frame. Remarks don't part them, so both spaces in "[--- (?) ]us" are padding.
 fn gap_padding(signs: [Sign]) -> List<Size> {
   claim every at in result { at < signs.size and is_by_gap(signs, at) }
   claim every gap in 0..signs.size { has_padding_of(result, signs, gap) }
 
   var found = List<Size>()
   for gap, sign in signs {
-    if sign.mark is :gap(_) and sign.in_square and not sign.in_round {
+    if sign.mark is :gap(_) and sign.is_in_frame() and not sign.in_round {
       found.append(padding_of(signs, gap))
     }
   }
@@ -156,35 +160,48 @@ spec fn has_padding_of(found: [Size], signs: [Sign], gap: Int) -> Bool {
 
 fn padding_of(signs: [Sign], gap: Size) -> List<Size> {
   proved require gap < signs.size and signs[gap].mark is :gap(_)
-  proved require signs[gap].in_square and not signs[gap].in_round
+  proved require signs[gap].is_in_frame() and not signs[gap].in_round
 
   claim every at in result { at < signs.size and is_by_gap(signs, at) }
   claim has_padding_of(result, signs, gap)
 
+  // The search goes on past the gap's square brackets, since an erasure may be around them.
   var start = gap, end = gap + 1
-  while start > 0 and is_aside(signs[start - 1].mark) { start -= 1 }
-  while end < signs.size and is_aside(signs[end].mark) { end += 1 }
+  for at in reverse 0..gap {
+    if starts_share(signs[at]) { start = at + 1 }
+    if not is_aside(signs[at].mark) and signs[at].mark is not :open(:square) { break }
+  }
+
+  for at in gap + 1..signs.size {
+    if ends_share(signs[at]) { end = at }
+    if not is_aside(signs[at].mark) and signs[at].mark is not :close(:square) { break }
+  }
 
   var found = List<Size>()
-  if signs.get(start - 1)?.mark is some(:open(:square) | :line_end) {
-    for at in start..gap { found.push(at) }
-  }
-
-  if signs.get(end)?.mark is some(:close(:square) | :line_end) {
-    for at in gap + 1..end { found.push(at) }
-  }
-
+  for at in start..gap { found.push(at) }
+  for at in gap + 1..end { found.push(at) }
   found
 }
+
+fn starts_share(sign: Sign) -> Bool {
+  if sign.mark is :open(bracket) { bracket.is_frame() } else { is_line_end_in_frame(sign) }
+}
+
+fn ends_share(sign: Sign) -> Bool {
+  if sign.mark is :close(bracket) { bracket.is_frame() } else { is_line_end_in_frame(sign) }
+}
+
+fn is_line_end_in_frame(sign: Sign) -> Bool { sign.mark is :line_end and sign.is_in_frame() }
 
 // The parentheses are those of a remark such as "(?)".
 fn is_aside(mark: Mark) -> Bool {
   mark is :space | :padding | :remark(_) | :open(:round) | :close(:round)
 }
 
-// A square bracket that's still open after a hyphen needn't hold any more of the word.
+// A frame that's still open after a hyphen needn't hold any more of the word.
 spec fn carries_on(sign: Sign) -> Bool {
-  sign.mark is :letter(_) | :gap(_) or (sign.mark is :line_end and sign.in_square)
+  sign.mark is :letter(_) | :gap(_)
+    or (sign.mark is :line_end and (sign.in_square or sign.in_erasure))
 }
 
 spec fn is_carried_on(signs: [Sign], hyphen: Int) -> Bool {
@@ -221,7 +238,7 @@ pub fn unfinished_hyphen(signs: [Sign]) -> Size? {
     }
 
     if sign.mark is :hyphen and waiting is none { waiting = at }
-    if is_word_part(sign.mark) or (sign.mark is :line_end and sign.in_square) { waiting = none }
+    if is_word_part(sign.mark) or is_line_end_in_frame(sign) { waiting = none }
     if sign.mark.divides_words() and waiting is not none { break }
   }
 

@@ -108,3 +108,21 @@ test "a space outside the bracket, or by a restored letter, still divides words"
     == ["in 2/2 intact", "et 0/2 supplied", "et 0/2 supplied", "ludi 4/4 intact"]
   expect graded("i[n {share.written()} e]t") == ["in 1/2 partly", "et 1/2 partly"]
 }
+
+test "a word touches the gap in its erasure, even if that's in square brackets" (share: Share) {
+  padding = each(" ", " (?) ")
+  expect graded("loc⟦{padding}{share.written()}{padding}⟧us")
+    == graded("loc⟦{share.gap.written}⟧us")
+  expect graded("loc⟦{padding}[ {share.written()} ]{padding}⟧us")
+    == graded("loc[{share.gap.written}]us")
+  expect graded("in ⟦ [{share.written()}] ⟧ et") == ["in 2/2 intact", "et 2/2 intact"]
+  expect graded("in⟦ [a {share.written()} a] ⟧et")
+    == ["in 2/2 intact", "a 0/1 supplied", "a 0/1 supplied", "et 2/2 intact"]
+}
+
+test "a hyphen reaches no further than the erasure or square bracket that's open after it" {
+  expect graded("⟦the-\n⟧ et") == ["the 3/3 erased", "et 2/2 intact"]
+  expect graded("⟦[the-\n] et⟧") == ["the 0/3 supplied", "et 2/2 erased"]
+  expect graded("⟦[the-\n] ---⟧") == ["the 0/3 supplied"]
+  expect graded("⟦the-\n[vacat] atro⟧") == ["theatro 7/7 erased"]
+}

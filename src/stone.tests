@@ -67,3 +67,8 @@ test "lost letters don't merge across an erasure's edge" {
   expect shown("[a]⟦[b] [c]⟧⟦[d]⟧[e]") == ["1 [.]⟦[..]⟧⟦[.]⟧[.] 0/5"]
   expect shown("[a]⟦(b)⟧[c]") == ["1 [.][.] 0/2"]
 }
+
+test "an erased line is numbered, but a row of bare dashes in an erasure isn't" {
+  expect shown("⟦------⟧\n⟦a\n{each("------", "?")}\nb⟧")
+    == ["1 ⟦[---]⟧ 0/?", "2 ⟦A⟧ 1/1", "- ⟦[---]⟧ 0/?", "3 ⟦B⟧ 1/1"]
+}
