@@ -5,7 +5,8 @@
 pub table Bracket | opening: Char | closing: Char | level: Int | singular: Str          | plural: Str {
   erasure         | '⟦'           | '⟧'           | 0          | "an erasure's bracket" | "an erasure"
   square          | '['           | ']'           | 1          | "a square bracket"     | "square brackets"
-  round           | '('           | ')'           | 2          | "a parenthesis"        | "parentheses"
+  omission        | '<'           | '>'           | 2          | "an angle bracket"     | "angle brackets"
+  round           | '('           | ')'           | 3          | "a parenthesis"        | "parentheses"
 }
 
 // A frame is a pair that gaps are written in. Each line's share of it is a gap if it's empty, and
@@ -13,17 +14,19 @@ pub table Bracket | opening: Char | closing: Char | level: Int | singular: Str  
 pub fn Bracket.is_frame(self) -> Bool { self is :erasure | :square }
 
 pub table opened_by(c: Char) -> Bracket? {
-  '⟦' or '〚' => :erasure
-  '['         => :square
-  '('         => :round
-  else        => none
+  '⟦' or '〚'                            => :erasure
+  '['                                    => :square
+  '<' or '⟨' or '\u{2329}' or '\u{3008}' => :omission
+  '('                                    => :round
+  else                                   => none
 }
 
 pub table closed_by(c: Char) -> Bracket? {
-  '⟧' or '〛' => :erasure
-  ']'         => :square
-  ')'         => :round
-  else        => none
+  '⟧' or '〛'                            => :erasure
+  ']'                                    => :square
+  '>' or '⟩' or '\u{232a}' or '\u{3009}' => :omission
+  ')'                                    => :round
+  else                                   => none
 }
 
 pub fn is_opening(c: Char) -> Bool { opened_by(c) is not none }

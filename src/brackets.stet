@@ -5,17 +5,28 @@ import ./marks { Mark, Token }
 import ./problem { Place, Problem, Reason }
 
 // A mark, the brackets that it stands in, and the number of its line.
-pub data Sign { mark: Mark, in_erasure: Bool, in_square: Bool, in_round: Bool, line: Int? }
+pub data Sign {
+  mark: Mark,
+  in_erasure: Bool,
+  in_square: Bool,
+  in_omission: Bool,
+  in_round: Bool,
+  line: Int?,
+}
 
 pub fn Sign.is_in(self, bracket: Bracket) -> Bool {
   match bracket {
     :erasure => @in_erasure
     :square => @in_square
+    :omission => @in_omission
     :round => @in_round
   }
 }
 
 pub fn Sign.is_in_frame(self) -> Bool { @in_square or @in_erasure }
+
+// The editor has added it, so it takes no room on the stone.
+pub fn Sign.was_never_cut(self) -> Bool { @in_round or @in_omission }
 
 spec fn depth(tokens: [Token], bracket: Bracket) -> Int {
   tokens.count(token => token.mark == :open(bracket))
@@ -50,7 +61,8 @@ pub proof fn marks_keep_their_brackets(tokens: [Token]) {
 spec fn may_hold(outer: Bracket, inner: Bracket) -> Bool {
   match outer {
     :erasure => inner is not :erasure
-    :square => inner is :round
+    :square => inner is :omission | :round
+    :omission => inner is :round
     :round => false
   }
 }
@@ -67,9 +79,29 @@ spec fn nests_well_at(tokens: [Token], at: Int) -> Bool {
     }
 }
 
+// No letter has come since an omission was opened.
+spec fn awaits_letter(tokens: [Token]) -> Bool {
+  last = tokens.last() else return false
+  match last.mark {
+    :open(:omission) => true
+    :letter(_) => false
+    else => awaits_letter(tokens[..tokens.size - 1])
+  }
+}
+
+// An omission holds a letter, and no gap.
+spec fn corrects_letters_at(tokens: [Token], at: Int) -> Bool {
+  0 <= at < tokens.size and match tokens[at].mark {
+    :close(:omission) => not awaits_letter(tokens[..at])
+    :gap(_) => depth(tokens[..at], :omission) == 0
+    else => true
+  }
+}
+
 spec fn is_well_bracketed(tokens: [Token]) -> Bool {
-  (every bracket: Bracket { depth(tokens, bracket) == 0 })
-    and every at in 0..tokens.size { nests_well_at(tokens, at) }
+  (every bracket: Bracket { depth(tokens, bracket) == 0 }) and every at in 0..tokens.size {
+    nests_well_at(tokens, at) and corrects_letters_at(tokens, at)
+  }
 }
 
 spec fn is_sign_for(sign: Sign, tokens: [Token], at: Int) -> Bool {
@@ -87,17 +119,34 @@ pub fn enclose(tokens: [Token]) -> List<Sign> {
     result.size == tokens.size and every at, sign in result { is_sign_for(sign, tokens, at) }
   }
 
-  var signs = List<Sign>(), open = OpenBrackets {}
+  var signs = List<Sign>(), open = OpenBrackets {}, needs_letter = false
   for at, token in tokens {
     invariant every bracket: Bracket {
       depth(tokens[..at], bracket) == if open.has(bracket) { 1 } else { 0 }
     }
 
     invariant every done in 0..at { nests_well_at(tokens, done) }
+    invariant every done in 0..at { corrects_letters_at(tokens, done) }
+    invariant needs_letter == awaits_letter(tokens[..at])
 
     if open.refusal(token.mark) is some(reason) { fail Problem { place: token.place, reason } }
-    if token.mark is :open(bracket) { open.places[Int(bracket)] = token.place }
-    if token.mark is :close(bracket) { open.places[Int(bracket)] = none }
+    if open.correction() is some((bracket, place)) {
+      if token.mark is :gap(_) { fail Problem { place, reason: :gap_inside(bracket) } }
+      if token.mark == :close(bracket) and needs_letter {
+        fail Problem { place, reason: :no_letter_inside(bracket) }
+      }
+    }
+
+    match token.mark {
+      :open(bracket) => {
+        open.places[Int(bracket)] = token.place
+        if bracket is :omission { needs_letter = true }
+      }
+      :close(bracket) => open.places[Int(bracket)] = none
+      :letter(_) => needs_letter = false
+      else => {}
+    }
+
     if token.line is none and open.has(:round) {
       fail Problem { place: token.place, reason: :lost_lines_inside_round }
     }
@@ -106,6 +155,7 @@ pub fn enclose(tokens: [Token]) -> List<Sign> {
       mark: token.mark,
       in_erasure: open.has(:erasure),
       in_square: open.has(:square),
+      in_omission: open.has(:omission),
       in_round: open.has(:round),
       line: token.line,
     })
@@ -128,6 +178,11 @@ fn OpenBrackets.innermost(self) -> (Bracket, Place)? {
     if @places[Int(bracket)] is some(place) { return (bracket, place) }
   }
 
+  none
+}
+
+fn OpenBrackets.correction(self) -> (Bracket, Place)? {
+  if @places[Int(Bracket.omission)] is some(place) { return (:omission, place) }
   none
 }
 

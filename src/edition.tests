@@ -32,8 +32,31 @@ test "an erasure is the outermost bracket, and either form closes it" {
   expect fault("⟦a [b") == "1:4: this '[' is never closed"
 }
 
+test "an omission is inside square brackets and outside parentheses, and any form closes it" {
+  opening = each("<", "⟨", "\u{2329}", "\u{3008}")
+  closing = each(">", "⟩", "\u{232a}", "\u{3009}")
+  expect fault("⟦[{opening}a\n(b){closing}]⟧") == "accepted"
+  expect fault("{opening}a[b]{closing}") == "1:3: a square bracket can't be inside angle brackets"
+  expect fault("{opening}a(b{closing})") == "1:5: an angle bracket can't be inside parentheses"
+  expect fault("<{opening}a{closing}>") == "1:2: this '<' is inside another '<'"
+  expect fault("a{closing}") == "1:2: this '>' closes nothing"
+  expect fault("a{opening}b") == "1:2: this '<' is never closed"
+}
+
+test "an omission with no letter is refused at its opening bracket" {
+  inside = each("", " ", "\n", "?", "·", "’", "()", "(sic)", " vacat ")
+  expect fault("<a>b<{inside}> c") == "1:5: these angle brackets have to hold a letter"
+}
+
+test "so is one with a gap, a trace or lost lines" {
+  inside =
+    each("-", "m---", "m+", "m.m", "c.5", "M(---)", "m\n------\nm", "m(m\n------\nm)", "m\n?\nm")
+  expect fault("[mi<{inside}>]")
+    == "1:4: these angle brackets can't hold a gap, a trace or lost lines"
+}
+
 test "marks outside the core set are refused" {
-  expect fault("a<b>") == "1:2: '<' (U+003C) isn't one of the marks that this program reads"
+  expect fault("<a=B>") == "1:3: '=' (U+003D) isn't one of the marks that this program reads"
   expect fault("⟪Geta⟫") == "1:1: '⟪' (U+27EA) isn't one of the marks that this program reads"
   expect fault("a\rb") == "1:2: U+000D isn't one of the marks that this program reads"
   expect fault("[a]\u{323}") == "1:4: this accent or dot isn't attached to a letter"

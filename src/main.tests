@@ -346,6 +346,26 @@ test "the stone shows erasures, and the gaps in them" with scenarios {
   })
 }
 
+test "erased and omitted letters have grades of their own" with scenarios {
+  expected = """
+    word        edited         survive  grade      line  inscription
+    Augustae    Aug(ust)⟦ae⟧       5/5  erased        1  stdin
+    Domitiani   ⟦Dom<i>tiani⟧      8/8  corrected     1  stdin
+    filio       ⟦[<f(ilio)>]⟧      0/0  supplied      2  stdin
+    Getae       ⟦[Getae]⟧          0/5  supplied      2  stdin
+    loc[---]us  loc⟦[---]⟧us       5/?  fragment      1  stdin
+    Marci       ⟦[Marci]⟧          0/5  supplied      2  stdin
+    Neronis     ⟦Ṇeronis⟧          7/7  erased        1  stdin
+    scaenici    sca<e>ni[ci]       5/7  mostly        2  stdin
+    """
+
+  input =
+    "⟦Ṇeronis⟧ ⟦Dom<i>tiani⟧ Aug(ust)⟦ae⟧ loc⟦ --- ⟧us\n⟦[Marci <f(ilio)> Getae]⟧ sca<e>ni[ci]\n"
+  with_tool(() => {
+    expect run_command("--only words", input: input) == printed(expected)
+  })
+}
+
 test "a title can't send commands to the terminal" with scenarios {
   with_tool(() => {
     expect not run_command("", input: "# a\u{1b}[2J\nb").stdout.has(0x1b)

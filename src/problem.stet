@@ -20,6 +20,8 @@ pub type Reason =
   | already_open(Char)
   | misnested(inner: Bracket, outer: Bracket)
   | lost_lines_inside_round
+  | no_letter_inside(Bracket)
+  | gap_inside(Bracket)
 
 pub fn Reason.message(self) -> Text {
   match self {
@@ -37,6 +39,8 @@ pub fn Reason.message(self) -> Text {
     :already_open(bracket) => "this '{bracket}' is inside another '{bracket}'"
     :misnested(inner, outer) => "{inner.singular} can't be inside {outer.plural}"
     :lost_lines_inside_round => "lost lines can't be inside parentheses"
+    :no_letter_inside(bracket) => "these {bracket.plural} have to hold a letter"
+    :gap_inside(bracket) => "these {bracket.plural} can't hold a gap, a trace or lost lines"
   }
 }
 

@@ -350,7 +350,9 @@ test "a stray mark is refused at its own row and column" (first: Pieces, second:
   rows = before.lines()
   place = problem.Place { row: rows.size, column: rows[rows.size - 1].char_count() + 1 }
   faults: List<(Text, problem.Reason)> = [
-    ("<", :unknown_mark('<')),
+    ("=", :unknown_mark('=')),
+    ("⟧", :never_opened('⟧')),
+    (">", :never_opened('>')),
     ("]", :never_opened(']')),
     (")", :never_opened(')')),
   ]

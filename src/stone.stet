@@ -66,12 +66,15 @@ pub fn lines(signs: [Sign]) -> List<Line> {
 // Returns none for a sign that the stone doesn't show.
 fn cell(sign: Sign) -> Cell? {
   claim (result is some(:carved(_)))
-    == (sign.mark is :letter(_) and not sign.in_square and not sign.in_round)
-  claim if sign.in_round { result is none }
+    == (sign.mark is :letter(_)
+      and not sign.in_square
+      and not sign.in_round
+      and not sign.in_omission)
+  claim if sign.in_round or sign.in_omission { result is none }
   claim (result is some(:lost(:unknown) | :illegible(:unknown))) == is_unknown_gap(sign)
 
   match sign.mark {
-    _ if sign.in_round => none
+    _ if sign.was_never_cut() => none
     :letter(letter) => if sign.in_square { :lost(:exactly(1)) } else { :carved(letter) }
     :gap(extent) => if sign.in_square { :lost(extent) } else { :illegible(extent) }
     :interpunct => if sign.in_square { none } else { :interpunct }

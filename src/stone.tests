@@ -72,3 +72,7 @@ test "an erased line is numbered, but a row of bare dashes in an erasure isn't" 
   expect shown("⟦------⟧\n⟦a\n{each("------", "?")}\nb⟧")
     == ["1 ⟦[---]⟧ 0/?", "2 ⟦A⟧ 1/1", "- ⟦[---]⟧ 0/?", "3 ⟦B⟧ 1/1"]
 }
+
+test "nothing in an omission is drawn or counted, even across lines" {
+  expect shown("a<b\u{323}·c\nd vacat\ne>f [g<h>i] ⟦<j>⟧") == ["1 A 1/1", "2  0/0", "3 F[..] 1/3"]
+}

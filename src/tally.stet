@@ -6,23 +6,30 @@ pub data Tally {
   surviving: Size,
   dotted: Size,  // of the surviving letters
   width: Extent,
-  is_erased: Bool,  // a surviving letter is in an erasure
+  is_erased: Bool,     // a surviving letter is in an erasure
+  is_corrected: Bool,  // a letter is omitted
 }
 
+// It's in an expansion or an omission.
+pub spec fn is_added(sign: Sign) -> Bool { sign.in_round or sign.in_omission }
+
 pub spec fn survives(sign: Sign) -> Bool {
-  sign.mark is :letter(_) and not sign.in_square and not sign.in_round
+  sign.mark is :letter(_) and not sign.in_square and not is_added(sign)
 }
 
 spec fn survives_dotted(sign: Sign) -> Bool {
   survives(sign) and sign.mark is :letter(letter) and letter.is_dotted
 }
 
-pub spec fn is_unknown_gap(sign: Sign) -> Bool { sign.mark is :gap(:unknown) and not sign.in_round }
-spec fn is_estimated_gap(sign: Sign) -> Bool { sign.mark is :gap(:about(_)) and not sign.in_round }
+pub spec fn is_unknown_gap(sign: Sign) -> Bool {
+  sign.mark is :gap(:unknown) and not is_added(sign)
+}
+
+spec fn is_estimated_gap(sign: Sign) -> Bool { sign.mark is :gap(:about(_)) and not is_added(sign) }
 
 spec fn letters_cut(sign: Sign) -> Int {
   match sign.mark {
-    _ if sign.in_round => 0
+    _ if is_added(sign) => 0
     :letter(_) => 1
     :gap(:exactly(count)) | :gap(:about(count)) => count
     else => 0
@@ -47,6 +54,7 @@ pub spec fn is_tally_of(tally: Tally, signs: [Sign]) -> Bool {
     and tally.dotted == signs.count(sign => survives_dotted(sign))
     and is_width_of(tally.width, signs)
     and tally.is_erased == signs.any(sign => survives(sign) and sign.in_erasure)
+    and tally.is_corrected == signs.any(sign => sign.mark is :letter(_) and sign.in_omission)
 }
 
 pub fn Tally.of(signs: [Sign]) -> Tally {
@@ -55,9 +63,11 @@ pub fn Tally.of(signs: [Sign]) -> Tally {
   // No more letters survive than there was room for.
   claim if result.width is :exactly(count) | :about(count) { result.surviving <= count }
 
-  var surviving = 0, dotted = 0, width = Extent.exactly(0), is_erased = false
+  var surviving = 0, dotted = 0, width = Extent.exactly(0)
+  var is_erased = false, is_corrected = false
   for sign in signs {
-    if sign.in_round { continue }
+    if sign.mark is :letter(_) and sign.in_omission { is_corrected = true }
+    if sign.was_never_cut() { continue }
     if sign.mark is :gap(extent) { width = width.plus(extent) }
     if sign.mark is :letter(letter) {
       width = width.plus(:exactly(1))
@@ -69,17 +79,12 @@ pub fn Tally.of(signs: [Sign]) -> Tally {
     }
   }
 
-  Tally { surviving, dotted, width, is_erased }
+  Tally { surviving, dotted, width, is_erased, is_corrected }
 }
 
-// Writing out an abbreviation anywhere in a line leaves the line as wide as it was.
-pub proof fn expansions_add_no_width(
-  before: [Sign],
-  expansion: [Sign],
-  after: [Sign],
-  width: Extent,
-) {
-  require every sign in expansion { sign.in_round }
+// Writing out an abbreviation or an omission anywhere in a line leaves it as wide as it was.
+pub proof fn additions_add_no_width(before: [Sign], added: [Sign], after: [Sign], width: Extent) {
+  require every sign in added { sign.in_round or sign.in_omission }
 
-  claim is_width_of(width, before + expansion + after) == is_width_of(width, before + after)
+  claim is_width_of(width, before + added + after) == is_width_of(width, before + after)
 }

@@ -6,7 +6,7 @@ import ./edition { Inscription }
 import ./grade { Grade }
 import ./reading
 import ./spacing
-import ./tally { Tally, is_tally_of, is_unknown_gap, survives }
+import ./tally { Tally, is_added, is_tally_of, is_unknown_gap, survives }
 
 pub data Word {
   form: Text,    // as in the reading text
@@ -37,7 +37,7 @@ pub proof fn scraps_arent_whole(inscription: Inscription, index: Int, bracket: I
   require inscription.signs[bracket].mark is :open(:square) | :close(:square)
 
   claim if spans(inscription.signs).get(index) is some(span) and span.start <= bracket < span.end {
-    find(inscription.signs)[index].grade is not :intact | :dotted | :erased
+    find(inscription.signs)[index].grade is not :intact | :dotted | :corrected | :erased
   }
 }
 
@@ -111,19 +111,28 @@ fn describe(signs: [Sign]) -> Word {
   }
 
   // Nor does any other gap leave a word with all of its letters.
-  claim if result.grade is :intact | :dotted | :erased {
+  claim if result.grade is :intact | :dotted | :corrected | :erased {
     every sign in signs {
-      if sign.mark is :gap(extent) { sign.in_round or extent is :exactly(0) }
+      if sign.mark is :gap(extent) { is_added(sign) or extent is :exactly(0) }
     }
   }
 
   // A word that has a restored or dotted letter, or a gap, is never called intact.
   claim if result.grade is :intact {
     every sign in signs {
-      sign.in_round or match sign.mark {
+      is_added(sign) or match sign.mark {
         :letter(letter) => not sign.in_square and not letter.is_dotted
         :gap(extent) => extent is :exactly(0)
         else => true
+      }
+    }
+  }
+
+  // Nor is a word with an omitted or a surviving erased letter called intact or dotted.
+  claim if result.grade is :intact | :dotted {
+    every sign in signs {
+      if sign.mark is :letter(_) {
+        not sign.in_omission and (sign.in_round or not sign.in_erasure)
       }
     }
   }
