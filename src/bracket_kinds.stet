@@ -6,6 +6,7 @@ pub table Bracket | opening: Char | closing: Char | level: Int | singular: Str  
   erasure         | '⟦'           | '⟧'           | 0          | "an erasure's bracket" | "an erasure"
   square          | '['           | ']'           | 1          | "a square bracket"     | "square brackets"
   omission        | '<'           | '>'           | 2          | "an angle bracket"     | "angle brackets"
+  surplus         | '{'           | '}'           | 2          | "a brace"              | "braces"
   round           | '('           | ')'           | 3          | "a parenthesis"        | "parentheses"
 }
 
@@ -17,6 +18,7 @@ pub table opened_by(c: Char) -> Bracket? {
   '⟦' or '〚'                            => :erasure
   '['                                    => :square
   '<' or '⟨' or '\u{2329}' or '\u{3008}' => :omission
+  '{'                                    => :surplus
   '('                                    => :round
   else                                   => none
 }
@@ -25,6 +27,7 @@ pub table closed_by(c: Char) -> Bracket? {
   '⟧' or '〛'                            => :erasure
   ']'                                    => :square
   '>' or '⟩' or '\u{232a}' or '\u{3009}' => :omission
+  '}'                                    => :surplus
   ')'                                    => :round
   else                                   => none
 }

@@ -10,6 +10,7 @@ pub data Sign {
   in_erasure: Bool,
   in_square: Bool,
   in_omission: Bool,
+  in_surplus: Bool,
   in_round: Bool,
   line: Int?,
 }
@@ -19,6 +20,7 @@ pub fn Sign.is_in(self, bracket: Bracket) -> Bool {
     :erasure => @in_erasure
     :square => @in_square
     :omission => @in_omission
+    :surplus => @in_surplus
     :round => @in_round
   }
 }
@@ -61,8 +63,8 @@ pub proof fn marks_keep_their_brackets(tokens: [Token]) {
 spec fn may_hold(outer: Bracket, inner: Bracket) -> Bool {
   match outer {
     :erasure => inner is not :erasure
-    :square => inner is :omission | :round
-    :omission => inner is :round
+    :square => inner is :omission | :surplus | :round
+    :omission | :surplus => inner is :round
     :round => false
   }
 }
@@ -79,21 +81,21 @@ spec fn nests_well_at(tokens: [Token], at: Int) -> Bool {
     }
 }
 
-// No letter has come since an omission was opened.
+// No letter has come since an omission or a surplus was opened.
 spec fn awaits_letter(tokens: [Token]) -> Bool {
   last = tokens.last() else return false
   match last.mark {
-    :open(:omission) => true
+    :open(:omission | :surplus) => true
     :letter(_) => false
     else => awaits_letter(tokens[..tokens.size - 1])
   }
 }
 
-// An omission holds a letter, and no gap.
+// An omission or a surplus holds a letter, and no gap.
 spec fn corrects_letters_at(tokens: [Token], at: Int) -> Bool {
   0 <= at < tokens.size and match tokens[at].mark {
-    :close(:omission) => not awaits_letter(tokens[..at])
-    :gap(_) => depth(tokens[..at], :omission) == 0
+    :close(:omission | :surplus) => not awaits_letter(tokens[..at])
+    :gap(_) => depth(tokens[..at], :omission) == 0 and depth(tokens[..at], :surplus) == 0
     else => true
   }
 }
@@ -140,7 +142,7 @@ pub fn enclose(tokens: [Token]) -> List<Sign> {
     match token.mark {
       :open(bracket) => {
         open.places[Int(bracket)] = token.place
-        if bracket is :omission { needs_letter = true }
+        if bracket is :omission | :surplus { needs_letter = true }
       }
       :close(bracket) => open.places[Int(bracket)] = none
       :letter(_) => needs_letter = false
@@ -156,6 +158,7 @@ pub fn enclose(tokens: [Token]) -> List<Sign> {
       in_erasure: open.has(:erasure),
       in_square: open.has(:square),
       in_omission: open.has(:omission),
+      in_surplus: open.has(:surplus),
       in_round: open.has(:round),
       line: token.line,
     })
@@ -183,6 +186,7 @@ fn OpenBrackets.innermost(self) -> (Bracket, Place)? {
 
 fn OpenBrackets.correction(self) -> (Bracket, Place)? {
   if @places[Int(Bracket.omission)] is some(place) { return (:omission, place) }
+  if @places[Int(Bracket.surplus)] is some(place) { return (:surplus, place) }
   none
 }
 

@@ -66,6 +66,7 @@ pub spec fn opens(c: Char, bracket: Bracket) -> Bool {
     :erasure => c is '\u{27e6}' | '\u{301a}'
     :square => c == '['
     :omission => c is '<' | '\u{27e8}' | '\u{2329}' | '\u{3008}'
+    :surplus => c == '{'
     :round => c == '('
   }
 }
@@ -75,12 +76,17 @@ pub spec fn closes(c: Char, bracket: Bracket) -> Bool {
     :erasure => c is '\u{27e7}' | '\u{301b}'
     :square => c == ']'
     :omission => c is '>' | '\u{27e9}' | '\u{232a}' | '\u{3009}'
+    :surplus => c == '}'
     :round => c == ')'
   }
 }
 
 spec fn closes_any(c: Char) -> Bool {
-  closes(c, :erasure) or closes(c, :square) or closes(c, :omission) or closes(c, :round)
+  closes(c, :erasure)
+    or closes(c, :square)
+    or closes(c, :omission)
+    or closes(c, :surplus)
+    or closes(c, :round)
 }
 
 pub spec fn ends_share(c: Char) -> Bool { closes(c, :square) or closes(c, :erasure) }

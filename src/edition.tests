@@ -43,9 +43,31 @@ test "an omission is inside square brackets and outside parentheses, and any for
   expect fault("a{opening}b") == "1:2: this '<' is never closed"
 }
 
-test "an omission with no letter is refused at its opening bracket" {
+// Each pair, and how deep it comes in the order of nesting.
+const pairs = [('⟦', '⟧', 1), ('[', ']', 2), ('<', '>', 3), ('{', '}', 3), ('(', ')', 4)]
+
+test "any two pairs nest only in order, and a fault is at the first bracket that's wrong" {
+  (open_outer, close_outer, outer_depth) = each(pairs)
+  (open_inner, close_inner, inner_depth) = each(pairs)
+  start = "{open_outer}a\nb{open_inner}c"
+  if outer_depth < inner_depth {
+    expect fault("{start}{close_inner}{close_outer}") == "accepted"
+    expect fault("{start}{close_outer}{close_inner}").starts_with("2:4:")
+    expect fault("{start}{close_inner}{close_inner}").starts_with("2:5:")
+    expect fault("{start}{close_inner}").starts_with("1:1:")
+  } else {
+    expect fault("{start}{close_inner}{close_outer}").starts_with("2:2:")
+  }
+
+  if open_outer != open_inner {
+    expect fault("{open_outer}a{close_inner}").starts_with("1:3:")
+  }
+}
+
+test "an omission or a surplus with no letter is refused at its opening bracket" {
   inside = each("", " ", "\n", "?", "·", "’", "()", "(sic)", " vacat ")
   expect fault("<a>b<{inside}> c") == "1:5: these angle brackets have to hold a letter"
+  expect fault("<a>b\{{inside}} c") == "1:5: these braces have to hold a letter"
 }
 
 test "so is one with a gap, a trace or lost lines" {
@@ -53,6 +75,7 @@ test "so is one with a gap, a trace or lost lines" {
     each("-", "m---", "m+", "m.m", "c.5", "M(---)", "m\n------\nm", "m(m\n------\nm)", "m\n?\nm")
   expect fault("[mi<{inside}>]")
     == "1:4: these angle brackets can't hold a gap, a trace or lost lines"
+  expect fault("⟦mi\{{inside}}⟧") == "1:4: these braces can't hold a gap, a trace or lost lines"
 }
 
 test "marks outside the core set are refused" {

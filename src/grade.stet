@@ -4,7 +4,7 @@ import ./tally { Tally }
 pub type Grade =
   | intact     // every letter is clear on the stone
   | dotted     // every letter survives, but some are uncertain
-  | corrected  // every letter that was cut survives, but the cutter left some out
+  | corrected  // every letter that was cut survives, but some are omitted or surplus
   | erased     // every letter survives, but some were erased
   | mostly     // more than half of the letters survive
   | partly     // some letters survive, but no more than half

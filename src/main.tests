@@ -366,6 +366,98 @@ test "erased and omitted letters have grades of their own" with scenarios {
   })
 }
 
+test "an erasure may span lines, and a cutter's slips are corrected" with scenarios {
+  expected = """
+    # Stage front
+
+    line  survive  width  stone
+       1        9      9  IMP⟦PSEPTI⟧
+       2        8     11  ⟦MIOGẸ[...]⟧AVG
+       3       15     15  PANTMIIMVSFECIT
+
+    Imperatori Publio Septimio Getae Augusto pantomimus fecit.
+
+    # Word list
+
+    word        edited           survive  grade      line  inscription
+    Augusto     Aug(usto)            3/3  intact        2  Stage front
+    fecit       fecit                5/5  intact        3  Stage front
+    Getae       ⟦Gẹ[tae]⟧            2/5  partly        2  Stage front
+    Imperatori  Imp(eratori)         3/3  intact        1  Stage front
+    pantomimus  pant<o>mi\{i}mus    10/10  corrected     3  Stage front
+    Publio      ⟦P(ublio)⟧           1/1  erased        1  Stage front
+    Septimio    ⟦Septi|mio⟧          8/8  erased      1-2  Stage front
+    """
+
+  input = "# Stage front\nImp(eratori) ⟦P(ublio) Septi-\nmio Gẹ[tae]⟧ Aug(usto)\npant<o>mi\{i}mus fecit.\n"
+  with_tool(() => { expect run_command("", input: input) == printed(expected) })
+}
+
+test "surplus letters are counted, but only spelled if they're a whole word" with scenarios {
+  expected = """
+    # stdin
+
+    line  survive  width  stone
+       1       16     16  LOCVSLOCVSHARENA
+       2        2      2  ME
+       3        4      4  MORV
+
+    locus et arena mimorum.
+
+    # Word list
+
+    word     edited           survive  grade      line  inscription
+    arena    \{h}arena             6/6  corrected     1  stdin
+    et       <et>                 0/0  supplied      1  stdin
+    locus    locus                5/5  intact        1  stdin
+    locus    \{locus}              5/5  corrected     1  stdin
+    mimorum  m\{e}<i>|moru<m>      6/6  corrected   2-3  stdin
+    """
+
+  input = "locus \{locus} <et> \{h}arena\nm\{e}⟨i⟩-\nmoru<m>.\n"
+  with_tool(() => { expect run_command("", input: input) == printed(expected) })
+}
+
+test "omissions and surplus may span lines" with scenarios {
+  expected = """
+    # stdin
+
+    line  survive  width  stone
+       1        5      5  ΤΟΠΟΣ
+       2        4      4  ΜΙΜΙ
+       3        8      8  ΜΙΜΩΝΚΑΙ
+       4        3      3  ΤΩΝ
+
+    τόπος τῶν νέων μίμων
+
+    # Word list
+
+    word   edited        survive  grade      line  inscription
+    καὶ    \{καὶ}             3/3  corrected     3  stdin
+    μίμων  μί\{μι|μι}μων      9/9  corrected   2-3  stdin
+    νέων   <νέων>            0/0  supplied      2  stdin
+    τόπος  τόπος             5/5  intact        1  stdin
+    τῶν    <τῶν>             0/0  supplied      1  stdin
+    τῶν    \{τῶν}             3/3  corrected     4  stdin
+    """
+
+  input = "τόπος <τῶν\nνέων> μί\{μι-\nμι}μων \{καὶ\nτῶν}\n"
+  with_tool(() => { expect run_command("", input: input) == printed(expected) })
+}
+
+test "misnested erasures and an omission with a gap are refused" with scenarios {
+  (input, fault) = each(
+    ("locus [et ⟦Getae⟧]\n", "1:11: an erasure's bracket can't be inside square brackets"),
+    ("⟦Ge[tae⟧ et]\n", "1:8: an erasure's bracket can't be inside square brackets"),
+    ("locus\nmi<m--->\n", "2:3: these angle brackets can't hold a gap, a trace or lost lines"),
+  )
+
+  stderr = "leiden: stdin:{fault}\n"
+  with_tool(() => {
+    expect run_command("", input: input) == CommandResult { exit_code: 1, stderr }
+  })
+}
+
 test "a title can't send commands to the terminal" with scenarios {
   with_tool(() => {
     expect not run_command("", input: "# a\u{1b}[2J\nb").stdout.has(0x1b)

@@ -1,5 +1,5 @@
 // The smooth reading text: the editor's words, with no brackets, dots or line ends. Only the gaps
-// are still marked.
+// are still marked, and what was cut by mistake is left out.
 import ./brackets { Sign }
 import ./extent { Extent }
 
@@ -10,20 +10,29 @@ pub spec fn is_plain_word(signs: [Sign]) -> Bool {
   }
 }
 
-spec fn letter_of(sign: Sign) -> [u8] {
+spec fn letter_of(sign: Sign, with_surplus: Bool) -> [u8] {
+  if sign.in_surplus and not with_surplus { return [] }
   if sign.mark is :letter(letter) { letter.spelling.bytes } else { [] }
 }
 
-pub spec fn letters_of(signs: [Sign]) -> [u8] { signs.flat_map(sign => letter_of(sign)) }
+pub spec fn letters_of(signs: [Sign], with_surplus: Bool) -> [u8] {
+  signs.flat_map(sign => letter_of(sign, with_surplus))
+}
 
-pub fn text(signs: [Sign]) -> Text {
-  claim if is_plain_word(signs) { result == letters_of(signs) }
+// `with_surplus` reads the signs as if they had no braces.
+pub fn text(signs: [Sign], with_surplus: Bool = false) -> Text {
+  claim if is_plain_word(signs) { result == letters_of(signs, with_surplus) }
 
   var reading = "", needs_space = false
   for at, sign in signs {
-    invariant if is_plain_word(signs) { not needs_space and reading == letters_of(signs[..at]) }
+    invariant if is_plain_word(signs) {
+      not needs_space and reading == letters_of(signs[..at], with_surplus)
+    }
 
     match sign.mark {
+      _ if sign.in_surplus and not with_surplus => if sign.mark.divides_words() {
+        needs_space = not reading.is_empty()
+      }
       :letter(letter) => add(edit reading, edit needs_space, letter.spelling)
       :gap(extent) => add(edit reading, edit needs_space, gap_text(sign, extent))
       :apostrophe(mark) => add(edit reading, edit needs_space, "{mark}")
@@ -32,8 +41,7 @@ pub fn text(signs: [Sign]) -> Text {
         needs_space = true
       }
       :space | :interpunct => needs_space = not reading.is_empty()
-      :open(_) | :close(_) => {}
-      :remark(_) | :blank | :padding | :hyphen | :line_end => {}
+      :open(_) | :close(_) | :remark(_) | :blank | :padding | :hyphen | :line_end => {}
     }
   }
 

@@ -106,3 +106,18 @@ test "hyphens, full stops, vacat and (sic) look past an erasure's brackets" {
   expect read("⟦re⟧vacat vacat⟦io⟧ ⟦et ⟧vacat") == "revacat vacatio et"
   expect read(each("⟦mu(sic)⟧us", "mu(sic)⟦[us]⟧", "⟦[mu(sic)]⟧⟦[us]⟧")) == "musicus"
 }
+
+test "they look past angle brackets and braces too" {
+  expect read(each("<the->\natro", "<the>-\natro", "⟦[the\{e-}]⟧\natro", "<the-\n> atro"))
+    == "theatro"
+  expect read(each("feci<t.> et", "fecit\{t}. et", "⟦[feci⟨t.⟩]⟧\net")) == "fecit. et"
+  expect read("<re>vacat vacat\{t} <et >vacat") == "revacat vacat et"
+  expect read(each("<mu(sic)>us", "mu(sic)[\{c}us]", "⟦[<mu(sic)>]⟧⟦[<us>]⟧")) == "musicus"
+  expect read("⟦[<lo>]⟧c.? lo\{o}c.?") == "loc[---] loc[---]"
+}
+
+test "nothing in braces is printed, but it still divides words" {
+  expect read("a\{b{each(" ", "·", ",", ". ", "\n", "’ (x) ")}c}d") == "a d"
+  expect read("\{a, }b\{c’(d)-\ne}f \{g}, h \{i.}") == "bf, h"
+  expect read("\{a b}") == ""
+}

@@ -7,7 +7,7 @@ pub data Tally {
   dotted: Size,  // of the surviving letters
   width: Extent,
   is_erased: Bool,     // a surviving letter is in an erasure
-  is_corrected: Bool,  // a letter is omitted
+  is_corrected: Bool,  // a letter is omitted or surplus
 }
 
 // It's in an expansion or an omission.
@@ -54,7 +54,8 @@ pub spec fn is_tally_of(tally: Tally, signs: [Sign]) -> Bool {
     and tally.dotted == signs.count(sign => survives_dotted(sign))
     and is_width_of(tally.width, signs)
     and tally.is_erased == signs.any(sign => survives(sign) and sign.in_erasure)
-    and tally.is_corrected == signs.any(sign => sign.mark is :letter(_) and sign.in_omission)
+    and tally.is_corrected
+      == signs.any(sign => sign.mark is :letter(_) and (sign.in_omission or sign.in_surplus))
 }
 
 pub fn Tally.of(signs: [Sign]) -> Tally {
@@ -66,7 +67,7 @@ pub fn Tally.of(signs: [Sign]) -> Tally {
   var surviving = 0, dotted = 0, width = Extent.exactly(0)
   var is_erased = false, is_corrected = false
   for sign in signs {
-    if sign.mark is :letter(_) and sign.in_omission { is_corrected = true }
+    if sign.mark is :letter(_) and (sign.in_omission or sign.in_surplus) { is_corrected = true }
     if sign.was_never_cut() { continue }
     if sign.mark is :gap(extent) { width = width.plus(extent) }
     if sign.mark is :letter(letter) {

@@ -96,10 +96,18 @@ fn spans(signs: [Sign]) -> List<Span> {
   found
 }
 
+spec fn has_only_surplus_letters(signs: [Sign]) -> Bool {
+  every sign in signs {
+    if sign.mark is :letter(_) { sign.in_surplus }
+  }
+}
+
 spec fn describes(word: Word, signs: [Sign]) -> Bool {
   is_tally_of(word.tally, signs)
     and word.grade == Grade.of(word.tally)
-    and if reading.is_plain_word(signs) { word.form == reading.letters_of(signs) }
+    and if reading.is_plain_word(signs) {
+      word.form == reading.letters_of(signs, has_only_surplus_letters(signs))
+    }
 }
 
 fn describe(signs: [Sign]) -> Word {
@@ -128,11 +136,11 @@ fn describe(signs: [Sign]) -> Word {
     }
   }
 
-  // Nor is a word with an omitted or a surviving erased letter called intact or dotted.
+  // Nor is a word with an omitted, surplus or surviving erased letter called intact or dotted.
   claim if result.grade is :intact | :dotted {
     every sign in signs {
       if sign.mark is :letter(_) {
-        not sign.in_omission and (sign.in_round or not sign.in_erasure)
+        not sign.in_omission and not sign.in_surplus and (sign.in_round or not sign.in_erasure)
       }
     }
   }
@@ -141,10 +149,13 @@ fn describe(signs: [Sign]) -> Word {
   core = without_outer_layout(signs)
   var lines = core.filter_map(sign => sign.line)
   lines.dedup()
+
+  // A word that was all cut by mistake would have no letters to be listed by.
+  with_surplus = signs.all(sign => sign.in_surplus or sign.mark is not :letter(_))
   Word {
-    form: reading.text(core),
+    form: reading.text(core, with_surplus),
     edited: as_edited(core),
-    sort_key: sort_key(core),
+    sort_key: sort_key(core, with_surplus),
     lines,
     tally,
     grade: Grade.of(tally),
@@ -153,7 +164,8 @@ fn describe(signs: [Sign]) -> Word {
 
 // The brackets and line ends at a word's edges may belong to its neighbors, as in "[et ]locus".
 fn without_outer_layout(word: [Sign]) -> [Sign] {
-  claim reading.letters_of(result) == reading.letters_of(word)
+  claim reading.letters_of(result, false) == reading.letters_of(word, false)
+  claim reading.letters_of(result, true) == reading.letters_of(word, true)
   claim if reading.is_plain_word(word) { reading.is_plain_word(result) }
 
   first = word.find_where(sign => not is_layout(sign)) else panic("a word has a letter")
@@ -197,9 +209,10 @@ fn spelling(sign: Sign) -> Text {
 }
 
 // Ignores case, accents and gaps, so that all the occurrences of a word sort together.
-fn sort_key(word: [Sign]) -> Text {
+fn sort_key(word: [Sign], with_surplus: Bool) -> Text {
   var key = ""
   for sign in word {
+    if sign.in_surplus and not with_surplus { continue }
     if sign.mark is :letter(letter) { key.push_char(unicode.fold_char(letter.base)) }
   }
 

@@ -57,6 +57,14 @@ test "a whole word is erased if one of its surviving letters is" {
   expect graded("⟦[Getae]⟧") == "0/5 supplied"
 }
 
+test "a whole word is corrected if it has an omitted or surplus letter, even in an erasure" {
+  expect graded(each("a<b>c", "a\{b}", "⟦a\u{323}\{b}⟧", "ab[<c>]", "ab<(c)>", "ab\{(c)}"))
+    == "2/2 corrected"
+  expect graded("ab[\{c}]") == "2/3 mostly"
+  expect graded("a<b>[---]") == "1/? fragment"
+  expect find(helpers.parse("<a ?>b\{’ c}"))[1].grade == :intact
+}
+
 test "an erasure's brackets are repeated outside the others at a word's edges" {
   expect listed("〚[a(b c)] d 〛e") == ["ab ⟦[a(b)]⟧ [1]", "c ⟦[(c)]⟧ [1]", "d ⟦d⟧ [1]", "e e [1]"]
 }
@@ -88,6 +96,12 @@ test "a gap outside square brackets keeps its kind" {
 test "a word sorts the same in any case, with any accents" {
   expect find(helpers.parse("τόπος ΤΟΠΟΣ τ[..]οπ̣οσ")).map(word => word.sort_key)
     == ["τοποσ", "τοποσ", "τοποσ"]
+}
+
+test "surplus is only spelled and sorted by if the word has no other letter" {
+  found = find(helpers.parse("\{h}arena \{ἐπ’} [..]\{A(b)} \{Aug}(usti) \{e}<i>"))
+  expect found.map(word => word.form) == ["arena", "ἐπ’", "[..]Ab", "usti", "i"]
+  expect found.map(word => word.sort_key) == ["arena", "επ", "ab", "usti", "i"]
 }
 
 // Pieces of a word, some of which can be taken for the editor's own words.
