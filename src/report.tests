@@ -3,6 +3,8 @@
 import tasks
 import unicode
 import ./edition
+import ./helpers
+import ./marks
 import ./problem
 
 table Glyph | edited: Str | carved: Str | sorted: Str {
@@ -87,7 +89,7 @@ table Note   | written: Str | carved: Str | read: Str {
   apostrophe | "’"          | ""          | "’"
 }
 
-// What comes between two pieces. It's only carved if it's in no brackets.
+// What comes between two pieces. It's only carved if a letter in its place would survive.
 table Boundary     | written: Str  | carved: Str | read: Str {
   joined           | ""            | ""          | ""
   hyphenated       | "-\n"         | ""          | ""
@@ -112,11 +114,29 @@ table Boundary     | written: Str  | carved: Str | read: Str {
 fn Boundary.ends_line(self) -> Bool { @written.has('\n') }
 fn Boundary.ends_word(self) -> Bool { not @read.is_empty() }
 
+// A gap's erasure may be around its square brackets, or be written instead of them.
+type Erasure = absent | around | instead
+
+table Slip | opening: Str | closing: Str {
+  absent   | ""           | ""
+  omitted  | "<"          | ">"
+  surplus  | "\{"         | "}"
+}
+
 // If `closes` is false, the piece's brackets stay open for the next one.
-data Piece { kind: Kind, glyph: Glyph, note: Note, after: Boundary, closes: Bool }
+data Piece {
+  kind: Kind,
+  glyph: Glyph,
+  note: Note,
+  after: Boundary,
+  closes: Bool,
+  erasure: Erasure = :absent,
+  slip: Slip = :absent,
+}
 
 fn Piece.is_gap(self) -> Bool { @kind is :traces(_) | :lost(_) | :estimated(_) | :unknown(_) }
-fn Piece.survives(self) -> Bool { @kind is :clear | :dotted }
+fn Piece.survives(self) -> Bool { @kind is :clear | :dotted and @slip is not :omitted }
+fn Piece.is_erased(self) -> Bool { @erasure is not :absent }
 
 // Changes the choices that can't be written down, or that would mean something else.
 fn writable(pieces: [Piece]) -> List<Piece> {
@@ -124,6 +144,7 @@ fn writable(pieces: [Piece]) -> List<Piece> {
   for at, edit piece in settled {
     is_last = at == pieces.size - 1
     if is_last { piece.after = :joined }
+    if piece.is_gap() { piece.slip = :absent }
 
     // A raised dot is a colon just if the last letter on its row is Greek.
     if not piece.is_gap() { follows_greek = piece.glyph is :omega }
@@ -143,8 +164,10 @@ fn writable(pieces: [Piece]) -> List<Piece> {
     if piece.note is :sic and is_inside_word and not is_last { piece.note = :surprise }
 
     can_stay_open = not is_last
-      and piece.kind is :restored | :expanded | :restored_expansion
+      and not piece.is_gap()
+      and not piece.written().0.is_empty()
       and pieces[at + 1].kind == piece.kind
+      and pieces[at + 1].written().0 == piece.written().0
       and piece.note is :nothing
       and piece.after is not :lost_lines
     if not can_stay_open { piece.closes = true }
@@ -155,28 +178,38 @@ fn writable(pieces: [Piece]) -> List<Piece> {
 
 // The opening brackets, what's between them and the closing ones.
 fn Piece.written(self) -> (Text, Text, Text) {
-  match @kind {
-    :clear => ("", @glyph.edited, "")
-    :dotted => ("", "{@glyph.edited}\u{323}", "")
-    :restored => ("[", @glyph.edited, "]")
-    :expanded => ("(", @glyph.edited, ")")
-    :restored_expansion => ("[(", @glyph.edited, ")]")
+  (opening, closing) = (@slip.opening, @slip.closing)
+  @with_erasure(match @kind {
+    :clear => (opening, @glyph.edited, closing)
+    :dotted => (opening, "{@glyph.edited}\u{323}", closing)
+    :restored => ("[{opening}", @glyph.edited, "{closing}]")
+    :expanded => ("{opening}(", @glyph.edited, "){closing}")
+    :restored_expansion => ("[{opening}(", @glyph.edited, "){closing}]")
     :traces(traces) => ("", traces.written, "")
-    :lost(lost) => ("[", lost.written, "]")
-    :estimated(estimate) => ("[", estimate.written, "]")
-    :unknown(unknown) => ("[", unknown.written, "]")
-  }
+    :lost(lost) => @as_gap(lost.written)
+    :estimated(estimate) => @as_gap(estimate.written)
+    :unknown(unknown) => @as_gap(unknown.written)
+  })
+}
+
+fn Piece.as_gap(self, gap: Str) -> (Text, Text, Text) {
+  if @erasure is :instead { ("", gap, "") } else { ("[", gap, "]") }
+}
+
+fn Piece.with_erasure(self, parts: (Text, Text, Text)) -> (Text, Text, Text) {
+  if @is_erased() { ("⟦{parts.0}", parts.1, "{parts.2}⟧") } else { parts }
 }
 
 // The same, in the one way that the report writes each gap.
 fn Piece.printed(self) -> (Text, Text, Text) {
-  match @kind {
+  @with_erasure(match @kind {
     :traces(traces) => ("", "+".repeat(traces.count), "")
+    :lost(lost) if @erasure is :instead => ("", "+".repeat(lost.count), "")
     :lost(lost) => ("[", ".".repeat(lost.count), "]")
     :estimated(estimate) => ("[", "c.{estimate.count}", "]")
     :unknown(_) => ("[", "---", "]")
-    else => @written()
-  }
+    else => return @written()
+  })
 }
 
 fn Piece.enclosed(self, parts: (Text, Text, Text), opens: Bool, closes: Bool) -> Text {
@@ -208,6 +241,7 @@ fn split_after(pieces: [Piece], is_end: fn(Boundary) -> Bool) -> List<List<Piece
 
 fn letters_cut(pieces: [Piece]) -> Int {
   pieces.sum(piece => match piece.kind {
+    _ if piece.slip is :omitted => 0
     :clear | :dotted | :restored => 1
     :traces(traces) => traces.count
     :lost(lost) => lost.count
@@ -224,8 +258,10 @@ fn expected_width(pieces: [Piece]) -> Text {
 
 fn expected_picture(line: [Piece]) -> Text {
   var drawn = ""
-  for piece in line {
+  for at, piece in line {
+    if piece.is_erased() and (at == 0 or line[at - 1].closes) { drawn.add("⟦") }
     drawn.add(match piece.kind {
+      _ if piece.slip is :omitted => ""
       :clear => piece.glyph.carved
       :dotted => "{piece.glyph.carved}\u{323}"
       :restored => "[.]"
@@ -233,8 +269,10 @@ fn expected_picture(line: [Piece]) -> Text {
       :traces(_) | :lost(_) | :estimated(_) | :unknown(_) => piece.read()
     })
 
+    if piece.is_erased() and piece.closes { drawn.add("⟧") }
     drawn.add(piece.note.carved)
-    if piece.closes { drawn.add(piece.after.carved) }
+    if piece.closes or piece.survives() { drawn.add(piece.after.carved) }
+    if piece.is_erased() and not piece.closes and at == line.size - 1 { drawn.add("⟧") }
   }
 
   while drawn.contains(".][.") { drawn = drawn.replace(".][.", "..") }
@@ -242,16 +280,43 @@ fn expected_picture(line: [Piece]) -> Text {
     drawn = drawn.replace("[{".".repeat(count)}]", "[..{count}..]")
   }
 
-  drawn
+  drawn.replace("⟦⟧", "")
 }
 
 fn Piece.read(self) -> Text {
   (opening, gap, closing) = @printed()
-  if @is_gap() { "{opening}{gap}{closing}" } else { @glyph.edited }
+  if @is_gap() {
+    "{opening.trim_prefix("⟦")}{gap}{closing.trim_suffix("⟧")}"
+  } else {
+    @glyph.edited
+  }
+}
+
+fn Piece.is_spelled_in(self, word: [Piece]) -> Bool {
+  @slip is not :surplus or word.all(piece => piece.is_gap() or piece.slip is :surplus)
 }
 
 fn expected_form(word: [Piece]) -> Text {
-  word.map(piece => "{piece.read()}{piece.note.read}").join("")
+  var form = ""
+  for piece in word {
+    if piece.is_spelled_in(word) { form.add(piece.read()) }
+    form.add(piece.note.read)
+  }
+
+  form
+}
+
+fn expected_reading(pieces: [Piece]) -> Text {
+  var text = ""
+  for piece in pieces {
+    if piece.slip is not :surplus { text.add(piece.read()) }
+    text.add(piece.note.read)
+    is_in_braces = piece.slip is :surplus and not piece.closes
+    text.add(if is_in_braces and piece.after.ends_word() { " " } else { piece.after.read })
+  }
+
+  // A surplus word leaves no space behind.
+  text.words().list().join(" ").replace(" ,", ",").replace(" .", ".").replace(" ·", "·")
 }
 
 fn expected_edited(word: [Piece]) -> Text {
@@ -272,6 +337,8 @@ fn expected_grade(word: [Piece]) -> Text {
   if word.any(piece => piece.kind is :estimated(_) | :unknown(_)) { return "fragment" }
   if surviving * 2 <= letters_cut(word) { return "partly" }
   if surviving < letters_cut(word) { return "mostly" }
+  if word.any(piece => piece.slip is not :absent) { return "corrected" }
+  if word.any(piece => piece.survives() and piece.is_erased()) { return "erased" }
   if word.any(piece => piece.kind is :dotted) { "dotted" } else { "intact" }
 }
 
@@ -291,7 +358,10 @@ fn expected_words(pieces: [Piece]) -> List<Text> {
   for word in split_after(pieces, after => after.ends_word()) {
     last_line = first_line + word[..word.size - 1].count(piece => piece.after.ends_line())
     range = if first_line == last_line { "{first_line}" } else { "{first_line}-{last_line}" }
-    key = word.filter(piece => not piece.is_gap()).map(piece => piece.glyph.sorted).join("")
+    key = word
+      .filter(piece => not piece.is_gap() and piece.is_spelled_in(word))
+      .map(piece => piece.glyph.sorted)
+      .join("")
     spellings = "{expected_form(word)} {expected_edited(word)}"
     survive = "{word.count(piece => piece.survives())}/{expected_width(word)}"
     row = "{spellings} {survive} {expected_grade(word)} {range} test"
@@ -313,8 +383,7 @@ fn compare_with_model(drawn: [Piece]) {
   found = edition.read("test", write_edition(pieces))
   expect found.problems == []
   expect body(of(found.inscriptions, :stone), 3) == expected_lines(pieces)
-  expect body(of(found.inscriptions, :reading), 2)
-    == [pieces.map(piece => "{expected_form([piece])}{piece.after.read}").join("")]
+  expect body(of(found.inscriptions, :reading), 2) == [expected_reading(pieces)]
   expect body(of(found.inscriptions, :words), 1) == expected_words(pieces)
 }
 
@@ -322,15 +391,18 @@ type Pieces = List<Piece> where 1 <= it.size <= 30
 
 test "the report matches a simple model" (pieces: Pieces) { compare_with_model(pieces) }
 
-// Generated inscriptions would meet only a few of these combinations in one run.
-test "so does every spelling, with each note and boundary after it and each boundary before" {
+fn all_kinds() -> List<Kind> {
   var kinds: List<Kind> = [:clear, :dotted, :restored, :expanded, :restored_expansion]
   for traces in Traces.all { kinds.push(:traces(traces)) }
   for lost in Counted.all { kinds.push(:lost(lost)) }
   for estimate in Estimate.all { kinds.push(:estimated(estimate)) }
   for unknown in Unknown.all { kinds.push(:unknown(unknown)) }
+  kinds
+}
 
-  for kind in kinds {
+// Generated inscriptions would meet only a few of these combinations in one run.
+test "so does every spelling, with each note and boundary after it and each boundary before" {
+  for kind in all_kinds() {
     for note in Note.all {
       for after in Boundary.all {
         piece = Piece { kind, glyph: :c, note, after, closes: false }
@@ -340,6 +412,21 @@ test "so does every spelling, with each note and boundary after it and each boun
           greek = Piece { ..piece, glyph: :omega }
           compare_with_model([Piece { ..letter, glyph: :omega }, greek, greek, piece, letter])
         }
+      }
+    }
+  }
+}
+
+test "and so do they all in an erasure, an omission or braces" {
+  (erasure, slip) = (each(Erasure.all), each(Slip.all))
+  for kind in all_kinds() {
+    for note in Note.all {
+      for after in Boundary.all {
+        glyph: Glyph = if after is :greek_colon | :last_colon { :omega } else { :c }
+        piece = Piece { kind, glyph, note, after, closes: false, erasure, slip }
+        letter = Piece { kind: :clear, glyph: :a, note: :nothing, after, closes: true }
+        is_repeat = if piece.is_gap() { slip is not :absent } else { erasure is :instead }
+        if not is_repeat { compare_with_model([letter, piece, piece, letter]) }
       }
     }
   }
@@ -517,13 +604,19 @@ const scraps: List<Text> = [
   "[a]",
   "[---]",
   "(a)",
+  "⟦",
+  "⟧",
+  "<",
+  ">",
+  "\{",
+  "}",
 ]
 
 test "(sic!) is a remark between any marks, just as (!) is" {
   for before in scraps {
     for after in scraps {
-      // Square brackets with only (!) in them are a gap, and (!) can't be inside parentheses.
-      if before is "[" | "(" { continue }
+      // A frame with only (!) in it is a gap, and (!) can't be inside parentheses.
+      if before is "⟦" | "[" | "(" { continue }
       for outer in ["", "a", "[a]"] {
         (shown, faults) = outcome("{outer}{before}(sic!){after}{outer}")
         (expected, expected_faults) = outcome("{outer}{before}(!){after}{outer}")
@@ -532,6 +625,48 @@ test "(sic!) is a remark between any marks, just as (!) is" {
       }
     }
   }
+}
+
+// The faults, each line's number and width, and each word's letters, lines and width.
+fn layout(text: Str) -> List<Text> {
+  found = edition.read("test", text)
+  signs = found.inscriptions.flat_map(inscription => inscription.signs)
+  found.problems.map(fault => "{fault.place}")
+    + stone.lines(signs).map(line => "{line.number else 0} {line.tally.width}")
+    + words.find(signs).map(word => "{word.sort_key} {word.lines} {word.tally.width}")
+}
+
+test "an erasure has the gaps, words and faults that square brackets would" {
+  (before, after) = each(("a", "b"), ("a-\n", "\nb"), ("vacat", " b"))
+  inner = scraps.filter(scrap => not scrap.starts_with("[") and scrap is not "]" | "⟦" | "⟧") + [""]
+  for first in inner {
+    for second in inner {
+      for third in inner {
+        held = "{first}{second}{third}"
+        expect layout("{before}⟦{held}⟧{after}") == layout("{before}[{held}]{after}")
+      }
+    }
+  }
+}
+
+test "the marks after a letter are read the same past any brackets as past square ones" {
+  letter = each("⟦x⟧", "〚[x]〛", "\{x}", "⟦[\{x}]⟧", "x<x>", "⟦[x⟨x⟩]⟧")
+  for first in scraps {
+    for second in scraps {
+      for end in ["", "?", " b", "\nb"] {
+        rest = "{first}{second}{end}"
+        expect marks_after_x("{letter}{rest}") == marks_after_x("[x]{rest}")
+      }
+    }
+  }
+}
+
+// Leaves out the brackets, and is none if the text is refused.
+fn marks_after_x(text: Str) -> List<marks.Mark>? {
+  found = helpers.parse(text).map(sign => sign.mark) catch _ { return none }
+  x = found.find_last_where(mark => mark is :letter(letter) and letter.base == 'x')
+    else panic("there's an x")
+  found[x + 1..].filter(mark => mark is not :open(_) | :close(_))
 }
 
 fn read_and_report(text: Str) {
