@@ -48,3 +48,16 @@ expect_equal 'many doubts' "$(awk 'NR > 1 { printf "%s %s %s;", $1, $4, $5 }' ou
 { repeat 20000 a; repeat 20000 ' b'; } > uneven
 "$PROGRAM" --only words uneven > out
 [ "$(wc -c < out)" -lt 2000000 ] || { echo 'uneven words: the list is too large'; exit 1; }
+
+repeat 20000 '# Stage\n⟦P(ublio) Septi-\nmio Ge[tae]⟧ pant<o>mi{i}mus\n' > erased
+"$PROGRAM" erased > out
+expect_equal 'erased words' "$(grep -c '^Septimio  *⟦Septi|mio⟧  *8/8  *erased ' out)" 20000
+expect_equal 'corrected words' "$(grep -c '^pantomimus .* 10/10  *corrected ' out)" 20000
+
+{ printf '⟦<'; repeat 100000 'a-\n'; printf '>{'; repeat 100000 'b-\n'; printf '}⟧c'; } > slips
+"$PROGRAM" --only words slips > out
+expect_equal 'long slips' "$(awk 'NR == 2 { print length($1), $3, $4 }' out)" '100001 100001/100001 corrected'
+
+{ printf 'a⟦'; repeat 100000 ' (?)'; repeat 100000 '[ --- ]'; repeat 100000 '(?) '; printf '⟧b'; } > erased_gaps
+"$PROGRAM" erased_gaps > out
+expect_equal 'many erased gaps' "$(grep -c ' 2/?  *fragment ' out)" 1
