@@ -36,10 +36,22 @@ spec fn depth(tokens: [Token], bracket: Bracket) -> Int {
 }
 
 // No other mark hides a bracket, apart from the pair in "(sic)", "(sic!)" or "(vac.)".
-proof fn mark_keeps_its_brackets(token: Token) {
+proof fn mark_keeps_its_brackets(token: Token, bracket: Bracket) {
   require is_written_as(token.mark, token.written)
 
-  claim every bracket: Bracket { depth([token], bracket) == unclosed(token.written, bracket) }
+  claim depth([token], bracket) == unclosed(token.written, bracket)
+
+  prove if token.mark is :letter(_) {
+    every c in token.written {
+      not conventions.opens(c, bracket) and not conventions.closes(c, bracket)
+    }
+  }
+
+  prove if token.mark is :gap(extent) and conventions.is_gap(extent, token.written) {
+    every c in token.written {
+      not conventions.opens(c, bracket) and not conventions.closes(c, bracket)
+    }
+  }
 }
 
 // The brackets that are open after some marks are those that are open in their text.
@@ -56,7 +68,9 @@ pub proof fn marks_keep_their_brackets(tokens: [Token]) {
 
   if tokens.last() is some(last) {
     marks_keep_their_brackets(tokens[..tokens.size - 1])
-    mark_keeps_its_brackets(last)
+    prove every bracket: Bracket { depth([last], bracket) == unclosed(last.written, bracket) } by {
+      mark_keeps_its_brackets(last, bracket)
+    }
   }
 }
 
@@ -127,6 +141,7 @@ pub fn enclose(tokens: [Token]) -> List<Sign> {
       depth(tokens[..at], bracket) == if open.has(bracket) { 1 } else { 0 }
     }
 
+    invariant not (open.has(:omission) and open.has(:surplus))
     invariant every done in 0..at { nests_well_at(tokens, done) }
     invariant every done in 0..at { corrects_letters_at(tokens, done) }
     invariant needs_letter == awaits_letter(tokens[..at])
@@ -177,6 +192,11 @@ data OpenBrackets { places: [Place?; Bracket.all.size] = [none; Bracket.all.size
 fn OpenBrackets.has(self, bracket: Bracket) -> Bool { @places[Int(bracket)] is not none }
 
 fn OpenBrackets.innermost(self) -> (Bracket, Place)? {
+  claim if result is some((inner, _)) { @has(inner) }
+  claim every bracket: Bracket {
+    if @has(bracket) { result is some((inner, _)) and bracket.level <= inner.level }
+  }
+
   for bracket in reverse Bracket.all {
     if @places[Int(bracket)] is some(place) { return (bracket, place) }
   }

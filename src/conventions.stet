@@ -81,7 +81,7 @@ pub spec fn closes(c: Char, bracket: Bracket) -> Bool {
   }
 }
 
-spec fn closes_any(c: Char) -> Bool {
+pub spec fn closes_any(c: Char) -> Bool {
   closes(c, :erasure)
     or closes(c, :square)
     or closes(c, :omission)
@@ -89,7 +89,12 @@ spec fn closes_any(c: Char) -> Bool {
     or closes(c, :round)
 }
 
-pub spec fn ends_share(c: Char) -> Bool { closes(c, :square) or closes(c, :erasure) }
+pub spec fn ends_share(c: Char) -> Bool {
+  claim result == (closes(c, :square) or closes(c, :erasure))
+  claim if result { not is_space(c) }
+
+  c is ']' | '\u{27e7}' | '\u{301b}'
+}
 
 pub spec fn is_written_as(mark: Mark, written: [Char]) -> Bool {
   opaque
@@ -234,6 +239,27 @@ pub spec fn is_filler(written: [Char]) -> Bool {
 pub spec fn leaves_open(text: [Char], bracket: Bracket) -> Bool {
   text.find_last_where(c => opens(c, bracket) or closes(c, bracket)) is some(at)
     and opens(text[at], bracket)
+}
+
+spec fn has_bracket(text: [Char], bracket: Bracket) -> Bool {
+  text.any(c => opens(c, bracket) or closes(c, bracket))
+}
+
+pub spec fn is_open_after(text: [Char], bracket: Bracket, was_open: Bool) -> Bool {
+  if has_bracket(text, bracket) { leaves_open(text, bracket) } else { was_open }
+}
+
+// The scanner needn't look at earlier rows again, to tell whether a bracket is open.
+pub proof fn open_after_row(before: [Char], row: [Char], bracket: Bracket) {
+  claim leaves_open(before + text_of_row(row), bracket)
+    == is_open_after(row, bracket, leaves_open(before, bracket))
+
+  prove every c in row {
+    if is_space(c) { not opens(c, bracket) and not closes(c, bracket) }
+  }
+
+  prove has_bracket(text_of_row(row), bracket) == has_bracket(row, bracket)
+  prove leaves_open(text_of_row(row), bracket) == leaves_open(row, bracket)
 }
 
 // A line's share of square brackets or an erasure begins here. One that carries on a hyphenated

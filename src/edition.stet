@@ -16,6 +16,11 @@ pub type Inscription { pub readonly title: Text, pub readonly signs: List<Sign> 
   claim spacing.do_gaps_reach_brackets(@signs)
   claim every sign in @signs { sign.mark is not :gap(:exactly(0)) }
 
+  // An omission takes no room, so it would hide a gap.
+  claim every sign in @signs {
+    if sign.mark is :gap(_) { not sign.in_omission }
+  }
+
   // Parentheses take no room, so they would give lost lines a width of 0.
   claim every sign in @signs {
     if sign.line is none { not sign.in_round }
@@ -60,6 +65,12 @@ fn signs_of(rows: [Row]) -> List<Sign> {
   claim if succeeds { spacing.do_gaps_reach_brackets(result) }
   claim if succeeds {
     every sign in result { sign.mark is not :gap(:exactly(0)) }
+  }
+
+  claim if succeeds {
+    every sign in result {
+      if sign.mark is :gap(_) { not sign.in_omission }
+    }
   }
 
   // What decides whether a letter survives is the brackets in the editor's text, on whatever line.

@@ -79,6 +79,8 @@ pub fn scan(rows: [Row]) -> List<Token> {
       opening_gap_end != chars.size and not chars.all(c => is_space(c) or gaps.is_dash(c))
     if is_numbered { line_count += 1 }
     line: Int? = if is_numbered { line_count } else { none }
+    proof conventions.open_after_row(text_of_tokens(tokens), chars, :square)
+    proof conventions.open_after_row(text_of_tokens(tokens), chars, :erasure)
     last_hyphen = scan_row(edit tokens, chars, row.number, line, opening_gap_end)
     in_square = is_open_after(chars, :square, in_square)
     in_erasure = is_open_after(chars, :erasure, in_erasure)
@@ -89,6 +91,8 @@ pub fn scan(rows: [Row]) -> List<Token> {
 }
 
 fn is_open_after(row: [Char], bracket: Bracket, was_open: Bool) -> Bool {
+  claim result == conventions.is_open_after(row, bracket, was_open)
+
   last =
     row.last_where(c => opened_by(c) == bracket or closed_by(c) == bracket) else return was_open
   opened_by(last) == bracket
@@ -171,6 +175,8 @@ fn scan_row(
     place = Place { row, column: at + 1 }
     (mark, end) = editor_word(tokens, chars, at)
       else (next_mark(chars, at, context) catch reason { fail Problem { place, reason } })
+    prove if hyphen is not none { conventions.closes_any(chars[at]) and mark is :close(_) }
+    prove conventions.divides_rightly(tokens, mark)
     if mark is :hyphen { hyphen = place }
     if mark is :gap(_) and gaps.is_lone_dash(chars, at) and context.follows_word(chars, at) {
       unclear_dash = place
@@ -362,6 +368,7 @@ fn next_mark(chars: [Char], at: Size, context: Context = Context {}) -> (Mark, I
   claim if succeeds {
     (result.0 is :close(:square | :erasure)) == conventions.ends_share(chars[at])
       and (result.0 is :close(:round)) == (chars[at] == ')')
+      and (result.0 is :close(_)) == conventions.closes_any(chars[at])
   }
 
   claim if succeeds and result.0 is :gap(_) { not conventions.is_filler(chars[at..result.1]) }

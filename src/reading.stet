@@ -19,12 +19,31 @@ pub spec fn letters_of(signs: [Sign], with_surplus: Bool) -> [u8] {
   signs.flat_map(sign => letter_of(sign, with_surplus))
 }
 
+spec fn piece_of(sign: Sign) -> [u8] {
+  match sign.mark {
+    _ if sign.in_surplus => []
+    :letter(letter) => letter.spelling.bytes
+    :gap(extent) => gap_text(sign, extent).bytes
+    :apostrophe(mark) | :punctuation(mark) => "{mark}".bytes
+    else => []
+  }
+}
+
+spec fn without_spaces(bytes: [u8]) -> [u8] { bytes.filter(byte => byte != ' ') }
+
+// Apart from spaces, it has just the letters, gaps, apostrophes and punctuation outside braces.
+spec fn is_reading_of(reading: [u8], signs: [Sign]) -> Bool {
+  without_spaces(reading) == signs.flat_map(sign => without_spaces(piece_of(sign)))
+}
+
 // `with_surplus` reads the signs as if they had no braces.
 pub fn text(signs: [Sign], with_surplus: Bool = false) -> Text {
   claim if is_plain_word(signs) { result == letters_of(signs, with_surplus) }
+  claim with_surplus or is_reading_of(result, signs)
 
   var reading = "", needs_space = false
   for at, sign in signs {
+    invariant with_surplus or is_reading_of(reading, signs[..at])
     invariant if is_plain_word(signs) {
       not needs_space and reading == letters_of(signs[..at], with_surplus)
     }

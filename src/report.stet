@@ -28,8 +28,10 @@ pub fn of(inscriptions: [Inscription], only: Part?) -> Text {
 
 // The two tables agree on how many letters of an inscription survive.
 pub proof fn lines_and_words_add_up(inscription: Inscription) {
-  claim stone.lines(inscription.signs).sum(line => line.tally.surviving)
-    == words.find(inscription.signs).sum(word => word.tally.surviving)
+  claim if stone.lines(inscription.signs) returns lines
+      and words.find(inscription.signs) returns found {
+    lines.sum(line => line.tally.surviving) == found.sum(word => word.tally.surviving)
+  }
 }
 
 fn stone_table(inscription: Inscription) -> Text {

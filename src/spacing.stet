@@ -16,15 +16,20 @@ spec fn is_by_hyphen(signs: [Sign], at: Int) -> Bool {
   }
 }
 
-// The sign at `edge` is a bracket of a frame or a line end in one, and the nearest thing inside the
-// frame, apart from spaces and remarks, is the gap at `gap`. In an erasure, that may have square
-// brackets of its own. A gap in parentheses is an expansion.
-pub spec fn is_nearest_gap(signs: [Sign], gap: Int, edge: Int) -> Bool {
-  0 <= edge < signs.size
-    and 0 <= gap < signs.size
+// It's in a frame, which is square brackets or an erasure. A gap in parentheses is an expansion.
+spec fn is_framed_gap(signs: [Sign], gap: Int) -> Bool {
+  0 <= gap < signs.size
     and signs[gap].mark is :gap(_)
     and (signs[gap].in_square or signs[gap].in_erasure)
     and not signs[gap].in_round
+}
+
+// The sign at `edge` is a bracket of a frame or a line end in one, and the nearest thing inside the
+// frame, apart from spaces and remarks, is the gap at `gap`. In an erasure, that may have square
+// brackets of its own.
+pub spec fn is_nearest_gap(signs: [Sign], gap: Int, edge: Int) -> Bool {
+  0 <= edge < signs.size
+    and is_framed_gap(signs, gap)
     and match signs[edge].mark {
       :open(:square | :erasure) => edge < gap
       :close(:square | :erasure) => gap < edge
@@ -80,6 +85,12 @@ pub fn mark_padding(edit signs: List<Sign>) {
 
   for at in hyphen_padding(signs) + gap_padding(signs) {
     if is_written_space(signs, at) { signs[at].mark = :padding }
+  }
+
+  prove every gap in 0..signs.size {
+    every edge in 0..signs.size {
+      if is_nearest_gap(signs, gap, edge) { is_nearest_gap(old signs, gap, edge) }
+    }
   }
 }
 
@@ -159,28 +170,67 @@ spec fn has_padding_of(found: [Size], signs: [Sign], gap: Int) -> Bool {
 }
 
 fn padding_of(signs: [Sign], gap: Size) -> List<Size> {
-  proved require gap < signs.size and signs[gap].mark is :gap(_)
-  proved require signs[gap].is_in_frame() and not signs[gap].in_round
+  proved require is_framed_gap(signs, gap)
 
   claim every at in result { at < signs.size and is_by_gap(signs, at) }
   claim has_padding_of(result, signs, gap)
 
-  // The search goes on past the gap's square brackets, since an erasure may be around them.
-  var start = gap, end = gap + 1
+  var found = List<Size>()
+  if edge_before(signs, gap) is some(edge) {
+    for at in edge + 1..gap { found.push(at) }
+  }
+
+  if edge_after(signs, gap) is some(edge) {
+    for at in gap + 1..edge { found.push(at) }
+  }
+
+  found
+}
+
+// Finds the furthest start of a share that has the gap as its first thing. The search goes on past
+// the gap's square bracket, since an erasure may be around that.
+fn edge_before(signs: [Sign], gap: Size) -> Size? {
+  proved require is_framed_gap(signs, gap)
+
+  claim if result is some(edge) { edge < gap and is_nearest_gap(signs, gap, edge) }
+  claim every other in 0..(result else gap) { not is_nearest_gap(signs, gap, other) }
+
+  var edge: Size? = none
   for at in reverse 0..gap {
-    if starts_share(signs[at]) { start = at + 1 }
+    invariant every passed in at..gap {
+      is_aside(signs[passed].mark) or signs[passed].mark is :open(:square)
+    }
+
+    invariant if edge is some(found) { at <= found < gap and is_nearest_gap(signs, gap, found) }
+    invariant every other in at..(edge else gap) { not is_nearest_gap(signs, gap, other) }
+
+    if starts_share(signs[at]) { edge = at }
     if not is_aside(signs[at].mark) and signs[at].mark is not :open(:square) { break }
   }
 
+  edge
+}
+
+fn edge_after(signs: [Sign], gap: Size) -> Size? {
+  proved require is_framed_gap(signs, gap)
+
+  claim if result is some(edge) { gap < edge and is_nearest_gap(signs, gap, edge) }
+  claim every other in (result else gap) + 1..signs.size { not is_nearest_gap(signs, gap, other) }
+
+  var edge: Size? = none
   for at in gap + 1..signs.size {
-    if ends_share(signs[at]) { end = at }
+    invariant every passed in gap + 1..at {
+      is_aside(signs[passed].mark) or signs[passed].mark is :close(:square)
+    }
+
+    invariant if edge is some(found) { gap < found < at and is_nearest_gap(signs, gap, found) }
+    invariant every other in (edge else gap) + 1..at { not is_nearest_gap(signs, gap, other) }
+
+    if ends_share(signs[at]) { edge = at }
     if not is_aside(signs[at].mark) and signs[at].mark is not :close(:square) { break }
   }
 
-  var found = List<Size>()
-  for at in start..gap { found.push(at) }
-  for at in gap + 1..end { found.push(at) }
-  found
+  edge
 }
 
 fn starts_share(sign: Sign) -> Bool {
