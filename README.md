@@ -69,6 +69,8 @@ line. In the word list, `4/7` is both numbers for one word, and `|` is a line en
 |-|-|
 | `intact` | Every letter is clear on the stone. |
 | `dotted` | Every letter survives, but some are uncertain. |
+| `corrected` | It would be `intact` or `dotted`, but has an omitted or surplus letter. |
+| `erased` | It would be `intact` or `dotted`, and isn't `corrected`, but a surviving letter was erased. |
 | `mostly` | More than half of the letters survive. |
 | `partly` | Some survive, but no more than half. |
 | `fragment` | Some survive, and the word touches a gap of estimated or unknown length. |
@@ -85,6 +87,10 @@ Brackets may stay open across lines.
 | `ạḅ` | uncertain letters | yes | 1 each |
 | `[abc]` | restored letters | no | 1 each |
 | `Aug(usti)`, `[Aug(usti)]`, `M(---)` | an abbreviation's expansion | no | none |
+| `⟦abc⟧`, `〚abc〛` | erased letters that are still legible | yes | 1 each |
+| `⟦[abc]⟧` | erased letters that are restored | no | 1 each |
+| `<abc>`, `⟨abc⟩` | an omission: letters that were never cut | no | none |
+| `{abc}` | surplus letters, which were cut by mistake | yes | 1 each |
 | `[...]`, `[. . .]`, `[..3..]` | three lost letters | no | 3 |
 | `[c.5]`, `[- ca. 5 -]` | about five lost letters | no | c.5 |
 | `[---]`, `[- - -]`, `[-]`, `[…]` | a gap of unknown length | no | ? |
@@ -112,8 +118,23 @@ its own row, or a hyphen after it, is joined to it, as in `[re]vacat` or `vacat(
 the text can't show whether `pri-` and then `vacat` is one word, so that's taken as a blank too, and the
 hyphen has to be carried on by what follows. Where the stone has those letters, write `VACAT`.
 
-Accents, apostrophes and the punctuation `. , ; :` are read too. Any other mark, such as `⟦ ⟧`, `< >`,
-`{ }`, `/` or an underline, is refused with its row and column.
+An erasure's gaps are written as in square brackets, with the same rules for empty shares and spaces,
+so `⟦ ⟧` is `⟦---⟧`. They're printed as gaps outside brackets are: `⟦---⟧` as `⟦[---]⟧`, and `⟦...⟧` as
+`⟦+++⟧`. The stone shows each line's share of an erasure between `⟦` and `⟧`, unless it draws nothing.
+
+An omission is in the reading text and the word, but isn't drawn. U+2329/U+232A and U+3008/U+3009 are
+read as `< >` too. **That's a limit:** some editors mean a replaced letter by this mark, and the text
+can't show which, so it's always read as an omission. Write a replacement as `{e}<i>`.
+
+What's in braces is drawn and counted, and may divide words, but is left out of the reading text, the
+`word` column and the sorting. A word whose letters are all in braces is listed as without them.
+
+Brackets nest in this order, from the outermost: erasure, square brackets, either omission or surplus,
+and parentheses. Any level may be skipped, and any closing form of a kind closes any opening form of
+it. An omission or a surplus has to hold a letter, and can't hold a gap, a trace or lost lines.
+
+Accents, apostrophes and the punctuation `. , ; :` are read too. Any other mark, such as `[[abc]]`,
+`<a=B>`, `/` or an underline, is refused with its row and column.
 
 ## What's proved, and what's tested
 
@@ -123,41 +144,47 @@ inscription that's accepted.
 Reading the text:
 
 - Each character is read once, as part of a mark that may be written that way, apart from the spaces
-  at a row's ends and a `?` or `(?)` that ends a row of bare dashes. So no square bracket or dash is
+  at a row's ends and a `?` or `(?)` that ends a row of bare dashes. So no other bracket or dash is
   skipped, and no unknown sign gets through.
 - A gap has an exact length only if it's a row of dots or `+` signs, which are counted, or a number
   with nothing but dots and spaces. It's an estimate only if `c.` or `ca.` comes before its number,
   with dashes on both sides or on neither. Any other gap has no length.
-- A line's share of square brackets that's empty, or has only spaces, `?`, `!` and pairs of
-  parentheses around those, always becomes a gap of unknown length, unless the bracket was still open
-  after a hyphen.
+- A line's share of square brackets or an erasure that's empty, or has only spaces, `?`, `!` and pairs
+  of parentheses around those, always becomes a gap of unknown length, unless the bracket was still
+  open after a hyphen.
 - A `-` that follows a word, and has only closing brackets after it on its row, is read as a hyphen.
   Every other line end divides words.
-- Nothing divides a word between its hyphen and its next letter or gap, unless a square bracket is
-  open at the line end. That's checked on every inscription, and one that breaks it is refused.
+- Nothing divides a word between its hyphen and its next letter or gap, unless a square bracket or
+  an erasure is open at the line end. That's checked on every inscription, and one that breaks it is
+  refused.
 - Apart from those inside a written gap, a space divides words unless it's by a hyphen with no letter
-  between, or between a gap in square brackets and its bracket or line end, with only spaces and
-  remarks beside it. One that's between a gap and its bracket in that way never divides words.
-- The brackets pair up, with no nesting but `[( )]`. A letter is taken as restored or expanded just
-  when the text before it leaves such a bracket open, on whatever line.
+  between, or between a gap in square brackets or an erasure and its bracket or line end, with only
+  spaces and remarks beside it. One that's between a gap and its bracket in that way never divides
+  words. In an erasure, the gap's own square bracket may come between too.
+- The brackets pair up, and nest only in the order above. Each omission and surplus holds a letter and
+  no gap. A letter is taken as erased, restored, omitted, surplus or expanded just when the text before
+  it leaves such a bracket open, on whatever line.
 
 Counting:
 
 - Each line and each word is counted once, from its own letters and gaps. The surviving letters of
   the lines add up to those of the words.
 - The letters that are counted as surviving, or chosen for the picture of the stone, are exactly
-  those in no brackets.
-- A width is the sum of the letters and gaps outside parentheses, so an expansion adds nothing.
+  those outside square brackets, omissions and parentheses. Nothing in an omission is chosen.
+- A width is the sum of the letters and gaps outside parentheses and omissions, so those add nothing.
 - A width is unknown just when it includes a gap of unknown length, and its cell then shows `?`.
   Otherwise it's an estimate just when it includes an estimated gap. A gap in parentheses, as in
   `M(---)`, isn't included, and no unnumbered row of lost lines is in parentheses.
 - Each letter is in exactly one word, which runs from one dividing space, interpunct or punctuation
   mark to the next, whatever brackets are in it. A word with no gap or apostrophe is spelled with all
-  of its letters, in order.
+  of its letters outside braces, in order, or with those inside if it has no others.
+- Apart from spaces, the reading text has just the letters, gaps, apostrophes and punctuation outside
+  braces, in order. So it never has a surplus letter.
 - A word's counts give the grade in the table above, and a word is never `intact` if a letter of it
-  was read as restored, dotted or lost.
-- A word that touches a square bracket is never `intact` or `dotted` if a gap is the nearest thing
-  inside the bracket on that line, apart from spaces and remarks.
+  was read as restored, dotted or lost. One with an omitted, surplus or surviving erased letter is
+  never `intact` or `dotted`.
+- A word that touches a square bracket or an erasure's is never `intact`, `dotted`, `corrected` or
+  `erased` if a gap is the nearest thing inside the bracket on that line, apart from spaces and remarks.
 
 These jobs are only tested:
 
@@ -171,14 +198,15 @@ These jobs are only tested:
 - Refusing a dash that could be a hyphen or a gap, and joining a word whose bracket is open after
   its hyphen, if a remark or a blank comes first on the next line.
 - Splitting a file into inscriptions and rows, and numbering the lines.
-- Drawing the stone, the reading text, the `edited` column, and spelling a word that has a gap or an
-  apostrophe.
+- Drawing the stone and its erasures, the spaces and the form of the gaps in the reading text, the
+  `edited` column, and spelling a word that has a gap or an apostrophe.
 - Gathering, sorting and printing the rows of the tables, and the options and exit codes.
 
 The tests have examples, and compare the whole report with a simple model on generated inscriptions,
-which have many spellings of each gap, and traces, interpuncts, punctuation, blanks and remarks. They
-also compare empty brackets with `[---]`, padded gaps with bare ones, divided words with whole ones,
-`vacat` with `(vac.)`, `(sic!)` with `(!)` and `------?` with `------`. They put stray marks in
-generated texts, and run jumbled input and a corpus of 20,000 inscriptions.
+which have many spellings of each gap, and traces, interpuncts, punctuation, blanks and remarks, in
+every kind of bracket. They also compare erasures with square brackets, empty brackets with `[---]`,
+padded gaps with bare ones, divided words with whole ones, `vacat` with `(vac.)`, `(sic!)` with `(!)`
+and `------?` with `------`. They put stray marks in generated texts, and run jumbled input and a
+corpus of 20,000 inscriptions.
 Sums and indexes are checked at run time where they aren't proved, so it's only tested that no input
 makes the program panic.
