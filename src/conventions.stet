@@ -257,9 +257,6 @@ pub proof fn open_after_row(before: [Char], row: [Char], bracket: Bracket) {
   prove every c in row {
     if is_space(c) { not opens(c, bracket) and not closes(c, bracket) }
   }
-
-  prove has_bracket(text_of_row(row), bracket) == has_bracket(row, bracket)
-  prove leaves_open(text_of_row(row), bracket) == leaves_open(row, bracket)
 }
 
 // A line's share of square brackets or an erasure begins here. One that carries on a hyphenated

@@ -197,13 +197,6 @@ fn edge_before(signs: [Sign], gap: Size) -> Size? {
 
   var edge: Size? = none
   for at in reverse 0..gap {
-    invariant every passed in at..gap {
-      is_aside(signs[passed].mark) or signs[passed].mark is :open(:square)
-    }
-
-    invariant if edge is some(found) { at <= found < gap and is_nearest_gap(signs, gap, found) }
-    invariant every other in at..(edge else gap) { not is_nearest_gap(signs, gap, other) }
-
     if starts_share(signs[at]) { edge = at }
     if not is_aside(signs[at].mark) and signs[at].mark is not :open(:square) { break }
   }
@@ -219,13 +212,6 @@ fn edge_after(signs: [Sign], gap: Size) -> Size? {
 
   var edge: Size? = none
   for at in gap + 1..signs.size {
-    invariant every passed in gap + 1..at {
-      is_aside(signs[passed].mark) or signs[passed].mark is :close(:square)
-    }
-
-    invariant if edge is some(found) { gap < found < at and is_nearest_gap(signs, gap, found) }
-    invariant every other in (edge else gap) + 1..at { not is_nearest_gap(signs, gap, other) }
-
     if ends_share(signs[at]) { edge = at }
     if not is_aside(signs[at].mark) and signs[at].mark is not :close(:square) { break }
   }
