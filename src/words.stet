@@ -30,11 +30,11 @@ pub fn find(signs: [Sign]) -> List<Word> {
   spans(signs).map(span => describe(signs[span.start..span.end]))
 }
 
-// A word that touches a square bracket, with a gap as the nearest thing inside it, is never graded
-// as if all of it survived.
+// A word that touches a square bracket or an erasure's, with a gap as the nearest thing inside it,
+// is never graded as if all of it survived.
 pub proof fn scraps_arent_whole(inscription: Inscription, index: Int, bracket: Int, gap: Int) {
   require spacing.is_nearest_gap(inscription.signs, gap, bracket)
-  require inscription.signs[bracket].mark is :open(:square) | :close(:square)
+  require inscription.signs[bracket].mark is :open(:square | :erasure) | :close(:square | :erasure)
 
   claim if spans(inscription.signs).get(index) is some(span) and span.start <= bracket < span.end {
     find(inscription.signs)[index].grade is not :intact | :dotted | :corrected | :erased
