@@ -2,11 +2,10 @@
 
 ## Open questions about the spec
 
-- **Do the spaces in `loc⟦ [---] ⟧us` divide words?** No. They're outside the square brackets, but
-  between an erasure's bracket and its gap, so it's one fragment, as `loc⟦ --- ⟧us` is. The other
-  reading would grade `loc` and `us` as `intact`.
-- **Do lost letters merge across an erasure that draws nothing?** No, since the ticket makes no
-  exception. So `[a]⟦(b)⟧[c]` is drawn as `[.][.]`, and not as `[..]`.
+- **What's the total of a table that has a line of unknown width?** Its width is `?` and its
+  percentage is `-`, even if that line is only a row of bare dashes. The ticket doesn't name this
+  case, and adding up just the known widths would break rule 4, and could call a broken stone `100%`.
+  Its surviving letters are still added up.
 
 ## Rules that must always hold
 
@@ -14,8 +13,8 @@
    lines its brackets span.
 2. An expanded abbreviation adds no width to the stone's line.
 3. A word that brackets or a line end divide is listed whole, and each occurrence is listed once.
-4. A gap of unknown length never acquires a number, and nor does the line or the word that it's in,
-   however the gap is written.
+4. A gap of unknown length never acquires a number, and nor does the line, the word or the total that
+   it's in, however the gap is written.
 5. A word's grade never makes it look better preserved than it is. One that touches a gap of unknown
    length is never `intact`.
 6. A text whose brackets don't pair up, or that has a mark which the program doesn't know, is
@@ -27,6 +26,8 @@
    appears in the reading text, however many lines their brackets span.
 10. A word with an omitted, surplus or surviving erased letter is never `intact` or `dotted`.
 11. The surviving letters of an inscription's lines add up to those of its words.
+12. A total's surviving letters are exactly those of the lines above it.
+13. A percentage is never rounded up, so `100%` means that the two sums are equal.
 
 ## Other rules that a user would notice
 
@@ -56,6 +57,9 @@ The owner has settled these:
 - A word doesn't touch a gap that's on the next line of its bracket. A share with only `(sic)` or
   `(sic!)` isn't a gap, so `loc` is `intact` in `loc[(sic!)` and then `---]`.
 - `vac(sic)` is a word of three surviving letters. `vac(sic!)` and `vacat(sic)` are blanks.
+- The spaces in `loc⟦ [---] ⟧us` divide no words, so it's one fragment, as `loc⟦ --- ⟧us` is.
+- Lost letters don't merge across an erasure, even if it draws nothing, so `[a]⟦(b)⟧[c]` is drawn as
+  `[.][.]`.
 
 These follow from the spec and the tickets, or were chosen where they're silent:
 
@@ -104,3 +108,4 @@ These follow from the spec and the tickets, or were chosen where they're silent:
 - A blank or a remark is no letter, so `<vacat>` and `{(sic)}` are refused.
 - If several brackets are never closed, the innermost is reported. A message prints a bracket as the
   `edited` column does, whichever form was typed.
+- With `--totals`, a title with no lines still has a total: 0 letters, a width of 0, and `-`.
