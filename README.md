@@ -9,6 +9,7 @@ Build it with `stet release -o out/leiden`, and then run:
     out/leiden examples/theater.txt
     out/leiden --only words examples/theater.txt
     echo 'loc(us) [mi]mi' | out/leiden --only stone
+    out/leiden --totals examples/theater.txt
 
 It takes any number of UTF-8 files, or standard input. `--only` takes `stone`, `reading` or `words`.
 It exits with 1 for a fault in a text, 2 for a wrong option or an unreadable file, and 3 if its
@@ -75,6 +76,21 @@ line. In the word list, `4/7` is both numbers for one word, and `|` is a line en
 | `partly` | Some survive, but no more than half. |
 | `fragment` | Some survive, and the word touches a gap of estimated or unknown length. |
 | `supplied` | No letter survives. |
+
+## Totals
+
+With `--totals`, each inscription's stone table ends in a row that adds up its lines, and gives the
+surviving letters as a percentage of the width, rounded down. So `loc(us) [mi]mi` and then `Aure[li]`
+gives:
+
+     line  survive  width  stone
+        1        5      7  LOC[..]MI
+        2        4      6  AVRE[..]
+    total        9     13  69%
+
+If a line's width is an estimate, so are the total's width and percentage, as in `c.43` and `c.55%`.
+If any is unknown, as it is for a row of lost lines, the total's width is `?`. For that, or a width of
+0, the percentage is `-`. The option changes nothing with `--only reading` or `--only words`.
 
 ## Writing the input
 

@@ -1,4 +1,4 @@
-// leiden [--only PART] [FILE...]
+// leiden [--only PART] [--totals] [FILE...]
 import cli
 import io
 import system
@@ -10,6 +10,7 @@ import ./report
 data Options {
   files: List<cli.File>,  // read standard input if there are none
   only: report.Part?,     // print just this part
+  totals: Bool,           // end each stone table with its sums, and the percentage that survives
 }
 
 Options is cli.Cli { files as "FILE", only as "--only" }
@@ -51,7 +52,7 @@ fn main() -> u8 {
   // A word list that left out an inscription could be taken for a complete one.
   if exit_code != 0 { return exit_code }
 
-  io.with_stdout(add => add(report.of(inscriptions, options.only))) catch e {
+  io.with_stdout(add => add(report.of(inscriptions, options.only, options.totals))) catch e {
     return report_error(3, "the output is incomplete: {e}")
   }
 

@@ -458,6 +458,173 @@ test "misnested erasures and an omission with a gap are refused" with scenarios 
   })
 }
 
+test "--totals ends the stone table with its sums and the share that survives" with scenarios {
+  expected = """
+    # stdin
+
+     line  survive  width  stone
+        1        5      7  LOC[..]MI
+        2        4      6  AVRE[..]
+    total        9     13  69%
+
+    locus mimi Aureli
+
+    # Word list
+
+    word    edited    survive  grade   line  inscription
+    Aureli  Aure[li]      4/6  mostly     2  stdin
+    locus   loc(us)       3/3  intact     1  stdin
+    mimi    [mi]mi        2/4  partly     1  stdin
+    """
+
+  input = "loc(us) [mi]mi\nAure[li]\n"
+  with_tool(() => {
+    expect run_command("--totals", input: input) == printed(expected)
+  })
+}
+
+test "a total is an estimate if one of its lines is" with scenarios {
+  expected = """
+    # Base
+
+     line  survive  width  stone
+        1        9     12  [...]ELIOPANTO
+        2       10   c.19  [....]TEMPOṚIS[c.5]VS
+        3        5   c.12  [c.7]FECIT
+    total       24   c.43  c.55%
+    """
+
+  input = "# Base\n[Aur]elio panto-\n[mimo] tempoṛis [c.5]us\n[c.7] fecit\n"
+  with_tool(() => {
+    expect run_command("--totals --only stone", input: input) == printed(expected)
+  })
+}
+
+test "each inscription has its own total" with scenarios {
+  expected = """
+    # Whole
+
+     line  survive  width  stone
+        1       12     12  IMP⟦DOMITIANO⟧
+        2        5      5  FECET(vac.)
+    total       17     17  100%
+
+    # Lost
+
+     line  survive  width  stone
+        1        0      8  [.....]+++
+    total        0      8  0%
+
+    # Blank
+
+     line  survive  width  stone
+        1        0      0  (vac.)
+    total        0      0  -
+    """
+
+  input =
+    "# Whole\nImp(eratori) ⟦Domitiano⟧\nfec\{e}<i>t vacat\n# Lost\n[locus] +++\n# Blank\nvacat\n"
+  with_tool(() => {
+    expect run_command("--only stone --totals", input: input) == printed(expected)
+  })
+}
+
+test "there's no total across files" with scenarios {
+  expected = """
+    # a.txt
+
+     line  survive  width  stone
+        1        2      3  ΤΟ[.]
+    total        2      3  66%
+
+    # b.txt
+
+     line  survive  width  stone
+        1        2      2  D·M
+        2        4     12  ⟦[.....]⟧MIMI[...]
+    total        6     14  42%
+    """
+
+  with_tool(() => {
+    write_file("a.txt", "τό[π](ος)\n")
+    write_file("b.txt", "D·M\n⟦[Getae]⟧ mimi [...]\n")
+    expect run_command("--totals --only stone a.txt b.txt") == printed(expected)
+  })
+}
+
+test "a total's percentage is never rounded up to 100%" with scenarios {
+  expected = """
+    # stdin
+
+     line  survive  width  stone
+        1       20     20  PANTOMIMOTEMPORISSVI
+        2       20     20  PANTOMIMOTEMPORISSVI
+        3       20     20  PANTOMIMOTEMPORISSVI
+        4       20     20  PANTOMIMOTEMPORISSVI
+        5       20     20  PANTOMIMOTEMPORISSVI
+        6       20     20  PANTOMIMOTEMPORISSVI
+        7       20     20  PANTOMIMOTEMPORISSVI
+        8       20     20  PANTOMIMOTEMPORISSVI
+        9       20     20  PANTOMIMOTEMPORISSVI
+       10       20     20  PANTOMIMOTEMPORISSVI
+       11        4      5  PRIM[.]
+    total      204    205  99%
+    """
+
+  input = "pantomimo temporis sui\n".repeat(10) + "prim[o]\n"
+  with_tool(() => {
+    expect run_command("--totals --only stone", input: input) == printed(expected)
+  })
+}
+
+test "a stone with lost lines, or with no lines, has no percentage" with scenarios {
+  expected = """
+    # Broken
+
+     line  survive  width  stone
+        1        5      5  LOCVS
+                 0      ?  [---]
+    total        5      ?  -
+
+    # Empty
+
+     line  survive  width  stone
+    total        0      0  -
+    """
+
+  input = "# Broken\nlocus\n------\n# Empty\n"
+  with_tool(() => {
+    expect run_command("--totals --only stone", input: input) == printed(expected)
+  })
+}
+
+test "--totals doesn't change the word list" with scenarios {
+  expected = """
+    word   edited   survive  grade   line  inscription
+    locus  loc(us)      3/3  intact     1  stdin
+    mimi   [mi]mi       2/4  partly     1  stdin
+    """
+
+  input = "loc(us) [mi]mi\n"
+  with_tool(() => {
+    expect run_command("--totals --only words", input: input) == printed(expected)
+  })
+}
+
+test "--totals doesn't change the reading text" with scenarios {
+  with_tool(() => {
+    expect run_command("--only reading seat --totals") == printed("# seat\n\nlocus mimi")
+  })
+}
+
+test "no total is printed if an inscription is refused" with scenarios {
+  input = "# A\nlocus\n# B\nmi[mi\n"
+  stderr = "leiden: stdin:4:3: this '[' is never closed\n"
+  with_tool(() => {
+    expect run_command("--totals", input: input) == CommandResult { exit_code: 1, stderr }
+  })
+}
+
 test "a title can't send commands to the terminal" with scenarios {
   with_tool(() => {
     expect not run_command("", input: "# a\u{1b}[2J\nb").stdout.has(0x1b)
@@ -502,6 +669,7 @@ test "input that can't be read, or a wrong option, exits with 2" with scenarios 
       == CommandResult { exit_code: 2, stderr: "leiden: latin1: this isn't UTF-8 text\n" }
     expect run_command("--only letters seat").exit_code == 2
     expect run_command("--help").stdout.contains("usage")
+    expect run_command("--help").stdout.contains("--totals")
   })
 }
 

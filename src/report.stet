@@ -4,6 +4,7 @@ import ./columns
 import ./edition { Inscription }
 import ./reading
 import ./stone
+import ./total { Total }
 import ./words { Word }
 
 pub type Part = stone | reading | words
@@ -11,12 +12,12 @@ pub type Part = stone | reading | words
 data Occurrence { word: Word, title: Str }
 
 // Prints every part, or `only` one. The word list covers all of the inscriptions.
-pub fn of(inscriptions: [Inscription], only: Part?) -> Text {
+pub fn of(inscriptions: [Inscription], only: Part?, with_totals: Bool = false) -> Text {
   var blocks = List<Text>()
   if only != :words {
     for inscription in inscriptions {
       blocks.push("# {printf.replace_control_chars(inscription.title)}\n")
-      if only != :reading { blocks.push(stone_table(inscription)) }
+      if only != :reading { blocks.push(stone_table(inscription, with_totals)) }
       if only != :stone { blocks.push("{reading.text(inscription.signs)}\n") }
     }
   }
@@ -34,9 +35,11 @@ pub proof fn lines_and_words_add_up(inscription: Inscription) {
   }
 }
 
-fn stone_table(inscription: Inscription) -> Text {
+fn stone_table(inscription: Inscription, with_total: Bool) -> Text {
   var rows: List<List<Text>> = [["line", "survive", "width", "stone"]]
-  for line in stone.lines(inscription.signs) { rows.push(stone_row(line)) }
+  lines = stone.lines(inscription.signs)
+  for line in lines { rows.push(stone_row(line)) }
+  if with_total { rows.push(total_row(Total.of(lines))) }
   columns.format(rows, [:right, :right, :right])
 }
 
@@ -48,6 +51,10 @@ fn stone_row(line: stone.Line) -> List<Text> {
 
   number: Text = line.number.map(known => "{known}") else ""
   [number, "{line.tally.surviving}", line.tally.width.figure(), line.picture]
+}
+
+fn total_row(sums: Total) -> List<Text> {
+  ["total", "{sums.surviving}", sums.width.figure(), sums.percentage()]
 }
 
 fn word_table(inscriptions: [Inscription]) -> Text {
