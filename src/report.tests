@@ -353,6 +353,20 @@ fn expected_lines(pieces: [Piece]) -> List<Text> {
   rows
 }
 
+fn expected_total(pieces: [Piece]) -> Text {
+  surviving = pieces.count(piece => piece.survives())
+  width = expected_width(pieces)
+  has_lost_lines = pieces.any(piece => piece.after is :lost_lines)
+  if width == "?" or has_lost_lines { return "total {surviving} ? -" }
+  if width == "0" { return "total {surviving} 0 -" }
+
+  cut = letters_cut(pieces)
+  var percent = 100
+  while percent * cut > surviving * 100 { percent -= 1 }
+  prefix = if width.starts_with("c.") { "c." } else { "" }
+  "total {surviving} {width} {prefix}{percent}%"
+}
+
 fn expected_words(pieces: [Piece]) -> List<Text> {
   var rows = List<(Text, Text)>(), first_line = 1
   for word in split_after(pieces, after => after.ends_word()) {
@@ -382,7 +396,10 @@ fn compare_with_model(drawn: [Piece]) {
   pieces = writable(drawn)
   found = edition.read("test", write_edition(pieces))
   expect found.problems == []
-  expect body(of(found.inscriptions, :stone), 3) == expected_lines(pieces)
+  lines = expected_lines(pieces)
+  expect body(of(found.inscriptions, :stone), 3) == lines
+  expect body(of(found.inscriptions, :stone, with_totals: true), 3)
+    == lines + [expected_total(pieces)]
   expect body(of(found.inscriptions, :reading), 2) == [expected_reading(pieces)]
   expect body(of(found.inscriptions, :words), 1) == expected_words(pieces)
 }
@@ -671,7 +688,7 @@ fn marks_after_x(text: Str) -> List<marks.Mark>? {
 
 fn read_and_report(text: Str) {
   _ = tasks.isolated(limits: tasks.Limits { cpu: :total(1s), memory: 1 << 28 }, () => {
-    of(edition.read("test", text).inscriptions, none).size
+    of(edition.read("test", text).inscriptions, none, with_totals: true).size
   })
 }
 
@@ -688,7 +705,7 @@ test "nor does any short row, in or out of brackets" {
         row = "{first}{second}{third}"
         found = edition.read("test", "#\n{row}\n#\n[{row}]\na\n#\na{row}a")
         expect found.inscriptions.size + found.problems.size >= 3
-        _ = of(found.inscriptions, none)
+        _ = of(found.inscriptions, none, with_totals: true)
       }
     }
   }

@@ -61,3 +61,11 @@ expect_equal 'long slips' "$(awk 'NR == 2 { print length($1), $3, $4 }' out)" '1
 { printf 'a⟦'; repeat 100000 ' (?)'; repeat 100000 '[ --- ]'; repeat 100000 '(?) '; printf '⟧b'; } > erased_gaps
 "$PROGRAM" erased_gaps > out
 expect_equal 'many erased gaps' "$(grep -c ' 2/?  *fragment ' out)" 1
+
+"$PROGRAM" --totals --only stone corpus erased > out
+expect_equal 'unknown totals' "$(grep -c '^total  *14  *?  -$' out)" 20000
+expect_equal 'known totals' "$(grep -c '^total  *21  *24  87%$' out)" 20000
+
+repeat 100000 'a[..4294967295..]\n' > wide_lines
+"$PROGRAM" --totals --only stone wide_lines > out
+expect_equal 'a very wide total' "$(awk 'END { print $2, $3, $4 }' out)" '100000 429496729600000 0%'
