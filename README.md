@@ -202,6 +202,15 @@ Counting:
 - A word that touches a square bracket or an erasure's is never `intact`, `dotted`, `corrected` or
   `erased` if a gap is the nearest thing inside the bracket on that line, apart from spaces and remarks.
 
+Totals:
+
+- A total's surviving letters and its width are the sums of those of the lines above it. Its width is
+  unknown just when a line's is, and otherwise it's an estimate just when a line's is.
+- A percentage is rounded down, and has `c.` before it just when the width does. It reads `100%` just
+  when the width is exact, above 0, and equal to the surviving letters.
+- A gap of unknown length on any line, outside parentheses, makes the total's width `?` and its
+  percentage `-`. The only other total with no percentage is one of width 0.
+
 These jobs are only tested:
 
 - Accepting a well-written text, and giving the right message and place for a fault.
@@ -218,11 +227,11 @@ These jobs are only tested:
   `edited` column, and spelling a word that has a gap or an apostrophe.
 - Gathering, sorting and printing the rows of the tables, and the options and exit codes.
 
-The tests have examples, and compare the whole report with a simple model on generated inscriptions,
-which have many spellings of each gap, and traces, interpuncts, punctuation, blanks and remarks, in
-every kind of bracket. They also compare erasures with square brackets, empty brackets with `[---]`,
-padded gaps with bare ones, divided words with whole ones, `vacat` with `(vac.)`, `(sic!)` with `(!)`
-and `------?` with `------`. They put stray marks in generated texts, and run jumbled input and a
-corpus of 20,000 inscriptions.
+The tests have examples, and compare the whole report, with and without totals, with a simple model on
+generated inscriptions, which have many spellings of each gap, and traces, interpuncts, punctuation,
+blanks and remarks, in every kind of bracket. They also compare erasures with square brackets, empty
+brackets with `[---]`, padded gaps with bare ones, divided words with whole ones, `vacat` with
+`(vac.)`, `(sic!)` with `(!)` and `------?` with `------`. They put stray marks in generated texts,
+and run jumbled input and a corpus of 20,000 inscriptions.
 Sums and indexes are checked at run time where they aren't proved, so it's only tested that no input
 makes the program panic.

@@ -36,11 +36,19 @@ pub proof fn lines_and_words_add_up(inscription: Inscription) {
 }
 
 fn stone_table(inscription: Inscription, with_total: Bool) -> Text {
+  columns.format(stone_rows(stone.lines(inscription.signs), with_total), [:right, :right, :right])
+}
+
+fn stone_rows(lines: [stone.Line], with_total: Bool) -> List<List<Text>> {
+  // Each line has a row below the header, and any total is of just those lines.
+  claim result.size == lines.size + if with_total { 2 } else { 1 }
+  claim every at, line in lines { result[at + 1] == stone_row(line) }
+  claim if with_total { result[lines.size + 1] == total_row(Total.of(lines)) }
+
   var rows: List<List<Text>> = [["line", "survive", "width", "stone"]]
-  lines = stone.lines(inscription.signs)
   for line in lines { rows.push(stone_row(line)) }
   if with_total { rows.push(total_row(Total.of(lines))) }
-  columns.format(rows, [:right, :right, :right])
+  rows
 }
 
 fn stone_row(line: stone.Line) -> List<Text> {
@@ -54,6 +62,9 @@ fn stone_row(line: stone.Line) -> List<Text> {
 }
 
 fn total_row(sums: Total) -> List<Text> {
+  claim result.size == 4 and result[1] == "{sums.surviving}"
+  claim result[2] == sums.width.figure() and result[3] == sums.percentage()
+
   ["total", "{sums.surviving}", sums.width.figure(), sums.percentage()]
 }
 

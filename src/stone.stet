@@ -2,7 +2,7 @@
 import ./brackets { Sign }
 import ./extent { Extent }
 import ./letters { Letter }
-import ./tally { Tally, is_tally_of, is_unknown_gap, survives }
+import ./tally { Tally, has_room_for, is_tally_of, is_unknown_gap, survives }
 
 pub data Line { number: Int?, picture: Text, tally: Tally }
 
@@ -45,6 +45,13 @@ pub fn lines(signs: [Sign]) -> List<Line> {
     result.sum(line => line.tally.surviving) == signs.count(sign => survives(sign))
   }
 
+  // Nor is a gap of unknown length left out.
+  claim if ends_with_line_end(signs) {
+    result.any(line => line.tally.width is :unknown) == signs.any(sign => is_unknown_gap(sign))
+  }
+
+  claim every line in result { has_room_for(line.tally.width, line.tally.surviving) }
+
   var found = List<Line>(), start = 0
   for at, sign in signs {
     invariant 0 <= start <= at and (start == 0 or signs[start - 1].mark is :line_end)
@@ -52,6 +59,8 @@ pub fn lines(signs: [Sign]) -> List<Line> {
     invariant found.size == line_count(signs[..at])
     invariant found.sum(line => line.tally.surviving)
       == signs[..start].count(each => survives(each))
+    invariant found.any(line => line.tally.width is :unknown)
+      == signs[..start].any(each => is_unknown_gap(each))
 
     if sign.mark is :line_end {
       line = signs[start..at]

@@ -58,6 +58,10 @@ pub spec fn is_tally_of(tally: Tally, signs: [Sign]) -> Bool {
       == signs.any(sign => sign.mark is :letter(_) and (sign.in_omission or sign.in_surplus))
 }
 
+pub spec fn has_room_for(width: Extent, letters: Int) -> Bool {
+  if width is :exactly(count) | :about(count) { letters <= count }
+}
+
 pub fn Tally.of(signs: [Sign]) -> Tally {
   claim is_tally_of(result, signs)
 
