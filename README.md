@@ -154,32 +154,38 @@ Accents, apostrophes and the punctuation `. , ; :` are read too. Any other mark,
 
 ## What's proved, and what's tested
 
-The proofs run from the rows of one inscription to the cells of the two tables. These hold for every
-inscription that's accepted.
+The rules below are proved for every inscription that's accepted, from its rows to its counts, grades
+and spellings. They have two limits in common:
+
+- Some characters can be read in two ways, as a dot may be a full stop or a lost letter. The rules hold
+  for the reading that the program chose. That it chose rightly is only tested.
+- A gap in parentheses, as in `M(---)`, is taken as part of an expansion, even if it fills a line. It
+  changes no width, grade or total, and the rules about those leave it out.
 
 Reading the text:
 
-- Each character is read once, as part of a mark that may be written that way, apart from the spaces
-  at a row's ends and a `?` or `(?)` that ends a row of bare dashes. So no other bracket or dash is
-  skipped, and no unknown sign gets through.
+- Each character is read once, as part of a mark that may be written that way. Only the spaces at a
+  row's ends, and a `?` or `(?)` that ends a row of bare dashes, are skipped. So no unknown sign gets
+  through, unless it's a combining mark on a letter, such as a strike-through. That passes as an accent.
 - A gap has an exact length only if it's a row of dots or `+` signs, which are counted, or a number
   with nothing but dots and spaces. It's an estimate only if `c.` or `ca.` comes before its number,
   with dashes on both sides or on neither. Any other gap has no length.
-- A line's share of square brackets or an erasure that's empty, or has only spaces, `?`, `!` and pairs
-  of parentheses around those, always becomes a gap of unknown length, unless the bracket was still
-  open after a hyphen.
-- A `-` that follows a word, and has only closing brackets after it on its row, is read as a hyphen.
-  Every other line end divides words.
+- Square brackets or an erasure that hold nothing on a line, or only spaces, `?`, `!` and parentheses
+  around those, are a gap of unknown length there. The exception is a bracket that's still open from a
+  hyphen on the line before.
+- A `-` is a hyphen if it follows a word, a `+` or any closing bracket, and has only closing brackets
+  after it on its row. So is one that follows a dot and ends its row. A line end with no hyphen always
+  divides words.
 - Nothing divides a word between its hyphen and its next letter or gap, unless a square bracket or
   an erasure is open at the line end. That's checked on every inscription, and one that breaks it is
   refused.
-- Apart from those inside a written gap, a space divides words unless it's by a hyphen with no letter
-  between, or between a gap in square brackets or an erasure and its bracket or line end, with only
-  spaces and remarks beside it. One that's between a gap and its bracket in that way never divides
-  words. In an erasure, the gap's own square bracket may come between too.
+- Spaces between a gap and the square bracket or erasure around it never divide words, even with
+  remarks among them, as in `loc[ (?) ---]` or `loc⟦ [---]⟧`.
+- Any other space divides words, unless it's inside a gap, between a bracketed gap and a line's start
+  or end, or by a hyphen with no letter or gap between.
 - The brackets pair up, and nest only in the order above. Each omission and surplus holds a letter and
-  no gap. A letter is taken as erased, restored, omitted, surplus or expanded just when the text before
-  it leaves such a bracket open, on whatever line.
+  no gap. A letter is taken as erased, restored, omitted, surplus or expanded just when it's inside
+  such brackets, however many lines they span.
 
 Counting:
 
@@ -189,16 +195,15 @@ Counting:
   those outside square brackets, omissions and parentheses. Nothing in an omission is chosen.
 - A width is the sum of the letters and gaps outside parentheses and omissions, so those add nothing.
 - A width is unknown just when it includes a gap of unknown length, and its cell then shows `?`.
-  Otherwise it's an estimate just when it includes an estimated gap. A gap in parentheses, as in
-  `M(---)`, isn't included, and no unnumbered row of lost lines is in parentheses.
+  Otherwise it's an estimate just when it includes an estimated gap.
 - Each letter is in exactly one word, which runs from one dividing space, interpunct or punctuation
   mark to the next, whatever brackets are in it. A word with no gap or apostrophe is spelled with all
   of its letters outside braces, in order, or with those inside if it has no others.
 - Apart from spaces, the reading text has just the letters, gaps, apostrophes and punctuation outside
   braces, in order. So it never has a surplus letter.
-- A word's counts give the grade in the table above, and a word is never `intact` if a letter of it
-  was read as restored, dotted or lost. One with an omitted, surplus or surviving erased letter is
-  never `intact` or `dotted`.
+- A word's counts give the grade in the table above. A word is never `intact` if it has a restored,
+  dotted or lost letter outside parentheses, though `Aug[(usti)]` is. One with an omitted, surplus or
+  surviving erased letter is never `intact` or `dotted`.
 - A word that touches a square bracket or an erasure's is never `intact`, `dotted`, `corrected` or
   `erased` if a gap is the nearest thing inside the bracket on that line, apart from spaces and remarks.
 
@@ -208,24 +213,29 @@ Totals:
   unknown just when a line's is, and otherwise it's an estimate just when a line's is.
 - A percentage is rounded down, and has `c.` before it just when the width does. It reads `100%` just
   when the width is exact, above 0, and equal to the surviving letters.
-- A gap of unknown length on any line, outside parentheses, makes the total's width `?` and its
-  percentage `-`. The only other total with no percentage is one of width 0.
+- A gap of unknown length on any line makes the total's width `?` and its percentage `-`. The only
+  other total with no percentage is one of width 0.
 
 These jobs are only tested:
 
 - Accepting a well-written text, and giving the right message and place for a fault.
 - Telling which characters are letters, accents, apostrophes or spaces, and reading a letter's
   spelling, dot or underline.
-- Choosing between two readings of the same characters: a full stop or a lost letter, a Greek colon
-  or an interpunct, and whether `vacat`, `vac.`, `(sic)`, `(sic!)` or `c.` is made of ordinary letters.
-  So it's only tested that the letters of a blank or a remark stay out of the counts and the words.
-- Deciding where a written gap begins and ends, and the value of the number in `[c.5]` or `[..5..]`.
-- Refusing a dash that could be a hyphen or a gap, and joining a word whose bracket is open after
-  its hyphen, if a remark or a blank comes first on the next line.
-- Splitting a file into inscriptions and rows, and numbering the lines.
+- Choosing between two readings of the same characters: a full stop or a lost letter, a `?` that's a
+  remark or part of a gap, a Greek colon or an interpunct, and whether `vacat`, `vac.`, `(sic)`,
+  `(sic!)` or `c.` is made of ordinary letters. So it's only tested that the letters of a blank or a
+  remark stay out of the counts and the words.
+- Deciding where a written gap begins and ends, reading the number in `[c.5]` or `[..5..]`, and
+  refusing a bare number such as `[3]`.
+- Refusing a dash that could be a hyphen or a gap.
+- Joining a hyphenated word whose bracket stays open over the line end, if the next line begins with
+  a remark or a blank.
+- Splitting a file into inscriptions and rows, numbering the lines, and telling which rows stand for
+  an unknown number of lost lines. Once found, such a row is proved never to be in parentheses.
 - Drawing the stone and its erasures, the spaces and the form of the gaps in the reading text, the
-  `edited` column, and spelling a word that has a gap or an apostrophe.
-- Gathering, sorting and printing the rows of the tables, and the options and exit codes.
+  `edited` and `line` columns, and spelling a word that has a gap or an apostrophe.
+- Putting the tables and the reading texts together, sorting and printing them, and the options and
+  exit codes.
 
 The tests have examples, and compare the whole report, with and without totals, with a simple model on
 generated inscriptions, which have many spellings of each gap, and traces, interpuncts, punctuation,
