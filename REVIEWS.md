@@ -62,3 +62,64 @@ The documents allow these, or are silent, but each could mislead. Settled readin
    `mi[...?]us` is a 4/? `fragment`.
 7. **Unknown combining marks pass as accents.** A name that's struck through with U+0336 is `intact`,
    though rule 6 in NOTES.md has unknown marks refused.
+
+## 2027-01-08, a second review, at 0276f03
+
+The code is the same as in the review above, so its bugs still stand. They aren't repeated.
+
+### What was tried
+
+- About 170 texts by hand, chiefly other editors' ways to write gaps and abbreviations, and the
+  characters that come with text copied from print.
+- The word list, on 30,000 inscriptions built from known words, with brackets and hyphens anywhere in
+  them. Each word's counts, grade and lines agreed, except where the generator happened to write
+  `(vac)`, which is a blank. The order of 105,000 rows was right, ties included, and composed and
+  decomposed accents gave the same report.
+- 120,000 jumbled texts. None panicked, and each fault pointed at the right kind of mark. Of 20,000
+  `edited` cells that were read back in, three changed, which were like `[lo.]` and `τό[?]`.
+- Repeated, shortened and misplaced options, a named pipe, closed input and output, a file name that
+  isn't UTF-8, UTF-16, a missing file among good ones, and control characters in a title.
+- 20,000 files, 100,000 refused inscriptions, a bracket open for 100,000 lines, and one word 300,000
+  times. The slowest took 1 s.
+
+### Bugs, worst first
+
+Both are silent.
+
+1. **A printer's ligature is counted as one letter.**
+   - Input: `ﬁlius filius τόπος`, and `[ﬂa]men`. Text copied from a PDF often has `ﬁ` and `ﬂ` (U+FB01
+     and U+FB02), which look just like the two letters.
+   - Right: as for `filius` and `[fla]men`, or else a refusal. So `FILIVS` and 6/6, and 3/6 `partly`.
+     The mason cut two letters. NOTES.md says that the stone is in capitals, and its rule 5 says that
+     no grade makes a word look better preserved than it is.
+   - Got: the stone `ﬁLIVS`, and 5/5. The word is listed after the Greek ones, away from `filius`.
+     `[ﬂa]men` is 3/5 `mostly`, at `60%` and not `50%`.
+
+2. **`[c.(?)]`, a gap of unknown length, gets an exact length and a restored letter.**
+   - Input: `mi[c.(?)]us`, and `mi[c. (?)]us`. `mi[ca.(?)]us` is like the first.
+   - Right: `mi[---]us`, a 4/? `fragment`, with the total `4  ?  -`, or else a refusal. `[c.?]` and
+     `[(?)]` are each read that way, and `[c.5(?)]` is a gap too. Rule 4 in NOTES.md says that such a
+     gap never acquires a number, however it's written.
+   - Got: `mic[.]us`, 4/6 `mostly`, at `66%`. The second is read as `mic. us`, at `80%`, and lists `mic`
+     as 2/3 `mostly` and `us` as 2/2 `intact`.
+
+### For the owner to decide
+
+The documents allow these, or are silent, but each could mislead.
+
+1. **A gap in parentheses inside square brackets leaves its word whole.** README.md names this limit.
+   `mi[(c.10)]us` and `mi[(---)]us` are 4/4 `intact`, at `100%`, though `mi[(?)]us` is a fragment.
+   `mi[ (---) ]us` lists `mi` and `us`, both `intact`.
+2. **A unit after an estimate is taken as restored letters.** `locus⏎[c. 3 lines]⏎mimi` has one lost line
+   of width `c.8`, and gets `c.52%`, though the width of those lines is unknown. `[c. 5 letters]` has a
+   width of `c.12`.
+3. **A slip that runs across a space cuts its word in two,** as the ticket on braces asked.
+   `the{atri the}atri` is read as `the atri`, and lists each half as 7/7 `corrected`, but not `theatri`.
+4. **Some spaces inside one word divide it.** `co( )s( )`, an abbreviation that's left unexpanded, lists
+   `co` and `s` as `intact`. `mi+ + +us` lists `mi+` and `+us`, each 2/3 `mostly`, though `mi. . .us` is
+   one word. Dots in groups, as in `mi[..... .....]us`, give two words too.
+5. **An apostrophe with no space after it joins two words.** `ἐπ’αὐτοῦ` is one word, 7/7 `intact`, so
+   `αὐτοῦ` isn't listed.
+6. **Some dots beside a gap aren't counted.** `mi[... c.5]us` is 4/c.9, though `mi[...][c.5]us` is 4/c.12.
+   And the last dot of `locus [...].` is a full stop, though NOTES.md has one only after a word.
+7. **A numeral such as `Ⅷ` (U+2167) is one letter.** `Ⅷ[I]` is 1/2 `partly`, and `VIII[I]` is 4/5 `mostly`.
