@@ -625,6 +625,50 @@ test "no total is printed if an inscription is refused" with scenarios {
   })
 }
 
+test "a blank's size isn't counted as lost letters" with scenarios {
+  expected = """
+    # stdin
+
+     line  survive  width  stone
+        1        9      9  LOCVS(vac.)MIMI
+        2        5      5  (vac.)ET(vac.)THE
+        3        4      4  (vac.)ATRO
+    total       18     18  100%
+
+    locus mimi et theatro
+
+    # Word list
+
+    word     edited          survive  grade   line  inscription
+    et       et                  2/2  intact     2  stdin
+    locus    locus               5/5  intact     1  stdin
+    mimi     mimi                4/4  intact     1  stdin
+    theatro  the|(vac.)atro      7/7  intact   2-3  stdin
+    """
+
+  input = "locus vacat c.5 mimi\nvac. ca.? et (vac.) ca. 12 the-\n(vac. c.3) atro\n"
+  with_tool(() => {
+    expect run_command("--totals", input: input) == printed(expected)
+  })
+}
+
+test "an estimate by a blank is a gap in square brackets, or with dashes" with scenarios {
+  expected = """
+    # stdin
+
+     line  survive  width  stone
+        1        9   c.14  LOCVS(vac.)[c.5]MIMI
+        2        2    c.7  [c.5]ET(vac.)
+        3        4      ?  (vac.)[---]LVDI
+    total       15      ?  -
+    """
+
+  input = "locus vacat [c.5] mimi\n[vacat c.5] et (vacat ca.?)\nvacat c.5 --- ludi\n"
+  with_tool(() => {
+    expect run_command("--totals --only stone", input: input) == printed(expected)
+  })
+}
+
 test "a title can't send commands to the terminal" with scenarios {
   with_tool(() => {
     expect not run_command("", input: "# a\u{1b}[2J\nb").stdout.has(0x1b)
