@@ -122,3 +122,70 @@ test "vac with no dot or with several is only a blank if it's a whole word" {
 test "vacat with a dot or an accent on its last letter is a word" {
   expect read("[---]vacat\u{323} vacat\u{307}") == "[---]vacat vaca\u{1e6b}"
 }
+
+table BlankSize | written: Str {
+  plain         | " c.5"
+  spaced        | "\t\u{a0} ca. 12"
+  doubted       | " c.3?"
+  unknown       | " c.?"
+  long_unknown  | " ca. ?"
+  huge          | " c.99999999999999999999"
+}
+
+// Anything but square brackets or an erasure may be open around a blank that has a size.
+const unframed: List<(Text, Text)> = [
+  ("", ""),
+  ("(sic)", "(?)"),
+  ("vacat", "vac."),
+  ("(b ", ")"),
+  ("<b ", ">"),
+  ("\{b ", "}"),
+  ("⟦[b\nb]⟧ ", ""),
+]
+
+test "a blank with a size is read as the blank alone, whatever is around it" {
+  size = each(BlankSize.all).written
+  (opening, closing) = each(unframed)
+  for before in Before.all {
+    for after in After.all {
+      (start, end) = ("{before.written}{opening}", "{closing}{after.written}")
+      for word in ["vacat", "vac.", "vac"] {
+        alone = outcome("{start}({word}){end}")
+        expect outcome("{start}({word}{size}){end}") == alone
+
+        // These would put dashes or dots in the estimate's gap.
+        if after is :dashes | :stray_dash | :unclear_dash | :ellipsis | :queried_dots | :full_stop {
+          continue
+        }
+
+        expect outcome("{start}({word}){size}{end}") == alone
+        expect outcome("{start} {word}{size}{end}") == outcome("{start} (vac.){end}")
+      }
+    }
+  }
+}
+
+test "a blank's size needs no space before it" {
+  expect outcome("a {each("vac.c.5", "(vac.)ca.?", "(vac.c.5)")} b") == outcome("a vacat b")
+}
+
+test "an estimate stays a gap in square brackets or an erasure, on whatever line they opened" {
+  (opening, closing) = each(("[", "]"), ("⟦", "⟧"), ("〚[b] ", "〛"))
+  start = "{opening}{each("a ", "a\n", "a\na\n")}"
+  expect read("{start}{each("vacat", "(vac.)")} c.5{closing}").ends_with("a [c.5]")
+  expect read("{start}(vac. c.5){closing}").ends_with("a (c.5)")
+}
+
+test "so does one with dashes or dots, or with anything but spaces between it and the blank" {
+  blank = each("vacat", "vac.", "(vac.)")
+  for rest in [" -c.5-", " c.5..", " c.5.", " [c.5]", "\nc.5", "? c.5", "·c.5", " (sic) c.5"] {
+    expect read("{blank}{rest}") == "[c.5]"
+  }
+
+  for rest in ["c.5 ---", "c.5…", "c.?..", "c.5 c.?", "c.? c.5", "c.5-"] {
+    expect read("{blank} {rest}") == "[---]"
+  }
+
+  expect read("[{blank}] c.5 (vac. c.5 ---) revacat c.5") == "[c.5] (---) revacat [c.5]"
+  expect outcome("{blank} {each("3", "c.5-7", "c.5 7")}").1 == [:unclear_number]
+}

@@ -78,37 +78,39 @@ table Unknown | written: Str {
 
 // What's written straight after a piece, and how the stone and the reading text show it. A doubt
 // goes inside the piece's brackets, and the others go after them.
-table Note   | written: Str | carved: Str | read: Str {
-  nothing    | ""           | ""          | ""
-  doubt      | "?"          | ""          | ""
-  query      | "(?)"        | ""          | ""
-  surprise   | "(!)"        | ""          | ""
-  sic        | "(sic)"      | ""          | ""
-  sic_indeed | "(sic!)"     | ""          | ""
-  blank      | "(vac.)"     | "(vac.)"    | ""
-  apostrophe | "’"          | ""          | "’"
+table Note    | written: Str | carved: Str | read: Str {
+  nothing     | ""           | ""          | ""
+  doubt       | "?"          | ""          | ""
+  query       | "(?)"        | ""          | ""
+  surprise    | "(!)"        | ""          | ""
+  sic         | "(sic)"      | ""          | ""
+  sic_indeed  | "(sic!)"     | ""          | ""
+  blank       | "(vac.)"     | "(vac.)"    | ""
+  sized_blank | "(vac. c.3)" | "(vac.)"    | ""
+  apostrophe  | "’"          | ""          | "’"
 }
 
 // What comes between two pieces. It's only carved if a letter in its place would survive.
-table Boundary     | written: Str  | carved: Str | read: Str {
-  joined           | ""            | ""          | ""
-  hyphenated       | "-\n"         | ""          | ""
-  indented_hyphen  | "- \r\n\n  "  | ""          | ""
-  spaced           | " "           | ""          | " "
-  new_line         | "\n"          | ""          | " "
-  lost_lines       | "\n- - - -\n" | ""          | " [---] "
-  interpunct       | "·"           | "·"         | " "
-  loose_interpunct | " · "         | "·"         | " "
-  comma            | ","           | ""          | ", "
-  full_stop        | ". "          | ""          | ". "
-  last_stop        | ".\n"         | ""          | ". "
-  greek_colon      | "\u{387} "    | ""          | "· "
-  last_colon       | "·\n"         | ""          | "· "
-  raised_dot       | "\u{387} "    | "·"         | " "
-  last_dot         | "·\n"         | "·"         | " "
-  vacat            | " vacat "     | "(vac.)"    | " "
-  vac              | " vac. "      | "(vac.)"    | " "
-  pointed_vac      | "•vac•"       | "·(vac.)·"  | " "
+table Boundary     | written: Str    | carved: Str | read: Str {
+  joined           | ""              | ""          | ""
+  hyphenated       | "-\n"           | ""          | ""
+  indented_hyphen  | "- \r\n\n  "    | ""          | ""
+  spaced           | " "             | ""          | " "
+  new_line         | "\n"            | ""          | " "
+  lost_lines       | "\n- - - -\n"   | ""          | " [---] "
+  interpunct       | "·"             | "·"         | " "
+  loose_interpunct | " · "           | "·"         | " "
+  comma            | ","             | ""          | ", "
+  full_stop        | ". "            | ""          | ". "
+  last_stop        | ".\n"           | ""          | ". "
+  greek_colon      | "\u{387} "      | ""          | "· "
+  last_colon       | "·\n"           | ""          | "· "
+  raised_dot       | "\u{387} "      | "·"         | " "
+  last_dot         | "·\n"           | "·"         | " "
+  vacat            | " vacat "       | "(vac.)"    | " "
+  vac              | " vac. "        | "(vac.)"    | " "
+  sized_vacat      | " vacat ca. 5 " | "(vac.)"    | " "
+  pointed_vac      | "•vac•"         | "·(vac.)·"  | " "
 }
 
 fn Boundary.ends_line(self) -> Bool { @written.has('\n') }
@@ -169,7 +171,7 @@ fn writable(pieces: [Piece]) -> List<Piece> {
       and pieces[at + 1].kind == piece.kind
       and pieces[at + 1].written().0 == piece.written().0
       and piece.note is :nothing
-      and piece.after is not :lost_lines
+      and piece.after is not :lost_lines | :sized_vacat
     if not can_stay_open { piece.closes = true }
   }
 
@@ -328,7 +330,7 @@ fn expected_edited(word: [Piece]) -> Text {
     if not is_last and piece.after.ends_line() { text.push('|') }
   }
 
-  text
+  text.replace(Note.sized_blank.written, "(vac.)")
 }
 
 fn expected_grade(word: [Piece]) -> Text {
