@@ -28,6 +28,7 @@
 11. The surviving letters of an inscription's lines add up to those of its words.
 12. A total's surviving letters are exactly those of the lines above it.
 13. A percentage is never rounded up, so `100%` means that the two sums are equal.
+14. A blank's size never adds width, or makes a width unknown.
 
 ## Other rules that a user would notice
 
@@ -35,8 +36,8 @@ The owner has settled these:
 
 - A `?` takes away the length of `[...]`, but `[+++?]` and `[c.5?]` keep theirs. The exception is a
   `?` at the start of a single padded gap, so `[ ? c.5 ]` and `[ ? +++ ]` have no length.
-- `(vacat?)` and `(vac. c.3)` are read as expansions. They aren't drawn, and their letters are spelled
-  into a word if a letter is joined to them, as in `locu(vacat?)`.
+- `(vacat?)` is read as an expansion. It isn't drawn, and its letters are spelled into a word if a
+  letter is joined to it, as in `locu(vacat?)`. So is `(vac. c.3)` in square brackets or an erasure.
 - `………` is one numbered line of unknown width, like `[------]`.
 - A long dash at a line's end isn't a hyphen. `the–` is refused, and `[the–]` ends in a gap, so the
   next line begins a new word. So does `[the.-]`.
@@ -88,6 +89,8 @@ These follow from the spec and the tickets, or were chosen where they're silent:
   end, though its dash is a gap.
 - `vac` with no dot is a blank only in parentheses, or as a whole word with no `(sic)` on it.
   `vac..` is letters and traces.
+- A blank's size needs no space before it, as in `vac.c.5`, and may have a `?` after its number. That
+  number is never used, so it may be 0 or of any length. After a remark, as in `vacat? c.5`, it's a gap.
 - `(sic)` is an expansion if a letter follows it, or if it's between letters that a hyphen or any
   brackets but parentheses divide, as in `[mu(sic)]us`. `(sic!)` never is, so `mu(sic!)us` is `muus`.
   The letters of a blank don't count, so `mimi (sic)vacat` has a remark and a blank.

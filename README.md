@@ -118,6 +118,7 @@ Brackets may stay open across lines.
 | `D·M`, `D· M·` | interpuncts | | none |
 | `τόπος·` before a space or a line's end, if the last letter on its row is Greek | the editor's colon | | none |
 | `vacat`, `vac.`, `(vac.)` | a space left blank | | none |
+| `vacat c.5`, `vac. ca.?`, `(vac. c.3)` | a blank and its size | | none |
 | `?`, `!`, `(sic)`, `(sic!)` | the editor's remarks | | none |
 
 Each line's share of a pair of square brackets is taken by itself. If it's empty, or holds only spaces,
@@ -133,6 +134,11 @@ outside the bracket if the word is whole, as in `[---] mimi`.
 its own row, or a hyphen after it, is joined to it, as in `[re]vacat` or `vacat(io)`. **That's a limit:**
 the text can't show whether `pri-` and then `vacat` is one word, so that's taken as a blank too, and the
 hyphen has to be carried on by what follows. Where the stone has those letters, write `VACAT`.
+
+`c.` or `ca.` with a number or `?` is a blank's size if only spaces are between them on the row, and the
+report is then as for the blank alone. It's a gap in square brackets or an erasure, as in `vacat [c.5]`
+or `[vacat c.5]`, and if dashes or dots go with it, as in `vacat c.5 ---`. That includes `vacat c.5.` and
+`vacat c.5-`, so write `(vacat c.5).` for a full stop, and `(vacat c.5)-` for a hyphen.
 
 An erasure's gaps are written as in square brackets, with the same rules for empty shares and spaces,
 so `⟦ ⟧` is `⟦---⟧`. They're printed as gaps outside brackets are: `⟦---⟧` as `⟦[---]⟧`, and `⟦...⟧` as

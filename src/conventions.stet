@@ -57,6 +57,28 @@ spec fn is_ascii(written: [Char], word: Str) -> Bool {
   written.size == word.size and every at in 0..word.size { Int(written[at]) == Int(word[at]) }
 }
 
+// Nothing, or else "c." or "ca." with only a number, queries and spaces. So a blank never takes in
+// a dash, a trace, or a dot that stands for a letter.
+pub spec fn is_optional_size(text: [Char]) -> Bool {
+  (text.size == 0 or text.has('c')) and every at, c in text {
+    is_gap_character(text, at)
+      and not is_stroke(c)
+      and c != '+'
+      and (c != '.' or text.get(at - 1) is some('c' | 'a'))
+  }
+}
+
+spec fn is_blank_word(written: [Char]) -> Bool {
+  is_ascii(written, "vacat") or is_ascii(written, "vac.") or is_ascii(written, "vac")
+}
+
+pub spec fn is_blank(written: [Char]) -> Bool {
+  if written is not ['(', .., ')'] { return is_blank_word(written) }
+  any end in 1..written.size {
+    is_blank_word(written[1..end]) and is_optional_size(written[end..written.size - 1])
+  }
+}
+
 spec fn is_one_of(written: [Char], choices: [Char]) -> Bool {
   written.size == 1 and choices.has(written[0])
 }
@@ -109,12 +131,9 @@ pub spec fn is_written_as(mark: Mark, written: [Char]) -> Bool {
     :apostrophe(c) => written == [c] and is_apostrophe(c)
     :remark(_) =>
       is_one_of(written, ['?', '!']) or is_ascii(written, "(sic)") or is_ascii(written, "(sic!)")
-    :blank => is_ascii(written, "vacat")
-      or is_ascii(written, "vac.")
-      or is_ascii(written, "vac")
-      or is_ascii(written, "(vacat)")
-      or is_ascii(written, "(vac.)")
-      or is_ascii(written, "(vac)")
+    :blank => any end in 0..=written.size {
+      is_blank(written[..end]) and is_optional_size(written[end..])
+    }
     :space => written.size == 0 or (written.size == 1 and is_space(written[0]))
     :padding => false  // The scanner reads it as a space.
     :interpunct => is_one_of(written, ['\u{b7}', '\u{387}', '∙', '•'])

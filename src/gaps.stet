@@ -56,6 +56,16 @@ pub fn scan(chars: [Char], at: Size) -> (Extent, Int)? {
   (measure(chars[at..end]), end)
 }
 
+// Finds the end of a "c.5", a "c.5?" or a "ca. ?" that would be a whole gap, with no dashes or
+// dots.
+pub fn bare_estimate_end(chars: [Char], start: Size) -> Size? {
+  if start == chars.size { return none }
+  var at = skip_spaces(chars, try circa_end(chars, start))
+  while at < chars.size and chars[at].is_digit() { at += 1 }
+  end = notation_end(chars, start)
+  if end <= skip_queries(chars, at) { end } else { none }
+}
+
 // A row of bare dashes means the same with a "?" or a "(?)" at its end, so that's cut off.
 pub fn without_doubt(row: [Char]) -> [Char] {
   claim result == conventions.without_doubt(row)

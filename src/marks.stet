@@ -16,7 +16,7 @@ pub type Mark =
   | close(Bracket)
   | apostrophe(Char)  // for an elision or a numeral, as in ἐπ’ or ιβʹ
   | remark(Text)      // the editor's ?, !, (sic) or (sic!)
-  | blank             // a space that the mason left uncut
+  | blank             // a space that the mason left uncut, with any size that it's given
   | space
   | padding            // a space that divides no words, which spacing.stet decides
   | interpunct         // a point that the mason cut between words
@@ -81,7 +81,8 @@ pub fn scan(rows: [Row]) -> List<Token> {
     line: Int? = if is_numbered { line_count } else { none }
     proof conventions.open_after_row(text_of_tokens(tokens), chars, :square)
     proof conventions.open_after_row(text_of_tokens(tokens), chars, :erasure)
-    last_hyphen = scan_row(edit tokens, chars, row.number, line, opening_gap_end)
+    start = Context { in_square, in_erasure }
+    last_hyphen = scan_row(edit tokens, chars, row.number, line, start, opening_gap_end)
     in_square = is_open_after(chars, :square, in_square)
     in_erasure = is_open_after(chars, :erasure, in_erasure)
   }
@@ -105,6 +106,7 @@ fn scan_row(
   chars: [Char],
   row: Int,
   line: Int?,
+  start: Context,
   opening_gap_end: Size?,
 ) -> Place? {
   proved require chars.size > 0 and not is_space(chars[chars.size - 1])
@@ -140,7 +142,7 @@ fn scan_row(
 
   // In "[the-] vacat", nobody can tell whether the dash is a hyphen or a gap.
   var unclear_dash: Place? = none
-  var context = Context {}
+  var context = start
   var at = skip_spaces(chars, 0)
   spec first = at
   prove conventions.text_of_row(chars) == chars[first..] + ['\n']
@@ -173,8 +175,10 @@ fn scan_row(
     invariant (hyphen is not none) == has_hyphen_in(chars, 0, at)
 
     place = Place { row, column: at + 1 }
-    (mark, end) = editor_word(tokens, chars, at)
-      else (next_mark(chars, at, context) catch reason { fail Problem { place, reason } })
+    (mark, end) = read_mark(tokens, chars, at, context) catch reason {
+      fail Problem { place, reason }
+    }
+
     prove if hyphen is not none { conventions.closes_any(chars[at]) and mark is :close(_) }
     prove conventions.divides_rightly(tokens, mark)
     if mark is :hyphen { hyphen = place }
@@ -218,9 +222,21 @@ fn empty_share_gap(chars: [Char], start: Size, end: Size, place: Place, line: In
   Token { mark: :gap(:unknown), place, line, written: proof_only(chars[start..end]) }
 }
 
+// Returns the mark that starts at `at`, and where it ends. A blank takes in the size after it.
+fn read_mark(before: [Token], chars: [Char], at: Size, context: Context) -> (Mark, Size) {
+  (mark, end) = editor_word(before, chars, at, context) else next_mark(chars, at, context)
+  if mark is :blank { (mark, skip_blank_size(chars, end, context)) } else { (mark, end) }
+}
+
+// Skips the " c.5" of "vacat c.5". In square brackets or an erasure, that's a gap.
+fn skip_blank_size(chars: [Char], blank_end: Size, context: Context) -> Size {
+  if context.in_square or context.in_erasure { return blank_end }
+  gaps.bare_estimate_end(chars, skip_spaces(chars, blank_end)) else blank_end
+}
+
 // Recognizes the words that are the editor's own only in some places, where their letters mustn't
 // be counted. Returns the mark, and where it ends.
-fn editor_word(before: [Token], chars: [Char], at: Size) -> (Mark, Size)? {
+fn editor_word(before: [Token], chars: [Char], at: Size, context: Context) -> (Mark, Size)? {
   claim if result is some((mark, end)) {
     at < end <= chars.size and mark is :remark(_) | :blank and is_written_as(mark, chars[at..end])
   }
@@ -228,12 +244,13 @@ fn editor_word(before: [Token], chars: [Char], at: Size) -> (Mark, Size)? {
   claim if result is some((_, end)) { chars[at] is '(' | 'v' and not has_hyphen_in(chars, at, end) }
 
   // In the middle of a word, as in mu(sic)us, it's an expansion.
-  if sic_remark(chars, at) is some((remark, end)) and not is_inside_word(before, chars, end) {
+  if sic_remark(chars, at) is some((remark, end))
+      and not is_inside_word(before, chars, end, context) {
     return (remark, end)
   }
 
   if chars[at] != 'v' { return none }
-  if lone_blank_end(before, chars, at) is some(end) { return (:blank, end) }
+  if lone_blank_end(before, chars, at, context) is some(end) { return (:blank, end) }
 
   // With no dot, it's too like the scrap of a word to be a blank by a gap or after a hyphen.
   vac = "vac"
@@ -245,23 +262,24 @@ fn editor_word(before: [Token], chars: [Char], at: Size) -> (Mark, Size)? {
 }
 
 // Finds the end of a "vacat" or a "vac." that has no letter of its row or hyphen joined to it.
-fn lone_blank_end(before: [Token], chars: [Char], at: Size) -> Size? {
+fn lone_blank_end(before: [Token], chars: [Char], at: Size, context: Context) -> Size? {
   rest = chars[at..]
   has_dot = starts_with(rest, "vac.") and not starts_with(rest, "vac..")
   if not has_dot and not starts_with(rest, "vacat") { return none }
   if last_solid_mark(before) is some(:letter(_)) { return none }
   end = at + if has_dot { "vac.".size } else { "vacat".size }
-  next = find_joined(chars, end) else return end
+  next = find_joined(chars, end, context) else return end
 
   // The letters of a second blank, as in "vac.[vacat]", don't make the first a word.
   is_next_blank = starts_with(chars[next..], "vac.")
-    or (starts_with(chars[next..], "vacat") and find_joined(chars, next + "vacat".size) is none)
+    or (starts_with(chars[next..], "vacat")
+      and find_joined(chars, next + "vacat".size, context) is none)
   if has_dot and is_next_blank { end } else { none }
 }
 
 // Finds the letter, accent or hyphen that would be joined to a blank which ended at `start`.
-fn find_joined(chars: [Char], start: Size) -> Size? {
-  var at = start, context = Context { follows_blank: true }
+fn find_joined(chars: [Char], start: Size, before_blank: Context) -> Size? {
+  var at = start, context = before_blank.after(:blank)
   while at < chars.size {
     if letters.is_accent(chars[at]) { return at }
     if context.follows_blank and gaps.is_last_dash(chars, at) { return at }
@@ -289,26 +307,33 @@ fn opens_empty_share(chars: [Char], at: Size) -> Bool {
 
 // What ends at `end` has a letter straight after it, or else has letters on both sides of it, past
 // any hyphens or brackets but parentheses. Those of a blank don't count.
-fn is_inside_word(before: [Token], chars: [Char], end: Size) -> Bool {
-  at = skip_brackets(chars, end)
-  if at == chars.size or lone_blank_end(before, chars, at) is not none { return false }
+fn is_inside_word(before: [Token], chars: [Char], end: Size, context: Context) -> Bool {
+  (at, inside) = skip_brackets(chars, end, context)
+  if at == chars.size or lone_blank_end(before, chars, at, inside) is not none { return false }
   if letters.is_letter(chars[end]) { return true }
   (mark, _) = next_mark(chars, at) catch _ { return false }  // scan_row reports the fault
   mark is :letter(_) | :hyphen and last_solid_mark(before) is some(:letter(_) | :hyphen)
 }
 
 // Skips the brackets that close at `start`, and then those that open, apart from parentheses.
-fn skip_brackets(chars: [Char], start: Size) -> Size {
-  var at = start
+// Returns where they end, and the context there.
+fn skip_brackets(chars: [Char], start: Size, before: Context) -> (Size, Context) {
+  var at = start, context = before
   for bracket in reverse Bracket.all {
-    if bracket is not :round and at < chars.size and closed_by(chars[at]) == bracket { at += 1 }
+    if bracket is not :round and at < chars.size and closed_by(chars[at]) == bracket {
+      context = context.after(:close(bracket))
+      at += 1
+    }
   }
 
   for bracket in Bracket.all {
-    if bracket is not :round and at < chars.size and opened_by(chars[at]) == bracket { at += 1 }
+    if bracket is not :round and at < chars.size and opened_by(chars[at]) == bracket {
+      context = context.after(:open(bracket))
+      at += 1
+    }
   }
 
-  at
+  (at, context)
 }
 
 fn starts_with(chars: [Char], ascii: Str) -> Bool {
@@ -338,16 +363,20 @@ fn is_word_end(chars: [Char], start: Size) -> Bool {
   true
 }
 
-// What the earlier marks of a row tell about the next one.
+// What the earlier marks tell about the next one.
 data Context {
-  last_letter: Char? = none,
+  last_letter: Char? = none,    // on the same row
   follows_blank: Bool = false,  // with only remarks between
+  in_square: Bool = false,
+  in_erasure: Bool = false,
 }
 
 fn Context.after(self, mark: Mark) -> Context {
   Context {
     last_letter: if mark is :letter(letter) { letter.base } else { @last_letter },
     follows_blank: mark is :blank or (@follows_blank and mark is :remark(_)),
+    in_square: mark is :open(:square) or (@in_square and mark is not :close(:square)),
+    in_erasure: mark is :open(:erasure) or (@in_erasure and mark is not :close(:erasure)),
   }
 }
 
@@ -386,7 +415,7 @@ fn next_mark(chars: [Char], at: Size, context: Context = Context {}) -> (Mark, I
 
   if gaps.scan(chars, at) is some((extent, end)) { return (:gap(extent), end) }
 
-  if chars[at] == '(' and note_in_parentheses(chars, at) is some(note) { return note }
+  if chars[at] == '(' and note_in_parentheses(chars, at, context) is some(note) { return note }
 
   c = chars[at]
   if letters.is_letter(c) {
@@ -415,7 +444,7 @@ fn next_mark(chars: [Char], at: Size, context: Context = Context {}) -> (Mark, I
 }
 
 // Unlike "(sic)", these are the editor's wherever they stand.
-fn note_in_parentheses(chars: [Char], at: Size) -> (Mark, Int)? {
+fn note_in_parentheses(chars: [Char], at: Size, context: Context) -> (Mark, Int)? {
   claim if result is some((mark, end)) {
     at < end <= chars.size
       and mark is :remark(_) | :blank
@@ -425,8 +454,10 @@ fn note_in_parentheses(chars: [Char], at: Size) -> (Mark, Int)? {
 
   sic = "(sic!)"
   if starts_with(chars[at..], sic) { return (:remark(sic), at + sic.size) }
-  for word in ["(vacat)", "(vac.)", "(vac)"] {
-    if starts_with(chars[at..], word) { return (:blank, at + word.size) }
+  for word in ["(vacat", "(vac.", "(vac"] {
+    if not starts_with(chars[at..], word) { continue }
+    end = skip_blank_size(chars, at + word.size, context)
+    if chars.get(end) == ')' { return (:blank, end + 1) }
   }
 
   none

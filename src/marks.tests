@@ -159,7 +159,7 @@ test "a blank with a size is read as the blank alone, whatever is around it" {
         }
 
         expect outcome("{start}({word}){size}{end}") == alone
-        expect outcome("{start} {word}{size}{end}") == outcome("{start} (vac.){end}")
+        expect outcome("{start}b {word}{size}{end}") == outcome("{start}b (vac.){end}")
       }
     }
   }
