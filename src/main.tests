@@ -669,6 +669,40 @@ test "an estimate by a blank is a gap in square brackets, or with dashes" with s
   })
 }
 
+test "a printer's ligature is counted, drawn and sorted as its letters" with scenarios {
+  expected = """
+    # stdin
+
+     line  survive  width  stone
+        1       14     17  FILIVSΤΟΠΟΣ[...]MEN
+        2        9     13  OFFI[....]FILIA
+    total       23     30  76%
+
+    filius τόπος flamen officium filia
+
+    # Word list
+
+    word      edited      survive  grade   line  inscription
+    filia     filia           5/5  intact     2  stdin
+    filius    filius          6/6  intact     1  stdin
+    flamen    [fla]men        3/6  partly     1  stdin
+    officium  offi[cium]      4/8  partly     2  stdin
+    τόπος     τόπος           5/5  intact     1  stdin
+    """
+
+  input = "ﬁlius τόπος [ﬂa]men\noﬃ[cium] filia\n"
+  with_tool(() => {
+    expect run_command("--totals", input: input) == printed(expected)
+  })
+}
+
+test "a ligature with a dot is refused" with scenarios {
+  stderr = "leiden: stdin:2:1: a dot or an accent on a ligature could be on any of its letters; write them separately\n"
+  with_tool(() => {
+    expect run_command("", input: "locus\nﬁ\u{323}lius\n") == CommandResult { exit_code: 1, stderr }
+  })
+}
+
 test "a title can't send commands to the terminal" with scenarios {
   with_tool(() => {
     expect not run_command("", input: "# a\u{1b}[2J\nb").stdout.has(0x1b)
