@@ -29,6 +29,8 @@
 12. A total's surviving letters are exactly those of the lines above it.
 13. A percentage is never rounded up, so `100%` means that the two sums are equal.
 14. A blank's size never adds width, or makes a width unknown.
+15. A text with ligatures that's accepted gets the same counts, grades and order as with them spelled
+    out.
 
 ## Other rules that a user would notice
 

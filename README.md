@@ -155,6 +155,10 @@ Brackets nest in this order, from the outermost: erasure, square brackets, eithe
 and parentheses. Any level may be skipped, and any closing form of a kind closes any opening form of
 it. An omission or a surplus has to hold a letter, and can't hold a gap, a trace or lost lines.
 
+The printer's ligatures `ﬀ ﬁ ﬂ ﬃ ﬄ ﬅ ﬆ` (U+FB00 to U+FB06) are read as `ff fi fl ffi ffl st st`, and are
+printed that way everywhere but in titles. One with a dot or an accent is refused, since that could be
+on any of its letters. A fault's column counts a ligature once, as it was typed.
+
 Accents, apostrophes and the punctuation `. , ; :` are read too. Any other mark, such as `[[abc]]`,
 `<a=B>`, `/` or an underline, is refused with its row and column.
 

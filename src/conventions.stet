@@ -3,6 +3,7 @@
 import ./bracket_kinds { Bracket }
 import ./extent { Extent }
 import ./letters { is_accent, is_apostrophe, is_letter, is_space }
+import ./ligatures { spelled_out }
 import ./marks { Mark, Row, Token }
 
 // A dash of any kind, or an ellipsis.
@@ -173,7 +174,7 @@ pub spec fn without_doubt(row: [Char]) -> [Char] {
 }
 
 pub spec fn text_of_rows(rows: [Row]) -> [Char] {
-  rows.flat_map(row => text_of_row(without_doubt(row.text.chars.remaining())))
+  rows.flat_map(row => text_of_row(without_doubt(spelled_out(row.text.chars.remaining()))))
 }
 
 // From `start` to a closing bracket or the end of the row, there's only filler, which leaves no

@@ -7,6 +7,7 @@ import ./conventions {
 import ./extent { Extent }
 import ./gaps
 import ./letters { Letter, is_space, skip_spaces }
+import ./ligatures
 import ./problem { Place, Problem, Reason }
 
 pub type Mark =
@@ -27,7 +28,7 @@ pub type Mark =
 pub fn Mark.divides_words(self) -> Bool { self is :space | :interpunct | :punctuation(_) }
 
 // `line` is the number of the line on the stone, if it has one. `written` is the characters that
-// the mark was read from.
+// the mark was read from, once any ligatures are spelled out.
 pub data Token { mark: Mark, place: Place, line: Int?, written: ProofOnly<List<Char>> }
 
 // A line of the input file.
@@ -61,7 +62,7 @@ pub fn scan(rows: [Row]) -> List<Token> {
     invariant (last_hyphen is not none)
       == (tokens.size > 0 and ends_in_hyphen(tokens[..tokens.size - 1]))
 
-    written = row.text.char_list()
+    (written, columns) = ligatures.spell_out(row.text.char_list())
     untrimmed = gaps.without_doubt(written)
     last = untrimmed.find_last_where(c => not is_space(c)) else continue
     chars = untrimmed[..last + 1]
@@ -82,7 +83,7 @@ pub fn scan(rows: [Row]) -> List<Token> {
     proof conventions.open_after_row(text_of_tokens(tokens), chars, :square)
     proof conventions.open_after_row(text_of_tokens(tokens), chars, :erasure)
     start = Context { in_square, in_erasure }
-    last_hyphen = scan_row(edit tokens, chars, row.number, line, start, opening_gap_end)
+    last_hyphen = scan_row(edit tokens, chars, row.number, columns, line, start, opening_gap_end)
     in_square = is_open_after(chars, :square, in_square)
     in_erasure = is_open_after(chars, :erasure, in_erasure)
   }
@@ -105,6 +106,7 @@ fn scan_row(
   edit tokens: List<Token>,
   chars: [Char],
   row: Int,
+  columns: [Int],
   line: Int?,
   start: Context,
   opening_gap_end: Size?,
@@ -174,9 +176,14 @@ fn scan_row(
     invariant (hyphen is not none) == ends_in_hyphen(tokens)
     invariant (hyphen is not none) == has_hyphen_in(chars, 0, at)
 
-    place = Place { row, column: at + 1 }
+    place = Place { row, column: columns[at] }
     (mark, end) = read_mark(tokens, chars, at, context) catch reason {
       fail Problem { place, reason }
+    }
+
+    // A ligature's letters share its column, and the last has taken in any accents.
+    if end > at + 1 and columns.get(at - 1) == place.column {
+      fail Problem { place, reason: :accented_ligature }
     }
 
     prove if hyphen is not none { conventions.closes_any(chars[at]) and mark is :close(_) }
@@ -194,7 +201,7 @@ fn scan_row(
     if mark is :open(bracket)
         and bracket.is_frame()
         and gaps.empty_share_end(chars, at) is some(gap_end) {
-      tokens.push(empty_share_gap(chars, at, gap_end, Place { row, column: at + 1 }, line))
+      tokens.push(empty_share_gap(chars, at, gap_end, Place { row, column: columns[at] }, line))
       unclear_dash = none
       at = gap_end
     }
@@ -202,7 +209,7 @@ fn scan_row(
 
   if unclear_dash is some(dash) { fail Problem { place: dash, reason: :stray_dash } }
 
-  place = Place { row, column: chars.size + 1 }
+  place = Place { row, column: columns[chars.size] }
   prove conventions.is_empty_share(chars, at, at)
     and not conventions.ends_in_empty_share(tokens, false)
   if hyphen is none {

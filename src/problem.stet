@@ -9,6 +9,7 @@ pub data Problem { place: Place, reason: Reason }
 pub type Reason =
   | unknown_mark(Char)
   | stray_accent
+  | accented_ligature
   | underlined_letter
   | stray_dash
   | dangling_hyphen
@@ -27,6 +28,8 @@ pub fn Reason.message(self) -> Text {
   match self {
     :unknown_mark(mark) => "{describe(mark)} isn't one of the marks that this program reads"
     :stray_accent => "this accent or dot isn't attached to a letter"
+    :accented_ligature =>
+      "a dot or an accent on a ligature could be on any of its letters; write them separately"
     :underlined_letter => "underlined letters aren't read; put lost letters in square brackets"
     :stray_dash => "a single dash has to end a line, as in the-, or be a gap, as in [-]"
     :dangling_hyphen => "no line follows this hyphen; if the rest is lost, add a line of [---]"
