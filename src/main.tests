@@ -703,6 +703,32 @@ test "a ligature with a dot is refused" with scenarios {
   })
 }
 
+test "c.(?) is a gap of unknown length" with scenarios {
+  expected = """
+    # stdin
+
+     line  survive  width  stone
+        1        7      ?  MI[---]VSLO[---]S
+        2        6      ?  GE⟦[---]⟧THE[---]O
+    total       13      ?  -
+
+    mi[---]us lo[---]s Ge[---] the[---]o
+
+    # Word list
+
+    word       edited     survive  grade     line  inscription
+    Ge[---]    Ge⟦[---]⟧      2/?  fragment     2  stdin
+    lo[---]s   lo[---]s       3/?  fragment     1  stdin
+    mi[---]us  mi[---]us      4/?  fragment     1  stdin
+    the[---]o  the[---]o      4/?  fragment     2  stdin
+    """
+
+  input = "mi[c.(?)]us lo[ca. (?)]s\nGe⟦c. (?)⟧ the[- c.(?) -]o\n"
+  with_tool(() => {
+    expect run_command("--totals", input: input) == printed(expected)
+  })
+}
+
 test "a title can't send commands to the terminal" with scenarios {
   with_tool(() => {
     expect not run_command("", input: "# a\u{1b}[2J\nb").stdout.has(0x1b)
