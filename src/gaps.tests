@@ -53,6 +53,10 @@ test "an estimate gives no number to a gap of unknown length beside it" {
   expect read("a[{each("c.5 ?", "- ca. 5? -")}]b") == "a[c.5]b"
 }
 
+test "a (?) doesn't make a word's last c into circa" {
+  expect read("[lo]c.(?) loc. (?) vac.(?) loc.(?)-\nus") == "loc+ loc. loc+us"
+}
+
 test "an empty share is no gap on the line after a hyphen, if its bracket was open there" {
   expect read(each("[the-\n]atro", "[the-\n\n  ]atro", "[the-\n?]atro", "[th(e-)\n]atro"))
     == "theatro"

@@ -129,6 +129,7 @@ table BlankSize | written: Str {
   doubted       | " c.3?"
   unknown       | " c.?"
   long_unknown  | " ca. ?"
+  enclosed      | " ca.(?)"
   huge          | " c.99999999999999999999"
 }
 

@@ -65,6 +65,7 @@ table Unknown | written: Str {
   query_last  | "..?"
   doubted     | " ? --- "
   circa       | "ca.?"
+  circa_doubt | "c. (?)"
   open_ended  | "c.5 ---"
   two_gaps    | "c.5 c.?"
   nothing     | ""
@@ -644,6 +645,37 @@ test "(sic!) is a remark between any marks, just as (!) is" {
       }
     }
   }
+}
+
+// Leaves out the places of faults, which move when a mark is written with more characters.
+fn signs_and_faults(text: Str) -> (List<Inscription>, List<problem.Reason>) {
+  found = edition.read("test", text)
+  (found.inscriptions, found.problems.map(fault => fault.reason))
+}
+
+// Puts ? and then (?) between `left` and `right`, with any mark on each side, in or out of
+// brackets.
+fn compare_queries(left: Str, right: Str, befores: [Text]) {
+  for (start, end) in [
+    ("ῷ ", " a"),
+    ("a[", "]\nb"),
+    ("a⟦ ", " ⟧"),
+    ("a(", ")"),
+    ("vacat ", "\nb"),
+  ] {
+    for before in befores {
+      for after in scraps + ["", "!-", "!.", "!?..", "!·", "(?)"] {
+        (first, last) = ("{start}{before}{left}", "{right}{after}{end}")
+        expect signs_and_faults("{first}(?){last}") == signs_and_faults("{first}?{last}")
+      }
+    }
+  }
+}
+
+test "circa is read the same with (?) as with ?, wherever it stands" {
+  // After a letter, a c belongs to its word.
+  befores = scraps.filter(scrap => scrap is not "a" | "ῷ" | "vac" | "[a]") + [""]
+  compare_queries(each("c.", "ca.", "c. ", "ca.\t "), "", befores)
 }
 
 // The faults, each line's number and width, and each word's letters, lines and width.
