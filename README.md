@@ -109,7 +109,7 @@ Brackets may stay open across lines.
 | `{abc}` | surplus letters, which were cut by mistake | yes | 1 each |
 | `[...]`, `[. . .]`, `[..3..]` | three lost letters | no | 3 |
 | `[c.5]`, `[- ca. 5 -]` | about five lost letters | no | c.5 |
-| `[---]`, `[- - -]`, `[-]`, `[…]` | a gap of unknown length | no | ? |
+| `[---]`, `[- - -]`, `[-]`, `[…]`, `[c.?]`, `[c.(?)]` | a gap of unknown length | no | ? |
 | `[]`, `[   ]`, `[?]`, `[ ? ]`, `[(?)]`, `[!]` | a gap of unknown length | no | ? |
 | `mi[` at a line's end, `]orum` at its start | a gap of unknown length on that line | no | ? |
 | `+++`, or dots outside brackets | traces that can't be read | no | 1 each |

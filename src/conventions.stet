@@ -9,11 +9,14 @@ import ./marks { Mark, Row, Token }
 // A dash of any kind, or an ellipsis.
 pub spec fn is_stroke(c: Char) -> Bool { c is '-' | '\u{2010}'..='\u{2015}' | '\u{2212}' | '…' }
 
-// The only letters that a gap takes in are those of "c." and "ca.".
+// The only letters that a gap takes in are those of "c." and "ca.", and the only brackets are those
+// of "(?)".
 pub spec fn is_gap_character(text: [Char], at: Int) -> Bool {
   0 <= at < text.size and match text[at] {
     'c' => text.get(at + 1) == '.' or (text.get(at + 1) == 'a' and text.get(at + 2) == '.')
     'a' => text.get(at - 1) == 'c' and text.get(at + 1) == '.'
+    '(' => text.get(at + 1) == '?' and text.get(at + 2) == ')'
+    ')' => text.get(at - 1) == '?' and text.get(at - 2) == '('
     '.' | '+' | '?' | '0'..='9' => true
     other => is_stroke(other) or is_space(other)
   }

@@ -5,6 +5,11 @@ import ./extent { Extent }
 import ./letters { is_space, skip_spaces }
 import ./problem { Reason }
 
+// A doubt is a question mark in parentheses. A query is either that or a bare one.
+const doubt_size = "(?)".size
+
+fn is_doubt(chars: [Char], at: Size) -> Bool { chars[at..] is ['(', '?', ')', ..] }
+
 pub fn is_dash(c: Char) -> Bool { c is '-' | '\u{2010}'..='\u{2015}' | '\u{2212}' }
 
 // A hyphen carries a word on to the next line. It follows the word, and only closing
@@ -13,7 +18,20 @@ pub fn is_hyphen(chars: [Char], at: Size) -> Bool {
   claim result == conventions.is_hyphen_at(chars, at)
 
   if not is_last_dash(chars, at) { return false }
-  if chars.get(at - 1) == '.' { at == chars.size - 1 } else { letters.follows_word(chars, at) }
+  if chars.get(at - 1) == '.' { at == chars.size - 1 } else { follows_word(chars, at) }
+}
+
+// A word comes straight before `at`, though it may have a ? or a ! on it. "c.(?)" ends no word,
+// since "c.?" doesn't.
+pub fn follows_word(chars: [Char], at: Size) -> Bool {
+  last = chars[..at].find_last_where(c => c is not '?' | '!') else return false
+  letters.can_end_word(chars[last]) and not ends_in_doubted_circa(chars[..last + 1])
+}
+
+fn ends_in_doubted_circa(chars: [Char]) -> Bool {
+  chars is [.., '(', '?', ')']
+    and chars[..chars.size - doubt_size].find_last_where(c => not is_space(c)) is some(dot)
+    and any start in max(dot - 2, 0)..dot { circa_end(chars, start) == chars.size }
 }
 
 // It would be a hyphen if it followed a word.
@@ -177,13 +195,17 @@ pub fn divides_dots(chars: [Char], space_start: Size, space_end: Size) -> Bool {
     and (chars.get(space_start - 2) == '.' or chars.get(space_end + 1) == '.')
 }
 
-// Finds the end of the "c." or "ca." that comes before an estimate.
+// Finds the end of the "c." or "ca." that comes before a number, or of one with its query.
 fn circa_end(chars: [Char], at: Size) -> Size? {
   if chars[at] != 'c' or follows_letter(chars, at) { return none }
   dot = if chars.get(at + 1) == 'a' { at + 2 } else { at + 1 }
   if chars.get(dot) != '.' { return none }
-  next = try chars.get(skip_spaces(chars, dot + 1))
-  if next.is_digit() or next == '?' { dot + 1 } else { none }
+  next = skip_spaces(chars, dot + 1)
+  match try chars.get(next) {
+    '0'..='9' => dot + 1
+    '?' => next + 1
+    else => if is_doubt(chars, next) { next + doubt_size } else { none }
+  }
 }
 
 // The c in "[lo]c." or "⟦[lo]⟧c." belongs to its word, just as in "loc.".

@@ -389,7 +389,7 @@ fn Context.after(self, mark: Mark) -> Context {
 
 // The dot of a blank "vac." ends a word as the bracket of "(vac.)" does, though no other dot does.
 fn Context.follows_word(self, chars: [Char], at: Size) -> Bool {
-  @follows_blank or letters.follows_word(chars, at)
+  @follows_blank or gaps.follows_word(chars, at)
 }
 
 fn Context.is_greek(self) -> Bool { @last_letter is some(c) and letters.is_greek(c) }
