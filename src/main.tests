@@ -729,6 +729,35 @@ test "c.(?) is a gap of unknown length" with scenarios {
   })
 }
 
+test "a gap with (?) in it doesn't take the next line's word" with scenarios {
+  expected = """
+    # stdin
+
+     line  survive  width  stone
+        1        2      ?  MI[---]
+        2        5   c.10  LOCVS[c.5]
+        3        4      7  LVDI[...]
+        4        4      4  ATRO
+        5        0      ?  [---]
+    total       15      ?  -
+
+    mi[---] locus [c.5] ludi theatro [---]
+
+    # Word list
+
+    word     edited         survive  grade     line  inscription
+    locus    locus              5/5  intact       2  stdin
+    ludi     ludi               4/4  intact       3  stdin
+    mi[---]  mi[---]            2/?  fragment     1  stdin
+    theatro  [the(?)]|atro      4/7  mostly     3-4  stdin
+    """
+
+  input = "mi[-(?)-]\nlocus [-c.5(?)-]\nludi [the(?)-]\natro\n[-(?)-]\n"
+  with_tool(() => {
+    expect run_command("--totals", input: input) == printed(expected)
+  })
+}
+
 test "a title can't send commands to the terminal" with scenarios {
   with_tool(() => {
     expect not run_command("", input: "# a\u{1b}[2J\nb").stdout.has(0x1b)
