@@ -57,6 +57,19 @@ test "a (?) doesn't make a word's last c into circa" {
   expect read("[lo]c.(?) loc. (?) vac.(?) loc.(?)-\nus") == "loc+ loc. loc+us"
 }
 
+test "a (?) inside a gap takes away the length that a ? would" {
+  written = each(".(?).", "... (?) ...", "..(?)-", "..(?)?", "?(?)..", " ? (?) c.5 ", "c.5 (?) ---")
+  expect read("a[{written}]\nb") == "a[---] b"
+}
+
+test "one before or after the whole gap is a remark, and a hyphen may follow it" {
+  expect read("a[{each("...(?)", "... (?)(?)", "(?)...", " (?) ... ")}]b") == "a[...]b"
+  expect read(each("a..(?)-\nb", "a.. (?)-\nb", "a++(?)-\nb")) == "a++b"
+  expect read(each("a[---](?)-\nb", "a[---(?)]-\nb")) == "a[---]b"
+  expect read("fecit. (?) ..us [a vac. (?)-]\nb") == "fecit. ++us ab"
+  expect read("[a-{each("(?)", "(?)?")}]\nb") fails problem.Problem { reason: :stray_dash, .. }
+}
+
 test "an empty share is no gap on the line after a hyphen, if its bracket was open there" {
   expect read(each("[the-\n]atro", "[the-\n\n  ]atro", "[the-\n?]atro", "[th(e-)\n]atro"))
     == "theatro"

@@ -51,6 +51,7 @@ table Estimate | written: Str | count: Int {
   dashed       | "- ca. 5 -"  | 5
   close_dashed | "-c.6-"      | 6
   dotted       | "..c.7.."    | 7
+  doubted      | "-c.9(?)-"   | 9
   queried      | "c.8?"       | 8
 }
 
@@ -66,6 +67,8 @@ table Unknown | written: Str {
   doubted     | " ? --- "
   circa       | "ca.?"
   circa_doubt | "c. (?)"
+  inner_doubt | "-(?)-"
+  among_dots  | ".. (?) .."
   open_ended  | "c.5 ---"
   two_gaps    | "c.5 c.?"
   nothing     | ""
@@ -676,6 +679,18 @@ test "circa is read the same with (?) as with ?, wherever it stands" {
   // After a letter, a c belongs to its word.
   befores = scraps.filter(scrap => scrap is not "a" | "ῷ" | "vac" | "[a]") + [""]
   compare_queries(each("c.", "ca.", "c. ", "ca.\t "), "", befores)
+}
+
+test "so is any gap that has the query between two of its parts" {
+  space = each("", " ")
+  for left in ["-", "—", "…", ".", "..", "..?", "..5", "c.5", "-c.5", "c.?", "c.(?)", "-(?)"] {
+    for right in ["--", "—", "…", ".", "..", "?", "5..", "c.5", "c.(?)", "(?)..", " -"] {
+      compare_queries("{left}{space}", "{space}{right}", [" "])
+    }
+
+    // A dash that ends its row is a hyphen after dots.
+    if not left.ends_with(".") { compare_queries("{left}{space}", "-", ["", "a ", "[", "+"]) }
+  }
 }
 
 // The faults, each line's number and width, and each word's letters, lines and width.
