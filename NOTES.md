@@ -14,7 +14,7 @@
 2. An expanded abbreviation adds no width to the stone's line.
 3. A word that brackets or a line end divide is listed whole, and each occurrence is listed once.
 4. A gap of unknown length never acquires a number, and nor does the line, the word or the total that
-   it's in, however the gap is written.
+   it's in, however the gap or its query is written.
 5. A word's grade never makes it look better preserved than it is. One that touches a gap of unknown
    length is never `intact`.
 6. A text whose brackets don't pair up, or that has a mark which the program doesn't know, is
@@ -72,6 +72,8 @@ These follow from the spec and the tickets, or were chosen where they're silent:
 - An estimate with dashes on one side only, as in `[c.5 ---]`, is a gap of unknown length, and so are
   dots mixed with dashes or a `?`, as in `[?...]`, `[...?]` or `[c.5 c.?]`. A `?` straight after a
   word, as in `[lo?..]`, is a remark on that word.
+- A `(?)` before or after a whole gap is a remark, so `[(?)...]` is three letters. A dash that ends its
+  row after dots is a hyphen with or without a `(?)` before it, as in `t..(?)-`, but not after a `?`.
 - A run of more than 80 lost or unreadable letters is printed as a number between dots.
 - A hyphen on an inscription's last line is refused. So is one in the middle of a line, unless it's
   just inside a bracket or has a `?` after it, as in `[Aug-] lib`, where it's a gap.

@@ -130,6 +130,9 @@ Spaces between a square bracket and a gap inside it divide no words, even with r
 `loc[ --- Aug]usti` and `[--- (?) ]ae` have the fragments `loc[---]` and `[---]ae`. Put the space
 outside the bracket if the word is whole, as in `[---] mimi`.
 
+A `(?)` between two parts of a gap is read as `?` is there, so `[-(?)-]` and `[..(?)..]` have no length,
+and `[-c.5(?)-]` is `[c.5]`. One that follows the whole gap, as in `[...(?)]`, is only a remark.
+
 `vacat` or `vac.` in small letters is a blank, even by a gap or after a hyphen, unless another letter on
 its own row, or a hyphen after it, is joined to it, as in `[re]vacat` or `vacat(io)`. **That's a limit:**
 the text can't show whether `pri-` and then `vacat` is one word, so that's taken as a blank too, and the
@@ -184,8 +187,9 @@ Reading the text:
   around those, are a gap of unknown length there. The exception is a bracket that's still open from a
   hyphen on the line before.
 - A `-` is a hyphen if it follows a word, a `+` or any closing bracket, and has only closing brackets
-  after it on its row. So is one that follows a dot and ends its row. A line end with no hyphen always
-  divides words.
+  after it on its row. So is one that follows a dot and ends its row. No other is, and a line end with
+  no hyphen always divides words. The exception is a `-` after a dash, a dot or a digit with a `(?)`,
+  as in `[-(?)-]`, where the choice between a hyphen and a gap is only tested.
 - Nothing divides a word between its hyphen and its next letter or gap, unless a square bracket or
   an erasure is open at the line end. That's checked on every inscription, and one that breaks it is
   refused.

@@ -15,10 +15,28 @@ pub spec fn is_gap_character(text: [Char], at: Int) -> Bool {
   0 <= at < text.size and match text[at] {
     'c' => text.get(at + 1) == '.' or (text.get(at + 1) == 'a' and text.get(at + 2) == '.')
     'a' => text.get(at - 1) == 'c' and text.get(at + 1) == '.'
+    '.' | '+' | '0'..='9' => true
+    other => is_stroke(other) or is_query_character(text, at)
+  }
+}
+
+// A space, a "?", or a parenthesis of "(?)".
+pub spec fn is_query_character(text: [Char], at: Int) -> Bool {
+  0 <= at < text.size and match text[at] {
     '(' => text.get(at + 1) == '?' and text.get(at + 2) == ')'
     ')' => text.get(at - 1) == '?' and text.get(at - 2) == '('
-    '.' | '+' | '?' | '0'..='9' => true
-    other => is_stroke(other) or is_space(other)
+    other => other == '?' or is_space(other)
+  }
+}
+
+// From `start` to `end`, there's nothing but spaces, "?" and whole "(?)".
+pub spec fn are_queries(chars: [Char], start: Int, end: Int) -> Bool {
+  0 <= start <= end <= chars.size and every at in start..end {
+    match chars[at] {
+      '(' => at + 2 < end and chars[at + 1] == '?' and chars[at + 2] == ')'
+      ')' => at - 2 >= start and chars[at - 1] == '?' and chars[at - 2] == '('
+      other => other == '?' or is_space(other)
+    }
   }
 }
 
@@ -202,11 +220,28 @@ spec fn ends_in_word(text: [Char]) -> Bool {
 
 // A hyphen comes straight after a word, and only closing brackets follow it on its row. After a dot
 // nothing may follow, since the dash in [..-] is part of the gap.
-pub spec fn is_hyphen_at(chars: [Char], at: Int) -> Bool {
+pub spec fn may_be_hyphen_at(chars: [Char], at: Int) -> Bool {
   0 < at < chars.size
     and chars[at] is '-' | '\u{2010}' | '\u{2011}'
     and (every later in at + 1..chars.size { closes_any(chars[later]) })
     and if chars[at - 1] == '.' { at == chars.size - 1 } else { ends_in_word(chars[..at]) }
+}
+
+// What's before `at` ends like "-(?)" or "c.5 (?)!".
+pub spec fn follows_queried_part(chars: [Char], at: Int) -> Bool {
+  at <= chars.size and any part in 0..at - 1 {
+    (chars[part] is '.' | '0'..='9' or is_stroke(chars[part]))
+      and every later in part + 1..at { chars[later] == '!' or is_query_character(chars, later) }
+  }
+}
+
+// Such a dash is sure to be a hyphen, unless it may belong to a gap, as in [-(?)-].
+pub spec fn is_hyphen_at(chars: [Char], at: Int) -> Bool {
+  may_be_hyphen_at(chars, at) and not follows_queried_part(chars, at)
+}
+
+pub spec fn may_have_hyphen_in(chars: [Char], start: Int, end: Int) -> Bool {
+  any at in start..end { may_be_hyphen_at(chars, at) }
 }
 
 pub spec fn has_hyphen_in(chars: [Char], start: Int, end: Int) -> Bool {

@@ -13,51 +13,61 @@ fn is_doubt(chars: [Char], at: Size) -> Bool { chars[at..] is ['(', '?', ')', ..
 pub fn is_dash(c: Char) -> Bool { c is '-' | '\u{2010}'..='\u{2015}' | '\u{2212}' }
 
 // A hyphen carries a word on to the next line. It follows the word, and only closing
-// brackets come after it, as in "the-", "[the]-" or "[the?-]". It's never part of a gap.
-pub fn is_hyphen(chars: [Char], at: Size) -> Bool {
-  claim result == conventions.is_hyphen_at(chars, at)
+// brackets come after it, as in "the-", "[the]-" or "[the?-]". This takes any ")" for a word's end,
+// so the caller has to rule out one that's in a gap.
+pub fn may_be_hyphen(chars: [Char], at: Size) -> Bool {
+  claim result == conventions.may_be_hyphen_at(chars, at)
 
   if not is_last_dash(chars, at) { return false }
-  if chars.get(at - 1) == '.' { at == chars.size - 1 } else { follows_word(chars, at) }
+  if chars.get(at - 1) == '.' { at == chars.size - 1 } else { letters.follows_word(chars, at) }
 }
 
-// A word comes straight before `at`, though it may have a ? or a ! on it. "c.(?)" ends no word,
-// since "c.?" doesn't.
-pub fn follows_word(chars: [Char], at: Size) -> Bool {
-  last = chars[..at].find_last_where(c => c is not '?' | '!') else return false
-  letters.can_end_word(chars[last]) and not ends_in_doubted_circa(chars[..last + 1])
+// A dash, a dot or a digit comes before `at`, with some queries, spaces or ! between.
+pub fn follows_queried_part(chars: [Char], at: Size) -> Bool {
+  claim if result { conventions.follows_queried_part(chars, at) }
+
+  var end = at
+  while chars.get(end - 1) is some(c) {
+    if c is '?' | '!' or is_space(c) {
+      end -= 1
+    } else if end >= doubt_size and is_doubt(chars, end - doubt_size) {
+      end -= doubt_size
+    } else {
+      return end < at and is_part(c)
+    }
+  }
+
+  false
 }
 
-fn ends_in_doubted_circa(chars: [Char]) -> Bool {
-  chars is [.., '(', '?', ')']
-    and chars[..chars.size - doubt_size].find_last_where(c => not is_space(c)) is some(dot)
-    and any start in max(dot - 2, 0)..dot { circa_end(chars, start) == chars.size }
-}
+fn is_part(c: Char) -> Bool { c is '.' | '…' or is_dash(c) or c.is_digit() }
 
 // It would be a hyphen if it followed a word.
 pub fn is_last_dash(chars: [Char], at: Size) -> Bool {
   chars[at] is '-' | '\u{2010}' | '\u{2011}' and chars[at + 1..].all(c => is_closing(c))
 }
 
-// The gap that starts at `at` is written like a hyphen, with at most question marks after it.
+// The gap that starts at `at` is written like a hyphen, with at most queries after it.
 pub fn is_lone_dash(chars: [Char], at: Size) -> Bool {
   chars.get(at) is some('-' | '\u{2010}' | '\u{2011}')
     and notation_end(chars, at) <= skip_queries(chars, at + 1)
 }
 
-// Returns the gap that starts at `at` and where it ends, or none if no gap starts there.
+// Returns the gap that starts at `at` and where it ends, or none if no gap starts there. The
+// caller has ruled out a hyphen at `at`.
 pub fn scan(chars: [Char], at: Size) -> (Extent, Int)? {
   claim if succeeds and result is some((extent, end)) {
     at < end <= chars.size
       and is_gap(extent, chars[at..end])
       and not conventions.is_filler(chars[at..end])
-      and not has_hyphen_in(chars, at, end)
+      and not has_hyphen_in(chars, at + 1, end)
   }
 
   // A gap that's padded on both sides is read whole, so the dash in [ - ] is a gap, and the ? in
   // [ ? c.5 ] is a part of one. spacing.stet finds any other padding.
   if at > 0 and opens_frame(chars[at - 1]) and is_space(chars[at]) {
-    start = skip_queries(chars, at)
+    first = skip_spaces(chars, at)
+    start = if is_doubt(chars, first) { first } else { skip_queries(chars, first) }
     end = notation_end(chars, start)
     bracket = skip_spaces(chars, end)
     is_closed = bracket < chars.size and closes_frame(chars[bracket])
@@ -123,16 +133,28 @@ pub fn empty_share_end(chars: [Char], start: Size) -> Size? {
   if in_round { none } else { end }
 }
 
-// Finds the end of a run of spaces and question marks.
+// Finds the end of a run of spaces and queries.
 fn skip_queries(chars: [Char], start: Size) -> Size {
   require start <= chars.size
 
   claim start <= result <= chars.size
   claim result == chars.size or not (is_space(chars[result]) or chars[result] == '?')
-  claim every at in start..result { is_space(chars[at]) or chars[at] == '?' }
+  claim conventions.are_queries(chars, start, result)
 
-  var end = start
-  while end < chars.size and (is_space(chars[end]) or chars[end] == '?') { end += 1 }
+  var end = skip_doubts(chars, start)
+  while chars.get(end) == '?' { end = skip_doubts(chars, end + 1) }
+  end
+}
+
+// Finds the end of a run of spaces and doubts.
+fn skip_doubts(chars: [Char], start: Size) -> Size {
+  require start <= chars.size
+
+  claim start <= result <= chars.size and (result == chars.size or not is_space(chars[result]))
+  claim conventions.are_queries(chars, start, result)
+
+  var end = skip_spaces(chars, start)
+  while is_doubt(chars, end) { end = skip_spaces(chars, end + doubt_size) }
   end
 }
 
@@ -142,13 +164,13 @@ fn touches_bracket(chars: [Char], at: Size) -> Bool {
     or (chars.get(at + 1) is some(after) and is_closing(after))
 }
 
-// Finds the end of a run of + signs, or else of dots, dashes and numbers, which may have spaces
-// between them.
+// Finds the end of a run of + signs, or else of dots, dashes and numbers, which may have spaces and
+// doubts between them.
 fn notation_end(chars: [Char], start: Size) -> Size {
   require start <= chars.size
 
   claim start <= result <= chars.size
-  claim not has_hyphen_in(chars, start, result)
+  claim not has_hyphen_in(chars, start + 1, result)
   claim result == start or not conventions.is_filler(chars[start..result])
   claim every at in start..result {
     is_gap_character(chars[..result], at) and (at > start or chars[at] != 'a')
@@ -158,18 +180,19 @@ fn notation_end(chars: [Char], start: Size) -> Size {
   while end < chars.size and chars[end] == '+' { end += 1 }
   if end > start { return end }
 
-  while next < chars.size and not is_hyphen(chars, next) {
+  while next < chars.size {
     invariant start <= end <= next <= chars.size and (end > start or next == start)
     invariant end == start
       or not conventions.is_filler(chars[start..end])
       or (chars[end - 1] == '?' and chars.get(next) == '.')
-    invariant every at in end..next { is_space(chars[at]) }
+    invariant conventions.are_queries(chars, end, next)
+
+    // A doubt doesn't make a hyphen of the dash in [-(?)-]. The one in "..(?)-" is a hyphen even
+    // without it.
+    if chars.get(end - 1) == '.' and next == chars.size - 1 and may_be_hyphen(chars, next) { break }
 
     c = chars[next]
-    if c is '.' | '…'
-        or is_dash(c)
-        or c.is_digit()
-        or (c == '?' and (next > start or queries_dots(chars, next))) {
+    if is_part(c) or (c == '?' and (next > start or queries_dots(chars, next))) {
       end = next + 1
     } else {
       end = circa_end(chars, next) else break
@@ -177,6 +200,7 @@ fn notation_end(chars: [Char], start: Size) -> Size {
 
     next = skip_spaces(chars, end)
     if next > end and divides_dots(chars, end, next) { break }
+    next = skip_doubts(chars, next)
   }
 
   end
@@ -184,7 +208,7 @@ fn notation_end(chars: [Char], start: Size) -> Size {
 
 // The ? in [?...] is part of the gap, but the one in [lo?..] is a remark on the letters.
 fn queries_dots(chars: [Char], at: Size) -> Bool {
-  chars.get(skip_spaces(chars, at + 1)) == '.'
+  chars.get(skip_doubts(chars, at + 1)) == '.'
     and not (chars.get(at - 1) is some(previous) and letters.can_end_word(previous))
 }
 

@@ -62,7 +62,11 @@ test "a (?) inside a gap takes away the length that a ? would" {
   expect read("a[{written}]\nb") == "a[---] b"
 }
 
-test "one before or after the whole gap is a remark, and a hyphen may follow it" {
+test "its parenthesis ends no word" {
+  expect read("ῷ -(?)?· [-(?)?!-]\na") == "ῷ [---] [---][---] a"
+}
+
+test "a (?) before or after the whole gap is a remark, and a hyphen may follow it" {
   expect read("a[{each("...(?)", "... (?)(?)", "(?)...", " (?) ... ")}]b") == "a[...]b"
   expect read(each("a..(?)-\nb", "a.. (?)-\nb", "a++(?)-\nb")) == "a++b"
   expect read(each("a[---](?)-\nb", "a[---(?)]-\nb")) == "a[---]b"

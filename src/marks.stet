@@ -2,7 +2,7 @@
 import ./bracket_kinds { Bracket, closed_by, is_closing, opened_by, opens_frame }
 import ./conventions {
   are_divided_rightly, are_shares_filled, are_well_written, ends_in_added_space, ends_in_hyphen,
-  has_hyphen_in, is_at_line_start, is_written_as, text_of_rows, text_of_tokens,
+  has_hyphen_in, is_at_line_start, is_written_as, may_have_hyphen_in, text_of_rows, text_of_tokens,
 }
 import ./extent { Extent }
 import ./gaps
@@ -135,7 +135,8 @@ fn scan_row(
   claim if succeeds { are_shares_filled(tokens) }
 
   // The row's word goes on just if the row is written with a hyphen.
-  claim if succeeds { (result is not none) == has_hyphen_in(chars, 0, chars.size) }
+  claim if succeeds and has_hyphen_in(chars, 0, chars.size) { result is not none }
+  claim if succeeds and result is not none { may_have_hyphen_in(chars, 0, chars.size) }
   claim if succeeds {
     (result is not none) == ends_in_hyphen(tokens[..tokens.size - 1])
   }
@@ -174,7 +175,8 @@ fn scan_row(
     invariant not ends_in_added_space(tokens)
     invariant if is_at_line_start(tokens) { at == first }
     invariant (hyphen is not none) == ends_in_hyphen(tokens)
-    invariant (hyphen is not none) == has_hyphen_in(chars, 0, at)
+    invariant if has_hyphen_in(chars, 0, at) { hyphen is not none }
+    invariant if hyphen is not none { may_have_hyphen_in(chars, 0, at) }
 
     place = Place { row, column: columns[at] }
     (mark, end) = read_mark(tokens, chars, at, context) catch reason {
@@ -374,6 +376,7 @@ fn is_word_end(chars: [Char], start: Size) -> Bool {
 data Context {
   last_letter: Char? = none,    // on the same row
   follows_blank: Bool = false,  // with only remarks between
+  follows_gap: Bool = false,    // likewise
   in_square: Bool = false,
   in_erasure: Bool = false,
 }
@@ -382,6 +385,7 @@ fn Context.after(self, mark: Mark) -> Context {
   Context {
     last_letter: if mark is :letter(letter) { letter.base } else { @last_letter },
     follows_blank: mark is :blank or (@follows_blank and mark is :remark(_)),
+    follows_gap: mark is :gap(_) or (@follows_gap and mark is :remark(_)),
     in_square: mark is :open(:square) or (@in_square and mark is not :close(:square)),
     in_erasure: mark is :open(:erasure) or (@in_erasure and mark is not :close(:erasure)),
   }
@@ -389,7 +393,12 @@ fn Context.after(self, mark: Mark) -> Context {
 
 // The dot of a blank "vac." ends a word as the bracket of "(vac.)" does, though no other dot does.
 fn Context.follows_word(self, chars: [Char], at: Size) -> Bool {
-  @follows_blank or gaps.follows_word(chars, at)
+  @follows_blank or (letters.follows_word(chars, at) and not @follows_queried_gap(chars, at))
+}
+
+// The ")" of a doubt ends no word if it's a part of a gap or of a blank's size, as in "c.(?)".
+fn Context.follows_queried_gap(self, chars: [Char], at: Size) -> Bool {
+  (@follows_gap or @follows_blank) and gaps.follows_queried_part(chars, at)
 }
 
 fn Context.is_greek(self) -> Bool { @last_letter is some(c) and letters.is_greek(c) }
@@ -400,7 +409,8 @@ fn next_mark(chars: [Char], at: Size, context: Context = Context {}) -> (Mark, I
     at < result.1 <= chars.size and is_written_as(result.0, chars[at..result.1])
   }
 
-  claim if succeeds { (result.0 is :hyphen) == has_hyphen_in(chars, at, result.1) }
+  claim if succeeds and has_hyphen_in(chars, at, result.1) { result.0 is :hyphen }
+  claim if succeeds and result.0 is :hyphen { conventions.may_be_hyphen_at(chars, at) }
   claim if succeeds {
     (result.0 is :close(:square | :erasure)) == conventions.ends_share(chars[at])
       and (result.0 is :close(:round)) == (chars[at] == ')')
@@ -413,7 +423,9 @@ fn next_mark(chars: [Char], at: Size, context: Context = Context {}) -> (Mark, I
   }
 
   if chars[at] == '.' and ends_clause(chars, at, context) { return (:punctuation('.'), at + 1) }
-  if gaps.is_hyphen(chars, at) { return (:hyphen, at + 1) }
+  if gaps.may_be_hyphen(chars, at) and not context.follows_queried_gap(chars, at) {
+    return (:hyphen, at + 1)
+  }
 
   // The ? in "vac.?.." is a remark on the blank, and not a part of the gap.
   if context.follows_blank and chars[at] == '?' and chars.get(at - 1) == '.' {
