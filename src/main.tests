@@ -758,6 +758,33 @@ test "a gap with (?) in it doesn't take the next line's word" with scenarios {
   })
 }
 
+test "a full stop after several remarks isn't a gap" with scenarios {
+  expected = """
+    # stdin
+
+     line  survive  width  stone
+        1       11     11  LOCVSETMIMI
+        2        6      9  LVDI+++VS
+    total       17     20  85%
+
+    locus. et mimi. ludi +++us
+
+    # Word list
+
+    word   edited   survive  grade   line  inscription
+    et     et           2/2  intact     1  stdin
+    locus  locus??      5/5  intact     1  stdin
+    ludi   ludi??       4/4  intact     2  stdin
+    mimi   mimi!?       4/4  intact     1  stdin
+    +++us  +++us        2/5  partly     2  stdin
+    """
+
+  input = "locus??. et mimi!?.\nludi?? ...us\n"
+  with_tool(() => {
+    expect run_command("--totals", input: input) == printed(expected)
+  })
+}
+
 test "a title can't send commands to the terminal" with scenarios {
   with_tool(() => {
     expect not run_command("", input: "# a\u{1b}[2J\nb").stdout.has(0x1b)
