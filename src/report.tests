@@ -693,6 +693,25 @@ test "so is any gap that has the query between two of its parts" {
   }
 }
 
+// Leaves out the remarks, and is none if the text is refused.
+fn marks_without_remarks(text: Str) -> List<marks.Mark>? {
+  found = helpers.parse(text).map(sign => sign.mark) catch _ { return none }
+  found.filter(mark => mark is not :remark(_))
+}
+
+test "any run of ? and ! on a word acts as one ?, whatever follows, and is all kept as edited" {
+  run = "{each("?", "!")}{each("", "?", "!")}{each("", "?")}"
+  for word in ["a", "ῷ\u{323}", "a’", "a+", "[a]", "a(b)", "a(sic)", "a[.]vac."] {
+    expect words.find(helpers.parse("{word}{run}. et"))[0].edited.ends_with(run)
+    for first in scraps {
+      for second in scraps {
+        rest = "{first}{second}\nb"
+        expect marks_without_remarks("{word}{run}{rest}") == marks_without_remarks("{word}?{rest}")
+      }
+    }
+  }
+}
+
 // The faults, each line's number and width, and each word's letters, lines and width.
 fn layout(text: Str) -> List<Text> {
   found = edition.read("test", text)
