@@ -131,7 +131,8 @@ Spaces between a square bracket and a gap inside it divide no words, even with r
 outside the bracket if the word is whole, as in `[---] mimi`.
 
 A `(?)` between two parts of a gap is read as `?` is there, so `[-(?)-]` and `[..(?)..]` have no length,
-and `[-c.5(?)-]` is `[c.5]`. One that follows the whole gap, as in `[...(?)]`, is only a remark.
+and `[-c.5(?)-]` is `[c.5]`. One that follows the whole gap, as in `[...(?)]`, is only a remark. Any run
+of `?` and `!` straight after a word acts as one `?` does, and the `edited` column keeps all of it.
 
 `vacat` or `vac.` in small letters is a blank, even by a gap or after a hyphen, unless another letter on
 its own row, or a hyphen after it, is joined to it, as in `[re]vacat` or `vacat(io)`. **That's a limit:**

@@ -54,7 +54,7 @@ pub fn is_lone_dash(chars: [Char], at: Size) -> Bool {
 }
 
 // Returns the gap that starts at `at` and where it ends, or none if no gap starts there. The
-// caller has ruled out a hyphen at `at`.
+// caller has ruled out a hyphen at `at`, and a ? that's a remark on a word.
 pub fn scan(chars: [Char], at: Size) -> (Extent, Int)? {
   claim if succeeds and result is some((extent, end)) {
     at < end <= chars.size
@@ -206,10 +206,9 @@ fn notation_end(chars: [Char], start: Size) -> Size {
   end
 }
 
-// The ? in [?...] is part of the gap, but the one in [lo?..] is a remark on the letters.
-fn queries_dots(chars: [Char], at: Size) -> Bool {
-  chars.get(skip_doubts(chars, at + 1)) == '.'
-    and not (chars.get(at - 1) is some(previous) and letters.can_end_word(previous))
+// A ? may begin a gap if dots follow it, as in [?...].
+pub fn queries_dots(chars: [Char], at: Size) -> Bool {
+  chars[at] == '?' and chars.get(skip_doubts(chars, at + 1)) == '.'
 }
 
 // [. . .] is one gap, but in [... ...] the editor knows where one lost word ends.

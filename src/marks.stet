@@ -427,8 +427,8 @@ fn next_mark(chars: [Char], at: Size, context: Context = Context {}) -> (Mark, I
     return (:hyphen, at + 1)
   }
 
-  // The ? in "vac.?.." is a remark on the blank, and not a part of the gap.
-  if context.follows_blank and chars[at] == '?' and chars.get(at - 1) == '.' {
+  // The ? in "lo?..", "lo!?.." or "vac.?.." is a remark, and not a part of the gap.
+  if gaps.queries_dots(chars, at) and context.follows_word(chars, at) {
     return (:remark("?"), at + 1)
   }
 

@@ -51,6 +51,8 @@ table After    | written: Str {
   traces       | "+a"
   queried_dots | "?..a"
   full_stop    | "?. a"
+  run_and_stop | "??. a"
+  run_and_dots | "!? ..a"
   raised_dot   | "· a"
   interpunct   | "·a"
   comma        | ",a"
@@ -155,7 +157,8 @@ test "a blank with a size is read as the blank alone, whatever is around it" {
         expect outcome("{start}({word}{size}){end}") == alone
 
         // These would put dashes or dots in the estimate's gap.
-        if after is :dashes | :stray_dash | :unclear_dash | :ellipsis | :queried_dots | :full_stop {
+        if after is :dashes | :stray_dash | :unclear_dash | :ellipsis | :queried_dots | :full_stop
+            | :run_and_stop {
           continue
         }
 

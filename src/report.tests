@@ -701,7 +701,7 @@ fn marks_without_remarks(text: Str) -> List<marks.Mark>? {
 
 test "any run of ? and ! on a word acts as one ?, whatever follows, and is all kept as edited" {
   run = "{each("?", "!")}{each("", "?", "!")}{each("", "?")}"
-  for word in ["a", "ῷ\u{323}", "a’", "a+", "[a]", "a(b)", "a(sic)", "a[.]vac."] {
+  for word in ["a", "ῷ\u{323}", "a’", "a+", "[a]", "a(b)", "a(sic)", "a(vac.)"] {
     expect words.find(helpers.parse("{word}{run}. et"))[0].edited.ends_with(run)
     for first in scraps {
       for second in scraps {
