@@ -785,6 +785,15 @@ test "a full stop after several remarks isn't a gap" with scenarios {
   })
 }
 
+test "a dash that could be a hyphen or a gap is refused, at the column where it was typed"
+    with scenarios {
+  stderr = "leiden: stdin:2:10: this dash could be a hyphen or a gap; put a hyphen before the bracket and open that on the next line, as in mi- and then [mus], or write a gap as mi[---\n"
+  with_tool(() => {
+    expect run_command("", input: "locus\nﬁlius mi[-\nmus]\n")
+      == CommandResult { exit_code: 1, stderr }
+  })
+}
+
 test "a title can't send commands to the terminal" with scenarios {
   with_tool(() => {
     expect not run_command("", input: "# a\u{1b}[2J\nb").stdout.has(0x1b)
