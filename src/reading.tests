@@ -1,3 +1,4 @@
+import ./edition
 import ./helpers
 import ./problem
 
@@ -51,6 +52,43 @@ test "a dash that ends a line's last word joins it or is refused, whatever remar
     expect read(edited) == "theatro"
   } else {
     expect read(edited) fails problem.Problem { reason: :stray_dash, .. }
+  }
+}
+
+// Each way to nest the brackets that may hold a gap.
+const nestings: List<(Text, Text)> = [
+  ("[", "]"),
+  ("(", ")"),
+  ("⟦", "⟧"),
+  ("〚", "〛"),
+  ("[(", ")]"),
+  ("⟦[", "]⟧"),
+  ("⟦(", ")⟧"),
+  ("⟦[(", ")]⟧"),
+]
+
+test "a row's last dash is refused if only opening brackets divide it from a word's letter" {
+  (opening, closing) = each(nestings)
+  dash = each("-", "\u{2010}", "\u{2011}", "- \t\r")
+  for word in ["mi", "ῷ", "mi\u{323}", "ﬁ", "[m]i", "revacat", "vac"] {
+    place = problem.Place { row: 1, column: "{word}{opening}-".char_count() }
+    found = edition.read("test", "{word}{opening}{dash}\nmus{closing}")
+    expect found.problems.map(fault => fault.place) == [place]
+  }
+}
+
+test "each of its meanings can be written another way, and any other such dash is a gap" {
+  (opening, closing) = each(nestings)
+  expect read("mi-\n{opening}mus{closing}") == "mimus"
+
+  gap = if opening.has('(') { "(---)" } else { "[---]" }
+  expect read("mi{opening}-{closing}\nmus") == "mi{gap} mus"
+  for dashes in ["---", "--", "- -", "–", "-?"] {
+    expect read("mi{opening}{dashes}\nmus{closing}") == "mi{gap} mus"
+  }
+
+  for before in ["", "mi ", "mi?", "mi’", "mi+", "[mi]", "m(i)", "mi·", "mi-\n", "vacat", "vac."] {
+    expect read("{before}{opening}-\nmus{closing}").ends_with("{gap} mus")
   }
 }
 
