@@ -134,6 +134,10 @@ A `(?)` between two parts of a gap is read as `?` is there, so `[-(?)-]` and `[.
 and `[-c.5(?)-]` is `[c.5]`. One that follows the whole gap, as in `[...(?)]`, is only a remark. Any run
 of `?` and `!` straight after a word acts as one `?` does, and the `edited` column keeps all of it.
 
+A lone `-` that ends its row is refused if only `⟦`, `[` or `(` divide it from a word's letter, as in `mi[-`
+and then `mus]`. **That's a limit:** the text can't show whether it's a hyphen or a gap. Write `mi-` and
+then `[mus]` for one word, or `mi[---` for a gap. `mi[-]` and `mi [-` are gaps.
+
 `vacat` or `vac.` in small letters is a blank, even by a gap or after a hyphen, unless another letter on
 its own row, or a hyphen after it, is joined to it, as in `[re]vacat` or `vacat(io)`. **That's a limit:**
 the text can't show whether `pri-` and then `vacat` is one word, so that's taken as a blank too, and the

@@ -79,7 +79,8 @@ test "an empty share is no gap on the line after a hyphen, if its bracket was op
     == "theatro"
   expect read(each("[the-]\n[]atro", "[the]-\n[ ]atro", "[the-\n][?]atro")) == "the[---]atro"
   expect read("[the-\natro\n]rum") == "theatro [---]rum"
-  expect read("the[-\n]atro") == "the[---] [---]atro"
+  expect read("the[--\n]atro") == "the[---] [---]atro"
+  expect read("the[-\n]atro") fails problem.Problem { reason: :hyphen_or_gap, .. }
 }
 
 test "empty brackets after a lone dash show that it's no hyphen, as any other gap does" {

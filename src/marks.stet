@@ -188,6 +188,13 @@ fn scan_row(
       fail Problem { place, reason: :accented_ligature }
     }
 
+    if mark is :gap(_)
+        and at == chars.size - 1
+        and gaps.is_lone_dash(chars, at)
+        and opens_inside_word(tokens) {
+      fail Problem { place, reason: :hyphen_or_gap }
+    }
+
     prove if hyphen is not none { conventions.closes_any(chars[at]) and mark is :close(_) }
     prove conventions.divides_rightly(tokens, mark)
     if mark is :hyphen { hyphen = place }
@@ -356,6 +363,12 @@ fn Mark.is_transparent(self) -> Bool { self is :open(_) | :close(_) | :remark(_)
 // A line ends with a space or a hyphen, so this never finds a letter of an earlier row.
 fn last_solid_mark(before: [Token]) -> read Mark? {
   before.last_where(token => not token.mark.is_transparent())?.mark
+}
+
+// The last marks are a letter and then the opening brackets that may hold a gap, as in "mi[".
+fn opens_inside_word(before: [Token]) -> Bool {
+  before.last_where(token => token.mark is not :open(:erasure | :square | :round))?.mark
+    is some(:letter(_))
 }
 
 fn is_word_start(before: [Token]) -> Bool { last_solid_mark(before)?.divides_words() else true }

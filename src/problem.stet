@@ -12,6 +12,7 @@ pub type Reason =
   | accented_ligature
   | underlined_letter
   | stray_dash
+  | hyphen_or_gap
   | dangling_hyphen
   | unfinished_word
   | unclear_number
@@ -32,6 +33,7 @@ pub fn Reason.message(self) -> Text {
       "a dot or an accent on a ligature could be on any of its letters; write them separately"
     :underlined_letter => "underlined letters aren't read; put lost letters in square brackets"
     :stray_dash => "a single dash has to end a line, as in the-, or be a gap, as in [-]"
+    :hyphen_or_gap => "this dash could be a hyphen or a gap; put a hyphen before the bracket and open that on the next line, as in mi- and then [mus], or write a gap as mi[---"
     :dangling_hyphen => "no line follows this hyphen; if the rest is lost, add a line of [---]"
     :unfinished_word =>
       "the next line doesn't carry on this word; if the rest is lost, begin it with [---]"
