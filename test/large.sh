@@ -69,3 +69,12 @@ expect_equal 'known totals' "$(grep -c '^total  *21  *24  87%$' out)" 20000
 repeat 100000 'a[..4294967295..]\n' > wide_lines
 "$PROGRAM" --totals --only stone wide_lines > out
 expect_equal 'a very wide total' "$(awk 'END { print $2, $3, $4 }' out)" '100000 429496729600000 0%'
+
+repeat 100000 'ﬁ[ﬄ] vacat c.5 (vac. ca.(?)) ' > sized_blanks
+"$PROGRAM" --totals --only stone sized_blanks > out
+expect_equal 'many sizes and ligatures' "$(awk 'END { print $2, $3, $4 }' out)" '200000 500000 40%'
+
+# Looking past the queries in a gap, after one or on a word mustn't take quadratic time.
+{ printf 'a['; repeat 100000 '-(?)'; printf -- '-]\nb[.'; repeat 100000 ' (?)'; printf '] c'; repeat 100000 '!?'; printf '. d'; } > queries
+"$PROGRAM" --only words queries > out
+expect_equal 'many queries' "$(awk 'NR > 1 { printf "%s %s;", $1, $3 }' out)" 'a[---] 1/?;b[.] 1/2;c 1/1;d 1/1;'
