@@ -35,7 +35,7 @@ spec fn depth(tokens: [Token], bracket: Bracket) -> Int {
     - tokens.count(token => token.mark == :close(bracket))
 }
 
-// No other mark hides a bracket, apart from the pair in "(sic)", "(sic!)" or "(vac.)".
+// No other mark hides a bracket, apart from the pair in "(sic)", "(sic!)", "(vac.)" or "(?)".
 proof fn mark_keeps_its_brackets(token: Token, bracket: Bracket) {
   require is_written_as(token.mark, token.written)
 
@@ -47,10 +47,12 @@ proof fn mark_keeps_its_brackets(token: Token, bracket: Bracket) {
     }
   }
 
-  prove if token.mark is :gap(extent) and conventions.is_gap(extent, token.written) {
-    every c in token.written {
-      not conventions.opens(c, bracket) and not conventions.closes(c, bracket)
-    }
+  if token.mark is :gap(extent) and conventions.is_gap(extent, token.written) {
+    conventions.gap_closes_its_brackets(token.written, token.written.size, bracket)
+  }
+
+  if token.mark is :blank {
+    conventions.blank_closes_its_brackets(token.written, bracket)
   }
 }
 

@@ -82,6 +82,7 @@ spec fn is_ascii(written: [Char], word: Str) -> Bool {
 // Nothing, or else "c." or "ca." with only a number, queries and spaces. So a blank never takes in
 // a dash, a trace, or a dot that stands for a letter.
 pub spec fn is_optional_size(text: [Char]) -> Bool {
+  opaque
   (text.size == 0 or text.has('c')) and every at, c in text {
     is_gap_character(text, at)
       and not is_stroke(c)
@@ -90,15 +91,26 @@ pub spec fn is_optional_size(text: [Char]) -> Bool {
   }
 }
 
-spec fn is_blank_word(written: [Char]) -> Bool {
+pub spec fn is_blank_word(written: [Char]) -> Bool {
   is_ascii(written, "vacat") or is_ascii(written, "vac.") or is_ascii(written, "vac")
 }
 
+// It's like "(vac.)" or "(vac. c.3)", and its word ends at `end`.
+pub spec fn is_enclosed_blank(written: [Char], end: Int) -> Bool {
+  1 <= end < written.size
+    and written is ['(', .., ')']
+    and is_blank_word(written[1..end])
+    and is_optional_size(written[end..written.size - 1])
+}
+
 pub spec fn is_blank(written: [Char]) -> Bool {
-  if written is not ['(', .., ')'] { return is_blank_word(written) }
-  any end in 1..written.size {
-    is_blank_word(written[1..end]) and is_optional_size(written[end..written.size - 1])
-  }
+  opaque
+  is_blank_word(written) or any end in 1..written.size { is_enclosed_blank(written, end) }
+}
+
+// A blank ends at `end`, and anything after that is its size.
+pub spec fn is_sized_blank(written: [Char], end: Int) -> Bool {
+  0 <= end <= written.size and is_blank(written[..end]) and is_optional_size(written[end..])
 }
 
 spec fn is_one_of(written: [Char], choices: [Char]) -> Bool {
@@ -153,9 +165,7 @@ pub spec fn is_written_as(mark: Mark, written: [Char]) -> Bool {
     :apostrophe(c) => written == [c] and is_apostrophe(c)
     :remark(_) =>
       is_one_of(written, ['?', '!']) or is_ascii(written, "(sic)") or is_ascii(written, "(sic!)")
-    :blank => any end in 0..=written.size {
-      is_blank(written[..end]) and is_optional_size(written[end..])
-    }
+    :blank => any end in 0..=written.size { is_sized_blank(written, end) }
     :space => written.size == 0 or (written.size == 1 and is_space(written[0]))
     :padding => false  // The scanner reads it as a space.
     :interpunct => is_one_of(written, ['\u{b7}', '\u{387}', '∙', '•'])
@@ -209,6 +219,50 @@ pub spec fn is_empty_share(chars: [Char], start: Int, end: Int) -> Bool {
 
 pub spec fn unclosed(text: [Char], bracket: Bracket) -> Int {
   text.count(c => opens(c, bracket)) - text.count(c => closes(c, bracket))
+}
+
+// The first `count` characters of a gap leave a bracket open only if they end inside a "(?)".
+pub proof fn gap_closes_its_brackets(text: [Char], count: Int, bracket: Bracket) {
+  require 0 <= count <= text.size
+  require every at in 0..text.size { is_gap_character(text, at) }
+
+  spec is_in_doubt = text.get(count - 1) == '(' or text.get(count - 2) == '('
+  claim unclosed(text[..count], bracket) == if bracket is :round and is_in_doubt { 1 } else { 0 }
+
+  if count > 0 {
+    gap_closes_its_brackets(text, count - 1, bracket)
+    prove is_gap_character(text, count - 1)
+    prove count < 2 or is_gap_character(text, count - 2)
+    prove count < 3 or is_gap_character(text, count - 3)
+  }
+}
+
+proof fn size_closes_its_brackets(text: [Char], bracket: Bracket) {
+  require is_optional_size(text)
+
+  claim unclosed(text, bracket) == 0
+
+  gap_closes_its_brackets(text, text.size, bracket)
+}
+
+pub proof fn blank_closes_its_brackets(written: [Char], bracket: Bracket) {
+  require is_written_as(:blank, written)
+
+  claim unclosed(written, bracket) == 0
+
+  prove every end in 0..=written.size {
+    if is_sized_blank(written, end) { unclosed(written, bracket) == 0 }
+  } by {
+    spec blank = written[..end]
+    size_closes_its_brackets(written[end..], bracket)
+    prove every word_end in 1..blank.size {
+      if is_enclosed_blank(blank, word_end) { unclosed(blank, bracket) == 0 }
+    } by {
+      size_closes_its_brackets(blank[word_end..blank.size - 1], bracket)
+    }
+
+    prove unclosed(blank, bracket) == 0
+  }
 }
 
 // The word may have a ? or a ! on it.

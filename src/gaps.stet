@@ -24,10 +24,16 @@ pub fn may_be_hyphen(chars: [Char], at: Size) -> Bool {
 
 // A dash, a dot or a digit comes before `at`, with some queries, spaces or ! between.
 pub fn follows_queried_part(chars: [Char], at: Size) -> Bool {
+  require at <= chars.size
+
   claim if result { conventions.follows_queried_part(chars, at) }
 
   var end = at
   while chars.get(end - 1) is some(c) {
+    invariant end <= at and every later in end..at {
+      chars[later] == '!' or conventions.is_query_character(chars, later)
+    }
+
     if c is '?' | '!' or is_space(c) {
       end -= 1
     } else if end >= doubt_size and is_doubt(chars, end - doubt_size) {
@@ -72,6 +78,7 @@ pub fn scan(chars: [Char], at: Size) -> (Extent, Int)? {
     bracket = skip_spaces(chars, end)
     is_closed = bracket < chars.size and closes_frame(chars[bracket])
     if end == start or bracket == end or not is_closed { return none }
+    prove is_space(chars[end]) and not conventions.may_be_hyphen_at(chars, start)
     return (measure(chars[at..bracket]), bracket)
   }
 
@@ -87,6 +94,10 @@ pub fn scan(chars: [Char], at: Size) -> (Extent, Int)? {
 // Finds the end of a "c.5", a "c.5?" or a "ca. ?" that would be a whole gap, with no dashes or
 // dots.
 pub fn bare_estimate_end(chars: [Char], start: Size) -> Size? {
+  claim if result is some(end) {
+    start < end <= chars.size and conventions.is_optional_size(chars[start..end])
+  }
+
   if start == chars.size { return none }
   var at = skip_spaces(chars, try circa_end(chars, start))
   while at < chars.size and chars[at].is_digit() { at += 1 }
@@ -172,35 +183,42 @@ fn notation_end(chars: [Char], start: Size) -> Size {
   claim start <= result <= chars.size
   claim not has_hyphen_in(chars, start + 1, result)
   claim result == start or not conventions.is_filler(chars[start..result])
-  claim every at in start..result {
-    is_gap_character(chars[..result], at) and (at > start or chars[at] != 'a')
-  }
+  claim if start < chars.size and circa_end(chars, start) is not none { result > start }
+  claim every at in 0..result - start { is_gap_character(chars[start..result], at) }
 
   var end = start, next = start
   while end < chars.size and chars[end] == '+' { end += 1 }
   if end > start { return end }
 
+  spec var part = start  // the last dash, dot or digit
   while next < chars.size {
     invariant start <= end <= next <= chars.size and (end > start or next == start)
     invariant end == start
-      or not conventions.is_filler(chars[start..end])
+      or (start <= part < end
+        and is_part(chars[part])
+        and conventions.are_queries(chars, part + 1, end))
       or (chars[end - 1] == '?' and chars.get(next) == '.')
+    invariant not has_hyphen_in(chars, start + 1, end)
     invariant conventions.are_queries(chars, end, next)
 
     // A doubt doesn't make a hyphen of the dash in [-(?)-]. The one in "..(?)-" is a hyphen even
     // without it.
     if chars.get(end - 1) == '.' and next == chars.size - 1 and may_be_hyphen(chars, next) { break }
 
+    prove next == start or not conventions.is_hyphen_at(chars, next)
+
     c = chars[next]
     if is_part(c) or (c == '?' and (next > start or queries_dots(chars, next))) {
       end = next + 1
+      spec part = if is_part(c) { next } else { part }
     } else {
       end = circa_end(chars, next) else break
+      spec part = if chars[next + 1] == 'a' { next + 2 } else { next + 1 }
     }
 
-    next = skip_spaces(chars, end)
-    if next > end and divides_dots(chars, end, next) { break }
-    next = skip_doubts(chars, next)
+    spaces_end = skip_spaces(chars, end)
+    if spaces_end > end and divides_dots(chars, end, spaces_end) { break }
+    next = skip_doubts(chars, end)
   }
 
   end

@@ -240,12 +240,21 @@ fn empty_share_gap(chars: [Char], start: Size, end: Size, place: Place, line: In
 
 // Returns the mark that starts at `at`, and where it ends. A blank takes in the size after it.
 fn read_mark(before: [Token], chars: [Char], at: Size, context: Context) -> (Mark, Size) {
+  claim if succeeds {
+    at < result.1 <= chars.size and is_written_as(result.0, chars[at..result.1])
+  }
+
   (mark, end) = editor_word(before, chars, at, context) else next_mark(chars, at, context)
   if mark is :blank { (mark, skip_blank_size(chars, end, context)) } else { (mark, end) }
 }
 
 // Skips the " c.5" of "vacat c.5". In square brackets or an erasure, that's a gap.
 fn skip_blank_size(chars: [Char], blank_end: Size, context: Context) -> Size {
+  require blank_end <= chars.size
+
+  claim blank_end <= result <= chars.size and conventions.is_optional_size(chars[blank_end..result])
+  claim not has_hyphen_in(chars, blank_end, result)
+
   if context.in_square or context.in_erasure { return blank_end }
   gaps.bare_estimate_end(chars, skip_spaces(chars, blank_end)) else blank_end
 }
@@ -257,6 +266,7 @@ fn editor_word(before: [Token], chars: [Char], at: Size, context: Context) -> (M
     at < end <= chars.size and mark is :remark(_) | :blank and is_written_as(mark, chars[at..end])
   }
 
+  claim if result is some((:blank, end)) { conventions.is_blank(chars[at..end]) }
   claim if result is some((_, end)) { chars[at] is '(' | 'v' and not has_hyphen_in(chars, at, end) }
 
   // In the middle of a word, as in mu(sic)us, it's an expansion.
@@ -435,6 +445,8 @@ fn next_mark(chars: [Char], at: Size, context: Context = Context {}) -> (Mark, I
     result.0 is not :line_end and (result.0 is not :space or is_space(chars[at]))
   }
 
+  claim if succeeds and result.0 is :blank { conventions.is_blank(chars[at..result.1]) }
+
   if chars[at] == '.' and ends_clause(chars, at, context) { return (:punctuation('.'), at + 1) }
   if gaps.may_be_hyphen(chars, at) and not context.follows_queried_gap(chars, at) {
     return (:hyphen, at + 1)
@@ -483,6 +495,8 @@ fn note_in_parentheses(chars: [Char], at: Size, context: Context) -> (Mark, Int)
       and is_written_as(mark, chars[at..end])
       and not has_hyphen_in(chars, at, end)
   }
+
+  claim if result is some((:blank, end)) { conventions.is_blank(chars[at..end]) }
 
   sic = "(sic!)"
   if starts_with(chars[at..], sic) { return (:remark(sic), at + sic.size) }
