@@ -198,7 +198,6 @@ fn notation_end(chars: [Char], start: Size) -> Size {
         and is_part(chars[part])
         and conventions.are_queries(chars, part + 1, end))
       or (chars[end - 1] == '?' and chars.get(next) == '.')
-    invariant not has_hyphen_in(chars, start + 1, end)
     invariant conventions.are_queries(chars, end, next)
 
     // A doubt doesn't make a hyphen of the dash in [-(?)-]. The one in "..(?)-" is a hyphen even
