@@ -2,10 +2,11 @@
 
 ## Open questions about the spec
 
-- **What's the total of a table that has a line of unknown width?** Its width is `?` and its
-  percentage is `-`, even if that line is only a row of bare dashes. The ticket doesn't name this
-  case, and adding up just the known widths would break rule 4, and could call a broken stone `100%`.
-  Its surviving letters are still added up.
+- **Should a full stop or a hyphen be allowed straight after a blank's size?** The dot in
+  `vacat c.5. et` and the dash in `vacat c.5-` are in the estimate's gap, so it stays a gap and adds
+  width. `(vacat c.5).` and `(vacat c.5)-` are blanks.
+- **Is the dash that ends the row `t..(?)-` a hyphen?** It's read as one, as in `t..-`, so the `(?)`
+  follows the whole gap, and the word goes on. In `t..?-` and `t[..(?)-]`, it's a part of the gap.
 
 ## Rules that must always hold
 
@@ -18,7 +19,8 @@
 5. A word's grade never makes it look better preserved than it is. One that touches a gap of unknown
    length is never `intact`.
 6. A text whose brackets don't pair up, or that has a mark which the program doesn't know, is
-   refused with the place of the fault. It's never guessed at.
+   refused with the place of the fault. It's never guessed at. An unknown combining mark on a letter
+   counts as an accent, as the owner has settled below.
 7. A word that touches a square bracket or an erasure's, with a gap as the nearest thing inside it
    apart from spaces and remarks, is never graded `intact`, `dotted`, `corrected` or `erased`.
 8. The letters of a blank or a remark are never counted as surviving, or spelled into a word.
@@ -46,7 +48,7 @@ The owner has settled these:
 - A dotted letter survives, but a word that has one is never graded `intact`.
 - `[...]` is three letters. A text whose publisher means any length by it needs `[---]` in its place.
 - `ab[---]cd` is listed as one fragment, with no length, since the editor's spacing decides.
-- A dot is a full stop when it comes straight after a word or its `?` or `!`, and a space or the
+- A dot is a full stop when it comes straight after a word or its run of `?` and `!`, and a space or the
   line's end follows, with at most closing brackets and punctuation between. Any other dot stands for
   a letter, even in `fecit.[ et]`, and so does the first of the spaced dots in `lo. .s`. So `[fecit.]`
   is a whole word, and a lost last letter has to be written as `[feci][.]`. `D.M.S` has two unreadable
@@ -63,6 +65,25 @@ The owner has settled these:
 - The spaces in `loc⟦ [---] ⟧us` divide no words, so it's one fragment, as `loc⟦ --- ⟧us` is.
 - Lost letters don't merge across an erasure, even if it draws nothing, so `[a]⟦(b)⟧[c]` is drawn as
   `[.][.]`.
+- A table with a line of unknown width has a total width of `?` and a percentage of `-`, even if that
+  line is only a row of bare dashes. Its surviving letters are still added up.
+- A row that begins with `#` is always a title, even `#⁷ιος`. Anywhere else, `#` is refused.
+- `[vac.?]`, and a line whose gap is in parentheses, as in `(------)`, have a width of 0, so their stone
+  can get `100%`.
+- A hyphenated word can end at its hyphen while an erasure is open. `⟦Ge-` and then `⟧ et` or `·tae⟧`
+  lists `Ge` as a whole word.
+- Near spellings of the editor's notes are letters, as in `(sic?)`, `Vacat`, `uacat`, `v.` and `vv`.
+- A blank divides no words, so `mimi(vac.)locus` is one. So is `pri-` and then `vacat et`.
+- A `(?)` after dots leaves their length, so `mi[...(?)]us` is 4/7.
+- An unknown combining mark, such as a strike-through, passes as an accent.
+- A gap in parentheses leaves its word whole even in square brackets, so `mi[(c.10)]us` is `intact`.
+- A unit after an estimate is restored letters, so `[c. 3 lines]` is one line of width `c.8`.
+- A space in braces divides words, so `the{atri the}atri` is read as `the atri`.
+- The spaces in `co( )s( )`, `mi+ + +us` and `mi[..... .....]us` divide words.
+- An apostrophe divides no words, so `ἐπ’αὐτοῦ` is one.
+- Dots beside an estimate aren't counted, so `[... c.5]` is `[c.5]`. The last dot of `[...].` is a
+  full stop.
+- A numeral that's one character, such as `Ⅷ`, is one letter.
 
 These follow from the spec and the tickets, or were chosen where they're silent:
 
@@ -72,8 +93,8 @@ These follow from the spec and the tickets, or were chosen where they're silent:
 - An estimate with dashes on one side only, as in `[c.5 ---]`, is a gap of unknown length, and so are
   dots mixed with dashes or a `?`, as in `[?...]`, `[...?]` or `[c.5 c.?]`. A `?` straight after a
   word, as in `[lo?..]`, is a remark on that word.
-- A `(?)` before or after a whole gap is a remark, so `[(?)...]` is three letters. A dash that ends its
-  row after dots is a hyphen with or without a `(?)` before it, as in `t..(?)-`, but not after a `?`.
+- A `(?)` before or after a whole gap is a remark, so `[(?)...]` is three letters. A bare `?` is a
+  part of its gap, so `[...(?)?]` and `[?(?)...]` have no length.
 - A run of more than 80 lost or unreadable letters is printed as a number between dots.
 - A hyphen on an inscription's last line is refused. So is one in the middle of a line, unless it's
   just inside a bracket or has a `?` after it, as in `[Aug-] lib`, where it's a gap.

@@ -170,6 +170,27 @@ on any of its letters. A fault's column counts a ligature once, as it was typed.
 Accents, apostrophes and the punctuation `. , ; :` are read too. Any other mark, such as `[[abc]]`,
 `<a=B>`, `/` or an underline, is refused with its row and column.
 
+## Readings that could mislead
+
+These are accepted with no warning, though an editor may mean something else. `⏎` is a line end.
+
+| This | Is read as | Write instead |
+|-|-|-|
+| a row that begins `#⁷` | a title, so its words aren't listed and the stone becomes two | `+` for the unreadable letter |
+| `[c. 3 lines]`, `[c. 5 letters]` | a gap and a restored word, on one line | `------` as a row, `[c.5]` |
+| `mi[(c.10)]us`, `mi[(---)]us` | an expansion, so the word is `intact` | `mi[c.10]us`, `mi[---]us` |
+| `v.`, `vv`, `Vacat` or `uacat` for a blank | surviving letters | `vac.` |
+| `[vac.?]` or `(------)` for a lost line | no width, so the stone can get `100%` | `[------]` |
+| `mi[...(?)]us` | exactly three lost letters | `mi[---]us` or `mi[c.3]us` |
+| `[... c.5]`, `[...].` | `[c.5]`, and three letters with a full stop | `[...][c.5]`, `[....]` |
+| `⟦Ge-⏎⟧ et` | the whole word `Ge` | `⟦Ge-⏎---⟧ et` |
+| `locu(sic?)` | the word `locusic` | `locu(sic)?` |
+| `mimi(vac.)locus`, `ἐπ’αὐτοῦ` | one word | a space between the words |
+| `the{atri the}atri` | `the atri` | `theatri {theatri}` |
+| `co( )s( )`, `mi+ + +us`, `mi[... ...]us` | several words | `co(---)s(---)`, `mi+++us`, `mi[......]us` |
+| letters that are struck through | clear letters | `⟦abc⟧` |
+| `Ⅷ` as one character | one letter | `VIII` |
+
 ## What's proved, and what's tested
 
 The rules below are proved for every inscription that's accepted, from its rows to its counts, grades
@@ -185,6 +206,8 @@ Reading the text:
 - Each character is read once, as part of a mark that may be written that way. Only the spaces at a
   row's ends, and a `?` or `(?)` that ends a row of bare dashes, are skipped. So no unknown sign gets
   through, unless it's a combining mark on a letter, such as a strike-through. That passes as an accent.
+- The seven ligatures are spelled out first, so none of them is left to be read as one letter.
+- What's taken as a blank's size has `c.` or `ca.`, and no dash, trace or other dot. It adds no width.
 - A gap has an exact length only if it's a row of dots or `+` signs, which are counted, or a number
   with nothing but dots and spaces. It's an estimate only if `c.` or `ca.` comes before its number,
   with dashes on both sides or on neither. Any other gap has no length.
@@ -240,12 +263,14 @@ These jobs are only tested:
 - Accepting a well-written text, and giving the right message and place for a fault.
 - Telling which characters are letters, accents, apostrophes or spaces, and reading a letter's
   spelling, dot or underline.
-- Choosing between two readings of the same characters: a full stop or a lost letter, a `?` that's a
-  remark or part of a gap, a Greek colon or an interpunct, and whether `vacat`, `vac.`, `(sic)`,
-  `(sic!)` or `c.` is made of ordinary letters. So it's only tested that the letters of a blank or a
-  remark stay out of the counts and the words.
+- Choosing between two readings of the same characters: a full stop or a lost letter, a `?` or `(?)`
+  that's a remark or part of a gap, a Greek colon or an interpunct, and whether `vacat`, `vac.`,
+  `(sic)`, `(sic!)` or `c.` is made of ordinary letters. So it's only tested that the letters of a blank
+  or a remark stay out of the counts and the words.
 - Deciding where a written gap begins and ends, reading the number in `[c.5]` or `[..5..]`, and
   refusing a bare number such as `[3]`.
+- Telling a blank's size from a gap, and reading a `(?)` in a gap just as a `?`.
+- Which letters each ligature stands for, and refusing one that has a dot or an accent.
 - Refusing a dash that could be a hyphen or a gap.
 - Joining a hyphenated word whose bracket stays open over the line end, if the next line begins with
   a remark or a blank.
@@ -260,7 +285,8 @@ The tests have examples, and compare the whole report, with and without totals, 
 generated inscriptions, which have many spellings of each gap, and traces, interpuncts, punctuation,
 blanks and remarks, in every kind of bracket. They also compare erasures with square brackets, empty
 brackets with `[---]`, padded gaps with bare ones, divided words with whole ones, `vacat` with
-`(vac.)`, `(sic!)` with `(!)` and `------?` with `------`. They put stray marks in generated texts,
-and run jumbled input and a corpus of 20,000 inscriptions.
+`(vac.)`, sized blanks with plain ones, ligatures with their letters, `(?)` in a gap or a run of `?`
+and `!` on a word with one `?`, `(sic!)` with `(!)` and `------?` with `------`. They put stray marks
+in generated texts, and run jumbled input and a corpus of 20,000 inscriptions.
 Sums and indexes are checked at run time where they aren't proved, so it's only tested that no input
 makes the program panic.

@@ -2,6 +2,9 @@
 
 `⏎` is a line end. Each input was piped into the built program, with `--totals`.
 
+The five bugs below have since been fixed. The owner has settled all fourteen questions by accepting
+the readings that they describe, and NOTES.md lists them.
+
 ## 2027-01-08, at 32dbaed
 
 ### What was tried
@@ -41,7 +44,7 @@ No fault was found in `--totals` itself. The three bugs are in reading the text,
    - Got: `locus[---] et`, a 5/? `fragment`, and the total `7  ?  -`. Likewise, `locus?? ...us` is the
      one fragment `locus[---]us`, though `locus? ...us` is `locus` and `+++us`.
 
-### For the owner to decide
+### Questions that the owner has since settled
 
 The documents allow these, or are silent, but each could mislead. Settled readings aren't repeated.
 
@@ -103,7 +106,7 @@ Both are silent.
    - Got: `mic[.]us`, 4/6 `mostly`, at `66%`. The second is read as `mic. us`, at `80%`, and lists `mic`
      as 2/3 `mostly` and `us` as 2/2 `intact`.
 
-### For the owner to decide
+### Questions that the owner has since settled
 
 The documents allow these, or are silent, but each could mislead.
 
