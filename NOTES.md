@@ -1,13 +1,5 @@
 # Notes
 
-## Open questions about the spec
-
-- **Should a full stop or a hyphen be allowed straight after a blank's size?** The dot in
-  `vacat c.5. et` and the dash in `vacat c.5-` are in the estimate's gap, so it stays a gap and adds
-  width. `(vacat c.5).` and `(vacat c.5)-` are blanks.
-- **Is the dash that ends the row `t..(?)-` a hyphen?** It's read as one, as in `t..-`, so the `(?)`
-  follows the whole gap, and the word goes on. In `t..?-` and `t[..(?)-]`, it's a part of the gap.
-
 ## Rules that must always hold
 
 1. A restored letter is never counted as surviving, or shown as being on the stone, however many
@@ -84,6 +76,10 @@ The owner has settled these:
 - Dots beside an estimate aren't counted, so `[... c.5]` is `[c.5]`. The last dot of `[...].` is a
   full stop.
 - A numeral that's one character, such as `Ⅷ`, is one letter.
+- The dot in `vacat c.5. et` and the dash in `vacat c.5-` are in the estimate's gap, so it stays a gap
+  and adds width. `(vacat c.5).` and `(vacat c.5)-` are blanks.
+- The dash that ends the row `t..(?)-` is a hyphen, as in `t..-`. In `t..?-` and `t[..(?)-]`, it's a
+  part of the gap.
 
 These follow from the spec and the tickets, or were chosen where they're silent:
 
