@@ -4,7 +4,8 @@ import ./bracket_kinds { Bracket }
 import ./extent { Extent }
 import ./letters { is_accent, is_apostrophe, is_letter, is_space }
 import ./ligatures { spelled_out }
-import ./marks { Mark, Row, Token }
+import ./marks { Mark, Token }
+import ./scanner { Row }
 
 // A dash of any kind, or an ellipsis.
 pub spec fn is_stroke(c: Char) -> Bool { c is '-' | '\u{2010}'..='\u{2015}' | '\u{2212}' | '…' }

@@ -5,8 +5,8 @@ import ./bracket_kinds { Bracket }
 import ./brackets { Sign }
 import ./conventions { text_of_tokens, unclosed }
 import ./letters
-import ./marks { Row }
 import ./problem { Place, Problem }
+import ./scanner { Row }
 import ./spacing
 import ./stone
 
@@ -75,7 +75,7 @@ fn signs_of(rows: [Row]) -> List<Sign> {
 
   // What decides whether a letter survives is the brackets in the editor's text, on whatever line.
   claim if succeeds {
-    marks.scan(rows) returns tokens and result.size == tokens.size and every at, sign in result {
+    scanner.scan(rows) returns tokens and result.size == tokens.size and every at, sign in result {
       (sign.mark == tokens[at].mark or (sign.mark is :padding and tokens[at].mark is :space))
         and is_enclosed_by(sign, text_of_tokens(tokens[..at + 1]))
     }
@@ -83,12 +83,12 @@ fn signs_of(rows: [Row]) -> List<Sign> {
 
   // A space only stops dividing words if it's by a hyphen or a gap.
   claim if succeeds {
-    marks.scan(rows) returns tokens
+    scanner.scan(rows) returns tokens
       and brackets.enclose(tokens) returns enclosed
       and spacing.is_padded_from(result, enclosed)
   }
 
-  tokens = marks.scan(rows)
+  tokens = scanner.scan(rows)
   prove every count in 0..=tokens.size { brackets.has_brackets_of_text(tokens[..count]) } by {
     brackets.marks_keep_their_brackets(tokens[..count])
   }

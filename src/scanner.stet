@@ -1,0 +1,226 @@
+// Splits an inscription's rows into marks. What the brackets do to them is decided in
+// brackets.stet.
+import ./bracket_kinds { Bracket, closed_by, opened_by }
+import ./context { Context }
+import ./conventions {
+  are_divided_rightly, are_shares_filled, are_well_written, ends_in_added_space, ends_in_hyphen,
+  has_hyphen_in, is_at_line_start, is_written_as, may_have_hyphen_in, text_of_rows, text_of_tokens,
+}
+import ./gaps
+import ./letters { is_space, skip_spaces }
+import ./ligatures
+import ./marks { Token, read_mark }
+import ./problem { Place, Problem }
+
+// A line of the input file.
+pub data Row { number: Int, text: Str }
+
+// Each row that isn't blank is a line of the stone, and ends with `line_end`. That doesn't end a
+// word, so a `space` is put before it unless the row has a hyphen.
+pub fn scan(rows: [Row]) -> List<Token> {
+  claim terminates
+
+  // Every character is read once, in order, as part of a mark that may be written that way.
+  claim if succeeds {
+    text_of_tokens(result) == text_of_rows(rows) and are_well_written(result)
+  }
+
+  // A hyphen leaves no divider in its word, and a line always follows it.
+  claim if succeeds { are_divided_rightly(result) and is_at_line_start(result) }
+  claim if succeeds and result.size > 0 { not ends_in_hyphen(result[..result.size - 1]) }
+
+  // A line's empty share of square brackets or an erasure always becomes a gap of unknown length.
+  claim if succeeds { are_shares_filled(result) }
+
+  var tokens = List<Token>(), line_count = 0, in_square = false, in_erasure = false
+  var last_hyphen: Place? = none
+  for index, row in rows {
+    invariant text_of_tokens(tokens) == text_of_rows(rows[..index]) and are_well_written(tokens)
+    invariant are_divided_rightly(tokens) and is_at_line_start(tokens)
+    invariant are_shares_filled(tokens)
+    invariant in_square == conventions.leaves_open(text_of_tokens(tokens), :square)
+    invariant in_erasure == conventions.leaves_open(text_of_tokens(tokens), :erasure)
+    invariant (last_hyphen is not none)
+      == (tokens.size > 0 and ends_in_hyphen(tokens[..tokens.size - 1]))
+
+    (written, columns) = ligatures.spell_out(row.text.char_list())
+    untrimmed = gaps.without_doubt(written)
+    last = untrimmed.find_last_where(c => not is_space(c)) else continue
+    chars = untrimmed[..last + 1]
+
+    // After a hyphen, an open bracket needn't hold anything more, as in "[the-" and then "]atro".
+    opening_gap_end: Size? = if (in_square or in_erasure) and last_hyphen is none {
+      gaps.empty_share_end(chars, 0)
+    } else {
+      none
+    }
+
+    // A row of bare dashes stands for an unknown number of lost lines, so editors don't number it.
+    // An empty share that fills its row is read as such dashes.
+    is_numbered =
+      opening_gap_end != chars.size and not chars.all(c => is_space(c) or gaps.is_dash(c))
+    if is_numbered { line_count += 1 }
+    line: Int? = if is_numbered { line_count } else { none }
+    proof conventions.open_after_row(text_of_tokens(tokens), chars, :square)
+    proof conventions.open_after_row(text_of_tokens(tokens), chars, :erasure)
+    start = Context { in_square, in_erasure }
+    last_hyphen = scan_row(edit tokens, chars, row.number, columns, line, start, opening_gap_end)
+    in_square = is_open_after(chars, :square, in_square)
+    in_erasure = is_open_after(chars, :erasure, in_erasure)
+  }
+
+  if last_hyphen is some(place) { fail Problem { place, reason: :dangling_hyphen } }
+  tokens
+}
+
+fn is_open_after(row: [Char], bracket: Bracket, was_open: Bool) -> Bool {
+  claim result == conventions.is_open_after(row, bracket, was_open)
+
+  last =
+    row.last_where(c => opened_by(c) == bracket or closed_by(c) == bracket) else return was_open
+  opened_by(last) == bracket
+}
+
+// Returns the place of the row's hyphen, if it has one. If the row begins with an empty share of
+// an earlier row's square bracket or erasure, `opening_gap_end` is where that ends.
+fn scan_row(
+  edit tokens: List<Token>,
+  chars: [Char],
+  row: Int,
+  columns: [Int],
+  line: Int?,
+  start: Context,
+  opening_gap_end: Size?,
+) -> Place? {
+  proved require chars.size > 0 and not is_space(chars[chars.size - 1])
+  proved require if opening_gap_end is some(gap_end) {
+    conventions.is_empty_share(chars, 0, gap_end)
+  }
+
+  proved require are_shares_filled(tokens)
+  proved require (opening_gap_end is not none)
+    == (conventions.is_at_share_start(tokens) and conventions.has_empty_share_at(chars, 0, false))
+  proved require are_well_written(tokens)
+    and are_divided_rightly(tokens)
+    and is_at_line_start(tokens)
+
+  claim if succeeds {
+    text_of_tokens(tokens) == text_of_tokens(old tokens) + conventions.text_of_row(chars)
+      and are_well_written(tokens)
+  }
+
+  claim if succeeds {
+    tokens.size > 0 and is_at_line_start(tokens) and are_divided_rightly(tokens)
+  }
+
+  claim if succeeds { are_shares_filled(tokens) }
+
+  // The row's word goes on just if the row is written with a hyphen.
+  claim if succeeds and has_hyphen_in(chars, 0, chars.size) { result is not none }
+  claim if succeeds and result is not none { may_have_hyphen_in(chars, 0, chars.size) }
+  claim if succeeds {
+    (result is not none) == ends_in_hyphen(tokens[..tokens.size - 1])
+  }
+
+  var hyphen: Place? = none
+
+  // In "[the-] vacat", nobody can tell whether the dash is a hyphen or a gap.
+  var unclear_dash: Place? = none
+  var context = start
+  var at = skip_spaces(chars, 0)
+  spec first = at
+  prove conventions.text_of_row(chars) == chars[first..] + ['\n']
+  if opening_gap_end is some(gap_end) {
+    tokens.push(empty_share_gap(chars, at, gap_end, Place { row, column: 1 }, line))
+    at = gap_end
+  }
+
+  while at < chars.size {
+    invariant first <= at <= chars.size
+    invariant text_of_tokens(tokens) == text_of_tokens(old tokens) + chars[first..at]
+    invariant are_well_written(tokens)
+    invariant are_divided_rightly(tokens)
+    invariant are_shares_filled(tokens)
+    invariant if conventions.ends_in_empty_share(tokens, false) {
+      not conventions.has_empty_share_at(chars, at, false)
+    }
+
+    invariant if conventions.ends_in_empty_share(tokens, true) {
+      not conventions.has_empty_share_at(chars, at, true)
+    }
+
+    invariant if conventions.ends_in_implied_gap(tokens) {
+      at == chars.size or conventions.ends_share(chars[at])
+    }
+
+    invariant not ends_in_added_space(tokens)
+    invariant if is_at_line_start(tokens) { at == first }
+    invariant (hyphen is not none) == ends_in_hyphen(tokens)
+    invariant if has_hyphen_in(chars, 0, at) { hyphen is not none }
+    invariant if hyphen is not none { may_have_hyphen_in(chars, 0, at) }
+
+    place = Place { row, column: columns[at] }
+    (mark, end) = read_mark(tokens, chars, at, context) catch reason {
+      fail Problem { place, reason }
+    }
+
+    // A ligature's letters share its column, and the last has taken in any accents.
+    if end > at + 1 and columns.get(at - 1) == place.column {
+      fail Problem { place, reason: :accented_ligature }
+    }
+
+    if mark is :gap(_)
+        and at == chars.size - 1
+        and gaps.is_lone_dash(chars, at)
+        and opens_inside_word(tokens) {
+      fail Problem { place, reason: :hyphen_or_gap }
+    }
+
+    prove if hyphen is not none { conventions.closes_any(chars[at]) and mark is :close(_) }
+    prove conventions.divides_rightly(tokens, mark)
+    if mark is :hyphen { hyphen = place }
+    if mark is :gap(_) and gaps.is_lone_dash(chars, at) and context.follows_word(chars, at) {
+      unclear_dash = place
+    } else if not mark.is_transparent() and mark is not :space | :blank {
+      unclear_dash = none
+    }
+
+    context = context.after(mark)
+    tokens.push(Token { mark, place, line, written: proof_only(chars[at..end]) })
+    at = end
+    if mark is :open(bracket)
+        and bracket.is_frame()
+        and gaps.empty_share_end(chars, at) is some(gap_end) {
+      tokens.push(empty_share_gap(chars, at, gap_end, Place { row, column: columns[at] }, line))
+      unclear_dash = none
+      at = gap_end
+    }
+  }
+
+  if unclear_dash is some(dash) { fail Problem { place: dash, reason: :stray_dash } }
+
+  place = Place { row, column: columns[chars.size] }
+  prove conventions.is_empty_share(chars, at, at)
+    and not conventions.ends_in_empty_share(tokens, false)
+  if hyphen is none {
+    tokens.push(Token { mark: :space, place, line, written: proof_only([]) })
+  }
+
+  prove not conventions.ends_in_empty_share(tokens, false)
+  tokens.push(Token { mark: :line_end, place, line, written: proof_only(['\n']) })
+  hyphen
+}
+
+fn empty_share_gap(chars: [Char], start: Size, end: Size, place: Place, line: Int?) -> Token {
+  proved require conventions.is_empty_share(chars, start, end)
+
+  claim is_written_as(result.mark, result.written)
+
+  Token { mark: :gap(:unknown), place, line, written: proof_only(chars[start..end]) }
+}
+
+// The last marks are a letter and then the opening brackets that may hold a gap, as in "mi[".
+fn opens_inside_word(before: [Token]) -> Bool {
+  before.last_where(token => token.mark is not :open(:erasure | :square | :round))?.mark
+    is some(:letter(_))
+}
