@@ -58,6 +58,10 @@ pub fn skip_spaces(chars: [Char], start: Size) -> Size {
   at
 }
 
+pub fn starts_with(chars: [Char], ascii: Str) -> Bool {
+  chars.size >= ascii.size and every at in 0..ascii.size { chars[at] == Char(ascii[at]) }
+}
+
 // Takes a letter and the combining marks after it. They're decomposed first, because a dot may be
 // part of a single character such as ạ. Returns none for an underlined letter, which an earlier
 // editor saw and which has since been lost.

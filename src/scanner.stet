@@ -1,5 +1,6 @@
 // Splits an inscription's rows into marks. What the brackets do to them is decided in
 // brackets.stet.
+import ./blanks
 import ./bracket_kinds { Bracket, closed_by, opened_by }
 import ./context { Context }
 import ./conventions {
@@ -9,8 +10,10 @@ import ./conventions {
 import ./gaps
 import ./letters { is_space, skip_spaces }
 import ./ligatures
-import ./marks { Token, read_mark }
+import ./marks { Mark, Token }
+import ./ordinary_marks
 import ./problem { Place, Problem }
+import ./sic
 
 // A line of the input file.
 pub data Row { number: Int, text: Str }
@@ -209,6 +212,18 @@ fn scan_row(
   prove not conventions.ends_in_empty_share(tokens, false)
   tokens.push(Token { mark: :line_end, place, line, written: proof_only(['\n']) })
   hyphen
+}
+
+// Returns the mark that starts at `at`, and where it ends. The editor's own words are tried first,
+// since their letters mustn't be counted.
+fn read_mark(before: [Token], chars: [Char], at: Size, context: Context) -> (Mark, Size) {
+  claim if succeeds {
+    at < result.1 <= chars.size and is_written_as(result.0, chars[at..result.1])
+  }
+
+  if blanks.read(before, chars, at, context) is some(blank) { return blank }
+  if sic.read(before, chars, at, context) is some(remark) { return remark }
+  ordinary_marks.read(chars, at, context)
 }
 
 fn empty_share_gap(chars: [Char], start: Size, end: Size, place: Place, line: Int?) -> Token {
