@@ -76,7 +76,7 @@ fn skip_size(chars: [Char], blank_end: Size, context: Context) -> Size {
   claim blank_end <= result <= chars.size and conventions.is_optional_size(chars[blank_end..result])
   claim not has_hyphen_in(chars, blank_end, result)
 
-  if context.in_square or context.in_erasure { return blank_end }
+  if context.is_in_frame() { return blank_end }
   gaps.bare_estimate_end(chars, skip_spaces(chars, blank_end)) else blank_end
 }
 

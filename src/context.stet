@@ -14,13 +14,19 @@ pub data Context {
 
 pub fn Context.after(self, mark: Mark) -> Context {
   Context {
-    last_letter: if mark is :letter(letter) { letter.base } else { @last_letter },
+    last_letter: match mark {
+      :letter(letter) => letter.base
+      :line_end => none
+      else => @last_letter
+    },
     follows_blank: mark is :blank or (@follows_blank and mark is :remark(_)),
     follows_gap: mark is :gap(_) or (@follows_gap and mark is :remark(_)),
     in_square: mark is :open(:square) or (@in_square and mark is not :close(:square)),
     in_erasure: mark is :open(:erasure) or (@in_erasure and mark is not :close(:erasure)),
   }
 }
+
+pub fn Context.is_in_frame(self) -> Bool { @in_square or @in_erasure }
 
 // The dot of a blank "vac." ends a word as the bracket of "(vac.)" does, though no other dot does.
 pub fn Context.follows_word(self, chars: [Char], at: Size) -> Bool {

@@ -354,21 +354,15 @@ pub spec fn leaves_open(text: [Char], bracket: Bracket) -> Bool {
     and opens(text[at], bracket)
 }
 
-spec fn has_bracket(text: [Char], bracket: Bracket) -> Bool {
-  text.any(c => opens(c, bracket) or closes(c, bracket))
-}
+// Square brackets and erasures are opened and closed by their own marks alone.
+pub proof fn frame_after_token(before: [Char], token: Token, frame: Bracket) {
+  require frame is :square | :erasure and is_written_as(token.mark, token.written)
 
-pub spec fn is_open_after(text: [Char], bracket: Bracket, was_open: Bool) -> Bool {
-  if has_bracket(text, bracket) { leaves_open(text, bracket) } else { was_open }
-}
+  claim leaves_open(before + token.written, frame)
+    == (token.mark == :open(frame) or (leaves_open(before, frame) and token.mark != :close(frame)))
 
-// The scanner needn't look at earlier rows again, to tell whether a bracket is open.
-pub proof fn open_after_row(before: [Char], row: [Char], bracket: Bracket) {
-  claim leaves_open(before + text_of_row(row), bracket)
-    == is_open_after(row, bracket, leaves_open(before, bracket))
-
-  prove every c in row {
-    if is_space(c) { not opens(c, bracket) and not closes(c, bracket) }
+  prove if token.mark is not :open(_) | :close(_) {
+    every c in token.written { not opens(c, frame) and not closes(c, frame) }
   }
 }
 

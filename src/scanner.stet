@@ -1,7 +1,6 @@
 // Splits an inscription's rows into marks. What the brackets do to them is decided in
 // brackets.stet.
 import ./blanks
-import ./bracket_kinds { Bracket, closed_by, opened_by }
 import ./context { Context }
 import ./conventions {
   are_divided_rightly, are_shares_filled, are_well_written, ends_in_added_space, ends_in_hyphen,
@@ -35,14 +34,13 @@ pub fn scan(rows: [Row]) -> List<Token> {
   // A line's empty share of square brackets or an erasure always becomes a gap of unknown length.
   claim if succeeds { are_shares_filled(result) }
 
-  var tokens = List<Token>(), line_count = 0, in_square = false, in_erasure = false
+  var tokens = List<Token>(), line_count = 0, context = Context {}
   var last_hyphen: Place? = none
   for index, row in rows {
     invariant text_of_tokens(tokens) == text_of_rows(rows[..index]) and are_well_written(tokens)
     invariant are_divided_rightly(tokens) and is_at_line_start(tokens)
     invariant are_shares_filled(tokens)
-    invariant in_square == conventions.leaves_open(text_of_tokens(tokens), :square)
-    invariant in_erasure == conventions.leaves_open(text_of_tokens(tokens), :erasure)
+    invariant knows_open_frames(context, tokens)
     invariant (last_hyphen is not none)
       == (tokens.size > 0 and ends_in_hyphen(tokens[..tokens.size - 1]))
 
@@ -52,7 +50,7 @@ pub fn scan(rows: [Row]) -> List<Token> {
     chars = untrimmed[..last + 1]
 
     // After a hyphen, an open bracket needn't hold anything more, as in "[the-" and then "]atro".
-    opening_gap_end: Size? = if (in_square or in_erasure) and last_hyphen is none {
+    opening_gap_end: Size? = if context.is_in_frame() and last_hyphen is none {
       gaps.empty_share_end(chars, 0)
     } else {
       none
@@ -64,35 +62,23 @@ pub fn scan(rows: [Row]) -> List<Token> {
       opening_gap_end != chars.size and not chars.all(c => is_space(c) or gaps.is_dash(c))
     if is_numbered { line_count += 1 }
     line: Int? = if is_numbered { line_count } else { none }
-    proof conventions.open_after_row(text_of_tokens(tokens), chars, :square)
-    proof conventions.open_after_row(text_of_tokens(tokens), chars, :erasure)
-    start = Context { in_square, in_erasure }
-    last_hyphen = scan_row(edit tokens, chars, row.number, columns, line, start, opening_gap_end)
-    in_square = is_open_after(chars, :square, in_square)
-    in_erasure = is_open_after(chars, :erasure, in_erasure)
+    last_hyphen =
+      scan_row(edit tokens, edit context, chars, row.number, columns, line, opening_gap_end)
   }
 
   if last_hyphen is some(place) { fail Problem { place, reason: :dangling_hyphen } }
   tokens
 }
 
-fn is_open_after(row: [Char], bracket: Bracket, was_open: Bool) -> Bool {
-  claim result == conventions.is_open_after(row, bracket, was_open)
-
-  last =
-    row.last_where(c => opened_by(c) == bracket or closed_by(c) == bracket) else return was_open
-  opened_by(last) == bracket
-}
-
 // Returns the place of the row's hyphen, if it has one. If the row begins with an empty share of
 // an earlier row's square bracket or erasure, `opening_gap_end` is where that ends.
 fn scan_row(
   edit tokens: List<Token>,
+  edit context: Context,
   chars: [Char],
   row: Int,
   columns: [Int],
   line: Int?,
-  start: Context,
   opening_gap_end: Size?,
 ) -> Place? {
   proved require chars.size > 0 and not is_space(chars[chars.size - 1])
@@ -100,7 +86,7 @@ fn scan_row(
     conventions.is_empty_share(chars, 0, gap_end)
   }
 
-  proved require are_shares_filled(tokens)
+  proved require are_shares_filled(tokens) and knows_open_frames(context, tokens)
   proved require (opening_gap_end is not none)
     == (conventions.is_at_share_start(tokens) and conventions.has_empty_share_at(chars, 0, false))
   proved require are_well_written(tokens)
@@ -117,6 +103,7 @@ fn scan_row(
   }
 
   claim if succeeds { are_shares_filled(tokens) }
+  claim if succeeds { knows_open_frames(context, tokens) }
 
   // The row's word goes on just if the row is written with a hyphen.
   claim if succeeds and has_hyphen_in(chars, 0, chars.size) { result is not none }
@@ -129,12 +116,12 @@ fn scan_row(
 
   // In "[the-] vacat", nobody can tell whether the dash is a hyphen or a gap.
   var unclear_dash: Place? = none
-  var context = start
   var at = skip_spaces(chars, 0)
   spec first = at
   prove conventions.text_of_row(chars) == chars[first..] + ['\n']
   if opening_gap_end is some(gap_end) {
-    tokens.push(empty_share_gap(chars, at, gap_end, Place { row, column: 1 }, line))
+    gap = empty_share_gap(chars, at, gap_end, Place { row, column: 1 }, line)
+    add(edit tokens, edit context, gap)
     at = gap_end
   }
 
@@ -144,6 +131,7 @@ fn scan_row(
     invariant are_well_written(tokens)
     invariant are_divided_rightly(tokens)
     invariant are_shares_filled(tokens)
+    invariant knows_open_frames(context, tokens)
     invariant if conventions.ends_in_empty_share(tokens, false) {
       not conventions.has_empty_share_at(chars, at, false)
     }
@@ -188,13 +176,13 @@ fn scan_row(
       unclear_dash = none
     }
 
-    context = context.after(mark)
-    tokens.push(Token { mark, place, line, written: proof_only(chars[at..end]) })
+    add(edit tokens, edit context, Token { mark, place, line, written: proof_only(chars[at..end]) })
     at = end
     if mark is :open(bracket)
         and bracket.is_frame()
         and gaps.empty_share_end(chars, at) is some(gap_end) {
-      tokens.push(empty_share_gap(chars, at, gap_end, Place { row, column: columns[at] }, line))
+      gap = empty_share_gap(chars, at, gap_end, Place { row, column: columns[at] }, line)
+      add(edit tokens, edit context, gap)
       unclear_dash = none
       at = gap_end
     }
@@ -206,12 +194,35 @@ fn scan_row(
   prove conventions.is_empty_share(chars, at, at)
     and not conventions.ends_in_empty_share(tokens, false)
   if hyphen is none {
-    tokens.push(Token { mark: :space, place, line, written: proof_only([]) })
+    add(edit tokens, edit context, Token { mark: :space, place, line, written: proof_only([]) })
   }
 
   prove not conventions.ends_in_empty_share(tokens, false)
-  tokens.push(Token { mark: :line_end, place, line, written: proof_only(['\n']) })
+  add(edit tokens, edit context, Token {
+    mark: :line_end,
+    place,
+    line,
+    written: proof_only(['\n']),
+  })
+
   hyphen
+}
+
+spec fn knows_open_frames(context: Context, tokens: [Token]) -> Bool {
+  opaque
+  context.in_square == conventions.leaves_open(text_of_tokens(tokens), :square)
+    and context.in_erasure == conventions.leaves_open(text_of_tokens(tokens), :erasure)
+}
+
+fn add(edit tokens: List<Token>, edit context: Context, take token: Token) {
+  proved require is_written_as(token.mark, token.written) and knows_open_frames(context, tokens)
+
+  claim tokens == old tokens + [token] and knows_open_frames(context, tokens)
+
+  proof conventions.frame_after_token(text_of_tokens(tokens), token, :square)
+  proof conventions.frame_after_token(text_of_tokens(tokens), token, :erasure)
+  context = context.after(token.mark)
+  tokens.push(token)
 }
 
 // Returns the mark that starts at `at`, and where it ends. The editor's own words are tried first,
