@@ -198,15 +198,17 @@ pub spec fn text_of_row(chars: [Char]) -> [Char] {
 spec fn is_dash(c: Char) -> Bool { is_stroke(c) and c != '…' }
 
 // The only characters that aren't read are a "?" or a "(?)" that ends a row of bare dashes.
-pub spec fn without_doubt(row: [Char]) -> [Char] {
+pub spec fn without_query_on_dashes(row: [Char]) -> [Char] {
   start = row.find_where(c => not is_space(c) and not is_dash(c)) else return row
   last = row.find_last_where(c => not is_space(c)) else return row
-  is_doubt = start <= last and row[start..last + 1] is ['?'] | ['(', '?', ')']
-  if is_doubt and row[..start].any(c => is_dash(c)) { row[..start] } else { row }
+  is_query = start <= last and row[start..last + 1] is ['?'] | ['(', '?', ')']
+  if is_query and row[..start].any(c => is_dash(c)) { row[..start] } else { row }
 }
 
 pub spec fn text_of_rows(rows: [Row]) -> [Char] {
-  rows.flat_map(row => text_of_row(without_doubt(spelled_out(row.text.chars.remaining()))))
+  rows.flat_map(
+    row => text_of_row(without_query_on_dashes(spelled_out(row.text.chars.remaining())))
+  )
 }
 
 // From `start` to a closing bracket or the end of the row, there's only filler, which leaves no

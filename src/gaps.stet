@@ -4,11 +4,7 @@ import ./conventions { has_hyphen_in, is_extent_of, is_gap, is_gap_character }
 import ./extent { Extent }
 import ./letters { is_space, skip_spaces }
 import ./problem { Reason }
-
-// A doubt is a question mark in parentheses. A query is either that or a bare one.
-const doubt_size = "(?)".size
-
-fn is_doubt(chars: [Char], at: Size) -> Bool { chars[at..] is ['(', '?', ')', ..] }
+import ./queries { doubt_size, follows_doubt, is_doubt, skip_doubts, skip_queries }
 
 pub fn is_dash(c: Char) -> Bool { c is '-' | '\u{2010}'..='\u{2015}' | '\u{2212}' }
 
@@ -36,7 +32,7 @@ pub fn follows_queried_part(chars: [Char], at: Size) -> Bool {
 
     if c is '?' | '!' or is_space(c) {
       end -= 1
-    } else if end >= doubt_size and is_doubt(chars, end - doubt_size) {
+    } else if follows_doubt(chars, end) {
       end -= doubt_size
     } else {
       return end < at and is_part(c)
@@ -106,8 +102,8 @@ pub fn bare_estimate_end(chars: [Char], start: Size) -> Size? {
 }
 
 // A row of bare dashes means the same with a "?" or a "(?)" at its end, so that's cut off.
-pub fn without_doubt(row: [Char]) -> [Char] {
-  claim result == conventions.without_doubt(row)
+pub fn without_query_on_dashes(row: [Char]) -> [Char] {
+  claim result == conventions.without_query_on_dashes(row)
 
   start = row.find_where(c => not is_space(c) and not is_dash(c)) else return row
   if not row[..start].any(c => is_dash(c)) { return row }
@@ -142,31 +138,6 @@ pub fn empty_share_end(chars: [Char], start: Size) -> Size? {
   }
 
   if in_round { none } else { end }
-}
-
-// Finds the end of a run of spaces and queries.
-fn skip_queries(chars: [Char], start: Size) -> Size {
-  require start <= chars.size
-
-  claim start <= result <= chars.size
-  claim result == chars.size or not (is_space(chars[result]) or chars[result] == '?')
-  claim conventions.are_queries(chars, start, result)
-
-  var end = skip_doubts(chars, start)
-  while chars.get(end) == '?' { end = skip_doubts(chars, end + 1) }
-  end
-}
-
-// Finds the end of a run of spaces and doubts.
-fn skip_doubts(chars: [Char], start: Size) -> Size {
-  require start <= chars.size
-
-  claim start <= result <= chars.size and (result == chars.size or not is_space(chars[result]))
-  claim conventions.are_queries(chars, start, result)
-
-  var end = skip_spaces(chars, start)
-  while is_doubt(chars, end) { end = skip_spaces(chars, end + doubt_size) }
-  end
 }
 
 // A single dash is a gap in [-] or [- locus], but anywhere else it may be a hyphen.

@@ -179,7 +179,7 @@ test "a space between a gap and its bracket divides no words" with scenarios {
   })
 }
 
-test "a row of dashes with a doubt after it isn't numbered" with scenarios {
+test "a row of dashes with a query after it isn't numbered" with scenarios {
   expected = """
     # stdin
 
@@ -229,7 +229,7 @@ test "a raised dot is only the editor's colon after Greek" with scenarios {
   with_tool(() => { expect run_command("", input: input) == printed(expected) })
 }
 
-test "square brackets with only doubts in them are a gap, in parentheses or not" with scenarios {
+test "square brackets with only ? or ! in them are a gap, in parentheses or not" with scenarios {
   expected = """
     # stdin
 

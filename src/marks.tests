@@ -128,10 +128,10 @@ test "vacat with a dot or an accent on its last letter is a word" {
 table BlankSize | written: Str {
   plain         | " c.5"
   spaced        | "\t\u{a0} ca. 12"
-  doubted       | " c.3?"
+  queried       | " c.3?"
   unknown       | " c.?"
   long_unknown  | " ca. ?"
-  enclosed      | " ca.(?)"
+  doubted       | " ca.(?)"
   huge          | " c.99999999999999999999"
 }
 

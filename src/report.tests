@@ -64,7 +64,7 @@ table Unknown | written: Str {
   mixed       | "..--.."
   query_first | "?.."
   query_last  | "..?"
-  doubted     | " ? --- "
+  queried     | " ? --- "
   circa       | "ca.?"
   circa_doubt | "c. (?)"
   inner_doubt | "-(?)-"
@@ -80,12 +80,12 @@ table Unknown | written: Str {
   remarks     | " (?) ()! "
 }
 
-// What's written straight after a piece, and how the stone and the reading text show it. A doubt
+// What's written straight after a piece, and how the stone and the reading text show it. A bare ?
 // goes inside the piece's brackets, and the others go after them.
 table Note    | written: Str | carved: Str | read: Str {
   nothing     | ""           | ""          | ""
-  doubt       | "?"          | ""          | ""
-  query       | "(?)"        | ""          | ""
+  query       | "?"          | ""          | ""
+  doubt       | "(?)"        | ""          | ""
   surprise    | "(!)"        | ""          | ""
   sic         | "(sic)"      | ""          | ""
   sic_indeed  | "(sic!)"     | ""          | ""
@@ -163,7 +163,7 @@ fn writable(pieces: [Piece]) -> List<Piece> {
     if piece.after.ends_line() { follows_greek = false }
 
     // A ? would be a part of the gap.
-    if piece.note is :doubt and piece.is_gap() { piece.note = :query }
+    if piece.note is :query and piece.is_gap() { piece.note = :doubt }
 
     // In the middle of a word, (sic) is an expansion.
     is_inside_word = piece.after is :joined or not (piece.after.ends_word() or piece.is_gap())
@@ -221,7 +221,7 @@ fn Piece.printed(self) -> (Text, Text, Text) {
 fn Piece.enclosed(self, parts: (Text, Text, Text), opens: Bool, closes: Bool) -> Text {
   opening = if opens { parts.0[..] } else { "" }
   closing = if closes { parts.2[..] } else { "" }
-  ending = if @note is :doubt { "?{closing}" } else { "{closing}{@note.written}" }
+  ending = if @note is :query { "?{closing}" } else { "{closing}{@note.written}" }
   "{opening}{parts.1}{ending}"
 }
 
@@ -498,7 +498,7 @@ type Share = unknown(Filler) | restored(Restoration) | hyphenated
 
 table Restoration | written: Str {
   letters         | "et"
-  doubted         | "? et?"
+  queried         | "? et?"
   spaced          | " et "
   dots            | ".."
   interpunct      | "·"
@@ -588,12 +588,12 @@ table Stroke | written: Str {
 
 type Strokes = List<Stroke> where 1 <= it.size <= 8
 
-test "a doubt after a row of dashes changes nothing, wherever the row is" (strokes: Strokes) {
+test "a query after a row of dashes changes nothing, wherever the row is" (strokes: Strokes) {
   row = strokes.map(stroke => stroke.written).join("")
   places = [("", ""), ("a\n", "\nb"), ("a-\n", "\nb"), ("[a\n", "\n]b"), ("a(b\n", "\nc)")]
   for (before, after) in places {
-    for doubt in ["?", "(?)", " ?", " \t(?) "] {
-      expect outcome("{before}{row}{doubt}{after}") == outcome("{before}{row}{after}")
+    for query in ["?", "(?)", " ?", " \t(?) "] {
+      expect outcome("{before}{row}{query}{after}") == outcome("{before}{row}{after}")
     }
   }
 }

@@ -45,7 +45,7 @@ pub fn scan(rows: [Row]) -> List<Token> {
       == (tokens.size > 0 and ends_in_hyphen(tokens[..tokens.size - 1]))
 
     (written, columns) = ligatures.spell_out(row.text.char_list())
-    untrimmed = gaps.without_doubt(written)
+    untrimmed = gaps.without_query_on_dashes(written)
     last = untrimmed.find_last_where(c => not is_space(c)) else continue
     chars = untrimmed[..last + 1]
 

@@ -39,7 +39,7 @@ test "a row of bare dashes is an unknown number of lines, so it isn't numbered" 
   expect shown("[a\n{each("---", "?")}\nb]") == ["1 [.] 0/1", "- [---] 0/?", "2 [.] 0/1"]
 }
 
-test "a row with anything more than dashes and one doubt is numbered" {
+test "a row with anything more than dashes and one query is numbered" {
   row = each("[------]", "[------]?", "[------?]", "------??", "------!", "? ------", "………?")
   expect shown("{row}\na") == ["1 [---] 0/?", "2 A 1/1"]
   expect shown("{each("?", " (?)")}\na") == ["1  0/0", "2 A 1/1"]
