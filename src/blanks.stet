@@ -7,6 +7,7 @@ import ./bracket_kinds { opens_frame }
 import ./context { Context }
 import ./conventions { has_hyphen_in, is_written_as }
 import ./gaps
+import ./hyphens
 import ./letters { skip_spaces, starts_with }
 import ./marks { Mark, Token, last_solid_mark }
 import ./ordinary_marks
@@ -108,7 +109,7 @@ fn find_joined(chars: [Char], start: Size, before_blank: Context) -> Size? {
   var at = start, context = before_blank.after(:blank)
   while at < chars.size {
     if letters.is_accent(chars[at]) { return at }
-    if context.follows_blank and gaps.is_last_dash(chars, at) { return at }
+    if context.follows_blank and hyphens.is_last_dash(chars, at) { return at }
     if enclosed_end(chars, at, context) is not none { return none }
 
     // "(sic)" is only an expansion if a letter or a hyphen follows, which is then joined anyway.

@@ -1,7 +1,9 @@
 // What the scanner remembers of the marks that it has read.
-import ./gaps
-import ./letters
+import ./conventions
+import ./gaps { is_part }
+import ./letters { is_space }
 import ./marks { Mark }
+import ./queries { doubt_size, follows_doubt }
 
 // What the earlier marks tell about the next one.
 pub data Context {
@@ -27,15 +29,41 @@ pub fn Context.after(self, mark: Mark) -> Context {
 }
 
 pub fn Context.is_in_frame(self) -> Bool { @in_square or @in_erasure }
-
-// The dot of a blank "vac." ends a word as the bracket of "(vac.)" does, though no other dot does.
-pub fn Context.follows_word(self, chars: [Char], at: Size) -> Bool {
-  @follows_blank or (letters.follows_word(chars, at) and not @follows_queried_gap(chars, at))
-}
-
-// The ")" of a doubt ends no word if it's a part of a gap or of a blank's size, as in "c.(?)".
-pub fn Context.follows_queried_gap(self, chars: [Char], at: Size) -> Bool {
-  (@follows_gap or @follows_blank) and gaps.follows_queried_part(chars, at)
-}
-
 pub fn Context.is_greek(self) -> Bool { @last_letter is some(c) and letters.is_greek(c) }
+
+// A word comes straight before `at`, though it may have a ? or a ! on it. The ")" of a doubt ends
+// no word if it's a part of a gap or of a blank's size, as in "c.(?)".
+pub fn Context.follows_word(self, chars: [Char], at: Size) -> Bool {
+  last = chars[..at].find_last_where(c => c is not '?' | '!') else return false
+  letters.can_end_word(chars[last])
+    and not ((@follows_gap or @follows_blank) and follows_queried_part(chars, at))
+}
+
+// The dot of a blank "vac." ends it as the bracket of "(vac.)" does, though no dot ends a word.
+pub fn Context.follows_word_or_blank(self, chars: [Char], at: Size) -> Bool {
+  @follows_blank or @follows_word(chars, at)
+}
+
+// A dash, a dot or a digit comes before `at`, with some queries, spaces or ! between.
+fn follows_queried_part(chars: [Char], at: Size) -> Bool {
+  require at <= chars.size
+
+  claim if result { conventions.follows_queried_part(chars, at) }
+
+  var end = at
+  while chars.get(end - 1) is some(c) {
+    invariant end <= at and every later in end..at {
+      chars[later] == '!' or conventions.is_query_character(chars, later)
+    }
+
+    if c is '?' | '!' or is_space(c) {
+      end -= 1
+    } else if follows_doubt(chars, end) {
+      end -= doubt_size
+    } else {
+      return end < at and is_part(c)
+    }
+  }
+
+  false
+}

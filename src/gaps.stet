@@ -2,58 +2,15 @@
 import ./bracket_kinds { Bracket, closed_by, closes_frame, is_closing, is_opening, opens_frame }
 import ./conventions { has_hyphen_in, is_extent_of, is_gap, is_gap_character }
 import ./extent { Extent }
+import ./hyphens
 import ./letters { is_space, skip_spaces }
 import ./problem { Reason }
-import ./queries { doubt_size, follows_doubt, is_doubt, skip_doubts, skip_queries }
+import ./queries { doubt_size, is_doubt, skip_doubts, skip_queries }
 
 pub fn is_dash(c: Char) -> Bool { c is '-' | '\u{2010}'..='\u{2015}' | '\u{2212}' }
 
-// A hyphen carries a word on to the next line. It follows the word, and only closing
-// brackets come after it, as in "the-", "[the]-" or "[the?-]". This takes any ")" for a word's end,
-// so the caller has to rule out one that's in a gap.
-pub fn may_be_hyphen(chars: [Char], at: Size) -> Bool {
-  claim result == conventions.may_be_hyphen_at(chars, at)
-
-  if not is_last_dash(chars, at) { return false }
-  if chars.get(at - 1) == '.' { at == chars.size - 1 } else { letters.follows_word(chars, at) }
-}
-
-// A dash, a dot or a digit comes before `at`, with some queries, spaces or ! between.
-pub fn follows_queried_part(chars: [Char], at: Size) -> Bool {
-  require at <= chars.size
-
-  claim if result { conventions.follows_queried_part(chars, at) }
-
-  var end = at
-  while chars.get(end - 1) is some(c) {
-    invariant end <= at and every later in end..at {
-      chars[later] == '!' or conventions.is_query_character(chars, later)
-    }
-
-    if c is '?' | '!' or is_space(c) {
-      end -= 1
-    } else if follows_doubt(chars, end) {
-      end -= doubt_size
-    } else {
-      return end < at and is_part(c)
-    }
-  }
-
-  false
-}
-
-fn is_part(c: Char) -> Bool { c is '.' | '…' or is_dash(c) or c.is_digit() }
-
-// It would be a hyphen if it followed a word.
-pub fn is_last_dash(chars: [Char], at: Size) -> Bool {
-  chars[at] is '-' | '\u{2010}' | '\u{2011}' and chars[at + 1..].all(c => is_closing(c))
-}
-
-// The gap that starts at `at` is written like a hyphen, with at most queries after it.
-pub fn is_lone_dash(chars: [Char], at: Size) -> Bool {
-  chars.get(at) is some('-' | '\u{2010}' | '\u{2011}')
-    and notation_end(chars, at) <= skip_queries(chars, at + 1)
-}
+// The characters that a gap is built from, with any queries and spaces between them.
+pub fn is_part(c: Char) -> Bool { c is '.' | '…' or is_dash(c) or c.is_digit() }
 
 // Returns the gap that starts at `at` and where it ends, or none if no gap starts there. The
 // caller has ruled out a hyphen at `at`, and a ? that's a remark on a word.
@@ -162,7 +119,7 @@ fn notation_end(chars: [Char], start: Size) -> Size {
   if end > start { return end }
 
   spec var part = start  // the last dash, dot or digit
-  while next < chars.size {
+  while next < chars.size and not hyphens.is_hyphen_after_dot(chars, next) {
     invariant start <= end <= next <= chars.size and (end > start or next == start)
     invariant end == start
       or (start <= part < end
@@ -170,10 +127,6 @@ fn notation_end(chars: [Char], start: Size) -> Size {
         and conventions.are_queries(chars, part + 1, end))
       or (chars[end - 1] == '?' and chars.get(next) == '.')
     invariant conventions.are_queries(chars, end, next)
-
-    // A doubt doesn't make a hyphen of the dash in [-(?)-]. The one in "..(?)-" is a hyphen even
-    // without it.
-    if chars.get(end - 1) == '.' and next == chars.size - 1 and may_be_hyphen(chars, next) { break }
 
     prove next == start or not conventions.is_hyphen_at(chars, next)
 
@@ -204,6 +157,11 @@ pub fn divides_dots(chars: [Char], space_start: Size, space_end: Size) -> Bool {
   chars.get(space_start - 1) == '.'
     and chars.get(space_end) == '.'
     and (chars.get(space_start - 2) == '.' or chars.get(space_end + 1) == '.')
+}
+
+// The dot is that of a "c." or a "ca." which is a part of a gap.
+pub fn is_circa_dot(chars: [Char], dot: Size) -> Bool {
+  any start in max(dot - "ca".size, 0)..dot { circa_end(chars, start) is not none }
 }
 
 // Finds the end of the "c." or "ca." that comes before a number, or of one with its query.

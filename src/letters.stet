@@ -36,11 +36,6 @@ pub fn can_end_word(c: Char) -> Bool {
   is_letter(c) or is_accent(c) or is_apostrophe(c) or is_closing(c) or c == '+'
 }
 
-// A word comes straight before `at`, though it may have a ? or a ! on it.
-pub fn follows_word(chars: [Char], at: Size) -> Bool {
-  chars[..at].find_last_where(c => c is not '?' | '!') is some(last) and can_end_word(chars[last])
-}
-
 // Other white space, such as a lone CR, may be a line end. Reading it as a space would run two
 // lines of the stone together.
 pub fn is_space(c: Char) -> Bool { c == '\t' or unicode.category(c) is :space_separator }

@@ -4,6 +4,7 @@ import ./bracket_kinds { closed_by, is_closing, opened_by }
 import ./context { Context }
 import ./conventions { has_hyphen_in, is_written_as }
 import ./gaps
+import ./hyphens
 import ./letters { Letter, is_space, skip_spaces }
 import ./marks { Mark }
 import ./problem { Reason }
@@ -28,12 +29,10 @@ pub fn read(chars: [Char], at: Size, context: Context = Context {}) -> (Mark, In
   }
 
   if chars[at] == '.' and ends_clause(chars, at, context) { return (:punctuation('.'), at + 1) }
-  if gaps.may_be_hyphen(chars, at) and not context.follows_queried_gap(chars, at) {
-    return (:hyphen, at + 1)
-  }
+  if hyphens.is_hyphen(chars, at, context) { return (:hyphen, at + 1) }
 
   // The ? in "lo?..", "lo!?.." or "vac.?.." is a remark, and not a part of the gap.
-  if gaps.queries_dots(chars, at) and context.follows_word(chars, at) {
+  if gaps.queries_dots(chars, at) and context.follows_word_or_blank(chars, at) {
     return (:remark("?"), at + 1)
   }
 
@@ -68,7 +67,7 @@ pub fn read(chars: [Char], at: Size, context: Context = Context {}) -> (Mark, In
 // A dot is punctuation if it comes straight after a word and before a space, as in "fecit. " or
 // "[fecit.] ". Anywhere else, it stands for a letter, or for an interpunct if it's raised.
 fn ends_clause(chars: [Char], at: Size, context: Context) -> Bool {
-  if not context.follows_word(chars, at) { return false }
+  if not context.follows_word_or_blank(chars, at) { return false }
   var after = at + 1
   while chars.get(after) is some(c) and (is_closing(c) or c is ',' | ';' | ':') { after += 1 }
   next = skip_spaces(chars, after)

@@ -7,6 +7,7 @@ import ./conventions {
   has_hyphen_in, is_at_line_start, is_written_as, may_have_hyphen_in, text_of_rows, text_of_tokens,
 }
 import ./gaps
+import ./hyphens
 import ./letters { is_space, skip_spaces }
 import ./ligatures
 import ./marks { Mark, Token }
@@ -162,7 +163,7 @@ fn scan_row(
 
     if mark is :gap(_)
         and at == chars.size - 1
-        and gaps.is_lone_dash(chars, at)
+        and hyphens.is_lone_dash(chars, at, end)
         and opens_inside_word(tokens) {
       fail Problem { place, reason: :hyphen_or_gap }
     }
@@ -170,7 +171,9 @@ fn scan_row(
     prove if hyphen is not none { conventions.closes_any(chars[at]) and mark is :close(_) }
     prove conventions.divides_rightly(tokens, mark)
     if mark is :hyphen { hyphen = place }
-    if mark is :gap(_) and gaps.is_lone_dash(chars, at) and context.follows_word(chars, at) {
+    if mark is :gap(_)
+        and hyphens.is_lone_dash(chars, at, end)
+        and context.follows_word_or_blank(chars, at) {
       unclear_dash = place
     } else if not mark.is_transparent() and mark is not :space | :blank {
       unclear_dash = none

@@ -1,0 +1,48 @@
+// Decides whether a dash is a hyphen, which carries a word on to the next line. Any other dash is
+// left to gaps.stet.
+import ./bracket_kinds { is_closing }
+import ./context { Context }
+import ./conventions
+import ./gaps
+import ./letters { is_space }
+import ./queries { doubt_size, follows_doubt, skip_queries }
+
+// A long dash is never a hyphen.
+fn is_short_dash(c: Char) -> Bool { c is '-' | '\u{2010}' | '\u{2011}' }
+
+// A short dash that has only closing brackets after it on its row.
+pub fn is_last_dash(chars: [Char], at: Size) -> Bool {
+  is_short_dash(chars[at]) and chars[at + 1..].all(c => is_closing(c))
+}
+
+// A row's last dash is a hyphen after a word, as in "the-", "[the]-" or "[the?-]", or after a dot.
+pub fn is_hyphen(chars: [Char], at: Size, context: Context) -> Bool {
+  claim if conventions.is_hyphen_at(chars, at) { result }
+  claim if result { conventions.may_be_hyphen_at(chars, at) }
+
+  // Only a gap or a blank before it can keep a dash that may be a hyphen from being one.
+  claim if not context.follows_gap and not context.follows_blank {
+    result == conventions.may_be_hyphen_at(chars, at)
+  }
+
+  is_last_dash(chars, at) and (context.follows_word(chars, at) or is_hyphen_after_dot(chars, at))
+}
+
+// After a dot, a hyphen has to end its row, since the dash in "[..-]" is a part of the gap. Doubts
+// may come between, as in "t..(?)-". This is the only hyphen that a gap could run into.
+pub fn is_hyphen_after_dot(chars: [Char], at: Size) -> Bool {
+  if at != chars.size - 1 or not is_short_dash(chars[at]) { return false }
+  var end = at
+  while follows_doubt(chars, end) {
+    end -= doubt_size
+    while end > 0 and is_space(chars[end - 1]) { end -= 1 }
+  }
+
+  // "c.(?)-" is one gap, as "c.?-" is.
+  chars.get(end - 1) == '.' and not gaps.is_circa_dot(chars, end - 1)
+}
+
+// The gap from `at` to `end` is written like a hyphen, with at most queries after it.
+pub fn is_lone_dash(chars: [Char], at: Size, end: Size) -> Bool {
+  is_short_dash(chars[at]) and end <= skip_queries(chars, at + 1)
+}
