@@ -1,10 +1,12 @@
 // Decides whether a dash is a hyphen, which carries a word on to the next line. Any other dash is
-// left to gaps.stet.
+// left to gaps.stet, and is refused here if it could have been meant as a hyphen.
 import ./bracket_kinds { is_closing }
 import ./context { Context }
 import ./conventions
 import ./gaps
 import ./letters { is_space }
+import ./marks { Mark, Token }
+import ./problem { Reason }
 import ./queries { doubt_size, follows_doubt, skip_queries }
 
 // A long dash is never a hyphen.
@@ -42,7 +44,25 @@ pub fn is_hyphen_after_dot(chars: [Char], at: Size) -> Bool {
   chars.get(end - 1) == '.' and not gaps.is_circa_dot(chars, end - 1)
 }
 
-// The gap from `at` to `end` is written like a hyphen, with at most queries after it.
-pub fn is_lone_dash(chars: [Char], at: Size, end: Size) -> Bool {
-  is_short_dash(chars[at]) and end <= skip_queries(chars, at + 1)
+// Some gaps are written so like a hyphen that nobody can tell which was meant. Returns why the mark
+// from `at` to `end` is refused, if its row has only brackets, remarks, spaces and blanks after it.
+pub fn refusal_at_row_end(
+  before: [Token],
+  mark: Mark,
+  chars: [Char],
+  at: Size,
+  end: Size,
+  context: Context,
+) -> Reason? {
+  is_lone_dash = mark is :gap(_) and is_short_dash(chars[at]) and end <= skip_queries(chars, at + 1)
+  if not is_lone_dash { return none }
+  if at == chars.size - 1 and opens_inside_word(before) { return :hyphen_or_gap }  // "mi[-"
+  if context.follows_word_or_blank(chars, at) { return :stray_dash }               // "[the-] vacat"
+  none
+}
+
+// The last marks are a letter and then the opening brackets that may hold a gap, as in "mi[".
+fn opens_inside_word(before: [Token]) -> Bool {
+  before.last_where(token => token.mark is not :open(:erasure | :square | :round))?.mark
+    is some(:letter(_))
 }

@@ -1,7 +1,7 @@
 import unicode
 import ./edition
 import ./helpers
-import ./problem { Place, Problem }
+import ./problem { Place, Problem, Reason }
 
 const all_ligatures = ['ﬀ', 'ﬁ', 'ﬂ', 'ﬃ', 'ﬄ', 'ﬅ', 'ﬆ']
 
@@ -63,6 +63,17 @@ test "a ligature is refused with any combining mark, though the letters beside i
   }
 
   expect helpers.parse("a\u{323}{ligature}i\u{323}") succeeds
+}
+
+test "an accented ligature is refused for its accent, unless another fault comes first" {
+  (text, column, reason) = each(
+    ("aﬃ\u{323} ﬁ\u{323} =", 2, Reason.accented_ligature),
+    ("aﬃ\u{323}\u{332}", 2, Reason.underlined_letter),
+    ("= ﬁ\u{323}", 1, Reason.unknown_mark('=')),
+  )
+
+  expect edition.read("test", text).problems
+    == [Problem { place: Place { row: 1, column }, reason }]
 }
 
 test "a title keeps its ligatures, and no other letter is spelled out" {

@@ -9,10 +9,10 @@ import ./conventions {
 import ./gaps
 import ./hyphens
 import ./letters { is_space, skip_spaces }
-import ./ligatures
+import ./ligatures { Typing }
 import ./marks { Mark, Token }
 import ./ordinary_marks
-import ./problem { Place, Problem }
+import ./problem { Place, Problem, Reason }
 import ./sic
 
 // A line of the input file.
@@ -45,7 +45,7 @@ pub fn scan(rows: [Row]) -> List<Token> {
     invariant (last_hyphen is not none)
       == (tokens.size > 0 and ends_in_hyphen(tokens[..tokens.size - 1]))
 
-    (written, columns) = ligatures.spell_out(row.text.char_list())
+    (written, typing) = ligatures.spell_out(row.text.char_list())
     untrimmed = gaps.without_query_on_dashes(written)
     last = untrimmed.find_last_where(c => not is_space(c)) else continue
     chars = untrimmed[..last + 1]
@@ -64,7 +64,7 @@ pub fn scan(rows: [Row]) -> List<Token> {
     if is_numbered { line_count += 1 }
     line: Int? = if is_numbered { line_count } else { none }
     last_hyphen =
-      scan_row(edit tokens, edit context, chars, row.number, columns, line, opening_gap_end)
+      scan_row(edit tokens, edit context, chars, row.number, typing, line, opening_gap_end)
   }
 
   if last_hyphen is some(place) { fail Problem { place, reason: :dangling_hyphen } }
@@ -78,7 +78,7 @@ fn scan_row(
   edit context: Context,
   chars: [Char],
   row: Int,
-  columns: [Int],
+  typing: Typing,
   line: Int?,
   opening_gap_end: Size?,
 ) -> Place? {
@@ -114,9 +114,7 @@ fn scan_row(
   }
 
   var hyphen: Place? = none
-
-  // In "[the-] vacat", nobody can tell whether the dash is a hyphen or a gap.
-  var unclear_dash: Place? = none
+  var unclear_dash: Problem? = none  // It's only a fault if no more of the text follows it.
   var at = skip_spaces(chars, 0)
   spec first = at
   prove conventions.text_of_row(chars) == chars[first..] + ['\n']
@@ -151,32 +149,17 @@ fn scan_row(
     invariant if has_hyphen_in(chars, 0, at) { hyphen is not none }
     invariant if hyphen is not none { may_have_hyphen_in(chars, 0, at) }
 
-    place = Place { row, column: columns[at] }
-    (mark, end) = read_mark(tokens, chars, at, context) catch reason {
+    place = Place { row, column: typing.columns[at] }
+    (mark, end) = read_mark(tokens, chars, at, context, typing) catch reason {
       fail Problem { place, reason }
-    }
-
-    // A ligature's letters share its column, and the last has taken in any accents.
-    if end > at + 1 and columns.get(at - 1) == place.column {
-      fail Problem { place, reason: :accented_ligature }
-    }
-
-    if mark is :gap(_)
-        and at == chars.size - 1
-        and hyphens.is_lone_dash(chars, at, end)
-        and opens_inside_word(tokens) {
-      fail Problem { place, reason: :hyphen_or_gap }
     }
 
     prove if hyphen is not none { conventions.closes_any(chars[at]) and mark is :close(_) }
     prove conventions.divides_rightly(tokens, mark)
     if mark is :hyphen { hyphen = place }
-    if mark is :gap(_)
-        and hyphens.is_lone_dash(chars, at, end)
-        and context.follows_word_or_blank(chars, at) {
-      unclear_dash = place
-    } else if not mark.is_transparent() and mark is not :space | :blank {
-      unclear_dash = none
+    if not mark.is_transparent() and mark is not :space | :blank {
+      unclear_dash = hyphens.refusal_at_row_end(tokens, mark, chars, at, end, context)
+        .map(reason => Problem { place, reason })
     }
 
     add(edit tokens, edit context, Token { mark, place, line, written: proof_only(chars[at..end]) })
@@ -184,16 +167,16 @@ fn scan_row(
     if mark is :open(bracket)
         and bracket.is_frame()
         and gaps.empty_share_end(chars, at) is some(gap_end) {
-      gap = empty_share_gap(chars, at, gap_end, Place { row, column: columns[at] }, line)
+      gap = empty_share_gap(chars, at, gap_end, Place { row, column: typing.columns[at] }, line)
       add(edit tokens, edit context, gap)
       unclear_dash = none
       at = gap_end
     }
   }
 
-  if unclear_dash is some(dash) { fail Problem { place: dash, reason: :stray_dash } }
+  if unclear_dash is some(problem) { fail problem }
 
-  place = Place { row, column: columns[chars.size] }
+  place = Place { row, column: typing.columns[chars.size] }
   prove conventions.is_empty_share(chars, at, at)
     and not conventions.ends_in_empty_share(tokens, false)
   if hyphen is none {
@@ -201,13 +184,8 @@ fn scan_row(
   }
 
   prove not conventions.ends_in_empty_share(tokens, false)
-  add(edit tokens, edit context, Token {
-    mark: :line_end,
-    place,
-    line,
-    written: proof_only(['\n']),
-  })
-
+  line_end = Token { mark: :line_end, place, line, written: proof_only(['\n']) }
+  add(edit tokens, edit context, line_end)
   hyphen
 }
 
@@ -217,6 +195,7 @@ spec fn knows_open_frames(context: Context, tokens: [Token]) -> Bool {
     and context.in_erasure == conventions.leaves_open(text_of_tokens(tokens), :erasure)
 }
 
+// Every token is added here, so that the context keeps up with them.
 fn add(edit tokens: List<Token>, edit context: Context, take token: Token) {
   proved require is_written_as(token.mark, token.written) and knows_open_frames(context, tokens)
 
@@ -230,14 +209,24 @@ fn add(edit tokens: List<Token>, edit context: Context, take token: Token) {
 
 // Returns the mark that starts at `at`, and where it ends. The editor's own words are tried first,
 // since their letters mustn't be counted.
-fn read_mark(before: [Token], chars: [Char], at: Size, context: Context) -> (Mark, Size) {
+fn read_mark(
+  before: [Token],
+  chars: [Char],
+  at: Size,
+  context: Context,
+  typing: Typing,
+) -> (Mark, Size) {
   claim if succeeds {
     at < result.1 <= chars.size and is_written_as(result.0, chars[at..result.1])
   }
 
   if blanks.read(before, chars, at, context) is some(blank) { return blank }
   if sic.read(before, chars, at, context) is some(remark) { return remark }
-  ordinary_marks.read(chars, at, context)
+
+  // The letter is read first, so that an underlined ligature is refused for its underline.
+  found = ordinary_marks.read(chars, at, context)
+  if typing.accented_ligature == at { fail Reason.accented_ligature }
+  found
 }
 
 fn empty_share_gap(chars: [Char], start: Size, end: Size, place: Place, line: Int?) -> Token {
@@ -246,10 +235,4 @@ fn empty_share_gap(chars: [Char], start: Size, end: Size, place: Place, line: In
   claim is_written_as(result.mark, result.written)
 
   Token { mark: :gap(:unknown), place, line, written: proof_only(chars[start..end]) }
-}
-
-// The last marks are a letter and then the opening brackets that may hold a gap, as in "mi[".
-fn opens_inside_word(before: [Token]) -> Bool {
-  before.last_where(token => token.mark is not :open(:erasure | :square | :round))?.mark
-    is some(:letter(_))
 }
