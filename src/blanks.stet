@@ -5,7 +5,7 @@
 // "vacat c.5" or "(vac. c.3)".
 import ./bracket_kinds { opens_frame }
 import ./context { Context }
-import ./conventions { has_hyphen_in, is_written_as }
+import ./conventions { is_written_as, must_have_hyphen_in }
 import ./gaps
 import ./hyphens
 import ./letters { skip_spaces, starts_with }
@@ -31,7 +31,9 @@ pub fn read(before: [Token], chars: [Char], at: Size, context: Context) -> (Mark
     at < end <= chars.size and mark is :blank and is_written_as(mark, chars[at..end])
   }
 
-  claim if result is some((_, end)) { chars[at] is '(' | 'v' and not has_hyphen_in(chars, at, end) }
+  claim if result is some((_, end)) {
+    chars[at] is '(' | 'v' and not must_have_hyphen_in(chars, at, end)
+  }
 
   end = try (enclosed_end(chars, at, context) else bare_end(before, chars, at, context))
   (:blank, skip_size(chars, end, context))
@@ -42,7 +44,7 @@ fn enclosed_end(chars: [Char], at: Size, context: Context) -> Size? {
   claim if result is some(end) {
     at < end <= chars.size
       and conventions.is_blank(chars[at..end])
-      and not has_hyphen_in(chars, at, end)
+      and not must_have_hyphen_in(chars, at, end)
   }
 
   if chars[at] != '(' { return none }
@@ -56,7 +58,7 @@ fn bare_end(before: [Token], chars: [Char], at: Size, context: Context) -> Size?
   claim if result is some(end) {
     at < end <= chars.size
       and conventions.is_blank(chars[at..end])
-      and not has_hyphen_in(chars, at, end)
+      and not must_have_hyphen_in(chars, at, end)
   }
 
   spelling = try spelling_at(chars, at)
@@ -75,7 +77,7 @@ fn skip_size(chars: [Char], blank_end: Size, context: Context) -> Size {
   require blank_end <= chars.size
 
   claim blank_end <= result <= chars.size and conventions.is_optional_size(chars[blank_end..result])
-  claim not has_hyphen_in(chars, blank_end, result)
+  claim not must_have_hyphen_in(chars, blank_end, result)
 
   if context.is_in_frame() { return blank_end }
   gaps.bare_estimate_end(chars, skip_spaces(chars, blank_end)) else blank_end

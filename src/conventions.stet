@@ -1,5 +1,6 @@
 // How each mark may be written, for the scanner's claims. The scanner doesn't run any of this, and
-// only the classes of characters in letters.stet are common to both.
+// what looks like a copy of its code is kept apart on purpose. The two share only the classes of
+// characters in letters.stet, and the table of ligatures in ligatures.stet.
 import ./bracket_kinds { Bracket }
 import ./extent { Extent }
 import ./letters { is_accent, is_apostrophe, is_letter, is_space }
@@ -293,7 +294,7 @@ pub spec fn follows_queried_part(chars: [Char], at: Int) -> Bool {
 }
 
 // Such a dash is sure to be a hyphen, unless it may belong to a gap, as in [-(?)-].
-pub spec fn is_hyphen_at(chars: [Char], at: Int) -> Bool {
+pub spec fn must_be_hyphen_at(chars: [Char], at: Int) -> Bool {
   may_be_hyphen_at(chars, at) and not follows_queried_part(chars, at)
 }
 
@@ -301,8 +302,8 @@ pub spec fn may_have_hyphen_in(chars: [Char], start: Int, end: Int) -> Bool {
   any at in start..end { may_be_hyphen_at(chars, at) }
 }
 
-pub spec fn has_hyphen_in(chars: [Char], start: Int, end: Int) -> Bool {
-  any at in start..end { is_hyphen_at(chars, at) }
+pub spec fn must_have_hyphen_in(chars: [Char], start: Int, end: Int) -> Bool {
+  any at in start..end { must_be_hyphen_at(chars, at) }
 }
 
 pub spec fn ends_in_hyphen(tokens: [Token]) -> Bool {

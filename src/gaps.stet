@@ -1,6 +1,6 @@
 // Reads the ways to write a gap: ... for three letters, c.5 for about five, and --- for any number.
 import ./bracket_kinds { Bracket, closed_by, closes_frame, is_closing, is_opening, opens_frame }
-import ./conventions { has_hyphen_in, is_extent_of, is_gap, is_gap_character }
+import ./conventions { is_extent_of, is_gap, is_gap_character, must_have_hyphen_in }
 import ./extent { Extent }
 import ./hyphens
 import ./letters { is_space, skip_spaces }
@@ -19,7 +19,7 @@ pub fn scan(chars: [Char], at: Size) -> (Extent, Int)? {
     at < end <= chars.size
       and is_gap(extent, chars[at..end])
       and not conventions.is_filler(chars[at..end])
-      and not has_hyphen_in(chars, at + 1, end)
+      and not must_have_hyphen_in(chars, at + 1, end)
   }
 
   // A gap that's padded on both sides is read whole, so the dash in [ - ] is a gap, and the ? in
@@ -76,7 +76,7 @@ pub fn empty_share_end(chars: [Char], start: Size) -> Size? {
 
   claim (result is not none) == conventions.has_empty_share_at(chars, start, false)
   claim if result is some(end) {
-    conventions.is_empty_share(chars, start, end) and not has_hyphen_in(chars, start, end)
+    conventions.is_empty_share(chars, start, end) and not must_have_hyphen_in(chars, start, end)
   }
 
   var end = start, in_round = false
@@ -109,7 +109,7 @@ fn notation_end(chars: [Char], start: Size) -> Size {
   require start <= chars.size
 
   claim start <= result <= chars.size
-  claim not has_hyphen_in(chars, start + 1, result)
+  claim not must_have_hyphen_in(chars, start + 1, result)
   claim result == start or not conventions.is_filler(chars[start..result])
   claim if start < chars.size and circa_end(chars, start) is not none { result > start }
   claim every at in 0..result - start { is_gap_character(chars[start..result], at) }
@@ -128,7 +128,7 @@ fn notation_end(chars: [Char], start: Size) -> Size {
       or (chars[end - 1] == '?' and chars.get(next) == '.')
     invariant conventions.are_queries(chars, end, next)
 
-    prove next == start or not conventions.is_hyphen_at(chars, next)
+    prove next == start or not conventions.must_be_hyphen_at(chars, next)
 
     c = chars[next]
     if is_part(c) or (c == '?' and (next > start or queries_dots(chars, next))) {

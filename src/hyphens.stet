@@ -19,7 +19,7 @@ pub fn is_last_dash(chars: [Char], at: Size) -> Bool {
 
 // A row's last dash is a hyphen after a word, as in "the-", "[the]-" or "[the?-]", or after a dot.
 pub fn is_hyphen(chars: [Char], at: Size, context: Context) -> Bool {
-  claim if conventions.is_hyphen_at(chars, at) { result }
+  claim if conventions.must_be_hyphen_at(chars, at) { result }
   claim if result { conventions.may_be_hyphen_at(chars, at) }
 
   // Only a gap or a blank before it can keep a dash that may be a hyphen from being one.

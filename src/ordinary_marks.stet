@@ -2,7 +2,7 @@
 // scanner asks blanks.stet and sic.stet first.
 import ./bracket_kinds { closed_by, is_closing, opened_by }
 import ./context { Context }
-import ./conventions { has_hyphen_in, is_written_as }
+import ./conventions { is_written_as, must_have_hyphen_in }
 import ./gaps
 import ./hyphens
 import ./letters { Letter, is_space, skip_spaces }
@@ -15,7 +15,7 @@ pub fn read(chars: [Char], at: Size, context: Context = Context {}) -> (Mark, In
     at < result.1 <= chars.size and is_written_as(result.0, chars[at..result.1])
   }
 
-  claim if succeeds and has_hyphen_in(chars, at, result.1) { result.0 is :hyphen }
+  claim if succeeds and must_have_hyphen_in(chars, at, result.1) { result.0 is :hyphen }
   claim if succeeds and result.0 is :hyphen { conventions.may_be_hyphen_at(chars, at) }
   claim if succeeds {
     (result.0 is :close(:square | :erasure)) == conventions.ends_share(chars[at])

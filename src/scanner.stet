@@ -4,7 +4,8 @@ import ./blanks
 import ./context { Context }
 import ./conventions {
   are_divided_rightly, are_shares_filled, are_well_written, ends_in_added_space, ends_in_hyphen,
-  has_hyphen_in, is_at_line_start, is_written_as, may_have_hyphen_in, text_of_rows, text_of_tokens,
+  is_at_line_start, is_written_as, may_have_hyphen_in, must_have_hyphen_in, text_of_rows,
+  text_of_tokens,
 }
 import ./gaps
 import ./hyphens
@@ -106,8 +107,8 @@ fn scan_row(
   claim if succeeds { are_shares_filled(tokens) }
   claim if succeeds { knows_open_frames(context, tokens) }
 
-  // The row's word goes on just if the row is written with a hyphen.
-  claim if succeeds and has_hyphen_in(chars, 0, chars.size) { result is not none }
+  // The row's word goes on if the row must have a hyphen, and only if it may have one.
+  claim if succeeds and must_have_hyphen_in(chars, 0, chars.size) { result is not none }
   claim if succeeds and result is not none { may_have_hyphen_in(chars, 0, chars.size) }
   claim if succeeds {
     (result is not none) == ends_in_hyphen(tokens[..tokens.size - 1])
@@ -146,7 +147,7 @@ fn scan_row(
     invariant not ends_in_added_space(tokens)
     invariant if is_at_line_start(tokens) { at == first }
     invariant (hyphen is not none) == ends_in_hyphen(tokens)
-    invariant if has_hyphen_in(chars, 0, at) { hyphen is not none }
+    invariant if must_have_hyphen_in(chars, 0, at) { hyphen is not none }
     invariant if hyphen is not none { may_have_hyphen_in(chars, 0, at) }
 
     place = Place { row, column: typing.columns[at] }

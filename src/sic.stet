@@ -3,7 +3,7 @@
 import ./blanks
 import ./bracket_kinds { Bracket, closed_by, opened_by }
 import ./context { Context }
-import ./conventions { has_hyphen_in, is_written_as }
+import ./conventions { is_written_as, must_have_hyphen_in }
 import ./letters { starts_with }
 import ./marks { Mark, Token, last_solid_mark }
 import ./ordinary_marks
@@ -24,7 +24,7 @@ pub fn read(before: [Token], chars: [Char], at: Size, context: Context) -> (Mark
     at < end <= chars.size and mark is :remark(_) and is_written_as(mark, chars[at..end])
   }
 
-  claim if result is some((_, end)) { chars[at] == '(' and not has_hyphen_in(chars, at, end) }
+  claim if result is some((_, end)) { chars[at] == '(' and not must_have_hyphen_in(chars, at, end) }
 
   spelling = try spelling_at(chars, at)
   end = at + spelling.written.size
