@@ -34,6 +34,13 @@ pub fn Context.is_greek(self) -> Bool { @last_letter is some(c) and letters.is_g
 // A word comes straight before `at`, though it may have a ? or a ! on it. The ")" of a doubt ends
 // no word if it's a part of a gap or of a blank's size, as in "c.(?)".
 pub fn Context.follows_word(self, chars: [Char], at: Size) -> Bool {
+  require at <= chars.size
+
+  claim if result { conventions.ends_in_word(chars[..at]) }
+  claim if conventions.ends_in_word(chars[..at]) and not result {
+    (@follows_gap or @follows_blank) and conventions.follows_queried_part(chars, at)
+  }
+
   last = chars[..at].find_last_where(c => c is not '?' | '!') else return false
   letters.can_end_word(chars[last])
     and not ((@follows_gap or @follows_blank) and follows_queried_part(chars, at))

@@ -270,7 +270,7 @@ pub proof fn blank_closes_its_brackets(written: [Char], bracket: Bracket) {
 }
 
 // The word may have a ? or a ! on it.
-spec fn ends_in_word(text: [Char]) -> Bool {
+pub spec fn ends_in_word(text: [Char]) -> Bool {
   at = text.find_last_where(c => c is not '?' | '!') else return false
   last = text[at]
   closes_any(last) or last == '+' or is_letter(last) or is_accent(last) or is_apostrophe(last)
@@ -348,6 +348,14 @@ pub spec fn has_empty_share_at(chars: [Char], at: Int, in_round: Bool) -> Bool {
   }
 }
 
+pub proof fn spaces_fill_no_share(chars: [Char], end: Int) {
+  require 0 <= end <= chars.size and every at in 0..end { is_space(chars[at]) }
+
+  claim has_empty_share_at(chars, 0, false) == has_empty_share_at(chars, end, false)
+
+  if end > 0 { spaces_fill_no_share(chars, end - 1) }
+}
+
 pub spec fn is_filler(written: [Char]) -> Bool {
   every c in written { c is '?' | '!' | '(' | ')' or is_space(c) }
 }
@@ -393,6 +401,21 @@ pub spec fn ends_in_empty_share(tokens: [Token], in_round: Bool) -> Bool {
     :space | :remark(_) => is_filler(last.written) and ends_in_empty_share(before, in_round)
     else => not in_round and is_at_share_start(tokens)
   }
+}
+
+// If the share that's being read is empty so far, its row has more for it from `at` on.
+pub spec fn will_fill_share(tokens: [Token], chars: [Char], at: Int) -> Bool {
+  not (ends_in_empty_share(tokens, false) and has_empty_share_at(chars, at, false))
+    and not (ends_in_empty_share(tokens, true) and has_empty_share_at(chars, at, true))
+}
+
+// That stays true past any mark which doesn't begin a share.
+pub proof fn share_after_token(before: [Token], token: Token, chars: [Char], at: Int, end: Int) {
+  require 0 <= at < end <= chars.size and token.written == chars[at..end]
+  require is_written_as(token.mark, token.written) and will_fill_share(before, chars, at)
+
+  claim token.mark is :open(:square | :erasure) | :line_end
+    or will_fill_share(before + [token], chars, end)
 }
 
 pub spec fn is_implied_gap(token: Token) -> Bool {

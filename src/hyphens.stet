@@ -33,7 +33,12 @@ pub fn is_hyphen(chars: [Char], at: Size, context: Context) -> Bool {
 // After a dot, a hyphen has to end its row, since the dash in "[..-]" is a part of the gap. Doubts
 // may come between, as in "t..(?)-". This is the only hyphen that a gap could run into.
 pub fn is_hyphen_after_dot(chars: [Char], at: Size) -> Bool {
+  claim if result { conventions.may_be_hyphen_at(chars, at) }
+  claim if conventions.may_be_hyphen_at(chars, at) and chars[at - 1] == '.' { result }
+
   if at != chars.size - 1 or not is_short_dash(chars[at]) { return false }
+  if chars.get(at - 1) == '.' { return true }
+
   var end = at
   while follows_doubt(chars, end) {
     end -= doubt_size

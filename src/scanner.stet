@@ -85,7 +85,7 @@ fn scan_row(
 ) -> Place? {
   proved require chars.size > 0 and not is_space(chars[chars.size - 1])
   proved require if opening_gap_end is some(gap_end) {
-    conventions.is_empty_share(chars, 0, gap_end)
+    conventions.is_empty_share(chars, 0, gap_end) and not must_have_hyphen_in(chars, 0, gap_end)
   }
 
   proved require are_shares_filled(tokens) and knows_open_frames(context, tokens)
@@ -118,6 +118,7 @@ fn scan_row(
   var unclear_dash: Problem? = none  // It's only a fault if no more of the text follows it.
   var at = skip_spaces(chars, 0)
   spec first = at
+  proof conventions.spaces_fill_no_share(chars, first)
   prove conventions.text_of_row(chars) == chars[first..] + ['\n']
   if opening_gap_end is some(gap_end) {
     gap = empty_share_gap(chars, at, gap_end, Place { row, column: 1 }, line)
@@ -132,14 +133,7 @@ fn scan_row(
     invariant are_divided_rightly(tokens)
     invariant are_shares_filled(tokens)
     invariant knows_open_frames(context, tokens)
-    invariant if conventions.ends_in_empty_share(tokens, false) {
-      not conventions.has_empty_share_at(chars, at, false)
-    }
-
-    invariant if conventions.ends_in_empty_share(tokens, true) {
-      not conventions.has_empty_share_at(chars, at, true)
-    }
-
+    invariant conventions.will_fill_share(tokens, chars, at)
     invariant if conventions.ends_in_implied_gap(tokens) {
       at == chars.size or conventions.ends_share(chars[at])
     }
@@ -163,7 +157,10 @@ fn scan_row(
         .map(reason => Problem { place, reason })
     }
 
-    add(edit tokens, edit context, Token { mark, place, line, written: proof_only(chars[at..end]) })
+    token = Token { mark, place, line, written: proof_only(chars[at..end]) }
+    proof conventions.share_after_token(tokens, token, chars, at, end)
+    prove not conventions.is_implied_gap(token)
+    add(edit tokens, edit context, token)
     at = end
     if mark is :open(bracket)
         and bracket.is_frame()
@@ -220,6 +217,10 @@ fn read_mark(
   claim if succeeds {
     at < result.1 <= chars.size and is_written_as(result.0, chars[at..result.1])
   }
+
+  claim if succeeds and must_have_hyphen_in(chars, at, result.1) { result.0 is :hyphen }
+  claim if succeeds and result.0 is :hyphen { conventions.may_be_hyphen_at(chars, at) }
+  claim if succeeds and result.0 is :gap(_) { not conventions.is_filler(chars[at..result.1]) }
 
   if blanks.read(before, chars, at, context) is some(blank) { return blank }
   if sic.read(before, chars, at, context) is some(remark) { return remark }
