@@ -217,7 +217,8 @@ Reading the text:
 - A `-` is a hyphen if it follows a word, a `+` or any closing bracket, and has only closing brackets
   after it on its row. So is one that follows a dot and ends its row. No other is, and a line end with
   no hyphen always divides words. The exception is a `-` after a dash, a dot or a digit with a `(?)`,
-  as in `[-(?)-]`, where the choice between a hyphen and a gap is only tested.
+  as in `[-(?)-]`, where the choice between a hyphen and a gap is only tested. A row that ends in
+  `..(?)-` is proved to have a hyphen.
 - Nothing divides a word between its hyphen and its next letter or gap, unless a square bracket or
   an erasure is open at the line end. That's checked on every inscription, and one that breaks it is
   refused.

@@ -293,9 +293,16 @@ pub spec fn follows_queried_part(chars: [Char], at: Int) -> Bool {
   }
 }
 
-// Such a dash is sure to be a hyphen, unless it may belong to a gap, as in [-(?)-].
+// The character at `at` is the last of a row that ends like "t..(?)-".
+pub spec fn ends_row_after_doubted_dots(chars: [Char], at: Int) -> Bool {
+  at == chars.size - 1 and chars is [.., '.', '.', '(', '?', ')', _]
+}
+
+// A dash that may be a hyphen is sure to be one, unless it may belong to a gap, as in [-(?)-]. The
+// one that ends the row "t..(?)-" never does.
 pub spec fn must_be_hyphen_at(chars: [Char], at: Int) -> Bool {
-  may_be_hyphen_at(chars, at) and not follows_queried_part(chars, at)
+  may_be_hyphen_at(chars, at)
+    and (not follows_queried_part(chars, at) or ends_row_after_doubted_dots(chars, at))
 }
 
 pub spec fn may_have_hyphen_in(chars: [Char], start: Int, end: Int) -> Bool {

@@ -161,6 +161,10 @@ pub fn divides_dots(chars: [Char], space_start: Size, space_end: Size) -> Bool {
 
 // The dot is that of a "c." or a "ca." which is a part of a gap.
 pub fn is_circa_dot(chars: [Char], dot: Size) -> Bool {
+  require chars.get(dot) == '.'
+
+  claim if result { chars.get(dot - 1) is some('c' | 'a') }
+
   any start in max(dot - "ca".size, 0)..dot { circa_end(chars, start) is not none }
 }
 

@@ -2,7 +2,7 @@
 // left to gaps.stet, and is refused here if it could have been meant as a hyphen.
 import ./bracket_kinds { is_closing }
 import ./context { Context }
-import ./conventions
+import ./conventions { ends_row_after_doubted_dots, may_be_hyphen_at, must_be_hyphen_at }
 import ./gaps
 import ./letters { is_space }
 import ./marks { Mark, Token }
@@ -19,12 +19,12 @@ pub fn is_last_dash(chars: [Char], at: Size) -> Bool {
 
 // A row's last dash is a hyphen after a word, as in "the-", "[the]-" or "[the?-]", or after a dot.
 pub fn is_hyphen(chars: [Char], at: Size, context: Context) -> Bool {
-  claim if conventions.must_be_hyphen_at(chars, at) { result }
-  claim if result { conventions.may_be_hyphen_at(chars, at) }
+  claim if must_be_hyphen_at(chars, at) { result }
+  claim if result { may_be_hyphen_at(chars, at) }
 
   // Only a gap or a blank before it can keep a dash that may be a hyphen from being one.
   claim if not context.follows_gap and not context.follows_blank {
-    result == conventions.may_be_hyphen_at(chars, at)
+    result == may_be_hyphen_at(chars, at)
   }
 
   is_last_dash(chars, at) and (context.follows_word(chars, at) or is_hyphen_after_dot(chars, at))
@@ -33,16 +33,19 @@ pub fn is_hyphen(chars: [Char], at: Size, context: Context) -> Bool {
 // After a dot, a hyphen has to end its row, since the dash in "[..-]" is a part of the gap. Doubts
 // may come between, as in "t..(?)-". This is the only hyphen that a gap could run into.
 pub fn is_hyphen_after_dot(chars: [Char], at: Size) -> Bool {
-  claim if result { conventions.may_be_hyphen_at(chars, at) }
-  claim if conventions.may_be_hyphen_at(chars, at) and chars[at - 1] == '.' { result }
+  claim if result { may_be_hyphen_at(chars, at) }
+  claim if may_be_hyphen_at(chars, at) and chars[at - 1] == '.' { result }
+  claim if may_be_hyphen_at(chars, at) and ends_row_after_doubted_dots(chars, at) { result }
 
   if at != chars.size - 1 or not is_short_dash(chars[at]) { return false }
   if chars.get(at - 1) == '.' { return true }
 
   var end = at
   while follows_doubt(chars, end) {
-    end -= doubt_size
-    while end > 0 and is_space(chars[end - 1]) { end -= 1 }
+    invariant if ends_row_after_doubted_dots(chars, at) { end == at or end == at - doubt_size }
+
+    last = chars[..end - doubt_size].find_last_where(c => not is_space(c)) else return false
+    end = last + 1
   }
 
   // "c.(?)-" is one gap, as "c.?-" is.

@@ -114,6 +114,9 @@ fn scan_row(
     (result is not none) == ends_in_hyphen(tokens[..tokens.size - 1])
   }
 
+  // A doubt about a row's last dots doesn't cut their word short.
+  claim if succeeds and chars is [.., '.', '.', '(', '?', ')', '-'] { result is not none }
+
   var hyphen: Place? = none
   var unclear_dash: Problem? = none  // It's only a fault if no more of the text follows it.
   var at = skip_spaces(chars, 0)
