@@ -182,7 +182,7 @@ pub fn enclose(tokens: [Token]) -> List<Sign> {
   }
 
   if open.innermost() is some((bracket, place)) {
-    fail Problem { place, reason: :never_closed(bracket.opening) }
+    fail Problem { place, reason: :never_closed(bracket) }
   }
 
   signs
@@ -219,8 +219,8 @@ fn OpenBrackets.refusal(self, mark: Mark) -> Reason? {
   }
 
   match mark {
-    :open(_) if @has(bracket) => :already_open(bracket.opening)
-    :close(_) if not @has(bracket) => :never_opened(bracket.closing)
+    :open(_) if @has(bracket) => :already_open(bracket)
+    :close(_) if not @has(bracket) => :never_opened(bracket)
     else => none
   }
 }

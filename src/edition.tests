@@ -145,5 +145,5 @@ test "a heading starts an inscription, and the file names one that has none" {
 test "a bracket or a hyphen doesn't reach into the next inscription" {
   found = read("seats", "# A\n[a\n# B\nb]\n# C\nc-\n# D\nd")
   expect found.problems.map(problem => (problem.place.row, problem.reason))
-    == [(2, :never_closed('[')), (4, :never_opened(']')), (6, :dangling_hyphen)]
+    == [(2, :never_closed(:square)), (4, :never_opened(:square)), (6, :dangling_hyphen)]
 }

@@ -104,8 +104,8 @@ test "remarks in brackets are no gap after a hyphen, or with anything else among
   expect read("[the-\n{each("!", "(?)", "()", "( ! ) ? ")}]atro") == "theatro"
   expect read(each("mi[(sic)]", "mi[(sic!)]", "mi[(vac.)]", "mi[(?\n)]", "m[i(?)]", "m[(?i)]"))
     == "mi"
-  expect read("a[(())]") fails problem.Problem { reason: :already_open('('), .. }
-  expect read("a[)(]") fails problem.Problem { reason: :never_opened(')'), .. }
+  expect read("a[(())]") fails problem.Problem { reason: :already_open(:round), .. }
+  expect read("a[)(]") fails problem.Problem { reason: :never_opened(:round), .. }
   expect read("a[(?]") fails problem.Problem { reason: :misnested(:square, :round), .. }
 }
 

@@ -17,9 +17,9 @@ pub type Reason =
   | unfinished_word
   | unclear_number
   | gap_out_of_range
-  | never_closed(Char)
-  | never_opened(Char)
-  | already_open(Char)
+  | never_closed(Bracket)
+  | never_opened(Bracket)
+  | already_open(Bracket)
   | misnested(inner: Bracket, outer: Bracket)
   | lost_lines_inside_round
   | no_letter_inside(Bracket)
@@ -39,13 +39,13 @@ pub fn Reason.message(self) -> Text {
       "the next line doesn't carry on this word; if the rest is lost, begin it with [---]"
     :unclear_number => "a number is only read as the length of a gap, as in [c.5] or [..5..]"
     :gap_out_of_range => "a gap's length has to be from 1 to {u32.max_value()}"
-    :never_closed(bracket) => "this '{bracket}' is never closed"
-    :never_opened(bracket) => "this '{bracket}' closes nothing"
-    :already_open(bracket) => "this '{bracket}' is inside another '{bracket}'"
-    :misnested(inner, outer) => "{inner.singular} can't be inside {outer.plural}"
+    :never_closed(bracket) => "this '{bracket.opening}' is never closed"
+    :never_opened(bracket) => "this '{bracket.closing}' closes nothing"
+    :already_open(bracket) => "this '{bracket.opening}' is inside another '{bracket.opening}'"
+    :misnested(inner, outer) => "{inner.name_of_one} can't be inside {outer.name_of_pair}"
     :lost_lines_inside_round => "lost lines can't be inside parentheses"
-    :no_letter_inside(bracket) => "these {bracket.plural} have to hold a letter"
-    :gap_inside(bracket) => "these {bracket.plural} can't hold a gap, a trace or lost lines"
+    :no_letter_inside(bracket) => "these {bracket.name_of_pair} have to hold a letter"
+    :gap_inside(bracket) => "these {bracket.name_of_pair} can't hold a gap, a trace or lost lines"
   }
 }
 

@@ -461,10 +461,10 @@ test "a stray mark is refused at its own row and column" (first: Pieces, second:
   place = problem.Place { row: rows.size, column: rows[rows.size - 1].char_count() + 1 }
   faults: List<(Text, problem.Reason)> = [
     ("=", :unknown_mark('=')),
-    ("⟧", :never_opened('⟧')),
-    (">", :never_opened('>')),
-    ("]", :never_opened(']')),
-    (")", :never_opened(')')),
+    ("⟧", :never_opened(:erasure)),
+    (">", :never_opened(:omission)),
+    ("]", :never_opened(:square)),
+    (")", :never_opened(:round)),
   ]
 
   for (stray, reason) in faults {
