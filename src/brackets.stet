@@ -2,7 +2,7 @@
 import ./bracket_kinds { Bracket }
 import ./conventions { are_well_written, is_written_as, text_of_tokens, unclosed }
 import ./marks { Mark, Token }
-import ./problem { Place, Problem, Reason }
+import ./problem { Place, Problem }
 
 // A mark, the brackets that it stands in, and the number of its line.
 pub data Sign {
@@ -137,7 +137,7 @@ pub fn enclose(tokens: [Token]) -> List<Sign> {
     result.size == tokens.size and every at, sign in result { is_sign_for(sign, tokens, at) }
   }
 
-  var signs = List<Sign>(), open = OpenBrackets {}, needs_letter = false
+  var signs = List<Sign>(), open = OpenBrackets {}
   for at, token in tokens {
     invariant every bracket: Bracket {
       depth(tokens[..at], bracket) == if open.has(bracket) { 1 } else { 0 }
@@ -146,30 +146,10 @@ pub fn enclose(tokens: [Token]) -> List<Sign> {
     invariant not (open.has(:omission) and open.has(:surplus))
     invariant every done in 0..at { nests_well_at(tokens, done) }
     invariant every done in 0..at { corrects_letters_at(tokens, done) }
-    invariant needs_letter == awaits_letter(tokens[..at])
+    invariant open.needs_letter == awaits_letter(tokens[..at])
 
-    if open.refusal(token.mark) is some(reason) { fail Problem { place: token.place, reason } }
-    if open.correction() is some((bracket, place)) {
-      if token.mark is :gap(_) { fail Problem { place, reason: :gap_inside(bracket) } }
-      if token.mark == :close(bracket) and needs_letter {
-        fail Problem { place, reason: :no_letter_inside(bracket) }
-      }
-    }
-
-    match token.mark {
-      :open(bracket) => {
-        open.places[Int(bracket)] = token.place
-        if bracket is :omission | :surplus { needs_letter = true }
-      }
-      :close(bracket) => open.places[Int(bracket)] = none
-      :letter(_) => needs_letter = false
-      else => {}
-    }
-
-    if token.line is none and open.has(:round) {
-      fail Problem { place: token.place, reason: :lost_lines_inside_round }
-    }
-
+    if open.refusal(token) is some(problem) { fail problem }
+    open.pass(token)
     signs.push(Sign {
       mark: token.mark,
       in_erasure: open.has(:erasure),
@@ -181,15 +161,17 @@ pub fn enclose(tokens: [Token]) -> List<Sign> {
     })
   }
 
-  if open.innermost() is some((bracket, place)) {
-    fail Problem { place, reason: :never_closed(bracket) }
-  }
-
+  if open.refusal_at_end() is some(problem) { fail problem }
   signs
 }
 
-// Where each kind of bracket was opened, if it's still open.
-data OpenBrackets { places: [Place?; Bracket.all.size] = [none; Bracket.all.size] }
+data OpenBrackets {
+  // Where each kind of bracket was opened, if it's still open.
+  places: [Place?; Bracket.all.size] = [none; Bracket.all.size],
+
+  // An omission or a surplus is open, and has had no letter.
+  needs_letter: Bool = false,
+}
 
 fn OpenBrackets.has(self, bracket: Bracket) -> Bool { @places[Int(bracket)] is not none }
 
@@ -212,15 +194,55 @@ fn OpenBrackets.correction(self) -> (Bracket, Place)? {
   none
 }
 
-fn OpenBrackets.refusal(self, mark: Mark) -> Reason? {
-  :open(bracket) | :close(bracket) = mark else return none
-  if @innermost() is some((outer, _)) and outer != bracket and outer.level >= bracket.level {
-    return :misnested(bracket, outer)
+fn OpenBrackets.pass(edit self, token: Token) {
+  match token.mark {
+    :open(bracket) => {
+      @places[Int(bracket)] = token.place
+      if bracket is :omission | :surplus { @needs_letter = true }
+    }
+    :close(bracket) => @places[Int(bracket)] = none
+    :letter(_) => @needs_letter = false
+    else => {}
+  }
+}
+
+// Returns the first reason why the token can't come next.
+fn OpenBrackets.refusal(self, token: Token) -> Problem? {
+  mark = token.mark
+  place = token.place
+  if mark is :open(bracket) | :close(bracket) {
+    if @innermost() is some((outer, _)) and outer != bracket and outer.level >= bracket.level {
+      return Problem { place, reason: :misnested(bracket, outer) }
+    }
+
+    if mark is :open(_) and @has(bracket) {
+      return Problem { place, reason: :already_open(bracket) }
+    }
+
+    if mark is :close(_) and not @has(bracket) {
+      return Problem { place, reason: :never_opened(bracket) }
+    }
   }
 
-  match mark {
-    :open(_) if @has(bracket) => :already_open(bracket)
-    :close(_) if not @has(bracket) => :never_opened(bracket)
-    else => none
+  if @correction() is some((bracket, opening)) {
+    if mark is :gap(_) {
+      return Problem { place: opening, reason: :gap_inside(bracket) }
+    }
+
+    if mark == :close(bracket) and @needs_letter {
+      return Problem { place: opening, reason: :no_letter_inside(bracket) }
+    }
   }
+
+  is_in_round = mark is :open(:round) or (@has(:round) and mark is not :close(:round))
+  if token.line is none and is_in_round {
+    return Problem { place, reason: :lost_lines_inside_round }
+  }
+
+  none
+}
+
+fn OpenBrackets.refusal_at_end(self) -> Problem? {
+  (bracket, place) = try @innermost()
+  Problem { place, reason: :never_closed(bracket) }
 }
