@@ -66,7 +66,7 @@ pub fn Tally.of(signs: [Sign]) -> Tally {
   claim is_tally_of(result, signs)
 
   // No more letters survive than there was room for.
-  claim if result.width is :exactly(count) | :about(count) { result.surviving <= count }
+  claim has_room_for(result.width, result.surviving)
 
   var surviving = 0, dotted = 0, width = Extent.exactly(0)
   var is_erased = false, is_corrected = false

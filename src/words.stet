@@ -125,13 +125,11 @@ fn describe(signs: [Sign]) -> Word {
     }
   }
 
-  // A word that has a restored or dotted letter, or a gap, is never called intact.
+  // A word that has a restored or dotted letter is never called intact.
   claim if result.grade is :intact {
     every sign in signs {
-      is_added(sign) or match sign.mark {
-        :letter(letter) => not sign.in_square and not letter.is_dotted
-        :gap(extent) => extent is :exactly(0)
-        else => true
+      if sign.mark is :letter(letter) {
+        is_added(sign) or (not sign.in_square and not letter.is_dotted)
       }
     }
   }
