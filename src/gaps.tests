@@ -1,7 +1,4 @@
-import ./helpers
-import ./reading
-
-fn read(edited: Str) -> Text { reading.text(helpers.parse(edited)) }
+import ./helpers { read }
 
 test "dots count lost letters" {
   expect read(each("a[...]b", "a[. . .]b", "a[ . . . ]b", "a[..3..]b", "a[+++]b")) == "a[...]b"

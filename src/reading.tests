@@ -1,8 +1,6 @@
 import ./edition
-import ./helpers
+import ./helpers { read }
 import ./problem
-
-fn read(edited: Str) -> Text { text(helpers.parse(edited)) }
 
 test "brackets and dots are smoothed away" {
   expect read("[Imp(erator) Caes]ar Aug(ustus)") == "Imperator Caesar Augustus"

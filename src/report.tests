@@ -3,7 +3,7 @@
 import tasks
 import unicode
 import ./edition
-import ./helpers
+import ./helpers { outcome }
 import ./marks
 import ./problem
 
@@ -572,12 +572,6 @@ test "how a gap is written changes nothing, in brackets that span any lines" (pa
   expect report_on(pairs, has_dashes: false) == report_on(pairs, has_dashes: true)
 }
 
-// The whole report, or else the fault that stops it.
-fn outcome(text: Str) -> (Text, List<problem.Problem>) {
-  found = edition.read("test", text)
-  (of(found.inscriptions, none), found.problems)
-}
-
 table Stroke | written: Str {
   hyphen     | "-"
   long_dash  | "—"
@@ -593,7 +587,9 @@ test "a query after a row of dashes changes nothing, wherever the row is" (strok
   places = [("", ""), ("a\n", "\nb"), ("a-\n", "\nb"), ("[a\n", "\n]b"), ("a(b\n", "\nc)")]
   for (before, after) in places {
     for query in ["?", "(?)", " ?", " \t(?) "] {
-      expect outcome("{before}{row}{query}{after}") == outcome("{before}{row}{after}")
+      (queried, plain) = ("{before}{row}{query}{after}", "{before}{row}{after}")
+      expect outcome(queried) == outcome(plain)
+      expect edition.read("test", queried).problems == edition.read("test", plain).problems
     }
   }
 }
@@ -641,19 +637,13 @@ test "(sic!) is a remark between any marks, just as (!) is" {
       // A frame with only (!) in it is a gap, and (!) can't be inside parentheses.
       if before is "⟦" | "[" | "(" { continue }
       for outer in ["", "a", "[a]"] {
-        (shown, faults) = outcome("{outer}{before}(sic!){after}{outer}")
-        (expected, expected_faults) = outcome("{outer}{before}(!){after}{outer}")
-        expect faults.map(fault => fault.reason) == expected_faults.map(fault => fault.reason)
-        expect body(shown.replace("(sic!)", "(!)"), 0) == body(expected, 0)
+        found = outcome("{outer}{before}(sic!){after}{outer}")
+        expected = outcome("{outer}{before}(!){after}{outer}")
+        expect found.faults == expected.faults
+        expect body(found.report.replace("(sic!)", "(!)"), 0) == body(expected.report, 0)
       }
     }
   }
-}
-
-// Leaves out the places of faults, which move when a mark is written with more characters.
-fn signs_and_faults(text: Str) -> (List<Inscription>, List<problem.Reason>) {
-  found = edition.read("test", text)
-  (found.inscriptions, found.problems.map(fault => fault.reason))
 }
 
 // Puts ? and then (?) between `left` and `right`, with any mark on each side, in or out of
@@ -669,7 +659,7 @@ fn compare_queries(left: Str, right: Str, befores: [Text]) {
     for before in befores {
       for after in scraps + ["", "!-", "!.", "!?..", "!·", "(?)"] {
         (first, last) = ("{start}{before}{left}", "{right}{after}{end}")
-        expect signs_and_faults("{first}(?){last}") == signs_and_faults("{first}?{last}")
+        expect outcome("{first}(?){last}") == outcome("{first}?{last}")
       }
     }
   }

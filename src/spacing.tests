@@ -1,7 +1,8 @@
 import ./helpers
 import ./words
 
-fn graded(edited: Str) -> List<Text> {
+// Each word, with its surviving letters, width and grade.
+fn word_list(edited: Str) -> List<Text> {
   words.find(helpers.parse(edited)).map(word => {
     "{word.form} {word.tally.surviving}/{word.tally.width.figure()} {word.grade.name}"
   })
@@ -38,8 +39,8 @@ test "a hyphenated word is listed as it would be on one line, whatever stands by
   hyphen = if before.is_empty() { "-" } else { "{before.map(aside => aside.written).join("")}(?)-" }
   indent = after.map(aside => aside.written).join("")
   padding = if is_padded { " " } else { "" }
-  expect graded("{start}{hyphen}\n{indent}{second.opening}{padding}{second.rest}y est")
-    == graded("{start}{second.opening}{second.rest}y est")
+  expect word_list("{start}{hyphen}\n{indent}{second.opening}{padding}{second.rest}y est")
+    == word_list("{start}{second.opening}{second.rest}y est")
 }
 
 table Gap           | written: Str {
@@ -78,7 +79,7 @@ test "gaps touch the same words with any padding and remarks, over any lines" (
   bare = shares.map(share => share.gap.written).join("\n")
   padding = if is_padded { " " } else { "" }
   dressed = shares.map(share => "{padding}{share.written()}{padding}").join("\n")
-  expect graded("loc[{dressed}]us") == graded("loc[{bare}]us")
+  expect word_list("loc[{dressed}]us") == word_list("loc[{bare}]us")
 }
 
 // What else the brackets hold, on the far side of a gap.
@@ -96,33 +97,33 @@ test "a word touches the gap in its bracket, whatever else the bracket holds" (
   rest: Rest,
 ) {
   padding = each(" ", "\t\u{a0} ", " (?) ", " ( ! ) ")
-  expect graded("loc[{padding}{share.written()}{rest.written}]us")
-    == graded("loc[{share.gap.written}{rest.written}]us")
-  expect graded("loc[{rest.written}{share.written()}{padding}]us")
-    == graded("loc[{rest.written}{share.gap.written}]us")
+  expect word_list("loc[{padding}{share.written()}{rest.written}]us")
+    == word_list("loc[{share.gap.written}{rest.written}]us")
+  expect word_list("loc[{rest.written}{share.written()}{padding}]us")
+    == word_list("loc[{rest.written}{share.gap.written}]us")
 }
 
 test "a space outside the bracket, or by a restored letter, still divides words" (share: Share) {
-  expect graded("in [ {share.written()} ] et") == ["in 2/2 intact", "et 2/2 intact"]
-  expect graded("in[ et {share.written()} et ]ludi")
+  expect word_list("in [ {share.written()} ] et") == ["in 2/2 intact", "et 2/2 intact"]
+  expect word_list("in[ et {share.written()} et ]ludi")
     == ["in 2/2 intact", "et 0/2 supplied", "et 0/2 supplied", "ludi 4/4 intact"]
-  expect graded("i[n {share.written()} e]t") == ["in 1/2 partly", "et 1/2 partly"]
+  expect word_list("i[n {share.written()} e]t") == ["in 1/2 partly", "et 1/2 partly"]
 }
 
 test "a word touches the gap in its erasure, even if that's in square brackets" (share: Share) {
   padding = each(" ", " (?) ")
-  expect graded("loc⟦{padding}{share.written()}{padding}⟧us")
-    == graded("loc⟦{share.gap.written}⟧us")
-  expect graded("loc⟦{padding}[ {share.written()} ]{padding}⟧us")
-    == graded("loc[{share.gap.written}]us")
-  expect graded("in ⟦ [{share.written()}] ⟧ et") == ["in 2/2 intact", "et 2/2 intact"]
-  expect graded("in⟦ [a {share.written()} a] ⟧et")
+  expect word_list("loc⟦{padding}{share.written()}{padding}⟧us")
+    == word_list("loc⟦{share.gap.written}⟧us")
+  expect word_list("loc⟦{padding}[ {share.written()} ]{padding}⟧us")
+    == word_list("loc[{share.gap.written}]us")
+  expect word_list("in ⟦ [{share.written()}] ⟧ et") == ["in 2/2 intact", "et 2/2 intact"]
+  expect word_list("in⟦ [a {share.written()} a] ⟧et")
     == ["in 2/2 intact", "a 0/1 supplied", "a 0/1 supplied", "et 2/2 intact"]
 }
 
 test "a hyphen reaches no further than the erasure or square bracket that's open after it" {
-  expect graded("⟦the-\n⟧ et") == ["the 3/3 erased", "et 2/2 intact"]
-  expect graded("⟦[the-\n] et⟧") == ["the 0/3 supplied", "et 2/2 erased"]
-  expect graded("⟦[the-\n] ---⟧") == ["the 0/3 supplied"]
-  expect graded("⟦the-\n[vacat] atro⟧") == ["theatro 7/7 erased"]
+  expect word_list("⟦the-\n⟧ et") == ["the 3/3 erased", "et 2/2 intact"]
+  expect word_list("⟦[the-\n] et⟧") == ["the 0/3 supplied", "et 2/2 erased"]
+  expect word_list("⟦[the-\n] ---⟧") == ["the 0/3 supplied"]
+  expect word_list("⟦the-\n[vacat] atro⟧") == ["theatro 7/7 erased"]
 }

@@ -6,7 +6,8 @@ fn listed(edited: Str) -> List<Text> {
   find(helpers.parse(edited)).map(word => "{word.form} {word.edited} {word.lines}")
 }
 
-fn graded(edited: Str) -> Text {
+// The surviving letters, width and grade of a text's only word.
+fn grade_of(edited: Str) -> Text {
   [word] = find(helpers.parse(edited)) else panic("expected one word")
   "{word.tally.surviving}/{word.tally.width.figure()} {word.grade.name}"
 }
@@ -28,9 +29,9 @@ test "a word that line ends divide is listed whole" {
 }
 
 test "a space beside a hyphen's blank, remark or bracket doesn't cut its word short" {
-  expect graded(each("the-\n(vac.) atro", "the (vac.)-\natro", "the-\n(?) atro")) == "7/7 intact"
-  expect graded(each("the-\n[ atr]o", "[the-\n? ]atro")) == "4/7 mostly"
-  expect graded("the-\n[ ---]") == "3/? fragment"
+  expect grade_of(each("the-\n(vac.) atro", "the (vac.)-\natro", "the-\n(?) atro")) == "7/7 intact"
+  expect grade_of(each("the-\n[ atr]o", "[the-\n? ]atro")) == "4/7 mostly"
+  expect grade_of("the-\n[ ---]") == "3/? fragment"
 }
 
 test "punctuation divides words, and a gap or a remark by itself isn't one" {
@@ -40,28 +41,28 @@ test "punctuation divides words, and a gap or a remark by itself isn't one" {
 }
 
 test "each occurrence is graded by what survives of the letters that were cut" {
-  expect graded("locus") == "5/5 intact"
-  expect graded("loc(us)") == "3/3 intact"
-  expect graded(each("lo\u{323}cus", "l\u{1ecd}cus")) == "5/5 dotted"
-  expect graded(each("[lo]cus", "lo[..]s", "lo++s", "[l\u{323}o]c\u{323}us")) == "3/5 mostly"
-  expect graded("[mi]mi") == "2/4 partly"
-  expect graded("[Au]g(ustorum)") == "1/3 partly"
-  expect graded("[locus]") == "0/5 supplied"
-  expect graded("(centurio)") == "0/0 supplied"
+  expect grade_of("locus") == "5/5 intact"
+  expect grade_of("loc(us)") == "3/3 intact"
+  expect grade_of(each("lo\u{323}cus", "l\u{1ecd}cus")) == "5/5 dotted"
+  expect grade_of(each("[lo]cus", "lo[..]s", "lo++s", "[l\u{323}o]c\u{323}us")) == "3/5 mostly"
+  expect grade_of("[mi]mi") == "2/4 partly"
+  expect grade_of("[Au]g(ustorum)") == "1/3 partly"
+  expect grade_of("[locus]") == "0/5 supplied"
+  expect grade_of("(centurio)") == "0/0 supplied"
 }
 
 test "a whole word is erased if one of its surviving letters is" {
-  expect graded(each("⟦Getae⟧", "G⟦e⟧tae", "⟦Ge\u{323}tae⟧", "⟦Ge-\nta⟧e\u{323}")) == "5/5 erased"
-  expect graded("Aug⟦(usti)⟧") == "3/3 intact"
-  expect graded("⟦Get[ae]⟧") == "3/5 mostly"
-  expect graded("⟦[Getae]⟧") == "0/5 supplied"
+  expect grade_of(each("⟦Getae⟧", "G⟦e⟧tae", "⟦Ge\u{323}tae⟧", "⟦Ge-\nta⟧e\u{323}")) == "5/5 erased"
+  expect grade_of("Aug⟦(usti)⟧") == "3/3 intact"
+  expect grade_of("⟦Get[ae]⟧") == "3/5 mostly"
+  expect grade_of("⟦[Getae]⟧") == "0/5 supplied"
 }
 
 test "a whole word is corrected if it has an omitted or surplus letter, even in an erasure" {
-  expect graded(each("a<b>c", "a\{b}", "⟦a\u{323}\{b}⟧", "ab[<c>]", "ab<(c)>", "ab\{(c)}"))
+  expect grade_of(each("a<b>c", "a\{b}", "⟦a\u{323}\{b}⟧", "ab[<c>]", "ab<(c)>", "ab\{(c)}"))
     == "2/2 corrected"
-  expect graded("ab[\{c}]") == "2/3 mostly"
-  expect graded("a<b>[---]") == "1/? fragment"
+  expect grade_of("ab[\{c}]") == "2/3 mostly"
+  expect grade_of("a<b>[---]") == "1/? fragment"
   expect find(helpers.parse("<a ?>b\{’ c}"))[1].grade == :intact
 }
 
@@ -70,22 +71,22 @@ test "an erasure's brackets are repeated outside the others at a word's edges" {
 }
 
 test "a word that touches an uncounted gap is a fragment" {
-  expect graded(each("loc[---]", "[---]loc", "l[---]oc", "loc-\n[---]")) == "3/? fragment"
-  expect graded("loc[c.2]") == "3/c.5 fragment"
-  expect graded("[loc---]") == "0/? supplied"
-  expect graded("[--- lo]cus [---]") == "3/5 mostly"
+  expect grade_of(each("loc[---]", "[---]loc", "l[---]oc", "loc-\n[---]")) == "3/? fragment"
+  expect grade_of("loc[c.2]") == "3/c.5 fragment"
+  expect grade_of("[loc---]") == "0/? supplied"
+  expect grade_of("[--- lo]cus [---]") == "3/5 mostly"
 }
 
 test "a line end or a remark in a gap's brackets doesn't part the gap from its word" {
   expect listed("loc[ - - -\n- - - ]us") == ["loc[---] loc[---] [1]", "[---]us [---]us [2]"]
-  expect graded("loc[{each(" --- (?) ", "--- (?)", "? ---", " ++--- ")}]us") == "5/? fragment"
-  expect graded("loc[{each(" +++? ", " ... (?) ")}]us") == "5/8 mostly"
+  expect grade_of("loc[{each(" --- (?) ", "--- (?)", "? ---", " ++--- ")}]us") == "5/? fragment"
+  expect grade_of("loc[{each(" +++? ", " ... (?) ")}]us") == "5/8 mostly"
   expect listed("loc[ .. .. ]us") == ["loc[..] loc[..] [1]", "[..]us [..]us [1]"]
 }
 
 test "a word's last c isn't taken for circa" {
-  expect graded(each("lo\u{323}c.?", "l\u{1ecd}c.?")) == "3/? fragment"
-  expect graded(each("[lo]c.?", "⟦[lo]⟧c.?")) == "1/? fragment"
+  expect grade_of(each("lo\u{323}c.?", "l\u{1ecd}c.?")) == "3/? fragment"
+  expect grade_of(each("[lo]c.?", "⟦[lo]⟧c.?")) == "1/? fragment"
 }
 
 test "a gap outside square brackets keeps its kind" {

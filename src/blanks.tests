@@ -1,16 +1,4 @@
-import ./edition
-import ./helpers
-import ./problem
-import ./reading
-import ./report
-
-// The whole report, or else why the text is refused.
-fn outcome(text: Str) -> (Text, List<problem.Reason>) {
-  found = edition.read("test", text)
-  (report.of(found.inscriptions, none), found.problems.map(fault => fault.reason))
-}
-
-fn read(edited: Str) -> Text { reading.text(helpers.parse(edited)) }
+import ./helpers { outcome }
 
 // What may come before a blank, with no letter at its end.
 table Before  | written: Str {
@@ -92,37 +80,37 @@ test "its letters are a word's if a letter or a hyphen is joined to it, past bra
   for letter in ["a", "\u{1ea1}", "ῷ", "[a]", "(a)"] {
     for after in After.all {
       text = "{letter}{wrapped}{after.written}"
-      if outcome(text).1.is_empty() { expect read(text).contains("vac") }
+      if outcome(text).faults.is_empty() { expect helpers.read(text).contains("vac") }
     }
 
     for before in Before.all {
-      expect read("{before.written}{wrapped}{letter}").contains("vac")
+      expect helpers.read("{before.written}{wrapped}{letter}").contains("vac")
     }
   }
 
   // Next to the letters of a word, (sic) is an expansion.
   whole = if closing == "(sic)" { "[---]sicvacatsicio" } else { "[---]vacatio" }
-  expect read("[---]{opening}vacat{closing}-\nio") == whole
-  expect read("[---]vac.{each("-", "(?)-", "(sic)-")}\nio") == "[---]vac+io"
+  expect helpers.read("[---]{opening}vacat{closing}-\nio") == whole
+  expect helpers.read("[---]vac.{each("-", "(?)-", "(sic)-")}\nio") == "[---]vac+io"
 }
 
 test "a dash that would be a hyphen after (vac.) keeps vac. a word" {
-  expect read(each("[vac.-]\nio", "vac.?-\nio")) == "vac[---] io"
+  expect helpers.read(each("[vac.-]\nio", "vac.?-\nio")) == "vac[---] io"
 }
 
 test "a dot parts vac. from a letter that's only a part of another blank or of c.5" {
-  expect read("a {each("vac.vac.", "vac.[vacat]", "[vac.]vac.vac.")} b") == "a b"
-  expect read("[vac.c.5] vac.vacatio vacat[vacat]") == "[c.5] vac+vacatio vacatvacat"
+  expect helpers.read("a {each("vac.vac.", "vac.[vacat]", "[vac.]vac.vac.")} b") == "a b"
+  expect helpers.read("[vac.c.5] vac.vacatio vacat[vacat]") == "[c.5] vac+vacatio vacatvacat"
 }
 
 test "vac with no dot or with several is only a blank if it's a whole word" {
-  expect read("[---]vac vac[---] vac.. vac...a pri-\nvac")
+  expect helpers.read("[---]vac vac[---] vac.. vac...a pri-\nvac")
     == "[---]vac vac[---] vac++ vac+++a privac"
-  expect read("a vac(sic!) b") == "a b"
+  expect helpers.read("a vac(sic!) b") == "a b"
 }
 
 test "vacat with a dot or an accent on its last letter is a word" {
-  expect read("[---]vacat\u{323} vacat\u{307}") == "[---]vacat vaca\u{1e6b}"
+  expect helpers.read("[---]vacat\u{323} vacat\u{307}") == "[---]vacat vaca\u{1e6b}"
 }
 
 table BlankSize | written: Str {
@@ -176,20 +164,20 @@ test "a blank's size needs no space before it" {
 test "an estimate stays a gap in square brackets or an erasure, on whatever line they opened" {
   (opening, closing) = each(("[", "]"), ("⟦", "⟧"), ("〚[b] ", "〛"))
   start = "{opening}{each("a ", "a\n", "a\na\n")}"
-  expect read("{start}{each("vacat", "(vac.)")} c.5{closing}").ends_with("a [c.5]")
-  expect read("{start}(vac. c.5){closing}").ends_with("a (c.5)")
+  expect helpers.read("{start}{each("vacat", "(vac.)")} c.5{closing}").ends_with("a [c.5]")
+  expect helpers.read("{start}(vac. c.5){closing}").ends_with("a (c.5)")
 }
 
 test "so does one with dashes or dots, or with anything but spaces between it and the blank" {
   blank = each("vacat", "vac.", "(vac.)")
   for rest in [" -c.5-", " c.5..", " c.5.", " [c.5]", "\nc.5", "? c.5", "·c.5", " (sic) c.5"] {
-    expect read("{blank}{rest}") == "[c.5]"
+    expect helpers.read("{blank}{rest}") == "[c.5]"
   }
 
   for rest in ["c.5 ---", "c.5…", "c.?..", "c.5 c.?", "c.? c.5", "c.5-"] {
-    expect read("{blank} {rest}") == "[---]"
+    expect helpers.read("{blank} {rest}") == "[---]"
   }
 
-  expect read("[{blank}] c.5 (vac. c.5 ---) revacat c.5") == "[c.5] (---) revacat [c.5]"
-  expect outcome("{blank} {each("3", "c.5-7", "c.5 7")}").1 == [:unclear_number]
+  expect helpers.read("[{blank}] c.5 (vac. c.5 ---) revacat c.5") == "[c.5] (---) revacat [c.5]"
+  expect outcome("{blank} {each("3", "c.5-7", "c.5 7")}").faults == [:unclear_number]
 }
