@@ -27,3 +27,46 @@ pub fn outcome(text: Str) -> Outcome {
     inscriptions: found.inscriptions,
   }
 }
+
+// The rows of a printed table below its header, each with single spaces between its cells.
+pub fn body(printed: Str, header_rows: Size) -> List<Text> {
+  printed.lines()[header_rows..].map(row => row.words().list().join(" "))
+}
+
+// Marks and pieces of marks, for tests that try them in every order.
+pub const scraps: List<Text> = [
+  "a",
+  "ῷ",
+  "\u{323}",
+  "[",
+  "]",
+  "(",
+  ")",
+  ".",
+  "..",
+  "-",
+  "---",
+  "c.",
+  "5",
+  "?",
+  "+",
+  "…",
+  " ",
+  "\n",
+  "-\n",
+  "#",
+  "·",
+  ",",
+  "’",
+  "vac",
+  "(sic)",
+  "[a]",
+  "[---]",
+  "(a)",
+  "⟦",
+  "⟧",
+  "<",
+  ">",
+  "\{",
+  "}",
+]
