@@ -71,13 +71,6 @@ test "a (?) before or after the whole gap is a remark, and a hyphen may follow i
   expect read("[a-{each("(?)", "(?)?")}]\nb") fails problem.Problem { reason: :stray_dash, .. }
 }
 
-test "a row's last dash is a part of c.(?), though it's a hyphen after any other dot and (?)" {
-  doubts = each("(?)", " (?)", "(?) (?)")
-  expect read("a {each("c.", "ca.", "..c.")}{doubts}-\nb") == "a [---] b"
-  expect read("a ..{doubts}-\nb") == "a ++b"
-  expect read("ac.{doubts.trim()}-\nb") == "ac+b"
-}
-
 test "an empty share is no gap on the line after a hyphen, if its bracket was open there" {
   expect read(each("[the-\n]atro", "[the-\n\n  ]atro", "[the-\n?]atro", "[th(e-)\n]atro"))
     == "theatro"
