@@ -73,7 +73,7 @@ test "a bare vacat is read as (vac.) would be, if nothing is joined to it" {
   }
 }
 
-test "its letters are a word's if a letter or a hyphen is joined to it, past brackets and remarks" {
+test "vacat is a word's letters if a letter or a hyphen is joined to it, past brackets and remarks" {
   word = each("vacat", "vac.")
   (opening, closing) = each(wrappings)
   wrapped = "{opening}{word}{closing}"
@@ -161,14 +161,14 @@ test "a blank's size needs no space before it" {
   expect outcome("a {each("vac.c.5", "(vac.)ca.?", "(vac.c.5)")} b") == outcome("a vacat b")
 }
 
-test "an estimate stays a gap in square brackets or an erasure, on whatever line they opened" {
+test "an estimate after a blank stays a gap in square brackets or an erasure, wherever they opened" {
   (opening, closing) = each(("[", "]"), ("⟦", "⟧"), ("〚[b] ", "〛"))
   start = "{opening}{each("a ", "a\n", "a\na\n")}"
   expect helpers.read("{start}{each("vacat", "(vac.)")} c.5{closing}").ends_with("a [c.5]")
   expect helpers.read("{start}(vac. c.5){closing}").ends_with("a (c.5)")
 }
 
-test "so does one with dashes or dots, or with anything but spaces between it and the blank" {
+test "an estimate after a blank stays a gap with dashes or dots, or with more than spaces between" {
   blank = each("vacat", "vac.", "(vac.)")
   for rest in [" -c.5-", " c.5..", " c.5.", " [c.5]", "\nc.5", "? c.5", "·c.5", " (sic) c.5"] {
     expect helpers.read("{blank}{rest}") == "[c.5]"

@@ -70,7 +70,7 @@ test "an omission or a surplus with no letter is refused at its opening bracket"
   expect fault("<a>b\{{inside}} c") == "1:5: these braces have to hold a letter"
 }
 
-test "so is one with a gap, a trace or lost lines" {
+test "an omission or a surplus with a gap, a trace or lost lines is refused at its opening bracket" {
   inside =
     each("-", "m---", "m+", "m.m", "c.5", "M(---)", "m\n------\nm", "m(m\n------\nm)", "m\n?\nm")
   expect fault("[mi<{inside}>]")
@@ -98,7 +98,7 @@ test "a heading doesn't swallow rows that end with a lone CR" {
   expect fault(each("# Seat\r\nlocus", "# Seat\r\r\nlocus")) == "accepted"
 }
 
-test "nor rows that end with a word processor's line break" {
+test "a heading doesn't swallow rows that end with a word processor's line break" {
   expect fault("# Seat\u{2028}locus\u{2028}mimi")
     == "1:7: U+2028 isn't one of the marks that this program reads"
 }

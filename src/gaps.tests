@@ -59,7 +59,7 @@ test "a (?) inside a gap takes away the length that a ? would" {
   expect read("a[{written}]\nb") == "a[---] b"
 }
 
-test "its parenthesis ends no word" {
+test "the parenthesis of a (?) inside a gap ends no word" {
   expect read("ῷ -(?)?· [-(?)?!-]\na") == "ῷ [---] [---][---] a"
 }
 
@@ -118,7 +118,7 @@ test "a full stop isn't a lost letter" {
     == "fecit. fecit. fecit. fecit. Et [---]."
 }
 
-test "nor is one that comes after a remark, or before a separate gap" {
+test "a full stop after a remark, or before a separate gap, isn't a lost letter" {
   expect read(each("fecit?. et", "fecit!. et", "[fecit?.] et")) == "fecit. et"
   expect read(each("fecit. ...us", "[fecit.] ...us", "[fecit.] . . .us")) == "fecit. +++us"
   expect read("fec. . . et") == "fec+++ et"

@@ -58,7 +58,7 @@ test "a row's last dash is refused if only opening brackets divide it from a wor
   }
 }
 
-test "each of its meanings can be written another way, and any other such dash is a gap" {
+test "each meaning of mi[- can be written another way, and any other dash after a [ is a gap" {
   (opening, closing) = each(nestings)
   expect read("mi-\n{opening}mus{closing}") == "mimus"
 

@@ -14,9 +14,11 @@ test "no jumble of marks makes the program panic or hang" (choices: List<u8>) {
   read_and_report(choices.map(choice => scraps[Int(choice) % scraps.size]).join(""))
 }
 
-test "nor does any other text" (text: Text) { read_and_report(text) }
+test "no text of any characters makes the program panic or hang" (text: Text) {
+  read_and_report(text)
+}
 
-test "nor does any short row, in or out of brackets" {
+test "no short row makes the program panic, in or out of brackets" {
   for first in scraps {
     for second in scraps {
       for third in scraps {

@@ -40,7 +40,7 @@ test "a text with ligatures is read as with them spelled out by Unicode's rules"
     == helpers.parse(write(drawn, typed => unicode.nfkc(typed)))
 }
 
-test "so is each ligature in each setting" {
+test "each ligature is read as its letters, in each setting" {
   (ligature, setting) = (each(all_ligatures), each(Setting.all))
   expect helpers.parse("{setting.before}{ligature}{setting.after}")
     == helpers.parse("{setting.before}{unicode.nfkc("{ligature}")}{setting.after}")

@@ -78,7 +78,7 @@ test "square brackets with only blank space in them are a gap of unknown length"
   with_tool(() => { expect run_command("", input: input) == printed(expected) })
 }
 
-test "so are empty brackets and queried ones, and their spaces don't divide words" with scenarios {
+test "empty or queried brackets are a gap, and their spaces don't divide words" with scenarios {
   expected = """
     word        edited      survive  grade     line  inscription
     [---]ae     [---]ae         2/?  fragment     1  stdin

@@ -60,7 +60,7 @@ test "hyphens, full stops, vacat and (sic) look past an erasure's brackets" {
   expect read(each("⟦mu(sic)⟧us", "mu(sic)⟦[us]⟧", "⟦[mu(sic)]⟧⟦[us]⟧")) == "musicus"
 }
 
-test "they look past angle brackets and braces too" {
+test "hyphens, full stops, vacat and (sic) look past angle brackets and braces" {
   expect read(each("<the->\natro", "<the>-\natro", "⟦[the\{e-}]⟧\natro", "<the-\n> atro"))
     == "theatro"
   expect read(each("feci<t.> et", "fecit\{t}. et", "⟦[feci⟨t.⟩]⟧\net")) == "fecit. et"

@@ -417,7 +417,7 @@ fn all_kinds() -> List<Kind> {
 }
 
 // Generated inscriptions would meet only a few of these combinations in one run.
-test "so does every spelling, with each note and boundary after it and each boundary before" {
+test "every spelling matches the model, with each note after it and each boundary around it" {
   for kind in all_kinds() {
     for note in Note.all {
       for after in Boundary.all {
@@ -433,7 +433,7 @@ test "so does every spelling, with each note and boundary after it and each boun
   }
 }
 
-test "and so do they all in an erasure, an omission or braces" {
+test "every spelling matches the model in an erasure, an omission or braces" {
   (erasure, slip) = (each(Erasure.all), each(Slip.all))
   for kind in all_kinds() {
     for note in Note.all {

@@ -163,7 +163,7 @@ test "circa is read the same with (?) as with ?, wherever it stands" {
   compare_queries(each("c.", "ca.", "c. ", "ca.\t "), "", befores)
 }
 
-test "so is any gap that has the query between two of its parts" {
+test "a gap is read the same with (?) as with ? between two of its parts" {
   space = each("", " ")
   for left in ["-", "—", "…", ".", "..", "..?", "..5", "c.5", "-c.5", "c.?", "c.(?)", "-(?)"] {
     for right in ["--", "—", "…", ".", "..", "?", "5..", "c.5", "c.(?)", "(?)..", " -"] {
