@@ -1,14 +1,25 @@
 // These tests run the real main on a simulated machine.
-import server/scenarios { CommandResult, run_command, start_command, write_file }
+import server/scenarios { CommandResult, run_command, start_command }
+
+// Runs the command once, on a new machine that has just these files.
+pub fn run(arguments: Str = "", input: Str = "", files: [(Str, [u8])] = []) -> CommandResult {
+  var ended = CommandResult {}
+  scenarios.run(main, autostart: false, files: files, () => {
+    ended = run_command(arguments, input: input)
+  })
+
+  ended
+}
+
+pub fn printed(lines: Str) -> CommandResult { CommandResult { stdout: "{lines}\n" } }
+
+// `fault` is the row, the column and the message, for a text on standard input.
+pub fn refused(fault: Str) -> CommandResult {
+  CommandResult { exit_code: 1, stderr: "leiden: stdin:{fault}\n" }
+}
 
 const seat = "loc(us) [mi]mi\n"
 const greek = "# Row 5\nτόπος [μί-\nμ]ων\n# Row 6\n[---]ς Τόπ\u{323}ος\n"
-
-fn with_tool(scene: fn()) {
-  scenarios.run(main, autostart: false, files: [("seat", seat), ("greek", greek)], scene)
-}
-
-fn printed(lines: Str) -> CommandResult { CommandResult { stdout: "{lines}\n" } }
 
 test "prints the stone, the reading and the words" with scenarios {
   expected = """
@@ -26,7 +37,7 @@ test "prints the stone, the reading and the words" with scenarios {
     mimi   [mi]mi       2/4  partly     1  seat
     """
 
-  with_tool(() => { expect run_command("seat") == printed(expected) })
+  expect run("seat", files: [("seat", seat)]) == printed(expected)
 }
 
 test "one word list covers every file, in alphabetical order" with scenarios {
@@ -40,19 +51,16 @@ test "one word list covers every file, in alphabetical order" with scenarios {
     Τόπος   Τόπ\u{323}ος         5/5  dotted       1  Row 6
     """
 
-  with_tool(() => {
-    expect run_command("--only words greek seat") == printed(expected)
-  })
+  expect run("--only words greek seat", files: [("seat", seat), ("greek", greek)])
+    == printed(expected)
 }
 
 test "prints only the stone or the reading, and reads standard input" with scenarios {
-  with_tool(() => {
-    expect run_command("--only reading greek")
-      == printed("# Row 5\n\nτόπος μίμων\n\n# Row 6\n\n[---]ς Τόπος")
-    expect run_command("--only stone", input: "\u{feff}{seat}")
-      == printed("# stdin\n\nline  survive  width  stone\n   1        5      7  LOC[..]MI")
-    expect run_command("--only reading", input: "") == CommandResult {}
-  })
+  expect run("--only reading greek", files: [("greek", greek)])
+    == printed("# Row 5\n\nτόπος μίμων\n\n# Row 6\n\n[---]ς Τόπος")
+  expect run("--only stone", input: "\u{feff}{seat}")
+    == printed("# stdin\n\nline  survive  width  stone\n   1        5      7  LOC[..]MI")
+  expect run("--only reading", input: "") == CommandResult {}
 }
 
 test "square brackets with only blank space in them are a gap of unknown length" with scenarios {
@@ -75,7 +83,7 @@ test "square brackets with only blank space in them are a gap of unknown length"
     """
 
   input = "# Seat\nτόπος θεα[      ]\n[      ]ων μίμων\n"
-  with_tool(() => { expect run_command("", input: input) == printed(expected) })
+  expect run(input: input) == printed(expected)
 }
 
 test "empty or queried brackets are a gap, and their spaces don't divide words" with scenarios {
@@ -88,9 +96,7 @@ test "empty or queried brackets are a gap, and their spaces don't divide words" 
     """
 
   input = "loc[]us loc[ ]us mi[?] [ ? ]ae\n"
-  with_tool(() => {
-    expect run_command("--only words", input: input) == printed(expected)
-  })
+  expect run("--only words", input) == printed(expected)
 }
 
 test "a pair of brackets with only a line end in it is a gap on both lines" with scenarios {
@@ -112,7 +118,7 @@ test "a pair of brackets with only a line end in it is a gap on both lines" with
     """
 
   input = "locus mi[\n]orum\n"
-  with_tool(() => { expect run_command("", input: input) == printed(expected) })
+  expect run(input: input) == printed(expected)
 }
 
 test "each line's share of a pair of brackets is taken by itself" with scenarios {
@@ -129,9 +135,7 @@ test "each line's share of a pair of brackets is taken by itself" with scenarios
     """
 
   input = "locus [ ] mimi\n[ ]\nlocus [\nmimi] et\nsca[enici\n]ae\n"
-  with_tool(() => {
-    expect run_command("--only stone", input: input) == printed(expected)
-  })
+  expect run("--only stone", input) == printed(expected)
 }
 
 test "brackets that hold anything else, or stay open after a hyphen, are no gap" with scenarios {
@@ -157,7 +161,7 @@ test "brackets that hold anything else, or stay open after a hyphen, are no gap"
     """
 
   input = "[the-\n]atro [mimi?] [et ]locus\nD[·]M [vacat]\n"
-  with_tool(() => { expect run_command("", input: input) == printed(expected) })
+  expect run(input: input) == printed(expected)
 }
 
 test "a space between a gap and its bracket divides no words" with scenarios {
@@ -174,9 +178,7 @@ test "a space between a gap and its bracket divides no words" with scenarios {
     """
 
   input = "loc[ - - - Aug]usti Aur[eli - - - ]orum\n[--- ]ae [---] mimi [et ]ludi\n"
-  with_tool(() => {
-    expect run_command("--only words", input: input) == printed(expected)
-  })
+  expect run("--only words", input) == printed(expected)
 }
 
 test "a row of dashes with a query after it isn't numbered" with scenarios {
@@ -200,7 +202,7 @@ test "a row of dashes with a query after it isn't numbered" with scenarios {
     """
 
   input = "------?\nlocus\n- - - - - - (?)\n[------]\nmimi\n"
-  with_tool(() => { expect run_command("", input: input) == printed(expected) })
+  expect run(input: input) == printed(expected)
 }
 
 test "a raised dot is only the editor's colon after Greek" with scenarios {
@@ -226,7 +228,7 @@ test "a raised dot is only the editor's colon after Greek" with scenarios {
     """
 
   input = "D(is)· M(anibus)·\nlocus·mimi·\nτόπος· μίμων\n"
-  with_tool(() => { expect run_command("", input: input) == printed(expected) })
+  expect run(input: input) == printed(expected)
 }
 
 test "square brackets with only ? or ! in them are a gap, in parentheses or not" with scenarios {
@@ -249,7 +251,7 @@ test "square brackets with only ? or ! in them are a gap, in parentheses or not"
     """
 
   input = "mi[(?)] lo[!]us\n[ () ]ae [mimi(?)]\n"
-  with_tool(() => { expect run_command("", input: input) == printed(expected) })
+  expect run(input: input) == printed(expected)
 }
 
 test "(sic!) is a remark" with scenarios {
@@ -270,7 +272,7 @@ test "(sic!) is a remark" with scenarios {
     """
 
   input = "locu(sic!) mimi (sic!) mu(sic)us\n"
-  with_tool(() => { expect run_command("", input: input) == printed(expected) })
+  expect run(input: input) == printed(expected)
 }
 
 test "vacat is a blank by a gap or after a hyphen" with scenarios {
@@ -294,7 +296,7 @@ test "vacat is a blank by a gap or after a hyphen" with scenarios {
     """
 
   input = "# Seat\nlocus in the-\nvac. atro [---]vacat\nvac.[---] mimi\n"
-  with_tool(() => { expect run_command("", input: input) == printed(expected) })
+  expect run(input: input) == printed(expected)
 }
 
 test "vacat is a word if a letter is joined to it, or it's in capitals" with scenarios {
@@ -308,23 +310,17 @@ test "vacat is a word if a letter is joined to it, or it's in capitals" with sce
     """
 
   input = "[re]vacat vacat(io) vac[---] [---]VACAT pri-\nVACAT\n"
-  with_tool(() => {
-    expect run_command("--only words", input: input) == printed(expected)
-  })
+  expect run("--only words", input) == printed(expected)
 }
 
 test "a vacat doesn't finish a hyphenated word" with scenarios {
-  stderr = "leiden: stdin:1:4: the next line doesn't carry on this word; if the rest is lost, begin it with [---]\n"
-  with_tool(() => {
-    expect run_command("", input: "pri-\nvacat\n") == CommandResult { exit_code: 1, stderr }
-  })
+  fault = "1:4: the next line doesn't carry on this word; if the rest is lost, begin it with [---]"
+  expect run(input: "pri-\nvacat\n") == refused(fault)
 }
 
 test "a blank bracket that's never closed is refused at its own column" with scenarios {
-  stderr = "leiden: stdin:1:12: this '[' is never closed\n"
-  with_tool(() => {
-    expect run_command("", input: "loc[ ]us mi[\n") == CommandResult { exit_code: 1, stderr }
-  })
+  fault = "1:12: this '[' is never closed"
+  expect run(input: "loc[ ]us mi[\n") == refused(fault)
 }
 
 test "the stone shows erasures, and the gaps in them" with scenarios {
@@ -341,9 +337,7 @@ test "the stone shows erasures, and the gaps in them" with scenarios {
     """
 
   input = "[et] 〚[Getae]〛 [Aug(usto)]\n⟦------⟧\nloc⟦ ⟧ ⟦...⟧\n⟦[c.5]⟧ ⟦D·M⟧\n⟦the-\n⟧atro\n"
-  with_tool(() => {
-    expect run_command("--only stone", input: input) == printed(expected)
-  })
+  expect run("--only stone", input) == printed(expected)
 }
 
 test "erased and omitted letters have grades of their own" with scenarios {
@@ -361,9 +355,7 @@ test "erased and omitted letters have grades of their own" with scenarios {
 
   input =
     "⟦Ṇeronis⟧ ⟦Dom<i>tiani⟧ Aug(ust)⟦ae⟧ loc⟦ --- ⟧us\n⟦[Marci <f(ilio)> Getae]⟧ sca<e>ni[ci]\n"
-  with_tool(() => {
-    expect run_command("--only words", input: input) == printed(expected)
-  })
+  expect run("--only words", input) == printed(expected)
 }
 
 test "an erasure may span lines, and a cutter's slips are corrected" with scenarios {
@@ -390,7 +382,7 @@ test "an erasure may span lines, and a cutter's slips are corrected" with scenar
     """
 
   input = "# Stage front\nImp(eratori) ⟦P(ublio) Septi-\nmio Gẹ[tae]⟧ Aug(usto)\npant<o>mi\{i}mus fecit.\n"
-  with_tool(() => { expect run_command("", input: input) == printed(expected) })
+  expect run(input: input) == printed(expected)
 }
 
 test "surplus letters are counted, but only spelled if they're a whole word" with scenarios {
@@ -415,7 +407,7 @@ test "surplus letters are counted, but only spelled if they're a whole word" wit
     """
 
   input = "locus \{locus} <et> \{h}arena\nm\{e}⟨i⟩-\nmoru<m>.\n"
-  with_tool(() => { expect run_command("", input: input) == printed(expected) })
+  expect run(input: input) == printed(expected)
 }
 
 test "omissions and surplus may span lines" with scenarios {
@@ -442,7 +434,7 @@ test "omissions and surplus may span lines" with scenarios {
     """
 
   input = "τόπος <τῶν\nνέων> μί\{μι-\nμι}μων \{καὶ\nτῶν}\n"
-  with_tool(() => { expect run_command("", input: input) == printed(expected) })
+  expect run(input: input) == printed(expected)
 }
 
 test "misnested erasures and an omission with a gap are refused" with scenarios {
@@ -452,10 +444,7 @@ test "misnested erasures and an omission with a gap are refused" with scenarios 
     ("locus\nmi<m--->\n", "2:3: these angle brackets can't hold a gap, a trace or lost lines"),
   )
 
-  stderr = "leiden: stdin:{fault}\n"
-  with_tool(() => {
-    expect run_command("", input: input) == CommandResult { exit_code: 1, stderr }
-  })
+  expect run(input: input) == refused(fault)
 }
 
 test "--totals ends the stone table with its sums and the share that survives" with scenarios {
@@ -478,9 +467,7 @@ test "--totals ends the stone table with its sums and the share that survives" w
     """
 
   input = "loc(us) [mi]mi\nAure[li]\n"
-  with_tool(() => {
-    expect run_command("--totals", input: input) == printed(expected)
-  })
+  expect run("--totals", input) == printed(expected)
 }
 
 test "a total is an estimate if one of its lines is" with scenarios {
@@ -495,9 +482,7 @@ test "a total is an estimate if one of its lines is" with scenarios {
     """
 
   input = "# Base\n[Aur]elio panto-\n[mimo] tempoṛis [c.5]us\n[c.7] fecit\n"
-  with_tool(() => {
-    expect run_command("--totals --only stone", input: input) == printed(expected)
-  })
+  expect run("--totals --only stone", input) == printed(expected)
 }
 
 test "each inscription has its own total" with scenarios {
@@ -524,9 +509,7 @@ test "each inscription has its own total" with scenarios {
 
   input =
     "# Whole\nImp(eratori) ⟦Domitiano⟧\nfec\{e}<i>t vacat\n# Lost\n[locus] +++\n# Blank\nvacat\n"
-  with_tool(() => {
-    expect run_command("--only stone --totals", input: input) == printed(expected)
-  })
+  expect run("--only stone --totals", input) == printed(expected)
 }
 
 test "there's no total across files" with scenarios {
@@ -545,11 +528,10 @@ test "there's no total across files" with scenarios {
     total        6     14  42%
     """
 
-  with_tool(() => {
-    write_file("a.txt", "τό[π](ος)\n")
-    write_file("b.txt", "D·M\n⟦[Getae]⟧ mimi [...]\n")
-    expect run_command("--totals --only stone a.txt b.txt") == printed(expected)
-  })
+  expect run("--totals --only stone a.txt b.txt", files: [
+    ("a.txt", "τό[π](ος)\n"),
+    ("b.txt", "D·M\n⟦[Getae]⟧ mimi [...]\n"),
+  ]) == printed(expected)
 }
 
 test "a total's percentage is never rounded up to 100%" with scenarios {
@@ -572,9 +554,7 @@ test "a total's percentage is never rounded up to 100%" with scenarios {
     """
 
   input = "pantomimo temporis sui\n".repeat(10) + "prim[o]\n"
-  with_tool(() => {
-    expect run_command("--totals --only stone", input: input) == printed(expected)
-  })
+  expect run("--totals --only stone", input) == printed(expected)
 }
 
 test "a stone with lost lines, or with no lines, has no percentage" with scenarios {
@@ -593,9 +573,7 @@ test "a stone with lost lines, or with no lines, has no percentage" with scenari
     """
 
   input = "# Broken\nlocus\n------\n# Empty\n"
-  with_tool(() => {
-    expect run_command("--totals --only stone", input: input) == printed(expected)
-  })
+  expect run("--totals --only stone", input) == printed(expected)
 }
 
 test "--totals doesn't change the word list" with scenarios {
@@ -606,23 +584,18 @@ test "--totals doesn't change the word list" with scenarios {
     """
 
   input = "loc(us) [mi]mi\n"
-  with_tool(() => {
-    expect run_command("--totals --only words", input: input) == printed(expected)
-  })
+  expect run("--totals --only words", input) == printed(expected)
 }
 
 test "--totals doesn't change the reading text" with scenarios {
-  with_tool(() => {
-    expect run_command("--only reading seat --totals") == printed("# seat\n\nlocus mimi")
-  })
+  expect run("--only reading seat --totals", files: [("seat", seat)])
+    == printed("# seat\n\nlocus mimi")
 }
 
 test "no total is printed if an inscription is refused" with scenarios {
   input = "# A\nlocus\n# B\nmi[mi\n"
-  stderr = "leiden: stdin:4:3: this '[' is never closed\n"
-  with_tool(() => {
-    expect run_command("--totals", input: input) == CommandResult { exit_code: 1, stderr }
-  })
+  fault = "4:3: this '[' is never closed"
+  expect run("--totals", input) == refused(fault)
 }
 
 test "a blank's size isn't counted as lost letters" with scenarios {
@@ -647,9 +620,7 @@ test "a blank's size isn't counted as lost letters" with scenarios {
     """
 
   input = "locus vacat c.5 mimi\nvac. ca.? et (vac.) ca. 12 the-\n(vac. c.3) atro\n"
-  with_tool(() => {
-    expect run_command("--totals", input: input) == printed(expected)
-  })
+  expect run("--totals", input) == printed(expected)
 }
 
 test "an estimate by a blank is a gap in square brackets, or with dashes" with scenarios {
@@ -664,9 +635,7 @@ test "an estimate by a blank is a gap in square brackets, or with dashes" with s
     """
 
   input = "locus vacat [c.5] mimi\n[vacat c.5] et (vacat ca.?)\nvacat c.5 --- ludi\n"
-  with_tool(() => {
-    expect run_command("--totals --only stone", input: input) == printed(expected)
-  })
+  expect run("--totals --only stone", input) == printed(expected)
 }
 
 test "a printer's ligature is counted, drawn and sorted as its letters" with scenarios {
@@ -691,16 +660,13 @@ test "a printer's ligature is counted, drawn and sorted as its letters" with sce
     """
 
   input = "ﬁlius τόπος [ﬂa]men\noﬃ[cium] filia\n"
-  with_tool(() => {
-    expect run_command("--totals", input: input) == printed(expected)
-  })
+  expect run("--totals", input) == printed(expected)
 }
 
 test "a ligature with a dot is refused" with scenarios {
-  stderr = "leiden: stdin:2:1: a dot or an accent on a ligature could be on any of its letters; write them separately\n"
-  with_tool(() => {
-    expect run_command("", input: "locus\nﬁ\u{323}lius\n") == CommandResult { exit_code: 1, stderr }
-  })
+  fault =
+    "2:1: a dot or an accent on a ligature could be on any of its letters; write them separately"
+  expect run(input: "locus\nﬁ\u{323}lius\n") == refused(fault)
 }
 
 test "c.(?) is a gap of unknown length" with scenarios {
@@ -724,9 +690,7 @@ test "c.(?) is a gap of unknown length" with scenarios {
     """
 
   input = "mi[c.(?)]us lo[ca. (?)]s\nGe⟦c. (?)⟧ the[- c.(?) -]o\n"
-  with_tool(() => {
-    expect run_command("--totals", input: input) == printed(expected)
-  })
+  expect run("--totals", input) == printed(expected)
 }
 
 test "a gap with (?) in it doesn't take the next line's word" with scenarios {
@@ -753,9 +717,7 @@ test "a gap with (?) in it doesn't take the next line's word" with scenarios {
     """
 
   input = "mi[-(?)-]\nlocus [-c.5(?)-]\nludi [the(?)-]\natro\n[-(?)-]\n"
-  with_tool(() => {
-    expect run_command("--totals", input: input) == printed(expected)
-  })
+  expect run("--totals", input) == printed(expected)
 }
 
 test "a full stop after several remarks isn't a gap" with scenarios {
@@ -780,24 +742,17 @@ test "a full stop after several remarks isn't a gap" with scenarios {
     """
 
   input = "locus??. et mimi!?.\nludi?? ...us\n"
-  with_tool(() => {
-    expect run_command("--totals", input: input) == printed(expected)
-  })
+  expect run("--totals", input) == printed(expected)
 }
 
 test "a dash that could be a hyphen or a gap is refused, at the column where it was typed"
     with scenarios {
-  stderr = "leiden: stdin:2:10: this dash could be a hyphen or a gap; put a hyphen before the bracket and open that on the next line, as in mi- and then [mus], or write a gap as mi[---\n"
-  with_tool(() => {
-    expect run_command("", input: "locus\nﬁlius mi[-\nmus]\n")
-      == CommandResult { exit_code: 1, stderr }
-  })
+  fault = "2:10: this dash could be a hyphen or a gap; put a hyphen before the bracket and open that on the next line, as in mi- and then [mus], or write a gap as mi[---"
+  expect run(input: "locus\nﬁlius mi[-\nmus]\n") == refused(fault)
 }
 
 test "a title can't send commands to the terminal" with scenarios {
-  with_tool(() => {
-    expect not run_command("", input: "# a\u{1b}[2J\nb").stdout.has(0x1b)
-  })
+  expect not run(input: "# a\u{1b}[2J\nb").stdout.has(0x1b)
 }
 
 test "faults in the text exit with 1, and say where they are" with scenarios {
@@ -807,10 +762,8 @@ test "faults in the text exit with 1, and say where they are" with scenarios {
 
     """
 
-  with_tool(() => {
-    write_file("bad", "locus\nmi[mi\n# Next\na)")
-    expect run_command("seat bad") == CommandResult { exit_code: 1, stderr }
-  })
+  expect run("seat bad", files: [("bad", "locus\nmi[mi\n# Next\na)"), ("seat", seat)])
+    == CommandResult { exit_code: 1, stderr }
 }
 
 test "every refused inscription of every file is reported" with scenarios {
@@ -822,28 +775,22 @@ test "every refused inscription of every file is reported" with scenarios {
 
     """
 
-  with_tool(() => {
-    write_file("one", "#\n[a\n#\n(a\n#\n]a")
-    write_file("two", ")a")
-    expect run_command("one two seat") == CommandResult { exit_code: 1, stderr }
-  })
+  expect run("one two seat", files: [("one", "#\n[a\n#\n(a\n#\n]a"), ("two", ")a"), ("seat", seat)])
+    == CommandResult { exit_code: 1, stderr }
 }
 
 test "input that can't be read, or a wrong option, exits with 2" with scenarios {
-  with_tool(() => {
-    expect run_command("seat x")
-      == CommandResult { exit_code: 2, stderr: "leiden: \"x\": no such file or folder\n" }
-    write_file("latin1", [u8(0xe9), 'a'])
-    expect run_command("latin1")
-      == CommandResult { exit_code: 2, stderr: "leiden: latin1: this isn't UTF-8 text\n" }
-    expect run_command("--only letters seat").exit_code == 2
-    expect run_command("--help").stdout.contains("usage")
-    expect run_command("--help").stdout.contains("--totals")
-  })
+  expect run("seat x", files: [("seat", seat)])
+    == CommandResult { exit_code: 2, stderr: "leiden: \"x\": no such file or folder\n" }
+  expect run("latin1", files: [("latin1", [u8(0xe9), 'a'])])
+    == CommandResult { exit_code: 2, stderr: "leiden: latin1: this isn't UTF-8 text\n" }
+  expect run("--only letters seat", files: [("seat", seat)]).exit_code == 2
+  expect run("--help").stdout.contains("usage")
+  expect run("--help").stdout.contains("--totals")
 }
 
 test "a reader that goes away ends the tool with 141" with scenarios {
-  with_tool(() => {
+  scenarios.run(main, autostart: false, files: [("seat", seat)], () => {
     process = start_command("seat")
     process.close_output()
     expect process.wait_for_exit(1m) == 141
