@@ -1,4 +1,5 @@
-// These tests run the real main on a simulated machine.
+// These tests run the real main on a simulated machine, and cover its options, files and streams.
+// Those in command/ run it in the same way, with a file for each subject.
 import server/scenarios { CommandResult, run_command, start_command }
 
 // Runs the command once, on a new machine that has just these files.
@@ -63,148 +64,6 @@ test "prints only the stone or the reading, and reads standard input" with scena
   expect run("--only reading", input: "") == CommandResult {}
 }
 
-test "square brackets with only blank space in them are a gap of unknown length" with scenarios {
-  expected = """
-    # Seat
-
-    line  survive  width  stone
-       1        8      ?  ΤΟΠΟΣΘΕΑ[---]
-       2        7      ?  [---]ΩΝΜΙΜΩΝ
-
-    τόπος θεα[---] [---]ων μίμων
-
-    # Word list
-
-    word      edited    survive  grade     line  inscription
-    θεα[---]  θεα[---]      3/?  fragment     1  Seat
-    μίμων     μίμων         5/5  intact       2  Seat
-    τόπος     τόπος         5/5  intact       1  Seat
-    [---]ων   [---]ων       2/?  fragment     2  Seat
-    """
-
-  input = "# Seat\nτόπος θεα[      ]\n[      ]ων μίμων\n"
-  expect run(input: input) == printed(expected)
-}
-
-test "empty or queried brackets are a gap, and their spaces don't divide words" with scenarios {
-  expected = """
-    word        edited      survive  grade     line  inscription
-    [---]ae     [---]ae         2/?  fragment     1  stdin
-    loc[---]us  loc[---]us      5/?  fragment     1  stdin
-    loc[---]us  loc[---]us      5/?  fragment     1  stdin
-    mi[---]     mi[---]         2/?  fragment     1  stdin
-    """
-
-  input = "loc[]us loc[ ]us mi[?] [ ? ]ae\n"
-  expect run("--only words", input) == printed(expected)
-}
-
-test "a pair of brackets with only a line end in it is a gap on both lines" with scenarios {
-  expected = """
-    # stdin
-
-    line  survive  width  stone
-       1        7      ?  LOCVSMI[---]
-       2        4      ?  [---]ORVM
-
-    locus mi[---] [---]orum
-
-    # Word list
-
-    word       edited     survive  grade     line  inscription
-    locus      locus          5/5  intact       1  stdin
-    mi[---]    mi[---]        2/?  fragment     1  stdin
-    [---]orum  [---]orum      4/?  fragment     2  stdin
-    """
-
-  input = "locus mi[\n]orum\n"
-  expect run(input: input) == printed(expected)
-}
-
-test "each line's share of a pair of brackets is taken by itself" with scenarios {
-  expected = """
-    # stdin
-
-    line  survive  width  stone
-       1        9      ?  LOCVS[---]MIMI
-       2        0      ?  [---]
-       3        5      ?  LOCVS[---]
-       4        2      6  [....]ET
-       5        3      8  SCA[.....]
-       6        2      ?  [---]AE
-    """
-
-  input = "locus [ ] mimi\n[ ]\nlocus [\nmimi] et\nsca[enici\n]ae\n"
-  expect run("--only stone", input) == printed(expected)
-}
-
-test "brackets that hold anything else, or stay open after a hyphen, are no gap" with scenarios {
-  expected = """
-    # stdin
-
-    line  survive  width  stone
-       1        0      3  [...]
-       2        9     15  ATRO[......]LOCVS
-       3        2      2  DM
-
-    theatro mimi et locus D M
-
-    # Word list
-
-    word     edited      survive  grade     line  inscription
-    D        D               1/1  intact       3  stdin
-    et       [et]            0/2  supplied     2  stdin
-    locus    locus           5/5  intact       2  stdin
-    M        M               1/1  intact       3  stdin
-    mimi     [mimi?]         0/4  supplied     2  stdin
-    theatro  [the|]atro      4/7  mostly     1-2  stdin
-    """
-
-  input = "[the-\n]atro [mimi?] [et ]locus\nD[·]M [vacat]\n"
-  expect run(input: input) == printed(expected)
-}
-
-test "a space between a gap and its bracket divides no words" with scenarios {
-  expected = """
-    word       edited     survive  grade     line  inscription
-    [---]ae    [---]ae        2/?  fragment     2  stdin
-    Augusti    [Aug]usti      4/7  mostly       1  stdin
-    Aureli     Aur[eli]       3/6  partly       1  stdin
-    et         [et]           0/2  supplied     2  stdin
-    loc[---]   loc[---]       3/?  fragment     1  stdin
-    ludi       ludi           4/4  intact       2  stdin
-    mimi       mimi           4/4  intact       2  stdin
-    [---]orum  [---]orum      4/?  fragment     1  stdin
-    """
-
-  input = "loc[ - - - Aug]usti Aur[eli - - - ]orum\n[--- ]ae [---] mimi [et ]ludi\n"
-  expect run("--only words", input) == printed(expected)
-}
-
-test "a row of dashes with a query after it isn't numbered" with scenarios {
-  expected = """
-    # stdin
-
-    line  survive  width  stone
-                0      ?  [---]
-       1        5      5  LOCVS
-                0      ?  [---]
-       2        0      ?  [---]
-       3        4      4  MIMI
-
-    [---] locus [---] [---] mimi
-
-    # Word list
-
-    word   edited  survive  grade   line  inscription
-    locus  locus       5/5  intact     1  stdin
-    mimi   mimi        4/4  intact     3  stdin
-    """
-
-  input = "------?\nlocus\n- - - - - - (?)\n[------]\nmimi\n"
-  expect run(input: input) == printed(expected)
-}
-
 test "a raised dot is only the editor's colon after Greek" with scenarios {
   expected = """
     # stdin
@@ -231,29 +90,6 @@ test "a raised dot is only the editor's colon after Greek" with scenarios {
   expect run(input: input) == printed(expected)
 }
 
-test "square brackets with only ? or ! in them are a gap, in parentheses or not" with scenarios {
-  expected = """
-    # stdin
-
-    line  survive  width  stone
-       1        6      ?  MI[---]LO[---]VS
-       2        2      ?  [---]AE[....]
-
-    mi[---] lo[---]us [---]ae mimi
-
-    # Word list
-
-    word       edited     survive  grade     line  inscription
-    [---]ae    [---]ae        2/?  fragment     2  stdin
-    lo[---]us  lo[---]us      4/?  fragment     1  stdin
-    mi[---]    mi[---]        2/?  fragment     1  stdin
-    mimi       [mimi(?)]      0/4  supplied     2  stdin
-    """
-
-  input = "mi[(?)] lo[!]us\n[ () ]ae [mimi(?)]\n"
-  expect run(input: input) == printed(expected)
-}
-
 test "(sic!) is a remark" with scenarios {
   expected = """
     # stdin
@@ -273,44 +109,6 @@ test "(sic!) is a remark" with scenarios {
 
   input = "locu(sic!) mimi (sic!) mu(sic)us\n"
   expect run(input: input) == printed(expected)
-}
-
-test "vacat is a blank by a gap or after a hyphen" with scenarios {
-  expected = """
-    # Seat
-
-    line  survive  width  stone
-       1       10     10  LOCVSINTHE
-       2        4      ?  (vac.)ATRO[---](vac.)
-       3        4      ?  (vac.)[---]MIMI
-
-    locus in theatro [---] [---] mimi
-
-    # Word list
-
-    word     edited          survive  grade   line  inscription
-    in       in                  2/2  intact     1  Seat
-    locus    locus               5/5  intact     1  Seat
-    mimi     mimi                4/4  intact     3  Seat
-    theatro  the|(vac.)atro      7/7  intact   1-2  Seat
-    """
-
-  input = "# Seat\nlocus in the-\nvac. atro [---]vacat\nvac.[---] mimi\n"
-  expect run(input: input) == printed(expected)
-}
-
-test "vacat is a word if a letter is joined to it, or it's in capitals" with scenarios {
-  expected = """
-    word        edited      survive  grade     line  inscription
-    priVACAT    pri|VACAT       8/8  intact     1-2  stdin
-    revacat     [re]vacat       5/7  mostly       1  stdin
-    vac[---]    vac[---]        3/?  fragment     1  stdin
-    [---]VACAT  [---]VACAT      5/?  fragment     1  stdin
-    vacatio     vacat(io)       5/5  intact       1  stdin
-    """
-
-  input = "[re]vacat vacat(io) vac[---] [---]VACAT pri-\nVACAT\n"
-  expect run("--only words", input) == printed(expected)
 }
 
 test "a vacat doesn't finish a hyphenated word" with scenarios {
@@ -598,46 +396,6 @@ test "no total is printed if an inscription is refused" with scenarios {
   expect run("--totals", input) == refused(fault)
 }
 
-test "a blank's size isn't counted as lost letters" with scenarios {
-  expected = """
-    # stdin
-
-     line  survive  width  stone
-        1        9      9  LOCVS(vac.)MIMI
-        2        5      5  (vac.)ET(vac.)THE
-        3        4      4  (vac.)ATRO
-    total       18     18  100%
-
-    locus mimi et theatro
-
-    # Word list
-
-    word     edited          survive  grade   line  inscription
-    et       et                  2/2  intact     2  stdin
-    locus    locus               5/5  intact     1  stdin
-    mimi     mimi                4/4  intact     1  stdin
-    theatro  the|(vac.)atro      7/7  intact   2-3  stdin
-    """
-
-  input = "locus vacat c.5 mimi\nvac. ca.? et (vac.) ca. 12 the-\n(vac. c.3) atro\n"
-  expect run("--totals", input) == printed(expected)
-}
-
-test "an estimate by a blank is a gap in square brackets, or with dashes" with scenarios {
-  expected = """
-    # stdin
-
-     line  survive  width  stone
-        1        9   c.14  LOCVS(vac.)[c.5]MIMI
-        2        2    c.7  [c.5]ET(vac.)
-        3        4      ?  (vac.)[---]LVDI
-    total       15      ?  -
-    """
-
-  input = "locus vacat [c.5] mimi\n[vacat c.5] et (vacat ca.?)\nvacat c.5 --- ludi\n"
-  expect run("--totals --only stone", input) == printed(expected)
-}
-
 test "a printer's ligature is counted, drawn and sorted as its letters" with scenarios {
   expected = """
     # stdin
@@ -667,57 +425,6 @@ test "a ligature with a dot is refused" with scenarios {
   fault =
     "2:1: a dot or an accent on a ligature could be on any of its letters; write them separately"
   expect run(input: "locus\nﬁ\u{323}lius\n") == refused(fault)
-}
-
-test "c.(?) is a gap of unknown length" with scenarios {
-  expected = """
-    # stdin
-
-     line  survive  width  stone
-        1        7      ?  MI[---]VSLO[---]S
-        2        6      ?  GE⟦[---]⟧THE[---]O
-    total       13      ?  -
-
-    mi[---]us lo[---]s Ge[---] the[---]o
-
-    # Word list
-
-    word       edited     survive  grade     line  inscription
-    Ge[---]    Ge⟦[---]⟧      2/?  fragment     2  stdin
-    lo[---]s   lo[---]s       3/?  fragment     1  stdin
-    mi[---]us  mi[---]us      4/?  fragment     1  stdin
-    the[---]o  the[---]o      4/?  fragment     2  stdin
-    """
-
-  input = "mi[c.(?)]us lo[ca. (?)]s\nGe⟦c. (?)⟧ the[- c.(?) -]o\n"
-  expect run("--totals", input) == printed(expected)
-}
-
-test "a gap with (?) in it doesn't take the next line's word" with scenarios {
-  expected = """
-    # stdin
-
-     line  survive  width  stone
-        1        2      ?  MI[---]
-        2        5   c.10  LOCVS[c.5]
-        3        4      7  LVDI[...]
-        4        4      4  ATRO
-        5        0      ?  [---]
-    total       15      ?  -
-
-    mi[---] locus [c.5] ludi theatro [---]
-
-    # Word list
-
-    word     edited         survive  grade     line  inscription
-    locus    locus              5/5  intact       2  stdin
-    ludi     ludi               4/4  intact       3  stdin
-    mi[---]  mi[---]            2/?  fragment     1  stdin
-    theatro  [the(?)]|atro      4/7  mostly     3-4  stdin
-    """
-
-  input = "mi[-(?)-]\nlocus [-c.5(?)-]\nludi [the(?)-]\natro\n[-(?)-]\n"
-  expect run("--totals", input) == printed(expected)
 }
 
 test "a full stop after several remarks isn't a gap" with scenarios {
