@@ -19,7 +19,7 @@ pub fn refused(fault: Str) -> CommandResult {
   CommandResult { exit_code: 1, stderr: "leiden: stdin:{fault}\n" }
 }
 
-const seat = "loc(us) [mi]mi\n"
+pub const seat = "loc(us) [mi]mi\n"
 const greek = "# Row 5\nτόπος [μί-\nμ]ων\n# Row 6\n[---]ς Τόπ\u{323}ος\n"
 
 test "prints the stone, the reading and the words" with scenarios {
@@ -109,16 +109,6 @@ test "(sic!) is a remark" with scenarios {
 
   input = "locu(sic!) mimi (sic!) mu(sic)us\n"
   expect run(input: input) == printed(expected)
-}
-
-test "a vacat doesn't finish a hyphenated word" with scenarios {
-  fault = "1:4: the next line doesn't carry on this word; if the rest is lost, begin it with [---]"
-  expect run(input: "pri-\nvacat\n") == refused(fault)
-}
-
-test "a blank bracket that's never closed is refused at its own column" with scenarios {
-  fault = "1:12: this '[' is never closed"
-  expect run(input: "loc[ ]us mi[\n") == refused(fault)
 }
 
 test "the stone shows erasures, and the gaps in them" with scenarios {
@@ -235,167 +225,6 @@ test "omissions and surplus may span lines" with scenarios {
   expect run(input: input) == printed(expected)
 }
 
-test "misnested erasures and an omission with a gap are refused" with scenarios {
-  (input, fault) = each(
-    ("locus [et ⟦Getae⟧]\n", "1:11: an erasure's bracket can't be inside square brackets"),
-    ("⟦Ge[tae⟧ et]\n", "1:8: an erasure's bracket can't be inside square brackets"),
-    ("locus\nmi<m--->\n", "2:3: these angle brackets can't hold a gap, a trace or lost lines"),
-  )
-
-  expect run(input: input) == refused(fault)
-}
-
-test "--totals ends the stone table with its sums and the share that survives" with scenarios {
-  expected = """
-    # stdin
-
-     line  survive  width  stone
-        1        5      7  LOC[..]MI
-        2        4      6  AVRE[..]
-    total        9     13  69%
-
-    locus mimi Aureli
-
-    # Word list
-
-    word    edited    survive  grade   line  inscription
-    Aureli  Aure[li]      4/6  mostly     2  stdin
-    locus   loc(us)       3/3  intact     1  stdin
-    mimi    [mi]mi        2/4  partly     1  stdin
-    """
-
-  input = "loc(us) [mi]mi\nAure[li]\n"
-  expect run("--totals", input) == printed(expected)
-}
-
-test "a total is an estimate if one of its lines is" with scenarios {
-  expected = """
-    # Base
-
-     line  survive  width  stone
-        1        9     12  [...]ELIOPANTO
-        2       10   c.19  [....]TEMPOṚIS[c.5]VS
-        3        5   c.12  [c.7]FECIT
-    total       24   c.43  c.55%
-    """
-
-  input = "# Base\n[Aur]elio panto-\n[mimo] tempoṛis [c.5]us\n[c.7] fecit\n"
-  expect run("--totals --only stone", input) == printed(expected)
-}
-
-test "each inscription has its own total" with scenarios {
-  expected = """
-    # Whole
-
-     line  survive  width  stone
-        1       12     12  IMP⟦DOMITIANO⟧
-        2        5      5  FECET(vac.)
-    total       17     17  100%
-
-    # Lost
-
-     line  survive  width  stone
-        1        0      8  [.....]+++
-    total        0      8  0%
-
-    # Blank
-
-     line  survive  width  stone
-        1        0      0  (vac.)
-    total        0      0  -
-    """
-
-  input =
-    "# Whole\nImp(eratori) ⟦Domitiano⟧\nfec\{e}<i>t vacat\n# Lost\n[locus] +++\n# Blank\nvacat\n"
-  expect run("--only stone --totals", input) == printed(expected)
-}
-
-test "there's no total across files" with scenarios {
-  expected = """
-    # a.txt
-
-     line  survive  width  stone
-        1        2      3  ΤΟ[.]
-    total        2      3  66%
-
-    # b.txt
-
-     line  survive  width  stone
-        1        2      2  D·M
-        2        4     12  ⟦[.....]⟧MIMI[...]
-    total        6     14  42%
-    """
-
-  expect run("--totals --only stone a.txt b.txt", files: [
-    ("a.txt", "τό[π](ος)\n"),
-    ("b.txt", "D·M\n⟦[Getae]⟧ mimi [...]\n"),
-  ]) == printed(expected)
-}
-
-test "a total's percentage is never rounded up to 100%" with scenarios {
-  expected = """
-    # stdin
-
-     line  survive  width  stone
-        1       20     20  PANTOMIMOTEMPORISSVI
-        2       20     20  PANTOMIMOTEMPORISSVI
-        3       20     20  PANTOMIMOTEMPORISSVI
-        4       20     20  PANTOMIMOTEMPORISSVI
-        5       20     20  PANTOMIMOTEMPORISSVI
-        6       20     20  PANTOMIMOTEMPORISSVI
-        7       20     20  PANTOMIMOTEMPORISSVI
-        8       20     20  PANTOMIMOTEMPORISSVI
-        9       20     20  PANTOMIMOTEMPORISSVI
-       10       20     20  PANTOMIMOTEMPORISSVI
-       11        4      5  PRIM[.]
-    total      204    205  99%
-    """
-
-  input = "pantomimo temporis sui\n".repeat(10) + "prim[o]\n"
-  expect run("--totals --only stone", input) == printed(expected)
-}
-
-test "a stone with lost lines, or with no lines, has no percentage" with scenarios {
-  expected = """
-    # Broken
-
-     line  survive  width  stone
-        1        5      5  LOCVS
-                 0      ?  [---]
-    total        5      ?  -
-
-    # Empty
-
-     line  survive  width  stone
-    total        0      0  -
-    """
-
-  input = "# Broken\nlocus\n------\n# Empty\n"
-  expect run("--totals --only stone", input) == printed(expected)
-}
-
-test "--totals doesn't change the word list" with scenarios {
-  expected = """
-    word   edited   survive  grade   line  inscription
-    locus  loc(us)      3/3  intact     1  stdin
-    mimi   [mi]mi       2/4  partly     1  stdin
-    """
-
-  input = "loc(us) [mi]mi\n"
-  expect run("--totals --only words", input) == printed(expected)
-}
-
-test "--totals doesn't change the reading text" with scenarios {
-  expect run("--only reading seat --totals", files: [("seat", seat)])
-    == printed("# seat\n\nlocus mimi")
-}
-
-test "no total is printed if an inscription is refused" with scenarios {
-  input = "# A\nlocus\n# B\nmi[mi\n"
-  fault = "4:3: this '[' is never closed"
-  expect run("--totals", input) == refused(fault)
-}
-
 test "a printer's ligature is counted, drawn and sorted as its letters" with scenarios {
   expected = """
     # stdin
@@ -419,12 +248,6 @@ test "a printer's ligature is counted, drawn and sorted as its letters" with sce
 
   input = "ﬁlius τόπος [ﬂa]men\noﬃ[cium] filia\n"
   expect run("--totals", input) == printed(expected)
-}
-
-test "a ligature with a dot is refused" with scenarios {
-  fault =
-    "2:1: a dot or an accent on a ligature could be on any of its letters; write them separately"
-  expect run(input: "locus\nﬁ\u{323}lius\n") == refused(fault)
 }
 
 test "a full stop after several remarks isn't a gap" with scenarios {
@@ -452,38 +275,8 @@ test "a full stop after several remarks isn't a gap" with scenarios {
   expect run("--totals", input) == printed(expected)
 }
 
-test "a dash that could be a hyphen or a gap is refused, at the column where it was typed"
-    with scenarios {
-  fault = "2:10: this dash could be a hyphen or a gap; put a hyphen before the bracket and open that on the next line, as in mi- and then [mus], or write a gap as mi[---"
-  expect run(input: "locus\nﬁlius mi[-\nmus]\n") == refused(fault)
-}
-
 test "a title can't send commands to the terminal" with scenarios {
   expect not run(input: "# a\u{1b}[2J\nb").stdout.has(0x1b)
-}
-
-test "faults in the text exit with 1, and say where they are" with scenarios {
-  stderr = """
-    leiden: bad:2:3: this '[' is never closed
-    leiden: bad:4:2: this ')' closes nothing
-
-    """
-
-  expect run("seat bad", files: [("bad", "locus\nmi[mi\n# Next\na)"), ("seat", seat)])
-    == CommandResult { exit_code: 1, stderr }
-}
-
-test "every refused inscription of every file is reported" with scenarios {
-  stderr = """
-    leiden: one:2:1: this '[' is never closed
-    leiden: one:4:1: this '(' is never closed
-    leiden: one:6:1: this ']' closes nothing
-    leiden: two:1:1: this ')' closes nothing
-
-    """
-
-  expect run("one two seat", files: [("one", "#\n[a\n#\n(a\n#\n]a"), ("two", ")a"), ("seat", seat)])
-    == CommandResult { exit_code: 1, stderr }
 }
 
 test "input that can't be read, or a wrong option, exits with 2" with scenarios {
