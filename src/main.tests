@@ -71,6 +71,8 @@ test "a title can't send commands to the terminal" with scenarios {
 test "input that can't be read, or a wrong option, exits with 2" with scenarios {
   expect run("seat x", files: [("seat", seat)])
     == CommandResult { exit_code: 2, stderr: "leiden: \"x\": no such file or folder\n" }
+  expect run("a.txt missing.txt", files: [("a.txt", "locus\n")])
+    == CommandResult { exit_code: 2, stderr: "leiden: \"missing.txt\": no such file or folder\n" }
   expect run("latin1", files: [("latin1", [u8(0xe9), 'a'])])
     == CommandResult { exit_code: 2, stderr: "leiden: latin1: this isn't UTF-8 text\n" }
   expect run("--only letters seat", files: [("seat", seat)]).exit_code == 2

@@ -79,3 +79,44 @@ test "an estimate by a blank is a gap in square brackets, or with dashes" with s
   input = "locus vacat [c.5] mimi\n[vacat c.5] et (vacat ca.?)\nvacat c.5 --- ludi\n"
   expect run("--totals --only stone", input) == printed(expected)
 }
+
+test "a full stop may follow a blank's size only if that's in parentheses" with scenarios {
+  expected = """
+    # stdin
+
+    line  survive  width  stone
+       1        7   c.12  LOCVS(vac.)[c.5]ET
+       2        5      7  MIMI(vac.)T++
+       3        4      4  ATRO
+
+    locus [c.5] et mimi. t++atro
+
+    # Word list
+
+    word     edited       survive  grade   line  inscription
+    et       et               2/2  intact     1  stdin
+    locus    locus            5/5  intact     1  stdin
+    mimi     mimi             4/4  intact     2  stdin
+    t++atro  t++(?)|atro      5/7  mostly   2-3  stdin
+    """
+
+  input = "locus vacat c.5. et\nmimi (vacat c.5). t..(?)-\natro\n"
+  expect run(input: input) == printed(expected)
+}
+
+test "an estimate after a blank is a gap just while an earlier row's bracket is open"
+    with scenarios {
+  expected = """
+    # stdin
+
+     line  survive  width  stone
+        1        5      5  ⟦GETAE⟧
+        2        0    c.7  ⟦(vac.)[c.5]⟧(vac.)[..]
+        3        4    c.8  [c.4]MIMI
+        4        4      4  (vac.)LVDI
+    total       13   c.24  c.54%
+    """
+
+  input = "⟦Getae\nvacat c.5⟧ vacat c.3 [et\nvacat c.4] mimi\nvacat c.9 ludi\n"
+  expect run("--totals --only stone", input) == printed(expected)
+}

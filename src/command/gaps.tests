@@ -217,3 +217,26 @@ test "a row of dashes with a query after it isn't numbered" with scenarios {
   input = "------?\nlocus\n- - - - - - (?)\n[------]\nmimi\n"
   expect run(input: input) == printed(expected)
 }
+
+test "dots are counted, and drawn as a number if there are more than 80" with scenarios {
+  expected = """
+    # stdin
+
+    line  survive  width  stone
+       1        4      9  LO[...]M[..]I
+       2        2     88  A[.....]B[..81..]
+
+    lo[...] m[..]i a[...] [..]b [..81..]
+
+    # Word list
+
+    word     edited   survive  grade   line  inscription
+    a[...]   a[...]       1/4  partly     2  stdin
+    [..]b    [..]b        1/3  partly     2  stdin
+    lo[...]  lo[...]      2/5  partly     1  stdin
+    m[..]i   m[..]i       2/4  partly     1  stdin
+    """
+
+  input = "lo[..3..] m[. .]i\na[... ..]b [..81..]\n"
+  expect run(input: input) == printed(expected)
+}

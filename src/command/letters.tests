@@ -98,3 +98,25 @@ test "(sic!) is a remark" with scenarios {
   input = "locu(sic!) mimi (sic!) mu(sic)us\n"
   expect run(input: input) == printed(expected)
 }
+
+test "elisions, numeral signs and punctuation are read, but aren't on the stone" with scenarios {
+  expected = """
+    # stdin
+
+    line  survive  width  stone
+       1       13     14  ΕΠΑΓΑΘΩΕΤΟΥΣ[.]Β
+
+    ἐπ’ ἀγαθῷ, ἔτους ιβʹ.
+
+    # Word list
+
+    word   edited  survive  grade   line  inscription
+    ἀγαθῷ  ἀγαθῷ       5/5  intact     1  stdin
+    ἐπ’    ἐπ’         2/2  intact     1  stdin
+    ἔτους  ἔτους       5/5  intact     1  stdin
+    ιβʹ    [ι]βʹ       1/2  partly     1  stdin
+    """
+
+  input = "ἐπ’ ἀγαθῷ, ἔτους [ι]βʹ.\n"
+  expect run(input: input) == printed(expected)
+}

@@ -26,6 +26,18 @@ test "every refused inscription of every file is reported" with scenarios {
     == CommandResult { exit_code: 1, stderr }
 }
 
+test "a hyphen doesn't reach the next file, whose rows are counted from 1" with scenarios {
+  stderr = """
+    leiden: a.txt:1:10: no line follows this hyphen; if the rest is lost, add a line of [---]
+    leiden: b.txt:4:4: a number is only read as the length of a gap, as in [c.5] or [..5..]
+
+    """
+
+  (first, second) = ("locus the-\n", "# Good\nmimi\n# Bare number\nlo[3]\n")
+  expect run("a.txt b.txt", files: [("a.txt", first), ("b.txt", second)])
+    == CommandResult { exit_code: 1, stderr }
+}
+
 test "no total is printed if an inscription is refused" with scenarios {
   input = "# A\nlocus\n# B\nmi[mi\n"
   fault = "4:3: this '[' is never closed"
@@ -56,6 +68,11 @@ test "a dash that could be a hyphen or a gap is refused, at the column where it 
     with scenarios {
   fault = "2:10: this dash could be a hyphen or a gap; put a hyphen before the bracket and open that on the next line, as in mi- and then [mus], or write a gap as mi[---"
   expect run(input: "locus\nﬁlius mi[-\nmus]\n") == refused(fault)
+}
+
+test "a dash with only a blank after it is refused" with scenarios {
+  fault = "1:8: a single dash has to end a line, as in the-, or be a gap, as in [-]"
+  expect run(input: "in [the-] vacat\natro\n") == refused(fault)
 }
 
 test "a ligature with a dot is refused" with scenarios {

@@ -2,7 +2,7 @@
 import server/scenarios
 import ../main { printed, run, seat }
 
-test "--totals ends the stone table with its sums and the share that survives" with scenarios {
+test "--totals ends the stone table with its sums and the percentage that survives" with scenarios {
   expected = """
     # stdin
 
@@ -145,4 +145,23 @@ test "--totals doesn't change the word list" with scenarios {
 test "--totals doesn't change the reading text" with scenarios {
   expect run("--only reading seat --totals", files: [("seat", seat)])
     == printed("# seat\n\nlocus mimi")
+}
+
+test "a total leaves out blank rows, in a file whose rows end with CR LF" with scenarios {
+  expected = """
+    # Seat
+
+     line  survive  width  stone
+        1       11     11  IVLIVSINTHE
+        2        2      4  [..]RO
+    total       13     15  86%
+
+    # Empty
+
+     line  survive  width  stone
+    total        0      0  -
+    """
+
+  input = "# Seat\r\nJulius in the-\r\n\r\n  [at]ro\r\n# Empty\r\n"
+  expect run("--totals --only stone", input) == printed(expected)
 }
