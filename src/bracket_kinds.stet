@@ -11,8 +11,8 @@ pub table Bracket | opening: Char | closing: Char | level: Int | name_of_one: St
   round    | '(' | ')' | 3 | "a parenthesis"        | "parentheses"
 }
 
-// A frame is a pair that gaps are written in. Each line's share of it is a gap if it's empty, and
-// spaces may pad a gap at its edges.
+// A frame is a pair that gaps are written in, and a line's share of it is the part on that line.
+// Each share is a gap if it's empty, and spaces may pad a gap at its edges.
 pub fn Bracket.is_frame(self) -> Bool { self is :erasure | :square }
 
 pub table opened_by(c: Char) -> Bracket? {

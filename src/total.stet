@@ -38,7 +38,7 @@ pub fn Total.of(lines: [Line]) -> Total {
   Total { surviving, width }
 }
 
-// The share of the width that survives, as it's printed.
+// The part of the width that survives, as it's printed.
 pub fn Total.percentage(self) -> Text {
   claim if @width is :unknown | :exactly(0) | :about(0) { result == "-" }
   claim if @width is :exactly(count) and count > 0 { result == "{percent(@surviving, count)}%" }
