@@ -202,6 +202,7 @@ fn add(edit tokens: List<Token>, edit context: Context, take token: Token) {
 
   claim tokens == old tokens + [token] and knows_open_frames(context, tokens)
 
+  // The context sees only the mark, which is enough since no mark hides a frame's bracket.
   proof conventions.frame_after_token(text_of_tokens(tokens), token, :square)
   proof conventions.frame_after_token(text_of_tokens(tokens), token, :erasure)
   context = context.after(token.mark)
