@@ -1,14 +1,13 @@
 // The kinds of brackets, and the characters that each is written with.
 
 // The rows go from the outermost to the innermost, and a pair may only be inside those of a lower
-// level. `opening` and `closing` are the forms that are printed, and the names are for messages.
-pub table Bracket | opening: Char | closing: Char | level: Int | name_of_one: Str
-    | name_of_pair: Str {
-  erasure  | '⟦' | '⟧' | 0 | "an erasure's bracket" | "an erasure"
-  square   | '[' | ']' | 1 | "a square bracket"     | "square brackets"
-  omission | '<' | '>' | 2 | "an angle bracket"     | "angle brackets"
-  surplus  | '{' | '}' | 2 | "a brace"              | "braces"
-  round    | '(' | ')' | 3 | "a parenthesis"        | "parentheses"
+// level. `opening` and `closing` are the forms that are printed, and the nouns are for messages.
+pub table Bracket | opening: Char | closing: Char | level: Int | noun: Str              | pair_noun: Str {
+  erasure         | '⟦'           | '⟧'           | 0          | "an erasure's bracket" | "an erasure"
+  square          | '['           | ']'           | 1          | "a square bracket"     | "square brackets"
+  omission        | '<'           | '>'           | 2          | "an angle bracket"     | "angle brackets"
+  surplus         | '{'           | '}'           | 2          | "a brace"              | "braces"
+  round           | '('           | ')'           | 3          | "a parenthesis"        | "parentheses"
 }
 
 // A frame is a pair that gaps are written in, and a line's share of it is the part on that line.

@@ -42,10 +42,10 @@ pub fn Reason.message(self) -> Text {
     :never_closed(bracket) => "this '{bracket.opening}' is never closed"
     :never_opened(bracket) => "this '{bracket.closing}' closes nothing"
     :already_open(bracket) => "this '{bracket.opening}' is inside another '{bracket.opening}'"
-    :misnested(inner, outer) => "{inner.name_of_one} can't be inside {outer.name_of_pair}"
+    :misnested(inner, outer) => "{inner.noun} can't be inside {outer.pair_noun}"
     :lost_lines_inside_round => "lost lines can't be inside parentheses"
-    :no_letter_inside(bracket) => "these {bracket.name_of_pair} have to hold a letter"
-    :gap_inside(bracket) => "these {bracket.name_of_pair} can't hold a gap, a trace or lost lines"
+    :no_letter_inside(bracket) => "these {bracket.pair_noun} have to hold a letter"
+    :gap_inside(bracket) => "these {bracket.pair_noun} can't hold a gap, a trace or lost lines"
   }
 }
 
