@@ -169,23 +169,23 @@ These promises are proved for every inscription that the program accepts:
 - **A gap of unknown length never acquires a number.** The width of its line, its word and its total is
   `?`, and that total has no percentage.
 
-So are these further rules:
+These further rules are proved too:
 
 - A word's counts give the grade in the table above. A word with a restored, dotted or lost letter
-  outside parentheses is never `intact`. Spaces inside a bracket never hide a gap from the word that
-  touches it, as in `loc[ ---]`.
+  outside parentheses is never `intact`. Spaces inside a square bracket or an erasure never hide a gap
+  from the word that touches the bracket, as in `loc[ ---]`.
 - The surviving letters of an inscription's lines add up to those of its words, and to its total. A
   percentage is rounded down, so `100%` means that the width is exact and all of it survives.
 - Apart from spaces, the reading text has just the letters, gaps, apostrophes and punctuation outside
   braces, in order.
 - The brackets pair up, and nest in the order above. No unknown sign gets through, unless it's a
   combining mark on a letter, which passes as an accent. No ligature such as `ﬁ` counts as one letter.
-- A gap has an exact length only if it's written with dots or `+` signs, and an estimate only if it has
-  `c.` or `ca.`. Square brackets or an erasure that hold nothing on a line are a gap of unknown length
-  there, unless they're still open from a hyphen on the line before.
-- A `-` is a hyphen if it follows a word and has only closing brackets after it, or if its row ends in
-  `.-` or `..(?)-`. Any other `-` after a dash, a dot or a digit with a `(?)`, as in `[-(?)-]`, is left
-  to the tests.
+- A gap has an exact length only if it's written with nothing but dots, `+` signs or a number, and is an
+  estimate only if it has `c.` or `ca.`. Square brackets or an erasure that hold nothing on a line are a
+  gap of unknown length there, unless they're still open from a hyphen on the line before.
+- A `-` is a hyphen if it follows a word and has only closing brackets after it on its row. So is the
+  last dash of a row that ends in `.-` or `..(?)-`. For any other `-` after a dash, a dot or a digit with
+  a `(?)`, as in `[-(?)-]`, the choice between a hyphen and a gap is only tested.
 
 One rule is checked on every inscription, which is refused if it breaks it. Nothing may divide a word
 between its hyphen and its next letter or gap, unless a square bracket or an erasure is open at the line
